@@ -1,0 +1,9 @@
+pub type Amount = Int where it >= 0
+
+// How much space some files take, and how many of them there are.
+pub data Tally { bytes: Amount = 0, files: Amount = 0 }
+
+pub inline fn Tally.add(edit self, other: Tally) {
+  @bytes += other.bytes
+  @files += other.files
+}
