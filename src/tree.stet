@@ -1,0 +1,183 @@
+// The burst trie. Its leaves are buckets of unsorted records, and a bucket that outgrows the cache
+// is replaced by a node and smaller buckets. A record holds only what's left of its key after the
+// nodes above it, so a shared beginning is stored once.
+import ./keys
+import ./records
+import ./sorting { Prefix }
+import ./tally { Amount }
+
+type Link = empty | node(u32) | bucket(u32)
+
+// The place of one Link.
+data Slot { node: u32, byte: u8 }
+
+// Every key below a node goes on with its stem, and then the next byte picks a link.
+type Node {
+  stem: List<u8>,
+  links: [Link; 256] = [Link.empty; 256],
+  // Copies of one key can't be split, so full buckets of the key that ends here are set aside.
+  repeats: List<u32> = [],
+}
+
+type Bucket { slot: Slot, packed: List<u8> }
+
+pub type Tree {
+  bucket_limit: Size,
+  nodes: List<Node>,
+  buckets: List<Bucket> = [],
+  overfull: List<u32> = [],  // each bucket that's over the limit, once
+}
+
+// The root's stem is empty, so every key gets past it.
+const root: u32 = 0
+
+pub fn Tree.new(bucket_limit: Size) -> Tree { Tree { bucket_limit, nodes: [Node { stem: [] }] } }
+
+inline fn Tree.link(self, slot: Slot) -> edit Link { @nodes[slot.node].links[slot.byte] }
+
+// Returns the byte that picks a link, and what's left of the key after it.
+inline fn branch(key: [u8]) -> (u8, [u8]) {
+  if key.is_empty() { (keys.end, key) } else { (key[0], key[1..]) }
+}
+
+// Follows a key to a bucket, an empty link, or a node whose stem it doesn't match. Returns that
+// link's slot, and what's left of the key.
+inline fn Tree.descend(self, key: [u8]) -> (Slot, [u8]) {
+  from key
+
+  var node = root, remaining = key
+  loop {
+    (byte, rest) = branch(remaining)
+    slot = Slot { node, byte }
+    :node(child) = @link(slot) else return (slot, rest)
+    remaining = rest.strip_prefix(@nodes[child].stem) else return (slot, rest)
+    node = child
+  }
+}
+
+pub fn Tree.insert(edit self, key: [u8], size: Amount) {
+  loop {
+    (slot, rest) = @descend(key)
+    match @link(slot) {
+      :empty => @hang_bucket(u32(@buckets.size), slot, [])
+      :node(child) => @fork(slot, child, rest)
+      :bucket(id) => {
+        edit bucket = @buckets[id]
+        was_overfull = bucket.packed.size > @bucket_limit
+        records.put(edit bucket.packed, rest, size)
+        if bucket.packed.size > @bucket_limit and not was_overfull { @overfull.push(id) }
+        return
+      }
+    }
+  }
+}
+
+fn Tree.hang_node(edit self, slot: Slot, take stem: List<u8>) -> u32 {
+  id = u32(@nodes.size)
+  @nodes.push(Node { stem })
+  @link(slot) = :node(id)
+  id
+}
+
+// The id is either the next new one, or that of a bucket which has been split.
+fn Tree.hang_bucket(edit self, id: u32, slot: Slot, take packed: List<u8>) {
+  if packed.size > @bucket_limit { @overfull.push(id) }
+  bucket = Bucket { slot, packed }
+  if id == @buckets.size { @buckets.push(bucket) } else { @buckets[id] = bucket }
+  @link(slot) = :bucket(id)
+}
+
+// Puts a new node above `lower`, at the point where `key` leaves its stem.
+fn Tree.fork(edit self, slot: Slot, lower: u32, key: [u8]) {
+  stem = @nodes[lower].stem.take()
+  shared = stem.common_prefix(key).size
+  upper = @hang_node(slot, copy stem[..shared])
+  @link(Slot { node: upper, byte: stem[shared] }) = :node(lower)
+  @nodes[lower].stem = copy stem[shared + 1..]
+}
+
+// A bucket's records, without the stem that they all share, in a part for each next byte.
+type Split { stem: List<u8>, parts: List<List<u8>> }
+
+fn split(packed: [u8]) -> Split {
+  first = records.read_at(packed, 0)
+  var stem = packed[first.start..first.end]
+  records.for_each(packed, record => stem = stem.common_prefix(packed[record.start..record.end]))
+
+  var parts = List.filled(256, List<u8>())
+  records.for_each(packed, record => {
+    (byte, rest) = branch(packed[record.start + stem.size..record.end])
+    records.put(edit parts[byte], rest, record.size)
+  })
+
+  Split { stem, parts }
+}
+
+// Replaces a bucket with a node that holds its parts.
+fn Tree.graft(edit self, id: u32, take pieces: Split) {
+  Split { stem, parts } = take pieces
+  node = @hang_node(@buckets[id].slot, stem)
+  var next_id = id
+  for byte, packed in take parts {
+    if packed.is_empty() { continue }
+    @hang_bucket(next_id, Slot { node, byte: u8(byte) }, packed)
+    next_id = u32(@buckets.size)
+  }
+}
+
+// Splits buckets until none is over the limit.
+pub fn Tree.settle(edit self) {
+  while @overfull.pop() is some(id) {
+    slot = @buckets[id].slot
+    if slot.byte == keys.end {
+      @nodes[slot.node].repeats.push(id)
+      @link(slot) = :empty
+    } else {
+      @graft(id, split(@buckets[id].packed))
+    }
+  }
+}
+
+pub type Leaf { bucket: u32, prefix: Prefix }
+
+// A link that's still to be visited. The keys below it have `byte` at offset `depth`.
+data Pending { link: Link, depth: Size, byte: u8 }
+
+// The buckets, in order of key.
+pub fn Tree.leaves(self) -> List<Leaf> {
+  var leaves = List<Leaf>(), prefix = Prefix { shared: 0, tail: [] }
+  var stack: List<Pending> = [Pending { link: :node(root), depth: 0, byte: keys.end }]
+  while stack.pop() is some(next) {
+    // The first link after a leaf is where the two leaves' keys part.
+    prefix.shared = min(prefix.shared, next.depth)
+    if next.byte != keys.end { prefix.tail.push(next.byte) }
+    match next.link {
+      :empty => panic("empty links aren't pushed")
+      :bucket(bucket) => {
+        depth = prefix.shared + prefix.tail.size
+        leaves.push(Leaf {
+          bucket,
+          prefix: replace(edit prefix, Prefix { shared: depth, tail: [] }),
+        })
+      }
+      :node(id) => {
+        node = @nodes[id]
+        prefix.tail.extend(node.stem)
+        depth = prefix.shared + prefix.tail.size
+        for byte, link in reverse node.links {
+          if link is not :empty { stack.push(Pending { link, depth, byte: u8(byte) }) }
+        }
+
+        for bucket in reverse node.repeats {
+          stack.push(Pending { link: :bucket(bucket), depth, byte: keys.end })
+        }
+      }
+    }
+  }
+
+  leaves
+}
+
+pub fn Tree.sorted_run(self, leaf: Leaf) -> sorting.Run {
+  sorting.sort(leaf.prefix, @buckets[leaf.bucket].packed)
+}
