@@ -1,6 +1,7 @@
 // The burst trie. Its leaves are buckets of unsorted records, and a bucket that outgrows the cache
 // is replaced by a node and smaller buckets. A record holds only what's left of its key after the
 // nodes above it, so a shared beginning is stored once.
+import parallel
 import ./keys
 import ./records
 import ./sorting { Prefix }
@@ -55,7 +56,7 @@ inline fn Tree.descend(self, key: [u8]) -> (Slot, [u8]) {
   }
 }
 
-pub fn Tree.insert(edit self, key: [u8], size: Amount) {
+fn Tree.insert(edit self, key: [u8], size: Amount) {
   loop {
     (slot, rest) = @descend(key)
     match @link(slot) {
@@ -125,16 +126,84 @@ fn Tree.graft(edit self, id: u32, take pieces: Split) {
   }
 }
 
+// A bucket is in memory twice while it's split, so only this many are split at a time.
+const splits_at_once = 16
+
 // Splits buckets until none is over the limit.
-pub fn Tree.settle(edit self) {
-  while @overfull.pop() is some(id) {
-    slot = @buckets[id].slot
-    if slot.byte == keys.end {
-      @nodes[slot.node].repeats.push(id)
-      @link(slot) = :empty
-    } else {
-      @graft(id, split(@buckets[id].packed))
+fn Tree.settle(edit self) {
+  while not @overfull.is_empty() {
+    var bursting = List<u32>()
+    while bursting.size < splits_at_once and @overfull.pop() is some(id) {
+      slot = @buckets[id].slot
+      if slot.byte == keys.end {
+        @nodes[slot.node].repeats.push(id)
+        @link(slot) = :empty
+      } else {
+        bursting.push(id)
+      }
     }
+
+    splits = parallel.map(bursting, id => split(@buckets[id].packed))
+    for index, pieces in take splits { @graft(bursting[index], pieces) }
+  }
+}
+
+// Files go into the tree in two stages, so that all cores can work without locks. First each core
+// reads the tree, and routes its own files into a Batch. Then each core takes a range of buckets,
+// and fills them from that range's lane in every Batch.
+const lane_count = 16
+
+type Lane { buckets: List<u32> = [], packed: List<u8> = [] }
+
+// The strays are the files that have no bucket yet, with their whole keys.
+pub type Batch { lanes: List<Lane>, strays: List<u8> = [] }
+
+pub fn Batch.new() -> Batch { Batch { lanes: List.filled(lane_count, Lane {}) } }
+
+inline fn Tree.buckets_per_lane(self) -> Size { @buckets.size / lane_count + 1 }
+
+pub inline fn Tree.route(self, edit batch: Batch, key: [u8], size: Amount) {
+  (slot, rest) = @descend(key)
+  :bucket(id) = @link(slot) else return records.put(edit batch.strays, key, size)
+  edit lane = batch.lanes[id / @buckets_per_lane()]
+  lane.buckets.push(id)
+  records.put(edit lane.packed, rest, size)
+}
+
+// The batches must have been routed since the last delivery, which may have moved their buckets.
+pub fn Tree.deliver(edit self, batches: [Batch]) {
+  width = @buckets_per_lane()
+  limit = @bucket_limit
+  bounds = List.filled_by(lane_count + 1, lane => min(lane * width, @buckets.size))
+  overfull = parallel.map_parts(edit @buckets, bounds, (lane, edit buckets) => {
+    var filled = List<u32>()
+    for batch in batches {
+      batch.lanes[lane].unload(edit buckets, bounds[lane], limit, edit filled)
+    }
+
+    filled
+  })
+
+  @overfull.append(overfull.flatten())
+  for batch in batches {
+    records.for_each(
+      batch.strays,
+      stray => @insert(batch.strays[stray.start..stray.end], stray.size),
+    )
+  }
+
+  @settle()
+}
+
+// Appends each record to its bucket, and notes the buckets that this takes over the limit.
+fn Lane.unload(self, edit buckets: [Bucket], first_id: Int, limit: Size, edit overfull: List<u32>) {
+  var at: Size = 0
+  for id in @buckets {
+    end = records.read_at(@packed, at).end
+    edit bucket = buckets[id - first_id]
+    if bucket.packed.size <= limit < bucket.packed.size + end - at { overfull.push(id) }
+    bucket.packed.extend(@packed[at..end])
+    at = end
   }
 }
 

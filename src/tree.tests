@@ -1,10 +1,16 @@
 import ./samples { File, Sample, files_of, in_path_order, many_files }
 
-fn tree_of(files: [File], bucket_limit: Size) -> Tree {
+// Delivers the files in rounds of three batches.
+fn tree_of(files: [File], bucket_limit: Size, batch_size: Size = 1) -> Tree {
   var tree = Tree.new(bucket_limit)
-  for file in files {
-    tree.insert(keys.encode(file.path), file.size)
-    tree.settle()
+  for round in files.chunks(3 * batch_size) {
+    batches = round.chunks(batch_size).map(chunk => {
+      var batch = Batch.new()
+      for file in chunk { tree.route(edit batch, keys.encode(file.path), file.size) }
+      batch
+    })
+
+    tree.deliver(batches)
   }
 
   tree
@@ -35,7 +41,7 @@ test "every file comes out once, in order" (samples: List<Sample>, bucket_limit:
 test "a long listing, shuffled, sorted or backward" {
   shuffled = many_files(2, 600)
   files = each(shuffled, in_path_order(shuffled), in_path_order(shuffled).reversed())
-  check_holds(tree_of(files, each(20, 400)), files)
+  check_holds(tree_of(files, each(20, 400), each(1, 30)), files)
 }
 
 test "a shared beginning takes one node, and is stored once" {
@@ -49,5 +55,5 @@ test "copies of one path don't make one huge bucket" {
   files = List.filled_by(200, size => File { path: "a/b", size })
   tree = tree_of(files, 60)
   check_holds(tree, files)
-  expect tree.buckets.all(bucket => bucket.packed.size <= 66)
+  expect tree.buckets.all(bucket => bucket.packed.size <= 60 + 3 * 6)  // the limit and one round
 }
