@@ -1,10 +1,11 @@
 // The burst trie. Its leaves are buckets of unsorted records, and a bucket that outgrows the cache
 // is replaced by a node and smaller buckets. A record holds only what's left of its key after the
 // nodes above it, so a shared beginning is stored once.
+import cores
 import parallel
 import ./keys
 import ./records
-import ./sorting { Prefix }
+import ./sorting { Prefix, Run }
 import ./tally { Amount }
 
 type Link = empty | node(u32) | bucket(u32)
@@ -207,13 +208,13 @@ fn Lane.unload(self, edit buckets: [Bucket], first_id: Int, limit: Size, edit ov
   }
 }
 
-pub type Leaf { bucket: u32, prefix: Prefix }
+type Leaf { bucket: u32, prefix: Prefix }
 
 // A link that's still to be visited. The keys below it have `byte` at offset `depth`.
 data Pending { link: Link, depth: Size, byte: u8 }
 
 // The buckets, in order of key.
-pub fn Tree.leaves(self) -> List<Leaf> {
+fn Tree.leaves(self) -> List<Leaf> {
   var leaves = List<Leaf>(), prefix = Prefix { shared: 0, tail: [] }
   var stack: List<Pending> = [Pending { link: :node(root), depth: 0, byte: keys.end }]
   while stack.pop() is some(next) {
@@ -247,6 +248,21 @@ pub fn Tree.leaves(self) -> List<Leaf> {
   leaves
 }
 
-pub fn Tree.sorted_run(self, leaf: Leaf) -> sorting.Run {
+fn Tree.sorted_run(self, leaf: Leaf) -> Run {
   sorting.sort(leaf.prefix, @buckets[leaf.bucket].packed)
+}
+
+// Sorts the buckets on all cores, and passes them to `add` in order, one at a time.
+pub fn Tree.fold_sorted<S: Owned, E: Copy>(
+  self,
+  take initial: S,
+  add: concurrent fn(edit S, Run) fails E,
+) -> S {
+  cores.fold(
+    @leaves(),
+    :in_order,
+    initial,
+    leaf => @sorted_run(leaf),
+    (edit state, take run) => add(edit state, run),
+  )
 }

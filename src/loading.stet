@@ -1,0 +1,60 @@
+// Reads a listing into a tree, in rounds of blocks that are parsed side by side.
+import io
+import parallel
+import ./listing { BadLine, Summary }
+import ./tree { Batch, Tree }
+
+// These change the speed but never the answer. Tests make them tiny.
+pub data Limits { block_bytes: Size = 256 << 10, bucket_bytes: Size = 512 << 10 }
+
+const blocks_per_round = 32
+
+// Returns about `size` bytes of whole lines, or one line if that's longer.
+fn read_block(edit input: io.Reader, line_end: u8, size: Size) -> List<u8>? {
+  if input.fill(size) == 0 { return none }
+  last =
+    input.buffered().first_items(size).find_last(line_end) else return input.read_until(line_end)
+  block = copy input.buffered()[..last + 1]
+  input.skip(block.size)
+  block
+}
+
+// A bad line is kept as a value, since its number depends on the blocks before it.
+type Parsed = routed(Batch, Summary) | bad(BadLine)
+
+fn parse(block: [u8], line_end: u8, files: Tree) -> Parsed {
+  var batch = Batch.new()
+  summary = listing.each_file(
+    block,
+    line_end,
+    (key, size) => files.route(edit batch, key, size),
+  ) catch BadLine(line) {
+    return :bad(line)
+  }
+
+  :routed(batch, summary)
+}
+
+pub fn load(take input: io.Reader, line_end: u8, limits: Limits) -> (Tree, Summary) {
+  var files = Tree.new(limits.bucket_bytes), whole = Summary {}
+  loop {
+    var blocks = List<List<u8>>(), batches = List<Batch>()
+    while blocks.size < blocks_per_round {
+      blocks.push(read_block(edit input, line_end, limits.block_bytes) else break)
+    }
+
+    results = parallel.map(blocks, block => parse(block, line_end, files))
+    for parsed in take results {
+      match take parsed {
+        :bad(line) => fail BadLine { ..line, number: whole.lines + line.number }
+        :routed(batch, summary) => {
+          whole.add(summary)
+          batches.push(batch)
+        }
+      }
+    }
+
+    files.deliver(batches)
+    if blocks.size < blocks_per_round { return (files, whole) }
+  }
+}
