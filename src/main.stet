@@ -1,34 +1,29 @@
 // foldersizes [LISTING]
 import cli
 import io
-import ./keys
 import ./listing { BadLine, TotalTooLarge }
+import ./lists
 import ./loading { Limits }
+import ./walk
+
+table Listed | kind: walk.Kind {
+  files      | :file
+  folders    | :folder
+}
 
 // Shows where the space went, from a listing that has a size, a tab and a path on each line.
 data Options {
   listing: cli.FileOrDash?,  // standard input if it's left out
+  list: Listed = :files,     // print every file or every folder in order
   null: Bool,                // lines end with a NUL, so paths may hold newlines
 }
 
-Options is cli.Cli { listing as "LISTING", null as "-z --null" }
+Options is cli.Cli { listing as "LISTING", list as "--list", null as "-z --null" }
 
 fn run(options: Options) {
   line_end: u8 = if options.null { 0 } else { '\n' }
   (files, _) = loading.load(io.reader_or_stdin(options.listing?.path()), line_end, Limits {})
-  _ = files.fold_sorted(List<u8>(), (edit key, sorted) => {
-    var out = List<u8>()
-    sorted.each_file((shared, tail, size) => {
-      key.truncate(shared)
-      key.extend(tail)
-      out.extend_number(size, 10)
-      out.push('\t')
-      out.extend(keys.decode(key))
-      out.push(line_end)
-    })
-
-    io.write_stdout(out)
-  })
+  lists.print(files, options.list.kind, line_end)
 }
 
 fn main() -> u8 {

@@ -17,7 +17,7 @@ fn with_tool(scene: fn()) {
 
 test "files are listed with each folder's descendants together" with scenarios {
   with_tool(() => {
-    expect run_command("in") == CommandResult {
+    expect run_command("in --list files") == CommandResult {
       stdout: """
         3\tsrv/notes.txt
         20\tsrv/shop/index.php
@@ -30,7 +30,32 @@ test "files are listed with each folder's descendants together" with scenarios {
         """,
     }
 
-    expect run_command("-z -", input: "1 b\u{0}2 a\nb").stdout == "2\ta\nb\u{0}1\tb\u{0}"
+    expect run_command("-z --list files -", input: "1 b\u{0}2 a\nb").stdout
+      == "2\ta\nb\u{0}1\tb\u{0}"
+  })
+}
+
+test "every folder is listed with its total" with scenarios {
+  with_tool(() => {
+    expect run_command("in --list folders").stdout == """
+      70\tsrv/shop/lib/
+      9600\tsrv/shop/media/
+      9690\tsrv/shop/
+      7\tsrv/shop-dev/
+      300\tsrv/shop.old/
+      10000\tsrv/
+
+      """
+  })
+}
+
+test "spellings of one folder are joined, but / and a file of the same name stay apart"
+    with scenarios {
+  with_tool(() => {
+    input = "1 ./a/x\n2 a//x\n4 a/\n8 /a/x\n16 a\n32 ./\n"
+    expect run_command("--list folders", input: input).stdout == "8\t/a/\n8\t/\n7\ta/\n"
+    expect run_command("--list files", input: input).stdout
+      == "32\t./\n8\t/a/x\n16\ta\n4\ta/\n1\ta/x\n2\ta/x\n"
   })
 }
 
