@@ -1,0 +1,103 @@
+// Chooses which of one folder's entries get a line in the report, and folds the rest into a
+// remainder. It folds as it goes, so a folder of millions of files takes little memory.
+import ./tally { Amount, Tally }
+
+// Every entry of more than `threshold` bytes is kept, and so are the `top` heaviest.
+pub data Policy { threshold: Amount, top: Size }
+
+// If the entry is a folder that's opened, `contents` is the report's number for its Shortlist.
+pub data Entry { name_start: Size, name_end: Size, tally: Tally, contents: Size? }
+
+pub data Remainder { entries: Amount = 0, tally: Tally = Tally {} }
+
+pub type Shortlist {
+  policy: Policy,
+  pub readonly entries: List<Entry> = [],
+  pub readonly remainder: Remainder = Remainder {},
+  names: List<u8> = [],  // end to end, so that adding an entry seldom allocates
+  heaviest_folded: Int = -1,
+  kept_by_last_trim: Size = 0,
+}
+  claim @heaviest_folded <= @policy.threshold
+
+// Trimming waits until the list has doubled and grown by this much, so that it's cheap on average.
+const slack = 256
+
+pub fn Shortlist.new(policy: Policy) -> Shortlist { Shortlist { policy } }
+
+// Keeps the buffers for the next folder.
+pub fn Shortlist.clear(edit self) {
+  claim @bytes() == 0 and @files() == 0 and @entry_count() == 0
+
+  @entries.clear()
+  @names.clear()
+  self = Shortlist { policy: @policy, entries: @entries.take(), names: @names.take() }
+}
+
+pub fn Shortlist.name_of(self, entry: Entry) -> [u8] { @names[entry.name_start..entry.name_end] }
+
+// What the kept entries and the remainder come to together.
+spec fn Shortlist.bytes(self) -> Int {
+  @entries.sum(entry => entry.tally.bytes) + @remainder.tally.bytes
+}
+
+spec fn Shortlist.files(self) -> Int {
+  @entries.sum(entry => entry.tally.files) + @remainder.tally.files
+}
+
+spec fn Shortlist.entry_count(self) -> Int { @entries.size + @remainder.entries }
+
+spec fn Shortlist.heavy_count(self) -> Int {
+  @entries.count(entry => entry.tally.bytes > @policy.threshold)
+}
+
+inline fn Remainder.add(edit self, tally: Tally) {
+  @entries += 1
+  @tally.add(tally)
+}
+
+pub fn Shortlist.add(edit self, name: [u8], tally: Tally, contents: Size?) {
+  claim @bytes() == (old self).bytes() + tally.bytes
+  claim @files() == (old self).files() + tally.files
+  claim @entry_count() == (old self).entry_count() + 1
+
+  // Nothing above the threshold is ever hidden.
+  claim @heavy_count() == (old self).heavy_count() + Int(tally.bytes > @policy.threshold)
+
+  if tally.bytes <= @heaviest_folded { return @remainder.add(tally) }
+
+  name_start = @names.size
+  @names.extend(name)
+  @entries.push(Entry { name_start, name_end: @names.size, tally, contents })
+  if @entries.size > 2 * @kept_by_last_trim + slack { @trim() }
+}
+
+// Leaves just the entries that get a line, heaviest first. Those that tie stay in order of arrival.
+pub fn Shortlist.trim(edit self) {
+  claim @bytes() == (old self).bytes()
+  claim @files() == (old self).files()
+  claim @entry_count() == (old self).entry_count()
+  claim @heavy_count() == (old self).heavy_count()
+
+  @fold_lightest()
+  @kept_by_last_trim = @entries.size
+
+  all_names = @names.take()
+  for edit entry in @entries {
+    name = all_names[entry.name_start..entry.name_end]
+    entry.name_start = @names.size
+    @names.extend(name)
+    entry.name_end = @names.size
+  }
+}
+
+fn Shortlist.fold_lightest(edit self) {
+  @entries.sort_by_int(entry => -entry.tally.bytes)
+  while @entries.size > @policy.top {
+    lightest = @entries[@entries.size - 1].tally
+    if lightest.bytes > @policy.threshold { break }
+    @entries.pop()
+    @remainder.add(lightest)
+    @heaviest_folded = lightest.bytes
+  }
+}

@@ -1,0 +1,36 @@
+import random
+
+fn check_against_one_sort(sizes: [Int], policy: Policy) {
+  var list = Shortlist.new(policy)
+  for number, bytes in sizes { list.add("{number}", Tally { bytes, files: 2 }, none) }
+
+  list.trim()
+
+  ranked = List.filled_by(sizes.size, number => number).sorted_by(number => -sizes[number])
+  shown = ranked.first_items(max(policy.top, sizes.count(bytes => bytes > policy.threshold)))
+  folded = ranked[shown.size..]
+  expect list.entries.map(entry => list.name_of(entry).utf8_lossy())
+    == shown.map(number => "{number}")
+  expect list.remainder.entries == folded.size
+  expect list.remainder.tally
+    == Tally { bytes: folded.sum(number => sizes[number]), files: 2 * folded.size }
+}
+
+test "the heaviest entries are kept" (sizes: List<u8>, threshold: u8, top: u8) {
+  check_against_one_sort(sizes.map(size => Int(size)), Policy { threshold, top })
+}
+
+test "folding along the way keeps the same entries as folding at the end" {
+  var rng = random.new(5)
+  shuffled = List.filled_by(1500, _ => rng.below(100))
+  sizes = each(shuffled, shuffled.sorted(), shuffled.sorted().reversed())
+  check_against_one_sort(sizes, Policy { threshold: each(0, 90, 100), top: each(0, 3, 400) })
+}
+
+test "a huge folder of small files keeps a short list" {
+  var list = Shortlist.new(Policy { threshold: 9999, top: 5 })
+  for bytes in 0..5000 {
+    list.add("name", Tally { bytes, files: 1 }, none)
+    expect list.entries.size < 300 and list.names.size == 4 * list.entries.size
+  }
+}
