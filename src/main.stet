@@ -1,9 +1,11 @@
 // foldersizes [LISTING]
 import cli
 import io
+import ./drawing
 import ./listing { BadLine, TotalTooLarge }
 import ./lists
 import ./loading { Limits }
+import ./report { Share }
 import ./walk
 
 table Listed | kind: walk.Kind {
@@ -14,16 +16,27 @@ table Listed | kind: walk.Kind {
 // Shows where the space went, from a listing that has a size, a tab and a path on each line.
 data Options {
   listing: cli.FileOrDash?,  // standard input if it's left out
-  list: Listed = :files,     // print every file or every folder in order
+  share: Share = 1,          // open the folders that hold more than this much of the total
+  top: Size = 5,             // show at least this many entries of an opened folder
+  list: Listed?,             // print every file or every folder in order, in place of the report
   null: Bool,                // lines end with a NUL, so paths may hold newlines
 }
 
-Options is cli.Cli { listing as "LISTING", list as "--list", null as "-z --null" }
+Options is cli.Cli {
+  listing as "LISTING",
+  share as "-s --share PERCENT",
+  top as "-n --top N",
+  list as "--list",
+  null as "-z --null"
+}
 
 fn run(options: Options) {
   line_end: u8 = if options.null { 0 } else { '\n' }
-  (files, _) = loading.load(io.reader_or_stdin(options.listing?.path()), line_end, Limits {})
-  lists.print(files, options.list.kind, line_end)
+  (files, summary) = loading.load(io.reader_or_stdin(options.listing?.path()), line_end, Limits {})
+  if options.list is some(listed) { return lists.print(files, listed.kind, line_end) }
+
+  heaviest = report.build(files, summary.total, options.share, options.top)
+  io.with_stdout(write => drawing.draw(heaviest, line => write(line)))
 }
 
 fn main() -> u8 {

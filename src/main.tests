@@ -1,5 +1,6 @@
 // These run the real main on a simulated machine.
 import server/scenarios { CommandResult, run_command, start_command }
+import ./samples { Sample, files_of, listing_of }
 
 const sample = """
   300\tsrv/shop.old/dump.sql
@@ -13,6 +14,78 @@ const sample = """
 
 fn with_tool(scene: fn()) {
   scenarios.run(main, autostart: false, files: [("in", sample)], scene)
+}
+
+test "the report opens the heavy folders, and folds the rest" with scenarios {
+  with_tool(() => {
+    expect run_command("in --share 45 --top 2") == CommandResult {
+      stdout: """
+              size   share   bytes  files  name
+           9.8 KiB  100.0%  10,000      7  total
+           9.8 KiB  100.0%  10,000      7  └─ srv/
+           9.5 KiB   96.9%   9,690      4     ├─ shop/
+           9.4 KiB   96.0%   9,600      2     │  ├─ media/
+           5.5 KiB   56.0%   5,600      1     │  │  ├─ tour.mp4
+           3.9 KiB   40.0%   4,000      1     │  │  └─ intro.mp4
+              70 B    0.7%      70      1     │  ├─ lib/
+              20 B    0.2%      20      1     │  └… 1 more
+             300 B    3.0%     300      1     ├─ shop.old/
+              10 B    0.1%      10      2     └… 2 more
+
+        """,
+    }
+  })
+}
+
+test "lone folders share a line, unless that would hide an empty file" with scenarios {
+  with_tool(() => {
+    expect run_command("-n 0", input: "5 /a/b/c/\n0 /a/x").stdout == """
+            size   share  bytes  files  name
+             5 B  100.0%      5      2  total
+             5 B  100.0%      5      2  └─ /a/
+             5 B  100.0%      5      1     ├─ b/c/
+             5 B  100.0%      5      1     │  └─ .
+             0 B    0.0%      0      1     └… 1 more
+
+      """
+  })
+}
+
+test "an empty listing has a total of nothing" with scenarios {
+  with_tool(
+    () => expect run_command("").stdout.ends_with("name\n       0 B       -      0      0  total\n")
+  )
+}
+
+data Row { depth: Int, bytes: Int, files: Int }
+
+fn parse_row(line: Str, name_column: Size) -> Row {
+  numbers = line[..name_column].words().map(word => word.replace(",", "").to_int())
+  [_, _, _, some(bytes), some(files)] = numbers else panic("a row has five words before its name")
+  branch_at = line[name_column..].char_list().find_where(char => char is '├' | '└')
+  Row { depth: branch_at.map(at => at / 3 + 1) else 0, bytes, files }
+}
+
+test "the printed lines under each folder add up to its own" (
+  samples: List<Sample>,
+  share: u8,
+  top: u8,
+) with scenarios {
+  files = files_of(samples)
+  with_tool(() => {
+    output = run_command("-s {share % 40} -n {top % 4}", input: listing_of(files)).stdout
+    name_column = output.find_bytes("name") else panic("there's a heading")
+    rows = output.lines()[1..].map(line => parse_row(line, name_column))
+    expect rows[0] == Row { depth: 0, bytes: files.sum(file => file.size), files: files.size }
+    for at, row in rows {
+      later = rows[at + 1..]
+      inside = later[..later.find_where(other => other.depth <= row.depth) else later.size]
+      children = inside.filter(other => other.depth == row.depth + 1)
+      if inside.is_empty() { continue }
+      expect children.sum(child => child.bytes) == row.bytes
+      expect children.sum(child => child.files) == row.files
+    }
+  })
 }
 
 test "files are listed with each folder's descendants together" with scenarios {
@@ -68,6 +141,10 @@ test "bad input gives an error and no output" with scenarios {
     expect run_command("", input: "1 a\n2 \n") == refusal(1, "line 2: the path is missing")
     expect run_command("", input: "9223372036854775807 a\n1 b")
       == refusal(1, "the sizes add up to 8 EiB or more")
+    for options in ["-s 100.1", "-s -1", "-s x", "-n -1", "--list all"] {
+      expect run_command("in {options}") is CommandResult { exit_code: 2, stdout: "", .. }
+    }
+
     expect run_command("x") == refusal(2, "\"x\": no such file or folder")
   })
 }

@@ -5,7 +5,7 @@ import ./tally { Amount, Tally }
 import ./tree { Tree }
 import ./walk { Item, Walk }
 
-type Percent = Decimal(4)
+pub type Percent = Decimal(4)
 pub type Share = Percent where 0 <= it <= 100
 
 // A Share's units are millionths of the whole.
