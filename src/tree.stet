@@ -4,6 +4,7 @@
 import cores
 import parallel
 import ./keys
+import ./pile { Pile }
 import ./records
 import ./sorting { Prefix, Run }
 import ./tally { Amount }
@@ -21,7 +22,14 @@ type Node {
   repeats: List<u32> = [],
 }
 
-type Bucket { slot: Slot, packed: List<u8> }
+type Bucket { slot: Slot, pile: Pile }
+
+// Returns whether this is the record that takes the bucket over the limit.
+inline fn Bucket.add(edit self, record: [u8], limit: Size) -> Bool {
+  size_before = @pile.size
+  @pile.extend(record)
+  size_before <= limit < @pile.size
+}
 
 pub type Tree {
   bucket_limit: Size,
@@ -61,13 +69,12 @@ fn Tree.insert(edit self, key: [u8], size: Amount) {
   loop {
     (slot, rest) = @descend(key)
     match @link(slot) {
-      :empty => @hang_bucket(u32(@buckets.size), slot, [])
+      :empty => @hang_bucket(u32(@buckets.size), slot, Pile.new())
       :node(child) => @fork(slot, child, rest)
       :bucket(id) => {
-        edit bucket = @buckets[id]
-        was_overfull = bucket.packed.size > @bucket_limit
-        records.put(edit bucket.packed, rest, size)
-        if bucket.packed.size > @bucket_limit and not was_overfull { @overfull.push(id) }
+        var record = List<u8>()
+        records.put(edit record, rest, size)
+        if @buckets[id].add(record, @bucket_limit) { @overfull.push(id) }
         return
       }
     }
@@ -82,9 +89,9 @@ fn Tree.hang_node(edit self, slot: Slot, take stem: List<u8>) -> u32 {
 }
 
 // The id is either the next new one, or that of a bucket which has been split.
-fn Tree.hang_bucket(edit self, id: u32, slot: Slot, take packed: List<u8>) {
-  if packed.size > @bucket_limit { @overfull.push(id) }
-  bucket = Bucket { slot, packed }
+fn Tree.hang_bucket(edit self, id: u32, slot: Slot, take contents: Pile) {
+  if contents.size > @bucket_limit { @overfull.push(id) }
+  bucket = Bucket { slot, pile: contents }
   if id == @buckets.size { @buckets.push(bucket) } else { @buckets[id] = bucket }
   @link(slot) = :bucket(id)
 }
@@ -99,17 +106,19 @@ fn Tree.fork(edit self, slot: Slot, lower: u32, key: [u8]) {
 }
 
 // A bucket's records, without the stem that they all share, in a part for each next byte.
-type Split { stem: List<u8>, parts: List<List<u8>> }
+type Split { stem: List<u8>, parts: List<Pile> }
 
 fn split(packed: [u8]) -> Split {
   first = records.read_at(packed, 0)
   var stem = packed[first.start..first.end]
   records.for_each(packed, record => stem = stem.common_prefix(packed[record.start..record.end]))
 
-  var parts = List.filled(256, List<u8>())
+  var parts = List.filled(256, Pile.new()), shortened = List<u8>()
   records.for_each(packed, record => {
     (byte, rest) = branch(packed[record.start + stem.size..record.end])
-    records.put(edit parts[byte], rest, record.size)
+    shortened.clear()
+    records.put(edit shortened, rest, record.size)
+    parts[byte].extend(shortened)
   })
 
   Split { stem, parts }
@@ -120,9 +129,9 @@ fn Tree.graft(edit self, id: u32, take pieces: Split) {
   Split { stem, parts } = take pieces
   node = @hang_node(@buckets[id].slot, stem)
   var next_id = id
-  for byte, packed in take parts {
-    if packed.is_empty() { continue }
-    @hang_bucket(next_id, Slot { node, byte: u8(byte) }, packed)
+  for byte, contents in take parts {
+    if contents.size == 0 { continue }
+    @hang_bucket(next_id, Slot { node, byte: u8(byte) }, contents)
     next_id = u32(@buckets.size)
   }
 }
@@ -144,7 +153,7 @@ fn Tree.settle(edit self) {
       }
     }
 
-    splits = parallel.map(bursting, id => split(@buckets[id].packed))
+    splits = parallel.map(bursting, id => split(@buckets[id].pile.gather()))
     for index, pieces in take splits { @graft(bursting[index], pieces) }
   }
 }
@@ -199,11 +208,13 @@ pub fn Tree.deliver(edit self, batches: [Batch]) {
 // Appends each record to its bucket, and notes the buckets that this takes over the limit.
 fn Lane.unload(self, edit buckets: [Bucket], first_id: Int, limit: Size, edit overfull: List<u32>) {
   var at: Size = 0
-  for id in @buckets {
+  for index, id in @buckets {
+    // Neighbors go to unrelated buckets, so each bucket and then its page is fetched ahead of time.
+    if @buckets.get(index + 16) is some(later) { buckets.prefetch(later - first_id) }
+    if @buckets.get(index + 8) is some(soon) { buckets[soon - first_id].pile.prefetch() }
+
     end = records.read_at(@packed, at).end
-    edit bucket = buckets[id - first_id]
-    if bucket.packed.size <= limit < bucket.packed.size + end - at { overfull.push(id) }
-    bucket.packed.extend(@packed[at..end])
+    if buckets[id - first_id].add(@packed[at..end], limit) { overfull.push(id) }
     at = end
   }
 }
@@ -249,7 +260,7 @@ fn Tree.leaves(self) -> List<Leaf> {
 }
 
 fn Tree.sorted_run(self, leaf: Leaf) -> Run {
-  sorting.sort(leaf.prefix, @buckets[leaf.bucket].packed)
+  sorting.sort(leaf.prefix, @buckets[leaf.bucket].pile.gather())
 }
 
 // Sorts the buckets on all cores, and passes them to `add` in order, one at a time.

@@ -29,7 +29,7 @@ fn check_holds(tree: Tree, files: [File]) {
 
   expect found == in_path_order(files)
   for bucket in tree.buckets {
-    expect bucket.packed.size <= tree.bucket_limit or bucket.slot.byte == keys.end
+    expect bucket.pile.size <= tree.bucket_limit or bucket.slot.byte == keys.end
   }
 }
 
@@ -48,12 +48,12 @@ test "a shared beginning takes one node, and is stored once" {
   home = "srv/customers/a-long-name/"
   tree = tree_of(List.filled_by(10, size => File { path: "{home}{size}x", size }), 100)
   expect tree.nodes.map(node => keys.decode(node.stem).utf8_lossy()) == ["", home[1..]]
-  expect tree.buckets.size == 10 and tree.buckets.all(bucket => bucket.packed.size == 7)
+  expect tree.buckets.size == 10 and tree.buckets.all(bucket => bucket.pile.size == 7)
 }
 
 test "copies of one path don't make one huge bucket" {
   files = List.filled_by(200, size => File { path: "a/b", size })
   tree = tree_of(files, 60)
   check_holds(tree, files)
-  expect tree.buckets.all(bucket => bucket.packed.size <= 60 + 3 * 6)  // the limit and one round
+  expect tree.buckets.all(bucket => bucket.pile.size <= 60 + 3 * 6)  // the limit and one round
 }
