@@ -1,11 +1,16 @@
 // Reads a listing into a tree, in rounds of blocks that are parsed side by side.
+import cores
 import io
-import parallel
 import ./listing { BadLine, Summary }
+import ./tally { Amount }
 import ./tree { Batch, Tree }
 
 // These change the speed but never the answer. Tests make them tiny.
-pub data Limits { block_bytes: Size = 256 << 10, bucket_bytes: Size = 512 << 10 }
+pub data Limits {
+  memory_bytes: Amount,
+  block_bytes: Size = 256 << 10,
+  bucket_bytes: Size = 512 << 10,
+}
 
 const blocks_per_round = 32
 
@@ -35,15 +40,20 @@ fn parse(block: [u8], line_end: u8, files: Tree) -> Parsed {
   :routed(batch, summary)
 }
 
-pub fn load(take input: io.Reader, line_end: u8, limits: Limits) -> (Tree, Summary) {
-  var files = Tree.new(limits.bucket_bytes), whole = Summary {}
+pub fn load(
+  take input: io.Reader,
+  line_end: u8,
+  limits: Limits,
+  spill_folder: Path,
+) -> (Tree, Summary) {
+  var files = Tree.new(limits.bucket_bytes, limits.memory_bytes, spill_folder), whole = Summary {}
   loop {
     var blocks = List<List<u8>>(), batches = List<Batch>()
     while blocks.size < blocks_per_round {
       blocks.push(read_block(edit input, line_end, limits.block_bytes) else break)
     }
 
-    results = parallel.map(blocks, block => parse(block, line_end, files))
+    results = cores.map(blocks, block => parse(block, line_end, files))
     for parsed in take results {
       match take parsed {
         :bad(line) => fail BadLine { ..line, number: whole.lines + line.number }

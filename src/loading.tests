@@ -7,7 +7,7 @@ with Fs, Disk, FileInfo, FileControl = FakeDisk.new()
 
 fn load_text(text: Str, limits: Limits) -> (Tree, Summary) {
   io.save("listing", text)
-  load(io.reader("listing"), '\n', limits)
+  load(io.reader("listing"), '\n', limits, ".")
 }
 
 data Seen { files: List<File> = [], key: List<u8> = [] }
@@ -23,18 +23,31 @@ fn check_load(files: [File], limits: Limits) {
   expect summary.total == Tally { bytes: files.sum(file => file.size), files: files.size }
 }
 
-test "the limits never change the answer" (samples: List<Sample>, block: u8, bucket: u8) {
-  check_load(files_of(samples), Limits { block_bytes: Int(block) + 1, bucket_bytes: bucket })
+test "the limits never change the answer" (
+  samples: List<Sample>,
+  block: u8,
+  bucket: u8,
+  memory: u8,
+) {
+  check_load(files_of(samples), Limits {
+    memory_bytes: memory,
+    block_bytes: Int(block) + 1,
+    bucket_bytes: bucket,
+  })
 }
 
 test "a listing of many rounds" {
-  check_load(many_files(3, 500), Limits { block_bytes: each(1, 50), bucket_bytes: 200 })
+  check_load(many_files(3, 500), Limits {
+    memory_bytes: each(1000, 1 << 20),
+    block_bytes: each(1, 50),
+    bucket_bytes: 200,
+  })
 }
 
 test "the first bad line is numbered from the start of the listing" {
   text = "1 a\n\n".repeat(100) + "oops\n1 b\noops\n"
-  expect load_text(text, Limits { block_bytes: each(1, 4, 7, 1000) }) fails BadLine {
-    number: 201,
-    ..,
-  }
+  expect load_text(text, Limits {
+    memory_bytes: 1 << 20,
+    block_bytes: each(1, 4, 7, 1000),
+  }) fails BadLine { number: 201, .. }
 }

@@ -1,11 +1,13 @@
 // foldersizes [LISTING]
 import cli
 import io
+import settings
 import ./drawing
 import ./listing { BadLine, TotalTooLarge }
 import ./lists
 import ./loading { Limits }
 import ./report { Share }
+import ./tally { Amount }
 import ./walk
 
 table Listed | kind: walk.Kind {
@@ -13,12 +15,17 @@ table Listed | kind: walk.Kind {
   folders    | :folder
 }
 
+fn parse_memory(text: Str) -> Amount? { try settings.SizeBase.binary.parse_size(text) }
+
+type Memory = Text where parse_memory(it) is not none, "must be a size, such as 512M"
+
 // Shows where the space went, from a listing that has a size, a tab and a path on each line.
 data Options {
   listing: cli.FileOrDash?,  // standard input if it's left out
   share: Share = 1,          // open the folders that hold more than this much of the total
   top: Size = 5,             // show at least this many entries of an opened folder
   list: Listed?,             // print every file or every folder in order, in place of the report
+  memory: Memory = "2G",     // keep this much of the paths in memory, and the rest in $TMPDIR
   null: Bool,                // lines end with a NUL, so paths may hold newlines
 }
 
@@ -27,12 +34,15 @@ Options is cli.Cli {
   share as "-s --share PERCENT",
   top as "-n --top N",
   list as "--list",
+  memory as "-m --memory SIZE",
   null as "-z --null"
 }
 
 fn run(options: Options) {
   line_end: u8 = if options.null { 0 } else { '\n' }
-  (files, summary) = loading.load(io.reader_or_stdin(options.listing?.path()), line_end, Limits {})
+  memory_bytes = parse_memory(options.memory) else panic("a Memory is a valid size")
+  input = io.reader_or_stdin(options.listing?.path())
+  (files, summary) = loading.load(input, line_end, Limits { memory_bytes }, io.temp_folder())
   if options.list is some(listed) { return lists.print(files, listed.kind, line_end) }
 
   heaviest = report.build(files, summary.total, options.share, options.top)

@@ -141,7 +141,7 @@ test "bad input gives an error and no output" with scenarios {
     expect run_command("", input: "1 a\n2 \n") == refusal(1, "line 2: the path is missing")
     expect run_command("", input: "9223372036854775807 a\n1 b")
       == refusal(1, "the sizes add up to 8 EiB or more")
-    for options in ["-s 100.1", "-s -1", "-s x", "-n -1", "--list all"] {
+    for options in ["-s 100.1", "-s -1", "-s x", "-n -1", "--list all", "-m lots"] {
       expect run_command("in {options}") is CommandResult { exit_code: 2, stdout: "", .. }
     }
 
@@ -154,5 +154,26 @@ test "a reader that goes away ends the tool with 141" with scenarios {
     process = start_command("in")
     process.close_output()
     expect process.wait_for_exit(1m) == 141
+  })
+}
+
+test "with no memory to spare, the report is the same" with scenarios {
+  with_tool(() => {
+    expect run_command("in -m 0") == run_command("in")
+    expect run_command("TMPDIR=gone in -m 0") == refusal(2, "\"gone\": no such file or folder")
+  })
+}
+
+test "whatever fails, the report is right or the run says that it failed" with scenarios {
+  with_tool(() => {
+    expected = run_command("in")
+    outcome = simulate(() => run_command("in -m 0"))
+    if outcome.exit_code == 137
+        or (outcome.exit_code == 2 and outcome.stderr.contains("standard output")) {
+      // A kill or a failed print can come after some of the report has gone out.
+      expect expected.stdout.starts_with(outcome.stdout)
+    } else {
+      expect outcome == expected or (outcome.exit_code == 2 and outcome.stdout == "")
+    }
   })
 }

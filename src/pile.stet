@@ -50,10 +50,11 @@ pub inline fn Pile.prefetch(self) {
   @page.prefetch(@page.size + 64)
 }
 
-// All the records, in one piece.
-pub fn Pile.gather(self) -> List<u8> {
+// The earlier records and then the pile's, in one piece.
+pub fn Pile.gather_after(self, earlier: [u8]) -> List<u8> {
   var packed = List<u8>()
-  packed.reserve_exact(@size)
+  packed.reserve_exact(earlier.size + @size)
+  packed.extend(earlier)
   for page in @full_pages { packed.extend(page) }
   packed.extend(@page)
   packed

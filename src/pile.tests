@@ -6,7 +6,7 @@ fn check_pile(sizes: [Int]) {
     expected.extend(piece)
   }
 
-  expect pile.size == expected.size and pile.gather() == expected
+  expect pile.size == expected.size and pile.gather_after("old") == concat(["old", expected])
 }
 
 test "a pile gives back what was put on it" (sizes: List<u8>) {

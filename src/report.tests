@@ -58,7 +58,7 @@ type WholePercent = Int where 0 <= it <= 100
 type Top = Int where 0 <= it <= 4
 
 fn check_report(files: [File], percent: WholePercent, top: Top) {
-  var loaded = Tree.new(100), batch = Batch.new()
+  var loaded = Tree.new(100, 1 << 30, "."), batch = Batch.new()
   for file in files { loaded.route(edit batch, keys.encode(file.path), file.size) }
   loaded.deliver([batch])
 

@@ -7,6 +7,7 @@ import ./keys
 import ./pile { Pile }
 import ./records
 import ./sorting { Prefix, Run }
+import ./spill { Chain, Spill }
 import ./tally { Amount }
 
 type Link = empty | node(u32) | bucket(u32)
@@ -22,17 +23,23 @@ type Node {
   repeats: List<u32> = [],
 }
 
-type Bucket { slot: Slot, pile: Pile }
+// A bucket's older records may be on disk, and the rest are in its pile.
+type Bucket { slot: Slot, spilled: Chain = Chain.new(), pile: Pile }
+
+inline fn Bucket.size(self) -> Int { @spilled.size + @pile.size }
 
 // Returns whether this is the record that takes the bucket over the limit.
 inline fn Bucket.add(edit self, record: [u8], limit: Size) -> Bool {
-  size_before = @pile.size
+  size_before = @size()
   @pile.extend(record)
-  size_before <= limit < @pile.size
+  size_before <= limit < @size()
 }
 
 pub type Tree {
   bucket_limit: Size,
+  memory_limit: Amount,
+  resident: Size = 0,  // the size of all the piles
+  spill: Spill,
   nodes: List<Node>,
   buckets: List<Bucket> = [],
   overfull: List<u32> = [],  // each bucket that's over the limit, once
@@ -41,9 +48,15 @@ pub type Tree {
 // The root's stem is empty, so every key gets past it.
 const root: u32 = 0
 
-pub fn Tree.new(bucket_limit: Size) -> Tree { Tree { bucket_limit, nodes: [Node { stem: [] }] } }
+pub fn Tree.new(bucket_limit: Size, memory_limit: Amount, take spill_folder: Path) -> Tree {
+  Tree { bucket_limit, memory_limit, spill: Spill.new(spill_folder), nodes: [Node { stem: [] }] }
+}
 
 inline fn Tree.link(self, slot: Slot) -> edit Link { @nodes[slot.node].links[slot.byte] }
+
+fn Tree.records_in(self, id: u32) -> List<u8> {
+  @buckets[id].pile.gather_after(@spill.read(@buckets[id].spilled))
+}
 
 // Returns the byte that picks a link, and what's left of the key after it.
 inline fn branch(key: [u8]) -> (u8, [u8]) {
@@ -75,6 +88,7 @@ fn Tree.insert(edit self, key: [u8], size: Amount) {
         var record = List<u8>()
         records.put(edit record, rest, size)
         if @buckets[id].add(record, @bucket_limit) { @overfull.push(id) }
+        @resident += record.size
         return
       }
     }
@@ -91,6 +105,7 @@ fn Tree.hang_node(edit self, slot: Slot, take stem: List<u8>) -> u32 {
 // The id is either the next new one, or that of a bucket which has been split.
 fn Tree.hang_bucket(edit self, id: u32, slot: Slot, take contents: Pile) {
   if contents.size > @bucket_limit { @overfull.push(id) }
+  @resident += contents.size
   bucket = Bucket { slot, pile: contents }
   if id == @buckets.size { @buckets.push(bucket) } else { @buckets[id] = bucket }
   @link(slot) = :bucket(id)
@@ -128,6 +143,7 @@ fn split(packed: [u8]) -> Split {
 fn Tree.graft(edit self, id: u32, take pieces: Split) {
   Split { stem, parts } = take pieces
   node = @hang_node(@buckets[id].slot, stem)
+  @resident -= @buckets[id].pile.size
   var next_id = id
   for byte, contents in take parts {
     if contents.size == 0 { continue }
@@ -139,7 +155,7 @@ fn Tree.graft(edit self, id: u32, take pieces: Split) {
 // A bucket is in memory twice while it's split, so only this many are split at a time.
 const splits_at_once = 16
 
-// Splits buckets until none is over the limit.
+// Splits buckets until none is over the limit, and spills what doesn't fit in memory.
 fn Tree.settle(edit self) {
   while not @overfull.is_empty() {
     var bursting = List<u32>()
@@ -153,9 +169,28 @@ fn Tree.settle(edit self) {
       }
     }
 
-    splits = parallel.map(bursting, id => split(@buckets[id].pile.gather()))
+    splits = cores.map(bursting, id => split(@records_in(id)))
     for index, pieces in take splits { @graft(bursting[index], pieces) }
+    @spill_if_needed()
   }
+
+  @spill_if_needed()
+}
+
+// Moves the largest piles to disk. It frees a quarter of the limit, so that it's seldom needed.
+fn Tree.spill_if_needed(edit self) {
+  if @resident <= @memory_limit { return }
+
+  var largest_first = List.filled_by(@buckets.size, id => id)
+  largest_first.sort_by_int(id => -@buckets[id].pile.size)
+  for id in largest_first {
+    if @resident <= @memory_limit - @memory_limit / 4 { break }
+    contents = replace(edit @buckets[id].pile, Pile.new())
+    @buckets[id].spilled = @spill.append(@buckets[id].spilled, contents.gather_after([]))
+    @resident -= contents.size
+  }
+
+  @spill.flush()
 }
 
 // Files go into the tree in two stages, so that all cores can work without locks. First each core
@@ -196,6 +231,7 @@ pub fn Tree.deliver(edit self, batches: [Batch]) {
 
   @overfull.append(overfull.flatten())
   for batch in batches {
+    @resident += batch.lanes.sum(lane => lane.packed.size)
     records.for_each(
       batch.strays,
       stray => @insert(batch.strays[stray.start..stray.end], stray.size),
@@ -259,9 +295,7 @@ fn Tree.leaves(self) -> List<Leaf> {
   leaves
 }
 
-fn Tree.sorted_run(self, leaf: Leaf) -> Run {
-  sorting.sort(leaf.prefix, @buckets[leaf.bucket].pile.gather())
-}
+fn Tree.sorted_run(self, leaf: Leaf) -> Run { sorting.sort(leaf.prefix, @records_in(leaf.bucket)) }
 
 // Sorts the buckets on all cores, and passes them to `add` in order, one at a time.
 pub fn Tree.fold_sorted<S: Owned, E: Copy>(

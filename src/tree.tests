@@ -1,8 +1,16 @@
+import system { FakeDisk }
 import ./samples { File, Sample, files_of, in_path_order, many_files }
 
+with Fs, Disk, FileInfo, FileControl = FakeDisk.new()
+
 // Delivers the files in rounds of three batches.
-fn tree_of(files: [File], bucket_limit: Size, batch_size: Size = 1) -> Tree {
-  var tree = Tree.new(bucket_limit)
+fn tree_of(
+  files: [File],
+  bucket_limit: Size,
+  batch_size: Size = 1,
+  memory: Amount = 1 << 30,
+) -> Tree {
+  var tree = Tree.new(bucket_limit, memory, ".")
   for round in files.chunks(3 * batch_size) {
     batches = round.chunks(batch_size).map(chunk => {
       var batch = Batch.new()
@@ -11,6 +19,7 @@ fn tree_of(files: [File], bucket_limit: Size, batch_size: Size = 1) -> Tree {
     })
 
     tree.deliver(batches)
+    expect tree.resident == tree.buckets.sum(bucket => bucket.pile.size) and tree.resident <= memory
   }
 
   tree
@@ -29,7 +38,7 @@ fn check_holds(tree: Tree, files: [File]) {
 
   expect found == in_path_order(files)
   for bucket in tree.buckets {
-    expect bucket.pile.size <= tree.bucket_limit or bucket.slot.byte == keys.end
+    expect bucket.size() <= tree.bucket_limit or bucket.slot.byte == keys.end
   }
 }
 
@@ -41,7 +50,7 @@ test "every file comes out once, in order" (samples: List<Sample>, bucket_limit:
 test "a long listing, shuffled, sorted or backward" {
   shuffled = many_files(2, 600)
   files = each(shuffled, in_path_order(shuffled), in_path_order(shuffled).reversed())
-  check_holds(tree_of(files, each(20, 400), each(1, 30)), files)
+  check_holds(tree_of(files, each(20, 400), each(1, 30), each(2000, 1 << 30)), files)
 }
 
 test "a shared beginning takes one node, and is stored once" {
@@ -56,4 +65,11 @@ test "copies of one path don't make one huge bucket" {
   tree = tree_of(files, 60)
   check_holds(tree, files)
   expect tree.buckets.all(bucket => bucket.pile.size <= 60 + 3 * 6)  // the limit and one round
+}
+
+test "the largest bucket is spilled first" {
+  files = [File { path: "a", size: 1 }, File { path: "b".repeat(99), size: 2 }]
+  tree = tree_of(files, 1000, memory: 100)
+  expect tree.buckets.map(bucket => bucket.spilled.size > 0) == [false, true]
+  check_holds(tree, files)
 }
