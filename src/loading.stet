@@ -17,9 +17,16 @@ const blocks_per_round = 32
 // Returns about `size` bytes of whole lines, or one line if that's longer.
 fn read_block(edit input: io.Reader, line_end: u8, size: Size) -> List<u8>? {
   if input.fill(size) == 0 { return none }
-  last =
-    input.buffered().first_items(size).find_last(line_end) else return input.read_until(line_end)
-  block = copy input.buffered()[..last + 1]
+  ahead = input.buffered().first_items(size)
+  block = if ahead.find_last(line_end) is some(last) {
+    copy ahead[..last + 1]
+  } else if ahead.has(0) {
+    // This line will be refused. If --null was forgotten, the rest of it is the whole listing.
+    copy ahead
+  } else {
+    return input.read_until(line_end)
+  }
+
   input.skip(block.size)
   block
 }

@@ -51,3 +51,11 @@ test "the first bad line is numbered from the start of the listing" {
     block_bytes: each(1, 4, 7, 1000),
   }) fails BadLine { number: 201, .. }
 }
+
+test "a listing of NULs is refused as one line, wherever its block ends" {
+  limits = Limits { memory_bytes: 1 << 20, block_bytes: each(1..12) }
+  expect load_text("1 a\n" + "22 b\u{0}".repeat(200), limits) fails BadLine {
+    number: 2,
+    problem: :nul_in_path,
+  }
+}
