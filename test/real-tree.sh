@@ -1,0 +1,23 @@
+#!/bin/sh
+# Lists real folders that have awkward names, and checks what the built program makes of them.
+set -e
+
+mkdir -p site/a/deep site/a-b site/a.b 'site/a b'
+printf 1 > site/a/one
+printf 22 > site/a-b/two
+printf 4444 > site/a.b/four
+printf 88888888 > "site/a/deep/$(printf 'line\nbreak\377')"
+: > 'site/a b/empty'
+find ./site -type f -printf '%s\t%p\0' > listing
+
+printf '%s\t%s\0' 8 site/a/deep/ 9 site/a/ 0 'site/a b/' 2 site/a-b/ 4 site/a.b/ 15 site/ > expected
+"$PROGRAM" --null --list folders listing > folders
+cmp expected folders
+
+cat listing | "$PROGRAM" --null > report
+grep -qF 'line\x0abreak\xff' report
+
+# Folders can nest far deeper than calls can.
+awk 'BEGIN { for (n = 1; n <= 2; n++) { printf "%d ", n; for (i = 0; i < 300000; i++) printf "a/"; print n } }' > deep
+"$PROGRAM" deep > report
+test "$(wc -l < report)" -eq 5
