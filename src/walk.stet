@@ -16,6 +16,9 @@ pub type Walk { key: List<u8>, stack: List<Frame> }
 
 pub fn Walk.new() -> Walk { Walk { key: [], stack: [Frame { key_size: 0 }] } }
 
+// A finished folder's bytes move to its parent, so each byte so far is in exactly one frame.
+spec fn Walk.bytes(self) -> Int { @stack.sum(frame => frame.tally.bytes) }
+
 // Takes the next file in order. Its key has exactly `shared` bytes in common with the last one's.
 pub inline fn Walk.step<E>(
   edit self,
@@ -24,12 +27,21 @@ pub inline fn Walk.step<E>(
   size: Amount,
   visit: fn(Item) fails E,
 ) {
-  @leave_folders(shared, visit)
+  claim if succeeds { @bytes() == (old self).bytes() + size }
+
+  while @stack[@stack.size - 1].key_size > shared {
+    invariant @bytes() == (old self).bytes()
+
+    @leave_folder(visit)
+  }
+
   @key.truncate(shared)
   @key.extend(tail)
 
   var entered = 0
   while tail[entered..].find(keys.separator) is some(name_size) {
+    invariant @bytes() == (old self).bytes()
+
     entered += name_size + 1
     @stack.push(Frame { key_size: shared + entered })
   }
@@ -39,16 +51,23 @@ pub inline fn Walk.step<E>(
 
 // Visits the folders around the last file, and returns the total of everything.
 pub fn Walk.finish<E>(edit self, visit: fn(Item) fails E) -> Tally {
-  @leave_folders(0, visit)
+  claim if succeeds { result.bytes == (old self).bytes() }
+
+  while @stack.size > 1 {
+    invariant @bytes() == (old self).bytes()
+
+    @leave_folder(visit)
+  }
+
   @stack[0].tally
 }
 
-// Finishes each folder whose key is longer than `shared`.
-inline fn Walk.leave_folders<E>(edit self, shared: Size, visit: fn(Item) fails E) {
-  while @stack.size > 1 and @stack[@stack.size - 1].key_size > shared {
-    folder = @stack.remove(@stack.size - 1)
-    @count(:folder, folder.key_size, folder.tally, visit)
-  }
+// Finishes the innermost folder.
+inline fn Walk.leave_folder<E>(edit self, visit: fn(Item) fails E) {
+  claim if succeeds { @bytes() == (old self).bytes() }
+
+  folder = @stack.remove(@stack.size - 1)
+  @count(:folder, folder.key_size, folder.tally, visit)
 }
 
 // Adds an item to the folder that it's in, and visits it.
