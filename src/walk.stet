@@ -29,11 +29,7 @@ pub inline fn Walk.step<E>(
 ) {
   claim if succeeds { @bytes() == (old self).bytes() + size }
 
-  while @stack[@stack.size - 1].key_size > shared {
-    invariant @bytes() == (old self).bytes()
-
-    @leave_folder(visit)
-  }
+  while @stack[@stack.size - 1].key_size > shared { @leave_folder(visit) }
 
   @key.truncate(shared)
   @key.extend(tail)
