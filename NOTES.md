@@ -12,3 +12,17 @@
 4. Small entries folded into a remainder line still count exactly.
 5. A folder is opened only if it's above the chosen share, and nothing above that share is hidden.
 6. A listing that can't be read in full gives an error, and never a report that looks complete.
+
+## Other rules
+- The first bad line stops the run, and its number is reported. Empty lines are skipped, and the last line needs no ending.
+- A listing whose sizes add up to 8 EiB or more is refused.
+- A path is any bytes but NUL, of any length and depth. A CR before the newline is part of the file's name.
+- `a//b`, `a/./b` and `./a/b` are all `a/b`. `..` is an ordinary name, since links could make it lead anywhere. `/a` and `a` are different folders.
+- A path that ends with a slash counts as a file inside that folder, and the report calls it `.`. A file and a folder may have the same name.
+- Entries of equal size are shown in byte order of name, and copies of one path keep the listing's order.
+- The top level is always opened. A folder at exactly the share isn't.
+- An opened folder that holds nothing but one subfolder shares its line, as in `srv/www/`.
+- The report writes control characters, backslashes and bytes that aren't UTF-8 as `\xNN`. `--list` writes names as they are, and ends its lines as the listing does.
+- `--list` prints as it goes, so if the temporary file can't be read back, it stops partway with exit code 2.
+- `--memory` limits the stored paths only. The tree and the buffers take 60 to 170 MB more at 30 million paths, or about 430 MB if they're all one path. The report is held in memory too, so for every folder use `--list folders` and not `--share 0`.
+- Space in the temporary file isn't reused, so with little memory it can grow larger than the listing. It's gone when the run ends.
