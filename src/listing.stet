@@ -1,5 +1,8 @@
 // Parses the listing, which has a size, a tab or a space, and a path on each line. It's parsed in
 // blocks of whole lines, so that each core can take one.
+import hint
+import masks
+import ./block { Block }
 import ./keys
 import ./tally { Amount, Tally }
 
@@ -23,51 +26,128 @@ pub inline fn Summary.add(edit self, other: Summary) {
   @total.add(other.total)
 }
 
-const digits = ascii_set("0123456789")
+// Positions in a block's text. The tidied path is `start..end`, and its folder is `start..name`.
+pub data File { line: Size = 0, start: Size = 0, name: Size = 0, end: Size = 0, size: Amount = 0 }
 
-// Returns the size, and where the path starts.
-inline fn parse_line(line: [u8]) -> (Amount, Int) {
-  size_end = line.skip(0, digits)
-  if size_end == 0 or line.get(size_end) is not some('\t' | ' ') { fail Problem.no_size }
-  size = line[..size_end].parse_digits(10) else fail Problem.huge_size
-  if size_end + 1 == line.size { fail Problem.no_path }
-  (size, size_end + 1)
+// Its lists only grow, and are reused from block to block.
+pub type Parser { ends: List<Size> = [], found: List<File> = [], file_count: Size = 0 }
+
+pub fn Parser.new() -> Parser { Parser {} }
+
+// The files of the last block that was parsed.
+pub fn Parser.files(self) -> [File] { @found[..@file_count] }
+
+// Tidies the paths in place. A BadLine's number counts from the block's start.
+pub fn Parser.parse(edit self, edit block: Block, line_end: u8) -> Summary {
+  block.text[block.end..block.end + scan_width].fill(' ')
+  (lines, is_plain) = scan(block, line_end, edit @ends)
+  @found.grow_to(lines, File {})
+  total = parse_lines(edit block.text, block.start, @ends[..lines], is_plain, edit @found)
+  @file_count = total.files
+  Summary { lines, total }
 }
 
-// Passes on the key and the size of each file. A BadLine's number counts from the block's start.
-pub fn each_file(block: [u8], line_end: u8, visit: fn([u8], Amount)) -> Summary {
-  // Vector code is far quicker over the whole block than over each short line.
-  encoded = keys.encode(block)
-  may_have_nul = line_end != 0 and block.has(0)
-  may_be_untidy = keys.has_redundant_folder(block)
+// A row of 64 bytes, and the two after it.
+const scan_width = 66
 
-  var summary = Summary {}, next_line = 0
-  while next_line < block.size {
-    start = next_line
-    end = start + block[start..].find_or_end(line_end)
-    next_line = end + 1
-    summary.lines += 1
-    if start == end { continue }
+// Finds where the lines end. Returns their count, and whether the block is plain, which means that
+// no line has a NUL, "//" or "/./".
+simd fn scan(block: Block, line_end: u8, edit ends: List<Size>) -> (Size, Bool) {
+  text = block.text[..]
+  var lines: Size = 0, oddities: u64 = 0
+  for at in block.start..block.end by 64 {
+    row = text[at..at + scan_width]
+    var endings = masks.bitmask_x64(k => row[k] == line_end)
+    dot_folders = masks.bitmask_x64(k => (row[k + 1] == '.') & (row[k + 2] == '/'))
+    redundant = dot_folders | masks.bitmask_x64(k => row[k + 1] == '/')
+    oddities |= masks.bitmask_x64(k => row[k] == '/') & redundant
+    oddities |= masks.bitmask_x64(k => row[k] == 0) & ~endings
 
-    (size, path_offset) = parse_line(block[start..end]) catch problem {
-      fail BadLine { number: summary.lines, problem }
+    // Most rows have one ending or none, so the first is stored without asking which.
+    if lines + 64 > ends.size { ends.grow_by(1024, 0) }
+    count = endings.count_ones()
+    ends[lines] = at + endings.trailing_zeros()
+    for later in 1..count {
+      endings = masks.clear_first_set_bit(endings)
+      ends[lines + later] = at + endings.trailing_zeros()
     }
 
-    path = block[start + path_offset..end]
-    if may_have_nul and path.has(0) {
-      fail BadLine { number: summary.lines, problem: :nul_in_path }
-    }
-
-    summary.add(Summary { total: Tally { bytes: size, files: 1 } })
-
-    if may_be_untidy and keys.has_redundant_folder(path) {
-      visit(keys.encode(keys.tidy(path)), size)
-    } else {
-      // `find .` starts every path with ./, so that has to be quick too.
-      tidied = path.strip_prefix("./") else path
-      visit(encoded[end - tidied.size..end], size)
-    }
+    lines += count
   }
 
-  summary
+  (lines, oddities == 0)
+}
+
+simd fn parse_lines(
+  edit text: [u8],
+  first_line: Size,
+  ends: [Size],
+  is_plain: Bool,
+  edit files: [File],
+) -> Tally {
+  var total = Tally {}, next_line = first_line
+  for index, end in ends {
+    line = replace(edit next_line, end + 1)
+    var (size, start) = parse_short_size(text, line)
+    if start >= end or not is_plain {
+      hint.cold_path()
+      if line == end { continue }
+      (size, start) = parse_any_line(edit text, line, end) catch problem {
+        fail BadLine { number: index + 1, problem }
+      }
+    }
+
+    // `find .` starts every path with ./, so that has to be quick too.
+    if text[start] == '.' and text[start + 1] == '/' { start += 2 }
+    if size > Int.max_value() - total.bytes { fail TotalTooLarge {} }
+    files[total.files] = File { line, start, name: find_name(text, start, end), end, size }
+    total.add(Tally { bytes: size, files: 1 })
+  }
+
+  total
+}
+
+const every_byte: u64 = 0x0101_0101_0101_0101
+
+// Reads a size of 1 to 8 digits and the blank after it, all in one word. Returns the size and where
+// the path starts, which is the end of the text if the line starts in any other way.
+inline fn parse_short_size(text: [u8], line: Size) -> (Amount, Size) {
+  head = text[line..line + 9]
+  digits = head.load_le64(0) ^ (every_byte * 0x30)
+  count = (((digits +% every_byte * 0x76) | digits) & (every_byte * 0x80)).trailing_zeros() / 8
+  if count == 0 or head[count] is not '\t' | ' ' { return (0, text.size) }
+
+  // Each product joins neighbors, and what wraps out of the word isn't wanted.
+  pairs = (((digits <<% (64 - 8 * count)) *% ((10 << 8) + 1)) >> 8) & 0x00ff_00ff_00ff_00ff
+  fours = ((pairs *% ((100 << 16) + 1)) >> 16) & 0x0000_ffff_0000_ffff
+  (Int((fours *% ((10_000 << 32) + 1)) >> 32), line + count + 1)
+}
+
+const digit_set = ascii_set("0123456789")
+
+// Returns the size, and where the path starts. Tidying the path moves its start and not its end.
+fn parse_any_line(edit text: [u8], line: Size, end: Size) -> (Amount, Size) {
+  hint.no_inline()
+  size_end = text[..end].skip(line, digit_set)
+  if size_end == line or text[size_end] is not '\t' | ' ' { fail Problem.no_size }
+  size = text[line..size_end].parse_digits(10) else fail Problem.huge_size
+  path = text[size_end + 1..end]
+  if path.is_empty() { fail Problem.no_path }
+  if path.has(0) { fail Problem.nul_in_path }
+  if not keys.has_redundant_folder(path) { return (size, size_end + 1) }
+
+  tidied = keys.tidy(path)
+  text[end - tidied.size..end].copy_from(tidied)
+  (size, end - tidied.size)
+}
+
+// Where the last name in `text[start..end]` starts.
+inline fn find_name(text: [u8], start: Size, end: Size) -> Size {
+  var row_end = end
+  loop {
+    row = text[row_end - 64..row_end]
+    slashes = masks.bitmask_x64(k => row[k] == '/')
+    row_end -= slashes.leading_zeros()
+    if slashes != 0 or row_end <= start { return max(row_end, start) }
+  }
 }

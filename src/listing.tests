@@ -1,11 +1,92 @@
-fn files_in(block: [u8], line_end: u8 = '\n') -> Text {
-  var found = List<Text>()
-  _ = each_file(
-    block,
-    line_end,
-    (key, size) => found.push("{keys.decode(key).utf8_lossy()}={size}"),
-  )
-  found.join(",")
+import sim
+
+data Parsed { files: List<(List<u8>, Amount)> = [], summary: Summary = Summary {} }
+
+fn parse_text(lines: [u8], line_end: u8) -> Parsed {
+  var block = Block.of(lines, line_end), parser = Parser.new()
+  summary = parser.parse(edit block, line_end)
+  files = parser.files().map(file => {
+    path = block.text[file.start..file.end]
+    expect file.name - file.start == (path.find_last('/') else -1) + 1
+    (copy path, file.size)
+  })
+
+  Parsed { files, summary }
+}
+
+// The plain version, a line at a time.
+fn plain_parse(lines: [u8], line_end: u8) -> Parsed {
+  var parsed = Parsed {}
+  for index, ended in lines.split_inclusive(line_end) {
+    number = index + 1
+    parsed.summary.lines = number
+    line = ended.strip_suffix([line_end]) else ended
+    if line.is_empty() { continue }
+
+    size_end = line.find_where(byte => not byte.is_digit()) else line.size
+    if size_end == 0 or line.get(size_end) is not some('\t' | ' ') {
+      fail BadLine { number, problem: :no_size }
+    }
+
+    size = line[..size_end].parse_digits(10) else fail BadLine { number, problem: :huge_size }
+    path = line[size_end + 1..]
+    if path.is_empty() { fail BadLine { number, problem: :no_path } }
+    if path.has(0) { fail BadLine { number, problem: :nul_in_path } }
+    parsed.summary.add(Summary { total: Tally { bytes: size, files: 1 } })
+    parsed.files.push((keys.tidy(path), size))
+  }
+
+  parsed
+}
+
+type Outcome = parsed(Parsed) | bad(BadLine) | too_large
+
+fn outcome_of(parse: fn() -> Parsed fails BadLine | TotalTooLarge) -> Outcome {
+  :parsed(parse() catch e {
+    return match e {
+      BadLine(line) => :bad(line)
+      TotalTooLarge(_) => :too_large
+    }
+  })
+}
+
+fn check_against_plain(lines: [u8], line_end: u8) {
+  expect outcome_of(() => parse_text(lines, line_end))
+    == outcome_of(() => plain_parse(lines, line_end))
+}
+
+test "generated listings parse as they do a line at a time" (count: u8, null: Bool, damage: u8?) {
+  line_end: u8 = if null { 0 } else { '\n' }
+  pieces = ["a/", ".b", "c.", " ", "é", "x".repeat(40)[..], "./", "/"][..sim.one_of([6, 8])]
+  var lines = List<u8>()
+  for _ in 0..count % 24 {
+    for _ in 0..=Sim.below(11) { lines.extend_number(Sim.below(10), 10) }
+    lines.extend(sim.one_of(["\t", " ", "\t./", " /"]))
+    for _ in 0..=Sim.below(8) { lines.extend(sim.one_of(pieces)) }
+    lines.grow_by(sim.one_of([1, 1, 2]), line_end)
+  }
+
+  if damage is some(byte) and not lines.is_empty() { lines[Sim.below(lines.size)] = byte }
+  check_against_plain(lines, line_end)
+}
+
+test "any byte may follow any number of digits" {
+  for count in 0..=9 {
+    for byte in 0..256 {
+      check_against_plain(concat(["918273645"[..count], [u8(byte)], " a"]), '\n')
+    }
+  }
+}
+
+test "an oddity is found wherever it lies in a row" {
+  oddity = each("//", "/./", "\u{0}", "/")
+  for before in 0..140 {
+    check_against_plain("1 {"a".repeat(before)}{oddity}{"b".repeat(before)}", '\n')
+  }
+}
+
+fn files_in(lines: [u8], line_end: u8 = '\n') -> Text {
+  parse_text(lines, line_end).files.map(((path, size)) => "{path.utf8_lossy()}={size}").join(",")
 }
 
 test "lines give paths and sizes" {
@@ -37,6 +118,6 @@ test "sizes can add up to the largest Int, and no more" {
 }
 
 test "the summary counts empty lines, but not as files" {
-  expect each_file("5 a\n\n0 b\n2 c", '\n', (_, _) => {})
+  expect parse_text("5 a\n\n0 b\n2 c", '\n').summary
     == Summary { lines: 4, total: Tally { bytes: 7, files: 3 } }
 }

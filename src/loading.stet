@@ -1,7 +1,9 @@
 // Reads a listing into a tree, in rounds of blocks that are parsed side by side.
 import cores
 import io
-import ./listing { BadLine, Summary }
+import ./block { Block }
+import ./keys
+import ./listing { BadLine, Parser, Summary }
 import ./tally { Amount }
 import ./tree { Batch, Tree }
 
@@ -34,14 +36,12 @@ fn read_block(edit input: io.Reader, line_end: u8, size: Size) -> List<u8>? {
 // A bad line is kept as a value, since its number depends on the blocks before it.
 type Parsed = routed(Batch, Summary) | bad(BadLine)
 
-fn parse(block: [u8], line_end: u8, files: Tree) -> Parsed {
-  var batch = Batch.new()
-  summary = listing.each_file(
-    block,
-    line_end,
-    (key, size) => files.route(edit batch, key, size),
-  ) catch BadLine(line) {
-    return :bad(line)
+fn parse(lines: [u8], line_end: u8, files: Tree) -> Parsed {
+  var batch = Batch.new(), block = Block.of(lines, line_end), parser = Parser.new()
+  summary = parser.parse(edit block, line_end) catch BadLine(line) { return :bad(line) }
+  encoded = keys.encode(block.text)
+  for file in parser.files() {
+    files.route(edit batch, encoded[file.start..file.end], file.size)
   }
 
   :routed(batch, summary)

@@ -1,0 +1,27 @@
+// A stretch of the listing in a buffer with a margin on each side, so that vector code can load a
+// whole row wherever a line starts or ends.
+
+pub const margin = 128
+
+// `text[start..end]` is whole lines, each with its ending. The rest of `text` may hold anything.
+pub data Block { text: List<u8> = [], start: Size = 0, end: Size = 0 }
+
+// Buffers are reused, so this seldom has anything to do.
+pub fn Block.make_room(edit self, end: Size) { @text.grow_to(end + 1 + margin, 0) }
+
+// Marks out the lines, and ends the last one if the listing didn't.
+pub fn Block.select(edit self, start: Size, end: Size, line_end: u8) {
+  (@start, @end) = (start, end)
+  if start < end and @text[end - 1] != line_end {
+    @text[end] = line_end
+    @end += 1
+  }
+}
+
+pub fn Block.of(lines: [u8], line_end: u8) -> Block {
+  var block = Block {}
+  block.make_room(margin + lines.size)
+  block.text[margin..margin + lines.size].copy_from(lines)
+  block.select(margin, margin + lines.size, line_end)
+  block
+}
