@@ -1,3 +1,4 @@
+import io
 import system { FakeDisk }
 import ./keys
 import ./samples { File, Sample, files_of, in_path_order, listing_of, many_files }
@@ -7,7 +8,7 @@ with Fs, Disk, FileInfo, FileControl = FakeDisk.new()
 
 fn load_text(text: Str, limits: Limits) -> (Tree, Summary) {
   io.save("listing", text)
-  load(io.reader("listing"), '\n', limits, ".")
+  load(Input.open("listing", '\n'), limits, ".")
 }
 
 data Seen { files: List<File> = [], key: List<u8> = [] }

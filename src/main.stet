@@ -3,6 +3,7 @@ import cli
 import io
 import settings
 import ./drawing
+import ./input { Input }
 import ./listing { BadLine, TotalTooLarge }
 import ./lists
 import ./loading { Limits }
@@ -41,8 +42,8 @@ Options is cli.Cli {
 fn run(options: Options) {
   line_end: u8 = if options.null { 0 } else { '\n' }
   memory_bytes = parse_memory(options.memory) else panic("a Memory is a valid size")
-  input = io.reader_or_stdin(options.listing?.path())
-  (files, summary) = loading.load(input, line_end, Limits { memory_bytes }, io.temp_folder())
+  input = Input.open(options.listing?.path(), line_end)
+  (files, summary) = loading.load(input, Limits { memory_bytes }, io.temp_folder())
   if options.list is some(listed) { return lists.print(files, listed.kind, line_end) }
 
   heaviest = report.build(files, summary.total, options.share, options.top)

@@ -1,0 +1,48 @@
+import system { FakeDisk, FakeStdin }
+
+with Fs, Disk, FileInfo, FileControl = FakeDisk.new()
+
+fn blocks_of(input: Input, size: Size) -> List<Text> {
+  var cursor = Cursor.new(), block = Block {}, blocks = List<Text>()
+  while input.next(edit cursor, size, edit block) is some(next) {
+    if next is :span(from, to) { input.read_span(from, to, edit block) }
+    blocks.push(block.text[block.start..block.end].utf8_lossy())
+  }
+
+  blocks
+}
+
+fn cut(text: Str, size: Size, is_piped: Bool) -> List<Text> {
+  io.save("listing", text)
+  with Stdin = FakeStdin.new(text) {
+    blocks_of(Input.open(if is_piped { none } else { "listing" }, '\n'), size)
+  }
+}
+
+fn check_cut(text: Str, size: Size) {
+  blocks = cut(text, size, each(false, true))
+  expect blocks.all(block => block.is_empty() or block.ends_with("\n"))
+  expect blocks.join("") == text + if text.is_empty() or text.ends_with("\n") { "" } else { "\n" }
+}
+
+test "each line is in exactly one block" (lengths: List<u8>, size: u8) {
+  check_cut(lengths.map(length => "{length}".repeat(length % 8)).join("\n"), size % 32 + 1)
+}
+
+test "lines that are far longer than a block" {
+  check_cut("a\n{"b".repeat(5000)}\nc\n{"d".repeat(each(511, 512, 513, 3000))}", each(7, 1000))
+}
+
+test "a listing of NULs isn't read to its end" {
+  expect cut("1 a\u{0}".repeat(2000), 100, each(false, true))[0].size < 1000
+}
+
+test "a file that grows is read as it was, and one that shrinks is an error" {
+  io.save("listing", "1 a\n2 b\n")
+  input = Input.open("listing", '\n')
+  io.append_lines("listing", "3 c\n")
+  expect blocks_of(input, 100) == ["1 a\n2 b\n"]
+
+  io.open_to_write("listing").resize(4)
+  expect blocks_of(input, 100) fails io.Error { reason: :busy, .. }
+}
