@@ -1,7 +1,6 @@
 // A stretch of the listing in a buffer with a margin on each side, so that vector code can load a
 // whole row wherever a line starts or ends.
-
-pub const margin = 128
+import ./spans { margin }
 
 // `text[start..end]` is whole lines, each with its ending. The rest of `text` may hold anything.
 pub data Block { text: List<u8> = [], start: Size = 0, end: Size = 0 }

@@ -2,7 +2,8 @@
 // read any block of a file, and read it again later.
 import io
 import system
-import ./block { Block, margin }
+import ./block { Block }
+import ./spans { margin }
 
 // `file` is none for a stream on standard input. `stored` describes a regular file as it was when
 // it was opened, and what's added to it later is left out.

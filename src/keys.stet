@@ -6,11 +6,11 @@
 pub const end: u8 = 0
 pub const separator: u8 = 1
 
-inline fn encode_byte(byte: u8) -> u8 {
+pub inline fn encode_byte(byte: u8) -> u8 {
   if byte == '/' { separator } else if 0 < byte < '/' { byte + 1 } else { byte }
 }
 
-inline fn decode_byte(byte: u8) -> u8 {
+pub inline fn decode_byte(byte: u8) -> u8 {
   if byte == separator { '/' } else if separator < byte <= '/' { byte - 1 } else { byte }
 }
 
