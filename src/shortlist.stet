@@ -27,7 +27,7 @@ pub fn Shortlist.new(policy: Policy) -> Shortlist { Shortlist { policy } }
 
 // Keeps the buffers for the next folder.
 pub fn Shortlist.clear(edit self) {
-  claim @bytes() == 0 and @files() == 0 and @entry_count() == 0
+  tested claim @bytes() == 0 and @files() == 0 and @entry_count() == 0
 
   @entries.clear()
   @names.clear()
@@ -57,14 +57,16 @@ inline fn Remainder.add(edit self, tally: Tally) {
 }
 
 pub fn Shortlist.add(edit self, name: [u8], tally: Tally, contents: Size?) {
-  claim @bytes() == (old self).bytes() + tally.bytes
-  claim @files() == (old self).files() + tally.files
-  claim @entry_count() == (old self).entry_count() + 1
+  tested claim @bytes() == (old self).bytes() + tally.bytes
+  tested claim @files() == (old self).files() + tally.files
+  tested claim @entry_count() == (old self).entry_count() + 1
 
   // Nothing above the threshold is ever hidden.
-  claim @heavy_count() == (old self).heavy_count() + Int(tally.bytes > @policy.threshold)
+  tested claim @heavy_count() == (old self).heavy_count() + Int(tally.bytes > @policy.threshold)
 
-  if tally.bytes <= @heaviest_folded { return @remainder.add(tally) }
+  if tally.bytes < @heaviest_folded or (tally.bytes == @heaviest_folded and not @wins_tie(name)) {
+    return @remainder.add(tally)
+  }
 
   name_start = @names.size
   @names.extend(name)
@@ -72,12 +74,28 @@ pub fn Shortlist.add(edit self, name: [u8], tally: Tally, contents: Size?) {
   if @entries.size > 2 * @kept_by_last_trim + slack { @trim() }
 }
 
-// Leaves just the entries that get a line, heaviest first. Those that tie stay in order of arrival.
+// Whether an entry as heavy as the heaviest folded one would displace one that the last trim kept.
+fn Shortlist.wins_tie(self, name: [u8]) -> Bool {
+  last_kept = @entries.get(@kept_by_last_trim - 1) else return false
+  last_kept.tally.bytes == @heaviest_folded and name.less(@name_of(last_kept))
+}
+
+// Counts files that are known to be too light for a line, and whose names weren't kept.
+pub fn Shortlist.add_unnamed(edit self, files: Tally) {
+  tested claim @bytes() == (old self).bytes() + files.bytes
+  tested claim @files() == (old self).files() + files.files
+  tested claim @entry_count() == (old self).entry_count() + files.files
+
+  @remainder.entries += files.files
+  @remainder.tally.add(files)
+}
+
+// Leaves just the entries that get a line, heaviest first. Those that tie are in order of name.
 pub fn Shortlist.trim(edit self) {
-  claim @bytes() == (old self).bytes()
-  claim @files() == (old self).files()
-  claim @entry_count() == (old self).entry_count()
-  claim @heavy_count() == (old self).heavy_count()
+  tested claim @bytes() == (old self).bytes()
+  tested claim @files() == (old self).files()
+  tested claim @entry_count() == (old self).entry_count()
+  tested claim @heavy_count() == (old self).heavy_count()
 
   @fold_lightest()
   @kept_by_last_trim = @entries.size
@@ -92,7 +110,8 @@ pub fn Shortlist.trim(edit self) {
 }
 
 fn Shortlist.fold_lightest(edit self) {
-  @entries.sort_by_int(entry => -entry.tally.bytes)
+  names = @names[..]
+  @entries.sort_by(entry => (-entry.tally.bytes, names[entry.name_start..entry.name_end]))
   while @entries.size > @policy.top {
     lightest = @entries[@entries.size - 1].tally
     if lightest.bytes > @policy.threshold { break }

@@ -6,7 +6,8 @@ fn check_against_one_sort(sizes: [Int], policy: Policy) {
 
   list.trim()
 
-  ranked = List.filled_by(sizes.size, number => number).sorted_by(number => -sizes[number])
+  ranked =
+    List.filled_by(sizes.size, number => number).sorted_by(number => (-sizes[number], "{number}"))
   shown = ranked.first_items(max(policy.top, sizes.count(bytes => bytes > policy.threshold)))
   folded = ranked[shown.size..]
   expect list.entries.map(entry => list.name_of(entry).utf8_lossy())
@@ -33,4 +34,16 @@ test "a huge folder of small files keeps a short list" {
     list.add("name", Tally { bytes, files: 1 }, none)
     expect list.entries.size < 300 and list.names.size == 4 * list.entries.size
   }
+}
+
+test "so does one whose files all tie, in any order" {
+  var list = Shortlist.new(Policy { threshold: 9999, top: 2 })
+  stride = each(1, 1999, 777)
+  for number in 0..2000 {
+    list.add((number * stride % 2000).zero_pad(4), Tally { bytes: 7, files: 1 }, none)
+    expect list.entries.size < 300
+  }
+
+  list.trim()
+  expect list.entries.map(entry => list.name_of(entry).utf8_lossy()) == ["0000", "0001"]
 }
