@@ -116,3 +116,16 @@ pub fn Input.read_span(self, from: Size, to: Size, edit block: Block) {
     if end == file_end or last_line.has(0) { return block.select(start, end, @line_end) }
   }
 }
+
+pub fn Input.changed(self) -> io.Error {
+  if @file is some(file) { file.error(:changed) } else { stdin_error(:changed) }
+}
+
+// A stored file may be added to between its two readings, but not rewritten.
+pub fn Input.check_not_rewritten(self) {
+  (some(file), some(stored)) = (@file, @stored) else return
+  now = file.stat()
+  if now.size < stored.size or (now.size == stored.size and now.modified != stored.modified) {
+    fail @changed()
+  }
+}

@@ -46,3 +46,13 @@ test "a file that grows is read as it was, and one that shrinks is an error" {
   io.open_to_write("listing").resize(4)
   expect blocks_of(input, 100) fails io.Error { reason: :busy, .. }
 }
+
+test "adding to a file isn't rewriting it" {
+  io.save("listing", "1 a\n")
+  input = Input.open("listing", '\n')
+  io.append_lines("listing", "3 c\n")
+  expect input.check_not_rewritten() succeeds
+
+  io.open_to_write("listing").resize(2)
+  expect input.check_not_rewritten() fails io.Error { reason: :changed, .. }
+}
