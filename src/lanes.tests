@@ -1,0 +1,41 @@
+import ./spans { margin }
+import ./tally { Tally }
+
+fn new_lane() -> Lane { Lane.new(:tallied, Hasher.new(3)) }
+
+fn Lane.send(edit self, bucket: u32, path: Str) -> Receipt {
+  text = concat([path, [u8(0); margin]])
+  var stats = [Stats { tally: Tally { bytes: 1, files: 1 } }], scratch = [Probe {}]
+  var probes = [Probe { leaf: bucket / lane_count, hash: @hasher.hash(text, 0, path.size) }]
+  routes = [Route { end: path.size, bucket }]
+  @deliver(0, text, routes, edit stats, edit probes, edit scratch, SplitAt {
+    in_memory: 40,
+    in_all: 80,
+  })
+}
+
+test "only one caller is told to split a bucket, and nothing is lost meanwhile" {
+  var lane = new_lane()
+  expect ["a/", "b/", "a/", "c/", "d/"].map(path => lane.send(32, path).overfull.size)
+    == [0, 0, 0, 1, 0]
+  expect lane.take_contents(32).size() == 4 * 18
+  expect lane.send(32, "e/").refused.is_empty() and lane.take_largest(0) is none
+  expect lane.retire(32).size() == 18
+  expect lane.send(32, "e/").refused == [0]
+}
+
+test "a bucket that couldn't be split is left to grow for a while" {
+  var lane = new_lane()
+  _ = lane.send(0, "a/")
+  lane.reopen(0, Chain.new(), 60)
+  expect ["b/", "c/", "d/"].map(path => lane.send(0, path).overfull.size) == [0, 0, 1]
+}
+
+test "the largest bucket is spilled first" {
+  var lane = new_lane()
+  taken = lane.send(0, "a").memory_taken + lane.send(32, "b".repeat(999)).memory_taken
+  lane.reopen(32, Chain.new(), 0)
+  some((32, large)) = lane.take_largest(0) else panic("the large one comes first")
+  some((0, small)) = lane.take_largest(0) else panic("the small one is left")
+  expect lane.take_largest(0) is none and large.bucket.footprint + small.bucket.footprint == taken
+}
