@@ -66,8 +66,8 @@ fn join_lone_folders(report: Report, list: Shortlist, entry: Entry) -> (Text, Si
   (if key.is_empty() { "." } else { printable(keys.decode(key)) }, contents)
 }
 
-// A folder that's partly drawn. `opened` is none for the top level.
-data Cursor { opened: Size?, next: Size = 0, margin_size: Size }
+// A folder that's partly drawn.
+data Cursor { opened: Size, next: Size = 0, margin_size: Size }
 
 // This keeps its own stack, since folders may nest deeper than calls can.
 pub fn draw<E>(report: Report, write: fn(Str) fails E) {
@@ -75,18 +75,18 @@ pub fn draw<E>(report: Report, write: fn(Str) fails E) {
   write(columns.row("size", "share", "bytes", "files", "name"))
   write(columns.line(report.total, "total"))
 
-  var stack: List<Cursor> = [Cursor { opened: none, margin_size: 0 }], margin = ""
+  var stack: List<Cursor> = [Cursor { opened: report.opened.size - 1, margin_size: 0 }], margin = ""
   while stack.pop() is some(cursor) {
-    list = if cursor.opened is some(position) { report.opened[position] } else { report.top_level }
+    list = report.opened[cursor.opened]
     margin.truncate(cursor.margin_size)
     if list.entries.get(cursor.next) is some(entry) {
       is_last = cursor.next + 1 == list.entries.size and list.remainder.entries == 0
       (name, contents) = join_lone_folders(report, list, entry)
       write(columns.line(entry.tally, "{margin}{if is_last { "└─" } else { "├─" }} {name}"))
       stack.push(Cursor { ..cursor, next: cursor.next + 1 })
-      if contents is not none {
+      if contents is some(opened) {
         margin.add(if is_last { "   " } else { "│  " })
-        stack.push(Cursor { opened: contents, margin_size: margin.size })
+        stack.push(Cursor { opened, margin_size: margin.size })
       }
     } else if list.remainder.entries > 0 {
       // The dots take the place of the branch, so no file's name can pass for a remainder.

@@ -1,59 +1,194 @@
-// Reads a listing into a tree, in rounds of blocks that are parsed side by side.
+// Reads a listing into a tree. Each core takes a block all the way from the input to the buckets.
 import cores
 import ./block { Block }
+import ./candidates
+import ./entries { Layout, Stats }
+import ./filling { Batch, Limits, Memory, Meter, Nodes, Setup }
 import ./input { Cursor, Input, Next }
-import ./keys
-import ./listing { BadLine, Parser, Summary }
-import ./tally { Amount }
-import ./tree { Batch, Tree }
+import ./lanes { Lane, Lanes, lane_count }
+import ./listing { BadLine, File, Parser, Summary }
+import ./lists
+import ./ranks
+import ./share { Selection }
+import ./spans { Hasher, margin }
+import ./spill { Chain, SpillFile }
+import ./tally { Amount, Tally }
+import ./tree { Tree }
+import ./trie { Route, Trie }
 
-// These change the speed but never the answer. Tests make them tiny.
-pub data Limits {
-  memory_bytes: Amount,
-  block_bytes: Size = 256 << 10,
-  bucket_bytes: Size = 512 << 10,
+// What the tree is for, which decides what it has to hold.
+pub type Purpose = files | folders | report(Selection)
+
+table layout_for(purpose: Purpose) -> Layout {
+  :files     => :bare
+  :folders   => :tallied
+  :report(_) => :ranked
 }
 
-const blocks_per_round = 32
+// A block's note of candidates, which is either in `kept` or on disk.
+pub data Note { source: Next, kept: List<u8> = [], spilled: Chain = Chain.new() }
+
+pub data Loaded { tree: Tree, total: Tally, hasher: Hasher, notes: List<Note> }
+
+// One core's buffers.
+type Worker {
+  block: Block = Block {},
+  parser: Parser = Parser.new(),
+  batch: Batch,
+  numbered: List<u8> = [],
+  chosen: List<u32> = [],
+}
+
+// What the cores share, apart from the tree.
+type Depot { idle: List<Worker> = [], bytes_so_far: Amount? = 0 }
+
+fn Depot.take_worker(edit self) -> Worker? { @idle.pop() }
+
+fn Depot.return_worker(edit self, take worker: Worker) { @idle.push(worker) }
+
+// Returns the sum so far, or none if it's too large.
+fn Depot.count(edit self, bytes: Amount) -> Amount? {
+  @bytes_so_far = try (try @bytes_so_far).checked_add(bytes)
+  @bytes_so_far
+}
+
+locked port Shared = Depot { take_worker, return_worker, count }
+
+type Job { number: Size, source: Next, worker: Worker }
 
 // A bad line is kept as a value, since its number depends on the blocks before it.
-type Parsed = routed(Batch, Summary) | bad(BadLine)
+type Outcome = loaded(Summary, Note?) | bad(BadLine)
 
-fn parse(input: Input, next: Next, take block: Block, files: Tree) -> Parsed {
-  var batch = Batch.new(), parser = Parser.new()
-  if next is :span(from, to) { input.read_span(from, to, edit block) }
-  summary = parser.parse(edit block, input.line_end) catch BadLine(line) { return :bad(line) }
-  encoded = keys.encode(block.text)
-  for file in parser.files() {
-    files.route(edit batch, encoded[file.start..file.end], file.size)
+data Progress { summary: Summary = Summary {}, notes: List<Note> = [] }
+
+pub fn load(input: Input, purpose: Purpose, limits: Limits) -> Loaded {
+  hasher = Hasher.new(u64(Random.below(1 << 62)))
+  setup = Setup { layout: layout_for(purpose), hasher, limits }
+  with Nodes = Trie.new(),
+      Lanes = List.filled(lane_count, Lane.new(setup.layout, hasher)),
+      Memory = Meter {},
+      Shared = Depot {} {
+    (progress, _) = cores.fold_stream(
+      (Cursor.new(), 0),
+      (edit place) => {
+        var worker = Shared.take_worker() else Worker { batch: Batch.new(setup) }
+        source = try input.next(edit place.0, limits.block_bytes, edit worker.block)
+        place.1 += 1
+        some(Job { number: place.1 - 1, source, worker })
+      },
+      :in_order,
+      Progress {},
+      (take job) => {
+        Job { number, source, worker } = take job
+        var working = worker
+        outcome = working.load_block(input, purpose, setup, number, source)
+        Shared.return_worker(working)
+        outcome
+      },
+      (edit so_far, take outcome) => so_far.add(outcome),
+    )
+
+    SpillFile.flush()
+    Loaded {
+      tree: filling.finish(setup.layout),
+      total: progress.summary.total,
+      hasher,
+      notes: progress.notes,
+    }
   }
-
-  :routed(batch, summary)
 }
 
-pub fn load(input: Input, limits: Limits, spill_folder: Path) -> (Tree, Summary) {
-  var files = Tree.new(limits.bucket_bytes, limits.memory_bytes, spill_folder), whole = Summary {}
-  var cursor = Cursor.new()
-  loop {
-    var blocks = List<(Next, Block)>(), batches = List<Batch>()
-    while blocks.size < blocks_per_round {
-      var block = Block {}
-      next = input.next(edit cursor, limits.block_bytes, edit block) else break
-      blocks.push((next, block))
+fn Progress.add(edit self, take outcome: Outcome) {
+  match take outcome {
+    :bad(line) => fail BadLine { ..line, number: @summary.lines + line.number }
+    :loaded(summary, note) => {
+      @summary.add(summary)
+      if take note is some(written) { @notes.push(written) }
     }
-
-    results = cores.map(blocks, ((next, block)) => parse(input, next, block, files))
-    for parsed in take results {
-      match take parsed {
-        :bad(line) => fail BadLine { ..line, number: whole.lines + line.number }
-        :routed(batch, summary) => {
-          whole.add(summary)
-          batches.push(batch)
-        }
-      }
-    }
-
-    files.deliver(batches)
-    if blocks.size < blocks_per_round { return (files, whole) }
   }
+}
+
+fn Worker.load_block(
+  edit self,
+  input: Input,
+  purpose: Purpose,
+  setup: Setup,
+  number: Size,
+  source: Next,
+) -> Outcome {
+  if source is :span(from, to) { input.read_span(from, to, edit @block) }
+  summary = @parser.parse(edit @block, input.line_end) catch BadLine(line) { return :bad(line) }
+
+  // Such a listing will be refused, and its sums mustn't overflow in the tree before then.
+  bytes_so_far = Shared.count(summary.total.bytes) else return :loaded(summary, none)
+
+  var note: Note? = none
+  if purpose is :files {
+    @deliver_files(number * setup.limits.block_bytes)
+  } else {
+    @deliver_folders()
+  }
+
+  if purpose is :report(selection) {
+    count = @choose(selection.top, share.threshold(bytes_so_far, selection.share))
+    written =
+      candidates.write_note(setup.hasher, source, @block.text, @parser.files(), @chosen[..count])
+    note = keep_note(source, written, setup.limits)
+  }
+
+  @batch.settle()
+  :loaded(summary, note)
+}
+
+// No block has more lines than bytes, so the positions of two blocks don't overlap.
+fn Worker.deliver_files(edit self, first_position: Size) {
+  files = @parser.files()
+  @numbered.clear()
+  @batch.set(files.size, index => {
+    start = @numbered.size
+    lists.put_numbered(edit @numbered, @block.text, files[index], first_position + index)
+    (Route { start, end: @numbered.size }, Stats {})
+  })
+
+  @numbered.grow_by(margin, 0)
+  @batch.deliver(@numbered)
+}
+
+simd fn Worker.deliver_folders(edit self) {
+  files = @parser.files()
+  @batch.set(files.size, index => {
+    File { start, name, size, .. } = files[index]
+    (
+      Route { start, end: name },
+      Stats { tally: Tally { bytes: size, files: 1 }, ranks: ranks.rank_of(size) },
+    )
+  })
+
+  @batch.deliver(@block.text)
+}
+
+// Finds the candidates among the files that were just delivered, and returns their count. They're
+// the files that may be among their folder's `top`, or above the share. The total can only grow, so
+// the report's threshold will be at least `threshold_so_far`.
+simd fn Worker.choose(edit self, top: Size, threshold_so_far: Amount) -> Size {
+  files = @parser.files()
+  @chosen.grow_to(files.size, 0)
+  var count: Size = 0
+  for index, file in files {
+    may_be_top = ranks.rank_of(file.size) >= ranks.cutoff(@batch.stats[index].ranks, top)
+    @chosen[count] = u32(index)
+    count += Int(may_be_top | (file.size > threshold_so_far))
+  }
+
+  count
+}
+
+// A note is read only once, so it goes to the disk before any bucket does.
+fn keep_note(source: Next, take written: List<u8>, limits: Limits) -> Note {
+  if Memory.add(0) + written.size > limits.memory_bytes / 4 * 3 {
+    return Note { source, spilled: SpillFile.append(Chain.new(), written) }
+  }
+
+  _ = Memory.add(written.size)
+  Note { source, kept: written }
 }

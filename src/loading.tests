@@ -1,27 +1,63 @@
 import io
 import system { FakeDisk }
 import ./keys
-import ./samples { File, Sample, files_of, in_path_order, listing_of, many_files }
-import ./tally { Tally }
+import ./samples { Sample, files_of, in_path_order, listing_of, many_files }
+import ./spill { Spill }
+import ./totals
 
-with Fs, Disk, FileInfo, FileControl = FakeDisk.new()
+with Fs, Disk, FileInfo, FileControl = FakeDisk.new(), SpillFile = Spill.new(".")
 
-fn load_text(text: Str, limits: Limits) -> (Tree, Summary) {
+fn load_text(text: Str, limits: Limits, purpose: Purpose = :folders) -> Loaded {
   io.save("listing", text)
-  load(Input.open("listing", '\n'), limits, ".")
+  load(Input.open("listing", '\n'), purpose, limits)
 }
 
-data Seen { files: List<File> = [], key: List<u8> = [] }
+// The plain version, which adds each file to every folder above it. Subfolders come first.
+fn plain_folders(files: [samples.File]) -> List<(Text, Tally)> {
+  var sums = Map<Text, Tally>()
+  for file in files {
+    for at, byte in file.path.bytes {
+      if byte == '/' {
+        sums.get_or_insert(file.path[..at + 1], Tally {}).add(Tally { bytes: file.size, files: 1 })
+      }
+    }
+  }
 
-fn check_load(files: [File], limits: Limits) {
-  (loaded, summary) = load_text(listing_of(files), limits)
-  seen = loaded.fold_sorted(Seen {}, (edit so_far, run) => run.each_file((shared, tail, size) => {
-    so_far.key = concat([so_far.key[..shared], tail])
-    so_far.files.push(File { path: keys.decode(so_far.key).utf8_lossy(), size })
-  }))
+  sums
+    .map((path, sum) => (path, sum))
+    .sorted_by(((path, _)) => "{path}\u{ffff}".split('/').map(name => copy name))
+}
 
-  expect seen.files == in_path_order(files)
-  expect summary.total == Tally { bytes: files.sum(file => file.size), files: files.size }
+fn check_folders(files: [samples.File], limits: Limits) -> Tree {
+  loaded = load_text(listing_of(files), limits)
+  (seen, total) = totals.fold_folders(
+    loaded.tree,
+    List<(Text, Tally)>(),
+    List<(Text, Tally)>(),
+    (edit stretch, folder) => stretch.push((keys.decode(folder.key).utf8_lossy(), folder.tally)),
+    (edit all, stretch) => all.extend(stretch),
+  )
+
+  expect seen == plain_folders(files)
+  expect total == loaded.total == Tally { bytes: files.sum(file => file.size), files: files.size }
+  loaded.tree
+}
+
+fn check_files(files: [samples.File], limits: Limits) -> Tree {
+  loaded = load_text(listing_of(files), limits, :files)
+  lines = loaded.tree.fold_sorted(
+    List<u8>(),
+    (prefix, run) => lists.file_lines(prefix, run, '\n'),
+    (edit all, take some_lines) => all.append(some_lines),
+  )
+  expect lines.utf8_lossy() == listing_of(in_path_order(files))
+  loaded.tree
+}
+
+fn check_load(files: [samples.File], limits: Limits) {
+  for tree in [check_folders(files, limits), check_files(files, limits)] {
+    expect tree.leaves.sum(leaf => leaf.contents.bucket.footprint) <= limits.memory_bytes
+  }
 }
 
 test "the limits never change the answer" (
@@ -59,4 +95,34 @@ test "a listing of NULs is refused as one line, wherever its block ends" {
     number: 2,
     problem: :nul_in_path,
   }
+}
+
+test "a long listing, shuffled, sorted or backward" {
+  shuffled = many_files(2, 600)
+  files = each(shuffled, in_path_order(shuffled), in_path_order(shuffled).reversed())
+  check_load(files, Limits {
+    memory_bytes: each(2000, 1 << 30),
+    block_bytes: each(20, 600),
+    bucket_bytes: each(20, 400),
+  })
+}
+
+test "cores that fill, split and spill at the same time lose nothing" {
+  limits = Limits { memory_bytes: 2000, block_bytes: 60, bucket_bytes: 50 }
+  simulate(only: [], () => _ = check_folders(many_files(9, 30), limits))
+}
+
+test "no bucket is left larger than its limit, even by copies of one path" {
+  files = each(many_files(2, 600), List.filled_by(200, size => samples.File { path: "a/b", size }))
+  limits = Limits { memory_bytes: 1 << 30, block_bytes: 100, bucket_bytes: 200 }
+  for tree in [check_folders(files, limits), check_files(files, limits)] {
+    expect tree.leaves.all(leaf => leaf.contents.size() <= 200)
+  }
+}
+
+test "a shared beginning isn't stored in the buckets" {
+  files =
+    List.filled_by(10, size => samples.File { path: "srv/customers/a-long-name/{size}/x", size })
+  tree = check_folders(files, Limits { memory_bytes: 1 << 30, bucket_bytes: 100 })
+  expect tree.leaves.sum(leaf => leaf.contents.size()) == 10 * Layout.tallied.entry_bytes(2)
 }

@@ -3,18 +3,17 @@ import cli
 import io
 import settings
 import ./drawing
+import ./filling { Limits }
 import ./input { Input }
 import ./listing { BadLine, TotalTooLarge }
 import ./lists
-import ./loading { Limits }
-import ./report { Share }
+import ./loading
+import ./report
+import ./share { Selection, Share }
+import ./spill { Spill, SpillFile }
 import ./tally { Amount }
-import ./walk
 
-table Listed | kind: walk.Kind {
-  files      | :file
-  folders    | :folder
-}
+type Listed = files | folders
 
 fn parse_memory(text: Str) -> Amount? { try settings.SizeBase.binary.parse_size(text) }
 
@@ -43,11 +42,18 @@ fn run(options: Options) {
   line_end: u8 = if options.null { 0 } else { '\n' }
   memory_bytes = parse_memory(options.memory) else panic("a Memory is a valid size")
   input = Input.open(options.listing?.path(), line_end)
-  (files, summary) = loading.load(input, Limits { memory_bytes }, io.temp_folder())
-  if options.list is some(listed) { return lists.print(files, listed.kind, line_end) }
-
-  heaviest = report.build(files, summary.total, options.share, options.top)
-  io.with_stdout(write => drawing.draw(heaviest, line => write(line)))
+  limits = Limits { memory_bytes }
+  with SpillFile = Spill.new(io.temp_folder()) {
+    match options.list {
+      some(:files) => lists.print_files(loading.load(input, :files, limits).tree, line_end)
+      some(:folders) => lists.print_folders(loading.load(input, :folders, limits).tree, line_end)
+      none => {
+        selection = Selection { share: options.share, top: options.top }
+        heaviest = report.build(loading.load(input, :report(selection), limits), input, selection)
+        io.with_stdout(write => drawing.draw(heaviest, line => write(line)))
+      }
+    }
+  }
 }
 
 fn main() -> u8 {

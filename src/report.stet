@@ -1,68 +1,159 @@
 // Gathers the report during the walk. The grand total is known before the walk starts, so a folder
-// that turns out to be small is forgotten as soon as it ends, apart from its own entry.
+// that turns out to be small is forgotten as soon as it ends, apart from its own entry. The files
+// of the opened folders are added afterward, from the notes of candidates.
+import cores
+import ./candidates { Wanted }
+import ./input { Input }
+import ./keys
+import ./loading { Loaded, Note }
+import ./share { Selection }
 import ./shortlist { Policy, Shortlist }
+import ./spill { SpillFile }
 import ./tally { Amount, Tally }
-import ./tree { Tree }
-import ./walk { Item, Walk }
+import ./totals
+import ./walk { Folder }
 
-pub type Percent = Decimal(4)
-pub type Share = Percent where 0 <= it <= 100
+// An Entry's `contents` is a position in `opened`. The last one there is the top level.
+pub data Report { total: Tally, opened: List<Shortlist> }
 
-// A Share's units are millionths of the whole.
-const units_in_whole = 1_000_000
+// For a folder, `place` is its depth, and for a file, it's its folder's position in the report.
+data Found { place: Size, name_end: Size, tally: Tally }
 
-// The most bytes that an entry can have without being above the share.
-fn threshold(total: Amount, share: Share) -> Amount {
-  claim every bytes: Int {
-    (bytes > result) == (bytes * 1_000_000 > total * share.units)
-  }
+// What one core has found for the report, with the names end to end.
+data Findings { found: List<Found> = [], names: List<u8> = [] }
 
-  Int(i128(total) * i128(share.units) / units_in_whole)
+inline fn Findings.push(edit self, place: Size, name: [u8], tally: Tally) {
+  @names.extend(name)
+  @found.push(Found { place, name_end: @names.size, tally })
 }
 
-// An Entry's `contents` is a position in `opened`.
-pub data Report { total: Tally, top_level: Shortlist, opened: List<Shortlist> }
-
-// `unfinished` has the entries so far of the folder at each depth.
-type Builder { policy: Policy, unfinished: List<Shortlist>, opened: List<Shortlist> = [] }
-
-fn Builder.take_entries(edit self, depth: Size) -> Shortlist {
-  @unfinished[depth].trim()
-  replace(edit @unfinished[depth], Shortlist.new(@policy))
+inline fn Findings.for_each<E>(self, visit: fn(Size, [u8], Tally) fails E) {
+  var name_start = 0
+  for item in @found {
+    visit(item.place, @names[name_start..item.name_end], item.tally)
+    name_start = item.name_end
+  }
 }
 
-// Returns the position of the folder's contents, if it's opened.
-fn Builder.end_folder(edit self, folder: Item) -> Size? {
-  claim (result is not none) == (folder.tally.bytes > @policy.threshold)
-
-  if folder.tally.bytes <= @policy.threshold {
-    @unfinished[folder.depth + 1].clear()
-    return none
+// A folder that stays shut takes the place of its subfolders, which came just before it.
+inline fn Findings.add_folder(edit self, folder: Folder, threshold: Amount) {
+  if folder.tally.bytes <= threshold {
+    while @found.last() is some(last) and last.place > folder.depth { @found.pop() }
+    @names.truncate(@found.last()?.name_end else 0)
   }
 
-  contents = @take_entries(folder.depth + 1)
-  @opened.push(contents)
+  @push(folder.depth, folder.key[folder.name_start..], folder.tally)
+}
+
+// `unfinished` has the subfolders so far of the folder at each depth. `unnamed` has the files of
+// each opened folder that aren't in its Shortlist yet.
+type Builder {
+  policy: Policy,
+  unfinished: List<Shortlist> = [],
+  opened: List<Shortlist> = [],
+  unnamed: List<Tally> = [],
+}
+
+// Opens the folder whose entries are at `depth`, and returns its position.
+fn Builder.open(edit self, depth: Size, total: Tally) -> Size {
+  subfolders = if depth < @unfinished.size {
+    @unfinished.remove(depth)
+  } else {
+    Shortlist.new(@policy)
+  }
+
+  @unnamed.push(total.without(subfolders.total()) else panic("a folder holds its subfolders"))
+  @opened.push(subfolders)
   @opened.size - 1
 }
 
-inline fn Builder.add(edit self, item: Item) {
-  while @unfinished.size <= item.depth { @unfinished.push(Shortlist.new(@policy)) }
-  contents = if item.kind is :folder { @end_folder(item) } else { none }
-  @unfinished[item.depth].add(item.key[item.name_start..], item.tally, contents)
+// Returns the position of the folder's contents, if it's opened.
+fn Builder.end_folder(edit self, depth: Size, total: Tally) -> Size? {
+  tested claim (result is not none) == (total.bytes > @policy.threshold)
+
+  if total.bytes > @policy.threshold { return @open(depth + 1, total) }
+  @unfinished.truncate(depth + 1)
+  none
 }
 
-// `listed` is the total that was counted as the listing was read.
-pub fn build(files: Tree, listed: Tally, share: Share, top: Size) -> Report {
-  policy = Policy { threshold: threshold(listed.bytes, share), top }
-  start = (Walk.new(), Builder { policy, unfinished: [Shortlist.new(policy)] })
-  var (walking, builder) = files.fold_sorted(start, (edit state, run) => {
-    run.each_file(
-      (shared, tail, size) => state.0.step(shared, tail, size, item => state.1.add(item))
-    )
-  })
+fn Builder.add_folder(edit self, depth: Size, name: [u8], total: Tally) {
+  while @unfinished.size <= depth { @unfinished.push(Shortlist.new(@policy)) }
+  contents = @end_folder(depth, total)
+  @unfinished[depth].add(name, total, contents)
+}
 
-  total = walking.finish(item => builder.add(item))
-  if total != listed { panic("the walk's total differs from the listing's") }
-  top_level = builder.take_entries(0)
-  Report { total, top_level, opened: builder.opened }
+// An opened folder whose path is the first `parent_size` bytes of the last one's, and then `name`.
+data Pending { position: Size, parent_size: Size, name: [u8] }
+
+// Asks for the candidates of each opened folder that has files of its own.
+fn Builder.ask_for_files(self, edit wanted: Wanted) {
+  var path = List<u8>()
+  var stack: List<Pending> = [Pending { position: @opened.size - 1, parent_size: 0, name: [] }]
+  while stack.pop() is some(folder) {
+    path.truncate(folder.parent_size)
+    path.extend(keys.decode(folder.name))
+    if @unnamed[folder.position].files > 0 { wanted.add(path, folder.position) }
+
+    list = @opened[folder.position]
+    for entry in list.entries {
+      position = entry.contents else continue
+      stack.push(Pending { position, parent_size: path.size, name: list.name_of(entry) })
+    }
+  }
+}
+
+fn find_files(wanted: Wanted, input: Input, note: Note) -> Findings {
+  var findings = Findings {}
+  spilled = SpillFile.read(note.spilled)
+  wanted.each_in(
+    if spilled.is_empty() { note.kept[..] } else { spilled[..] },
+    input,
+    note.source,
+    (position, name, size) => {
+      findings.push(position, name, Tally { bytes: size, files: 1 })
+    },
+  )
+
+  Findings { names: keys.encode(findings.names), found: findings.found }
+}
+
+// `loaded` has to have been loaded for the same selection.
+pub fn build(loaded: Loaded, input: Input, selection: Selection) -> Report {
+  threshold = share.threshold(loaded.total.bytes, selection.share)
+  policy = Policy { threshold, top: selection.top }
+  var (builder, total) = totals.fold_folders(
+    loaded.tree,
+    Builder { policy },
+    Findings {},
+    (edit findings, folder) => findings.add_folder(folder, threshold),
+    (edit so_far, findings) => findings.for_each(
+      (depth, name, tally) => so_far.add_folder(depth, name, tally)
+    ),
+  )
+
+  if total != loaded.total { panic("the walk's total differs from the listing's") }
+  _ = builder.open(0, total)
+
+  var wanted = Wanted.new(loaded.hasher)
+  builder.ask_for_files(edit wanted)
+  builder = cores.fold(
+    loaded.notes,
+    :in_order,
+    builder,
+    note => find_files(wanted, input, note),
+    (edit so_far, take findings) => {
+      findings.for_each((position, name, tally) => {
+        so_far.unnamed[position] = so_far.unnamed[position].without(tally) else fail input.changed()
+        so_far.opened[position].add(name, tally, none)
+      })
+    },
+  )
+
+  input.check_not_rewritten()
+  for position, edit list in builder.opened {
+    list.add_unnamed(builder.unnamed[position])
+    list.trim()
+  }
+
+  Report { total, opened: builder.opened }
 }

@@ -1,13 +1,12 @@
-import ./keys
-import ./samples { File, Sample, files_of, many_files }
-import ./tree { Batch }
+import io
+import system { FakeDisk, FakeStdin }
+import tasks
+import ./filling { Limits }
+import ./samples { File, Sample, files_of, listing_of, many_files }
+import ./share { Percent }
+import ./spill { Spill }
 
-test threshold {
-  1000, 1              => 10
-  999, 1               => 9
-  5, 0                 => 0
-  Int.max_value(), 100 => Int.max_value()
-}
+with Fs, Disk, FileInfo, FileControl = FakeDisk.new()
 
 fn outline(report: Report, list: Shortlist) -> Text {
   var text = ""
@@ -57,14 +56,16 @@ fn model_outline(files: [File], total: Int, percent: Int, top: Int) -> Text {
 type WholePercent = Int where 0 <= it <= 100
 type Top = Int where 0 <= it <= 4
 
-fn check_report(files: [File], percent: WholePercent, top: Top) {
-  var loaded = Tree.new(100, 1 << 30, "."), batch = Batch.new()
-  for file in files { loaded.route(edit batch, keys.encode(file.path), file.size) }
-  loaded.deliver([batch])
-
-  total = Tally { bytes: files.sum(file => file.size), files: files.size }
-  report = build(loaded, total, Percent.units(percent * 10_000), top)
-  expect outline(report, report.top_level) == model_outline(files, total.bytes, percent, top)
+fn check_report(files: [File], percent: WholePercent, top: Size) {
+  selection = Selection { share: Percent.units(percent * 10_000), top }
+  limits = Limits { memory_bytes: each(0, 1 << 30), block_bytes: 300, bucket_bytes: 100 }
+  io.save("listing", listing_of(files))
+  with Stdin = FakeStdin.new(listing_of(files)), SpillFile = Spill.new(".") {
+    input = Input.open(if each(false, true) { none } else { "listing" }, '\n')
+    report = build(loading.load(input, :report(selection), limits), input, selection)
+    expect outline(report, report.opened[report.opened.size - 1])
+      == model_outline(files, files.sum(file => file.size), percent, top)
+  }
 }
 
 test "the report matches the model" (samples: List<Sample>, percent: WholePercent, top: Top) {
@@ -81,4 +82,37 @@ test "a folder at exactly the share stays shut, and one byte more opens it" {
     25,
     3,
   )
+}
+
+test "files that tie, or share a rank, are chosen by size and then by name" {
+  files = List.filled_by(60, at => File { path: "a/{at * 37 % 60}", size: 1000 + at * 7 % 20 * 9 })
+  check_report(files, 50, each(1, 8, 9))
+}
+
+test "files above the share are shown, however many are larger" {
+  check_report(
+    List.filled_by(40, at => File { path: "a/{at}", size: 4000 - 100 * at }),
+    2,
+    each(0, 1),
+  )
+}
+
+test "a listing that's rewritten before its names are read gives an error" {
+  selection = Selection { share: 1, top: 5 }
+  io.save("listing", "1 a/x\n2 a/y\n")
+  with SpillFile = Spill.new(".") {
+    input = Input.open("listing", '\n')
+    loaded = loading.load(input, :report(selection), Limits { memory_bytes: 1 << 30 })
+    _ = tasks.sleep(1s)
+    io.open_to_write("listing").write_at(0, each("1 a/z", "9", "?"))
+    expect build(loaded, input, selection) fails io.Error { reason: :changed, .. }
+  }
+}
+
+test "a shut folder leaves nothing behind, even if the folders between were passed over" {
+  var builder = Builder { policy: Policy { threshold: 5, top: 5 } }
+  builder.add_folder(2, "c", Tally { bytes: 1, files: 1 })
+  builder.add_folder(0, "a", Tally { bytes: 1, files: 1 })
+  builder.add_folder(1, "e", Tally { bytes: 9, files: 1 })
+  expect builder.opened[0].entries.is_empty()
 }

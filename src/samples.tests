@@ -17,6 +17,8 @@ pub table Piece | text: Str {
 pub data Sample { first: Piece, rest: List<Piece>, size: u8 }
 pub data File { path: Text, size: Int }
 
+pub fn File.folder(self) -> Text { @path[..(@path.find_last('/') else -1) + 1] }
+
 pub fn files_of(samples: [Sample]) -> List<File> {
   samples.map(sample => File {
     path: sample.first.text + sample.rest.map(piece => piece.text).join(""),

@@ -25,13 +25,10 @@ const slack = 256
 
 pub fn Shortlist.new(policy: Policy) -> Shortlist { Shortlist { policy } }
 
-// Keeps the buffers for the next folder.
-pub fn Shortlist.clear(edit self) {
-  tested claim @bytes() == 0 and @files() == 0 and @entry_count() == 0
-
-  @entries.clear()
-  @names.clear()
-  self = Shortlist { policy: @policy, entries: @entries.take(), names: @names.take() }
+pub fn Shortlist.total(self) -> Tally {
+  var total = copy @remainder.tally
+  for entry in @entries { total.add(entry.tally) }
+  total
 }
 
 pub fn Shortlist.name_of(self, entry: Entry) -> [u8] { @names[entry.name_start..entry.name_end] }

@@ -1,121 +1,111 @@
 // Sorts one bucket, which is small enough to stay in the cache.
 //
-// Each file gets a 64-bit word, with the next few bytes of its key at the top and its position at
-// the bottom, and the words go through a vector sort. Files that tie are sorted again on later
-// bytes. The words also show where neighbors first differ, which is just what the walk needs.
+// Each entry gets a 64-bit word, with the next few bytes of its key at the top and its position at
+// the bottom, and the words go through a vector sort. Entries that tie are sorted again, from the
+// first byte that they don't all share. The words also show where neighbors first differ, which is
+// just what the walk needs.
 import sorted/numbers
+import ./entries { Layout }
 import ./keys
-import ./records { Record }
-import ./tally { Amount }
+import ./spans
+import ./tally { Tally }
 
-// A file's key is the first `shared` bytes of the key before it, and then its tail.
-data Step { shared: Size, tail_end: Size, size: Amount }
+// Its key is `start..end` in the run's `keys`.
+data Item { start: Size, end: Size, tally: Tally }
 
-// Files in order of key. Each shares all that it can with the one before it.
-pub type Run { steps: List<Step>, tails: List<u8> }
+// A bucket's entries in order of key. `words` and `shared` go by rank.
+pub type Run {
+  keys: List<u8>,
+  items: List<Item>,
+  position_mask: u64,
+  words: List<u64>,
+  shared: List<Size>,
+}
 
-// Passes on each file's count of shared bytes, its tail and its size.
-pub inline fn Run.each_file<E>(self, visit: fn(Size, [u8], Amount) fails E) {
-  var tail_start = 0
-  for step in @steps {
-    visit(step.shared, @tails[tail_start..step.tail_end], step.size)
-    tail_start = step.tail_end
+// Passes on each key, how many bytes it has in common with the one before it, and its tally.
+pub inline fn Run.for_each(self, visit: fn([u8], Size, Tally)) {
+  for rank, word in @words {
+    item = @items[Int(word & @position_mask)]
+    visit(@keys[item.start..item.end], @shared[rank], item.tally)
   }
 }
 
 // The keys at `from..to` in the order agree on their first `depth` bytes, and aren't sorted yet.
 data Tie { from: Size, to: Size, depth: Size }
 
-type Sorter {
-  packed: [u8],
-  files: [Record],
-  bytes_per_word: Int,
-  position_mask: u64,
-  words: List<u64>,
-  shared: List<Size>,
-  ties: List<Tie> = [],
-}
-
-fn Sorter.new(packed: [u8], files: [Record]) -> Sorter {
-  position_bytes = max(1, u64(files.size).bit_width().ceil_div(8))
-  Sorter {
-    packed,
-    files,
-    bytes_per_word: 8 - position_bytes,
-    position_mask: (u64(1) << (8 * position_bytes)) - 1,
-    words: List.filled_by(files.size, position => u64(position)),
-    shared: List.filled(files.size, 0),
-  }
-}
-
-inline fn Sorter.file_at(self, rank: Int) -> Record { @files[Int(@words[rank] & @position_mask)] }
-
-// The first 8 bytes of `packed[from..to]`, most significant first, and padded with `keys.end`.
-inline fn leading_bytes(packed: [u8], from: Size, to: Size) -> u64 {
-  if from + 8 > packed.size { return packed[from..to].load_le64_padded().swap_bytes() }
-  half_shift = 4 * min(to - from, 8)  // A single shift can't be by 64.
-  packed.load_be64(from) & ~((u64.max_value() >> half_shift) >> half_shift)
-}
-
-// Sorts the tie on its next word, and leaves any ties that remain for later.
-fn Sorter.refine(edit self, tie: Tie) {
-  for rank in tie.from..tie.to {
-    file = @file_at(rank)
-    bytes = leading_bytes(@packed, file.start + tie.depth, file.end)
-    @words[rank] = (bytes & ~@position_mask) | (@words[rank] & @position_mask)
-  }
-
-  numbers.sort_u64s(edit @words[tie.from..tie.to])
-
-  var first = tie.from
-  for rank in tie.from + 1..tie.to {
-    difference = @words[rank] ^ @words[rank - 1]
-    if difference > @position_mask {
-      @shared[rank] = tie.depth + difference.leading_zeros() / 8
-      @settle(first, rank, tie.depth)
-      first = rank
-    }
-  }
-
-  @settle(first, tie.to, tie.depth)
-}
-
-// Deals with keys that had the same word at `depth`. If they ended inside it, they're equal.
-inline fn Sorter.settle(edit self, from: Size, to: Size, depth: Size) {
-  if to - from < 2 { return }
-  file = @file_at(from)
-  length = file.end - file.start
-  if length < depth + @bytes_per_word {
-    @shared[from + 1..to].fill(length)
-  } else {
-    @ties.push(Tie { from, to, depth: depth + @bytes_per_word })
-  }
-}
-
-// What all of a bucket's keys begin with: `shared` bytes of the key before them, and then `tail`.
-pub data Prefix { shared: Size, tail: List<u8> }
-
-// Sorts a bucket, whose records leave out their keys' prefix. Equal keys keep their order.
-pub fn sort(prefix: Prefix, packed: [u8]) -> Run {
-  var files = List<Record>()
-  records.for_each(packed, record => files.push(record))
-
-  var sorter = Sorter.new(packed, files)
-  sorter.refine(Tie { from: 0, to: files.size, depth: 0 })
-  while sorter.ties.pop() is some(tie) { sorter.refine(tie) }
-
-  prefix_size = prefix.shared + prefix.tail.size
-  var tails = copy prefix.tail
-  steps = List.filled_by(files.size, rank => {
-    file = sorter.file_at(rank)
-    shared = sorter.shared[rank]
-    tails.extend(packed[file.start + shared..file.end])
-    Step {
-      shared: if rank == 0 { prefix.shared } else { prefix_size + shared },
-      tail_end: tails.size,
-      size: file.size,
-    }
+// `packed` ends with a margin.
+pub simd fn sort(layout: Layout, take packed: List<u8>) -> Run {
+  var items = List<Item>()
+  layout.for_each(packed, entry => {
+    items.push(Item {
+      start: entry.start,
+      end: entry.end,
+      tally: layout.stats_at(packed, entry.at).tally,
+    })
   })
 
-  Run { steps, tails }
+  // This spoils the headers, which have been read.
+  for edit byte in packed { byte = keys.encode_byte(byte) }
+
+  count = items.size
+  position_bytes = max(1, u64(count).bit_width().ceil_div(8))
+  var run = Run {
+    keys: packed,
+    items,
+    position_mask: (u64(1) << (8 * position_bytes)) - 1,
+    words: List.filled_by(count, position => u64(position)),
+    shared: List.filled(count, 0),
+  }
+
+  var ties = List<Tie>()
+  if count > 1 { ties.push(Tie { from: 0, to: count, depth: 0 }) }
+  while ties.pop() is some(tie) { run.refine(tie, edit ties) }
+  run
+}
+
+// The first 8 bytes of `text[from..to]`, most significant first, and padded with `keys.end`.
+inline fn leading_bytes(text: [u8], from: Size, to: Size) -> u64 {
+  half_shift = 4 * min(to - from, 8)  // A single shift can't be by 64.
+  text.load_be64(from) & ~((u64.max_value() >> half_shift) >> half_shift)
+}
+
+// Sorts the tie on one word, and leaves any ties that remain for later.
+inline fn Run.refine(edit self, tie: Tie, edit ties: List<Tie>) {
+  (text, items, mask) = (@keys[..], @items[..], @position_mask)
+  edit words = @words[tie.from..tie.to]
+  edit shared = @shared[tie.from..tie.to]
+
+  first = items[Int(words[0] & mask)]
+  var depth = first.end - first.start, longest = depth
+  for word in words[1..] {
+    item = items[Int(word & mask)]
+    longest = max(longest, item.end - item.start)
+    depth = min(depth, item.end - item.start)
+    known = min(depth, tie.depth)
+    depth = known
+      + spans.common_length(text, first.start + known, text, item.start + known, depth - known)
+  }
+
+  if depth == longest { return shared[1..].fill(depth) }
+
+  for edit word in words {
+    item = items[Int(word & mask)]
+    word = (leading_bytes(text, item.start + depth, item.end) & ~mask) | (word & mask)
+  }
+
+  numbers.sort_u64s(edit words)
+
+  var start: Size = 0
+  for rank in 1..words.size {
+    difference = words[rank] ^ words[rank - 1]
+    if difference <= mask { continue }
+    shared[rank] = depth + difference.leading_zeros() / 8
+    if rank - start > 1 {
+      ties.push(Tie { from: tie.from + start, to: tie.from + rank, depth })
+    }
+
+    start = rank
+  }
+
+  if words.size - start > 1 { ties.push(Tie { from: tie.from + start, to: tie.to, depth }) }
 }

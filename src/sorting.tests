@@ -1,19 +1,35 @@
-import ./keys
+import ./entries { Stats }
 import ./samples { File, Sample, files_of, in_path_order, many_files }
 
-fn check_sort(files: [File]) {
-  var packed = List<u8>()
-  for file in files { records.put(edit packed, keys.encode(file.path), file.size) }
+fn run_of(files: [File]) -> Run {
+  layout = Layout.tallied
+  var packed = List.filled(spans.margin, u8(0))
+  for file in files {
+    at = packed.size - spans.margin
+    packed.grow_by(layout.entry_bytes(file.path.size), 0)
+    stats = Stats { tally: Tally { bytes: file.size, files: 1 } }
+    layout.put(
+      edit packed,
+      at,
+      concat([file.path, [u8(0); spans.margin]]),
+      0,
+      file.path.size,
+      stats,
+    )
+  }
 
+  sort(layout, packed)
+}
+
+fn check_sort(files: [File]) {
   var found = List<File>(), previous = List<u8>()
-  sort(Prefix { shared: 0, tail: keys.encode("top/") }, packed).each_file((shared, tail, size) => {
-    key = concat([previous[..shared], tail])
+  run_of(files).for_each((key, shared, tally) => {
     expect shared == key.common_prefix(previous).size
-    found.push(File { path: keys.decode(key).utf8_lossy(), size })
+    found.push(File { path: keys.decode(key).utf8_lossy(), size: tally.bytes })
     previous = key
   })
 
-  expect found == in_path_order(files).map(file => File { ..file, path: "top/{file.path}" })
+  expect found == in_path_order(files)
 }
 
 test "a bucket comes out in order, and says exactly what neighbors share" (samples: List<Sample>) {
@@ -25,9 +41,9 @@ test "buckets on each side of where positions take a second byte" {
 }
 
 test "a bucket whose positions take three bytes" {
-  var packed = List<u8>(), sizes = List<Int>()
-  for number in reverse 0..66_000 { records.put(edit packed, number.zero_pad(7), number) }
-  sort(Prefix { shared: 0, tail: [] }, packed).each_file((_, _, size) => sizes.push(size))
+  files = List.filled_by(66_000, size => File { path: size.zero_pad(7), size })
+  var sizes = List<Int>()
+  run_of(files.reversed()).for_each((_, _, tally) => sizes.push(tally.bytes))
   expect sizes == List.filled_by(66_000, number => number)
 }
 

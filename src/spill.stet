@@ -18,10 +18,12 @@ pub type Spill { folder: Path, file: io.File? = none, written: Size = 0, unwritt
 
 pub fn Spill.new(take folder: Path) -> Spill { Spill { folder } }
 
+pub locked port SpillFile = Spill { append, flush, read }
+
 const bytes_per_write = 1 << 20
 
 // Returns the longer chain, which can't be read until after a `flush`.
-pub fn Spill.append(edit self, chain: Chain, piece: [u8]) -> Chain {
+pub fn Spill.append(edit self, chain: Chain, piece: [u8]) -> Chain fails io.Error {
   latest_at = @written + @unwritten.size
   @unwritten.put_le64(u64(chain.latest_at))
   @unwritten.put_le64(u64(chain.latest_size))
@@ -30,7 +32,7 @@ pub fn Spill.append(edit self, chain: Chain, piece: [u8]) -> Chain {
   Chain { size: chain.size + piece.size, latest_at, latest_size: piece.size }
 }
 
-pub fn Spill.flush(edit self) {
+pub fn Spill.flush(edit self) fails io.Error {
   if @unwritten.is_empty() { return }
   if @file is none { @file = file_changes.create_unnamed(@folder) }
   @open_file().write_at(@written, @unwritten)
@@ -41,7 +43,7 @@ pub fn Spill.flush(edit self) {
 fn Spill.open_file(self) -> read io.File { @file else panic("the first flush creates the file") }
 
 // A chain's pieces, joined in the order that they were appended.
-pub fn Spill.read(self, chain: Chain) -> List<u8> {
+pub fn Spill.read(self, chain: Chain) -> List<u8> fails io.Error {
   var joined = List.filled(chain.size, u8(0)), rest = chain
   while rest.size > 0 {
     file = @open_file()

@@ -7,3 +7,8 @@ pub inline fn Tally.add(edit self, other: Tally) {
   @bytes += other.bytes
   @files += other.files
 }
+
+// Returns none if `part` is too large to be part of this.
+pub fn Tally.without(self, part: Tally) -> Tally? {
+  Tally { bytes: try Amount.of(@bytes - part.bytes), files: try Amount.of(@files - part.files) }
+}

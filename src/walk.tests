@@ -1,41 +1,39 @@
 import ./samples { File, Sample, files_of, in_path_order, many_files }
 
-data Seen { kind: Kind, path: Text, parent: Text, depth: Int, tally: Tally }
+data Seen { path: Text, parent: Text, depth: Int, tally: Tally }
 
-fn seen_as(item: Item) -> Seen {
-  path = keys.decode(item.key).utf8_lossy()
-  Seen {
-    kind: item.kind,
-    parent: path[..item.name_start],
-    path,
-    depth: item.depth,
-    tally: item.tally,
-  }
+fn seen_as(folder: Folder) -> Seen {
+  path = keys.decode(folder.key).utf8_lossy()
+  Seen { parent: path[..folder.name_start], path, depth: folder.depth, tally: folder.tally }
 }
 
 fn check_walk(files: [File]) {
-  var walk = Walk.new(), seen = List<Seen>(), previous = List<u8>()
+  var walk = Walk.new([]), seen = List<Seen>(), previous = List<u8>()
   for file in in_path_order(files) {
     key = keys.encode(file.path)
     shared = key.common_prefix(previous).size
-    walk.step(shared, key[shared..], file.size, item => seen.push(seen_as(item)))
+    tally = Tally { bytes: file.size, files: 1 }
+    walk.step(shared, key[shared..], tally, folder => seen.push(seen_as(folder)))
     previous = key
   }
 
-  total = walk.finish(item => seen.push(seen_as(item)))
+  total = walk.finish(folder => seen.push(seen_as(folder)))
   expect total == Tally { bytes: files.sum(file => file.size), files: files.size }
+
+  for parent in files.map(file => file.folder()) + seen.map(item => item.parent) {
+    expect seen.count(other => other.path == parent) == min(parent.size, 1)
+  }
 
   for at, item in seen {
     expect item.depth == item.parent.count("/")
-    parents = seen.count(other => other.kind is :folder and other.path == item.parent)
-    expect parents == min(item.depth, 1)
-    if item.kind is :file { continue }
 
     // The total is that of all the files below, and also that of the files plus the subfolders.
     below = files.filter(file => file.path.starts_with(item.path))
     expect item.tally == Tally { bytes: below.sum(file => file.size), files: below.size }
+    own_files = below.filter(file => file.folder() == item.path)
     children = seen.filter(other => other.parent == item.path)
-    expect item.tally.bytes == children.sum(child => child.tally.bytes)
+    expect item.tally.bytes
+      == own_files.sum(file => file.size) + children.sum(child => child.tally.bytes)
 
     // Its descendants all come just before it.
     family = seen.count(other => other.path.starts_with(item.path))

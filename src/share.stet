@@ -1,0 +1,19 @@
+// What the user has asked the report to show.
+import ./tally { Amount }
+
+pub type Percent = Decimal(4)
+pub type Share = Percent where 0 <= it <= 100
+
+pub data Selection { share: Share, top: Size }
+
+// A Share's units are millionths of the whole.
+const units_in_whole = 1_000_000
+
+// The most bytes that an entry can have without being above the share.
+pub fn threshold(total: Amount, share: Share) -> Amount {
+  claim every bytes: Int {
+    (bytes > result) == (bytes * 1_000_000 > total * share.units)
+  }
+
+  Int(i128(total) * i128(share.units) / units_in_whole)
+}

@@ -1,0 +1,6 @@
+test threshold {
+  1000, 1              => 10
+  999, 1               => 9
+  5, 0                 => 0
+  Int.max_value(), 100 => Int.max_value()
+}

@@ -1,0 +1,61 @@
+// Takes the walk through the whole tree. A folder whose key is longer than a bucket's prefix lies
+// wholly in that bucket, so the core that sorts a bucket also walks that stretch, while it's in the
+// cache. The stretches are then joined in order, by a walk of the folders above them.
+import ./sorting { Run }
+import ./tally { Tally }
+import ./tree { Tree }
+import ./walk { Folder, Walk }
+
+data Stretch<R> { prefix: List<u8>, total: Tally, visited: R }
+
+simd fn walk_bucket<R>(
+  prefix: [u8],
+  run: Run,
+  take visited: R,
+  visit: fn(edit R, Folder),
+) -> Stretch<R> {
+  var inner = Walk.new(prefix)
+  run.for_each((key, shared, files) => {
+    inner.step(prefix.size + shared, key[shared..], files, folder => visit(edit visited, folder))
+  })
+
+  total = inner.finish(folder => visit(edit visited, folder))
+  Stretch { prefix, total, visited }
+}
+
+// Visits every folder, each after its subfolders, and returns the total of everything. Each stretch
+// is visited into its own copy of `empty`, and those are passed to `add` in order.
+pub fn fold_folders<S: Owned, R: Copy + Owned, E: Copy>(
+  folders: Tree,
+  take initial: S,
+  empty: R,
+  visit: concurrent fn(edit R, Folder),
+  add: concurrent fn(edit S, R) fails E,
+) -> (S, Tally) {
+  var (state, outer) = folders.fold_sorted(
+    (initial, Walk.new([])),
+    (prefix, run) => walk_bucket(
+      prefix,
+      run,
+      empty,
+      (edit visited, folder) => visit(edit visited, folder),
+    ),
+    (edit so_far, take stretch) => {
+      var ended = copy empty
+      shared = stretch.prefix.common_prefix(so_far.1.key).size
+      so_far.1.step(
+        shared,
+        stretch.prefix[shared..],
+        stretch.total,
+        folder => visit(edit ended, folder),
+      )
+      add(edit so_far.0, ended)
+      add(edit so_far.0, stretch.visited)
+    },
+  )
+
+  var last = copy empty
+  total = outer.finish(folder => visit(edit last, folder))
+  add(edit state, last)
+  (state, total)
+}
