@@ -53,10 +53,7 @@ inline fn page_of(slot: u32) -> u32 { (slot >> offset_bits) & ((1 << page_bits) 
 
 inline fn offset_of(slot: u32) -> Size { slot & (largest_page - 1) }
 
-pub inline fn Bucket.prefetch_group(self, hash: u32) {
-  @slots.prefetch(@first_group(hash))
-  @slots.prefetch(@first_group(hash) + group_size - 1)
-}
+pub inline fn Bucket.prefetch_group(self, hash: u32) { @slots.prefetch(@first_group(hash)) }
 
 // Returns whether the entry seems to be here, and if so its likeliest slot. It has no branches.
 pub inline fn Bucket.guess(self, hash: u32) -> (Bool, u32) {
@@ -166,10 +163,14 @@ inline fn Bucket.index(edit self, hash: u32, page: Size, offset: Size) {
   @slots[group + @tagged(group, 0).trailing_zeros()] = slot
 }
 
+// Growing hashes every entry again, so a table takes longer strides until it has this many slots.
+const large_table = 1 << 14
+
 simd fn Bucket.grow_table(edit self, layout: Layout, hasher: Hasher) {
   hint.no_inline()
-  @footprint += 4 * @slots.size
-  @slots = List.filled(2 * @slots.size, 0)
+  count = @slots.size * if @slots.size < large_table { 4 } else { 2 }
+  @footprint += 4 * (count - @slots.size)
+  @slots = List.filled(count, 0)
   pages = @pages.take()
   for number, page in pages {
     filled = if number + 1 < pages.size { page[..] } else { page[..@used + margin] }

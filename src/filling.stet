@@ -70,7 +70,7 @@ pub inline fn Batch.set(edit self, count: Size, path_at: fn(Size) -> (Route, Sta
   @stats.grow_to(count, Stats {})
   @pending.grow_to(count, 0)
   @probes.grow_to(count, Probe {})
-  @spare_probes.grow_to(count, Probe {})
+  @spare_probes.grow_to(2 * count, Probe {})
   edit routes = @routes[..count]
   edit stats = @stats[..count]
   for index in 0..count { (routes[index], stats[index]) = path_at(index) }
@@ -102,9 +102,8 @@ fn Batch.try_deliver(edit self, text: [u8]) -> List<(Route, Stats)> {
   var memory_taken = 0, refused = List<u32>()
   for lane in 0..lane_count {
     if bounds[lane] == bounds[lane + 1] { continue }
-    edit probes = @probes[bounds[lane]..bounds[lane + 1]]
-    receipt =
-      Lanes.deliver(lane, text, @routes, edit @stats, edit probes, edit @spare_probes, split_at)
+    probes = @probes[bounds[lane]..bounds[lane + 1]]
+    receipt = Lanes.deliver(lane, text, @routes, edit @stats, probes, edit @spare_probes, split_at)
     memory_taken += receipt.memory_taken
     @overfull.extend(receipt.overfull)
     refused.extend(receipt.refused)

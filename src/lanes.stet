@@ -37,14 +37,14 @@ pub data SplitAt { in_memory: Size, in_all: Size }
 // The caller has to split the overfull buckets, and to route the refused paths again.
 pub data Receipt { memory_taken: Size = 0, overfull: List<u32> = [], refused: List<u32> = [] }
 
-// Adds each path to its bucket. `scratch` is at least as long as `probes`.
+// Adds each path to its bucket. `scratch` is at least twice as long as `probes`.
 simd fn Lane.deliver(
   edit self,
   _lane: Int,
   text: [u8],
   routes: [Route],
   edit stats: [Stats],
-  edit probes: [Probe],
+  probes: [Probe],
   edit scratch: [Probe],
   split_at: SplitAt,
 ) -> Receipt {
@@ -52,73 +52,83 @@ simd fn Lane.deliver(
   for probe in probes { last_leaf = max(last_leaf, probe.leaf) }
   while @leaves.size <= last_leaf { @leaves.push(Leaf {}) }
 
-  unmerged = if @layout is :bare {
-    probes.size
-  } else {
-    @merge_known(text, routes, edit stats, edit probes, edit scratch)
-  }
-
-  @add_each(text, routes, edit stats, probes[..unmerged], split_at)
+  if @layout is :bare { return @add_each(text, routes, edit stats, probes, split_at) }
+  half = probes.size
+  count = @merge_known(text, routes, edit stats, probes, edit scratch[half..], edit scratch[..half])
+  @add_each(text, routes, edit stats, scratch[..count], split_at)
 }
 
-// How many paths ahead memory is fetched.
-const lead = 16
+// Calls `fetch` for each probe some time before `use`. A prefetch holds up the processor while its
+// address is translated, so they're made in bursts, in which those waits overlap.
+inline fn each_fetched(
+  probes: [Probe],
+  edit leaves: [Leaf],
+  fetch: fn(Bucket, Probe),
+  use: fn(edit Leaf, Probe),
+) {
+  for start in -burst..probes.size by burst {
+    next = min(start + burst, probes.size)
+    for probe in probes[next..].first_items(burst) {
+      fetch(leaves[probe.leaf].contents.bucket, probe)
+    }
 
-// The quick way for a folder that has an entry already, as most have. Moves the other probes to the
-// front, and returns their count.
+    for probe in probes[max(start, 0)..next] { use(edit leaves[probe.leaf], probe) }
+  }
+}
+
+const burst = 32
+
+// The quick way for a folder that has an entry already, as most have. Puts the other probes in
+// `misses`, and returns their count.
 inline fn Lane.merge_known(
   edit self,
   text: [u8],
   routes: [Route],
   edit stats: [Stats],
-  edit probes: [Probe],
+  probes: [Probe],
   edit hits: [Probe],
+  edit misses: [Probe],
 ) -> Size {
   layout = @layout
-  edit leaves = @leaves[..]
   var hit_count: Size = 0, miss_count: Size = 0
-  for at in -lead..probes.size {
-    if probes.get(at + lead) is some(later) {
-      leaves[later.leaf].contents.bucket.prefetch_group(later.hash)
-    }
+  each_fetched(
+    probes,
+    edit @leaves,
+    (bucket, probe) => bucket.prefetch_group(probe.hash),
+    (edit leaf, probe) => {
+      (is_hit, slot) = leaf.contents.bucket.guess(probe.hash)
+      hits[hit_count] = Probe { ..probe, slot }
+      misses[miss_count] = probe
+      hit_count += Int(is_hit)
+      miss_count += Int(not is_hit)
+    },
+  )
 
-    if at < 0 { continue }
-
-    probe = copy probes[at]
-    (is_hit, slot) = leaves[probe.leaf].contents.bucket.guess(probe.hash)
-    hits[hit_count] = Probe { ..probe, slot }
-    probes[miss_count] = probe
-    hit_count += Int(is_hit)
-    miss_count += Int(not is_hit)
-  }
-
-  for at in -lead..hit_count {
-    if hits[..hit_count].get(at + lead) is some(later) {
-      route = routes[later.index]
-      leaves[later.leaf].contents.bucket.prefetch_entry(
-        later.slot,
-        layout.header_bytes + route.end - route.rest,
-      )
-    }
-
-    if at < 0 { continue }
-
-    probe = hits[at]
-    route = routes[probe.index]
-    edit bucket = leaves[probe.leaf].contents.bucket
-    if not bucket.try_merge(
-      layout,
-      probe.slot,
-      text,
-      route.rest,
-      route.end - route.rest,
-      edit stats[probe.index],
-    ) {
-      hint.cold_path()
-      probes[miss_count] = probe
-      miss_count += 1
-    }
-  }
+  each_fetched(
+    hits[..hit_count],
+    edit @leaves,
+    (bucket, probe) => {
+      route = routes[probe.index]
+      bucket.prefetch_entry(probe.slot, layout.header_bytes + max(route.end - route.rest, 64))
+      text.prefetch(route.rest)
+      text.prefetch(route.rest + 63)
+    },
+    (edit leaf, probe) => {
+      route = routes[probe.index]
+      if not leaf.contents.bucket.try_merge(
+        layout,
+        probe.slot,
+        text,
+        route.rest,
+        route.end - route.rest,
+        edit stats[probe.index],
+      ) {
+        hint.cold_path()
+        misses[miss_count] = probe
+        miss_count += 1
+      }
+    },
+  )
 
   miss_count
 }
@@ -132,32 +142,29 @@ inline fn Lane.add_each(
   split_at: SplitAt,
 ) -> Receipt {
   var receipt = Receipt {}
-  for at in -lead..probes.size {
-    if probes.get(at + lead) is some(later) { @leaves[later.leaf].contents.bucket.prefetch_end() }
-    if at < 0 { continue }
+  each_fetched(
+    probes,
+    edit @leaves,
+    (bucket, _) => bucket.prefetch_end(),
+    (edit leaf, probe) => {
+      if leaf.state is :retired { return receipt.refused.push(probe.index) }
 
-    probe = probes[at]
-    route = routes[probe.index]
-    edit leaf = @leaves[probe.leaf]
-    if leaf.state is :retired {
-      receipt.refused.push(probe.index)
-      continue
-    }
+      route = routes[probe.index]
+      edit bucket = leaf.contents.bucket
+      (length, footprint) = (route.end - route.rest, bucket.footprint)
+      if @layout is :bare {
+        _ = bucket.append(:bare, text, route.rest, length, Stats {})
+      } else {
+        bucket.add(@layout, @hasher, probe.hash, text, route.rest, length, edit stats[probe.index])
+      }
 
-    edit bucket = leaf.contents.bucket
-    (length, footprint) = (route.end - route.rest, bucket.footprint)
-    if @layout is :bare {
-      _ = bucket.append(:bare, text, route.rest, length, Stats {})
-    } else {
-      bucket.add(@layout, @hasher, probe.hash, text, route.rest, length, edit stats[probe.index])
-    }
-
-    receipt.memory_taken += bucket.footprint - footprint
-    if leaf.is_overfull(split_at) and leaf.state is :open {
-      leaf.state = :busy
-      receipt.overfull.push(route.bucket)
-    }
-  }
+      receipt.memory_taken += bucket.footprint - footprint
+      if leaf.is_overfull(split_at) and leaf.state is :open {
+        leaf.state = :busy
+        receipt.overfull.push(route.bucket)
+      }
+    },
+  )
 
   receipt
 }

@@ -5,13 +5,10 @@ fn new_lane() -> Lane { Lane.new(:tallied, Hasher.new(3)) }
 
 fn Lane.send(edit self, bucket: u32, path: Str) -> Receipt {
   text = concat([path, [u8(0); margin]])
-  var stats = [Stats { tally: Tally { bytes: 1, files: 1 } }], scratch = [Probe {}]
-  var probes = [Probe { leaf: bucket / lane_count, hash: @hasher.hash(text, 0, path.size) }]
+  var stats = [Stats { tally: Tally { bytes: 1, files: 1 } }], scratch = [Probe {}; 2]
+  probes = [Probe { leaf: bucket / lane_count, hash: @hasher.hash(text, 0, path.size) }]
   routes = [Route { end: path.size, bucket }]
-  @deliver(0, text, routes, edit stats, edit probes, edit scratch, SplitAt {
-    in_memory: 40,
-    in_all: 80,
-  })
+  @deliver(0, text, routes, edit stats, probes, edit scratch, SplitAt { in_memory: 40, in_all: 80 })
 }
 
 test "only one caller is told to split a bucket, and nothing is lost meanwhile" {

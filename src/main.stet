@@ -1,5 +1,6 @@
 // foldersizes [LISTING]
 import cli
+import cores
 import io
 import settings
 import ./drawing
@@ -39,6 +40,7 @@ Options is cli.Cli {
 }
 
 fn run(options: Options) {
+  cores.use_huge_pages()
   line_end: u8 = if options.null { 0 } else { '\n' }
   memory_bytes = parse_memory(options.memory) else panic("a Memory is a valid size")
   input = Input.open(options.listing?.path(), line_end)
