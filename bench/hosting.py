@@ -30,7 +30,8 @@ def plugin():
         folders.append(f"{parent}{rng.choice(WORDS)}/")
     names = ("-".join(rng.choices(WORDS, k=rng.randint(1, 3))) for _ in range(count))
     endings = [".php", ".php", ".php", ".js", ".min.js", ".css", ".png"]
-    return {rng.choice(folders) + name + rng.choice(endings): size(4000) for name in names}
+    files = {rng.choice(folders) + name + rng.choice(endings): size(4000) for name in names}
+    return dict(sorted(files.items()))
 
 
 PLUGINS = [plugin() for _ in range(600)]
