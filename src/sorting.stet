@@ -80,10 +80,9 @@ inline fn Run.refine(edit self, tie: Tie, edit ties: List<Tie>) {
   for word in words[1..] {
     item = items[Int(word & mask)]
     longest = max(longest, item.end - item.start)
-    depth = min(depth, item.end - item.start)
-    known = min(depth, tie.depth)
-    depth = known
-      + spans.common_length(text, first.start + known, text, item.start + known, depth - known)
+    unknown = min(depth, item.end - item.start) - tie.depth
+    depth = tie.depth
+      + spans.common_length(text, first.start + tie.depth, text, item.start + tie.depth, unknown)
   }
 
   if depth == longest { return shared[1..].fill(depth) }

@@ -55,14 +55,22 @@ pub fn Trie.prefix_of(self, bucket: u32) -> List<u8> { copy @spell(@homes[bucket
 // The path `text[start..end]` on its way to a bucket, which is to hold `text[rest..end]`.
 pub data Route { start: Size = 0, end: Size = 0, rest: Size = 0, bucket: u32 = 0 }
 
+// Nearly every path goes down this many levels of a large trie.
+const top_levels = 3
+
 // Sets each route's bucket and rest, and returns the strays, which leave a node's prefix partway
 // and so have no bucket yet. `pending` is scratch space, as long as `routes`.
 pub simd fn Trie.route(self, text: [u8], edit routes: [Route], edit pending: [u32]) -> List<Route> {
-  // All the paths go down a level together, so that nothing waits for a load or guesses a branch.
+  // Below the top, all the paths go down a level together, so that no branch has to be guessed.
   // They look only at the bytes that pick links, and the rest of the prefix is compared at the end.
   var count: Size = 0
   for index, edit route in routes {
-    route.bucket = @follow(root, text, route)
+    var link = root
+    for _ in 0..top_levels {
+      if link < bucket_flag { link = @follow(link, text, route) }
+    }
+
+    route.bucket = link
     pending[count] = u32(index)
     count += Int(route.bucket < bucket_flag)
   }
@@ -94,7 +102,8 @@ pub simd fn Trie.route(self, text: [u8], edit routes: [Route], edit pending: [u3
 
 inline fn Trie.follow(self, node: u32, text: [u8], route: Route) -> Link {
   at = min(route.start + @prefixes[node].depth, route.end)
-  @link(node, text[at] * u8(at < route.end))
+  byte = text[at]
+  @link(node, if at < route.end { byte } else { 0 })
 }
 
 // Makes a place for each stray, with a new node where it leaves an old one's prefix.
