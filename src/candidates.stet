@@ -8,87 +8,133 @@
 // there.
 import leb128
 import ./block { Block }
+import ./entries { Stats }
 import ./input { Input, Next }
 import ./listing { File, Parser }
+import ./ranks
+import ./shortlist { Policy }
 import ./spans { Hasher, margin }
 import ./tally { Amount }
+import ./trie { Route, Trie }
 
 const windows_per_block = 128
 const window_mask: u32 = windows_per_block - 1
 
-inline fn folder_mark(hasher: Hasher, text: [u8], start: Size, end: Size) -> u32 {
-  hasher.hash(text, start, end - start) & ~window_mask
-}
-
 // Windows have a size of 1 << this.
 fn window_shift(block_bytes: Size) -> Int { u64((block_bytes - 1) / windows_per_block).bit_width() }
 
-// `chosen` has the candidates' positions in `files`.
-pub fn write_note(
-  hasher: Hasher,
+inline fn mark_of(hash: u32, file: File, shift: Int) -> u32 {
+  (hash & ~window_mask) | u32((file.line - margin) >> shift)
+}
+
+// A block whose files are in the tree. Each route took the next files, as many as its stats count.
+pub data Delivered { text: [u8], files: [File], routes: [Route], stats: [Stats] }
+
+// Passes on each route's hash, its files, and the size that a candidate among them is above.
+inline fn Delivered.each_route(self, policy: Policy, visit: fn(u32, [File], Int)) {
+  Policy { threshold, top } = policy
+  var files = @files
+  for index, route in @routes {
+    stats = @stats[index]
+    visit(
+      route.hash,
+      files[..stats.tally.files],
+      min(ranks.cutoff(stats.ranks, top) - 1, threshold),
+    )
+    files = files[stats.tally.files..]
+  }
+}
+
+// The policy's threshold may be lower than the report's, as one from the total so far is.
+pub fn Delivered.write_note(
+  self,
   source: Next,
-  text: [u8],
-  files: [File],
-  chosen: [u32],
+  policy: Policy,
+  edit scratch: List<u8>,
 ) -> List<u8> {
   // All of a stream's block is in window 0.
   shift = if source is :span(from, to) { window_shift(to - from) } else { 62 }
-  var note = write_marks(hasher, text, files, chosen, shift)
-  if source is :filled { write_copies(edit note, text, files, chosen) }
-  note.shrink_to_fit()
-  note
-}
-
-simd fn write_marks(
-  hasher: Hasher,
-  text: [u8],
-  files: [File],
-  chosen: [u32],
-  shift: Int,
-) -> List<u8> {
-  var note = List.filled(4 + 4 * chosen.size, u8(0)), count: Size = 0, previous = -1
-  for index in chosen {
-    file = files[index]
-    mark = folder_mark(hasher, text, file.start, file.name) | u32((file.line - margin) >> shift)
-    note.store_le32(4 + 4 * count, mark)
-    count += Int(mark != previous)
-    previous = mark
+  scratch.grow_to(4 + 4 * @files.size, 0)
+  var end = @write_marks(policy, shift, edit scratch)
+  if source is :filled {
+    scratch.grow_to(end + @text.size, 0)
+    end = @write_copies(policy, edit scratch, end)
   }
 
-  note.store_le32(0, u32(count))
-  note.truncate(4 + 4 * count)
-  note
+  scratch[..end]
 }
 
-// Each path leaves out what it shares with the one before it.
-simd fn write_copies(edit note: List<u8>, text: [u8], files: [File], chosen: [u32]) {
-  var previous = File {}
-  for index in chosen {
-    file = files[index]
-    shorter = min(file.end - file.start, previous.end - previous.start)
-    shared = spans.common_length(text, file.start, text, previous.start, shorter)
-    leb128.put(edit note, u64(file.size))
-    leb128.put(edit note, u64(shared))
-    note.extend(text[file.start + shared..file.end])
-    note.push(0)
-    previous = file
+simd fn Delivered.write_marks(self, policy: Policy, shift: Int, edit note: [u8]) -> Size {
+  var end: Size = 4
+  @each_route(policy, (hash, files, bar) => {
+    // A shuffled listing has one file at a time, and no telling whether it's a candidate.
+    if files is [file] {
+      note.store_le32(end, mark_of(hash, file, shift))
+      end += 4 * Int(file.size > bar)
+      return
+    }
+
+    var previous = -1
+    for file in files {
+      mark = mark_of(hash, file, shift)
+      if mark == previous or file.size <= bar { continue }
+      note.store_le32(end, mark)
+      (end, previous) = (end + 4, mark)
+    }
+  })
+
+  note.store_le32(0, u32(end / 4 - 1))
+  end
+}
+
+// A copy is the count of bytes that its path shares with the one before it, up to 255, then the
+// rest of the path, a NUL, and the size in LEB128. That's never longer than its line.
+simd fn Delivered.write_copies(self, policy: Policy, edit note: [u8], start: Size) -> Size {
+  text = @text
+  var end = start, last_start: Size = 0, last_length: Size = 0
+  @each_route(
+    policy,
+    (_, files, bar) => for file in files {
+      if file.size <= bar { continue }
+      length = file.end - file.start
+      shared =
+        spans.common_length(text, file.start, text, last_start, min(min(length, last_length), 255))
+      note[end] = u8(shared)
+      spans.copy_over(edit note, end + 1, text, file.start + shared, length - shared)
+      end += 2 + length - shared
+      note[end - 1] = 0
+      end += put_size(edit note[end..], file.size)
+      (last_start, last_length) = (file.start, length)
+    },
+  )
+
+  end
+}
+
+// Returns how many bytes it took. Up to 256 MiB, it doesn't branch on the size.
+inline fn put_size(edit out: [u8], size: Amount) -> Size {
+  var rest = u64(size), count: Size = 0
+  while rest >= 1 << 28 {
+    out[count] = u8.wrap(rest) | 0x80
+    (rest, count) = (rest >> 7, count + 1)
   }
+
+  later_bytes = ((rest | 1).bit_width() - 1) / 7
+  digits =
+    (rest & 0x7f) | ((rest << 1) & 0x7f00) | ((rest << 2) & 0x7f_0000) | ((rest << 3) & 0x7f00_0000)
+  out.store_le32(count, u32(digits | (u64(0x80_8080) >> (24 - 8 * later_bytes))))
+  count + later_bytes + 1
 }
 
 fn each_copy(copies: [u8], visit: fn([u8], Amount)) {
   var at = 0, path = List<u8>()
   while at < copies.size {
-    size = take_number(copies, edit at)
-    path.truncate(take_number(copies, edit at))
-    (tail, _) = copies[at..].cut(0)
+    (tail, _) = copies[at + 1..].cut(0)
+    path.truncate(copies[at])
     path.extend(tail)
-    at += tail.size + 1
-    visit(path, size)
+    at += tail.size + 2
+    visit(path, Int(leb128.read(copies, edit at) else panic("a note holds whole copies")))
   }
-}
-
-fn take_number(copies: [u8], edit at: Int) -> Amount {
-  Int(leb128.read(copies, edit at) else panic("a note holds whole copies"))
 }
 
 // The folders whose candidates are wanted, each with a number that the caller chose.
@@ -105,10 +151,15 @@ pub fn Wanted.new(hasher: Hasher) -> Wanted {
   Wanted { hasher, filter: List.filled(1 << filter_bits, false) }
 }
 
-pub fn Wanted.add(edit self, take path: List<u8>, number: Size) {
-  mark = folder_mark(@hasher, concat([path, [u8(0); margin]]), 0, path.size)
-  @filter[mark >> (32 - filter_bits)] = true
-  @marks.add(mark)
+// A route's hash left out its bucket's prefix at the time, so a folder may have several.
+pub fn Wanted.add(edit self, nodes: Trie, take path: List<u8>, number: Size) {
+  text = concat([path, [u8(0); margin]])
+  for depth in nodes.depths_along(text, path.size) {
+    mark = @hasher.hash(text, depth, path.size - depth) & ~window_mask
+    @filter[mark >> (32 - filter_bits)] = true
+    @marks.add(mark)
+  }
+
   @numbers[path] = number
 }
 

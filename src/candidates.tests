@@ -2,6 +2,7 @@ import io
 import system { FakeDisk, FakeStdin }
 import ./input { Cursor }
 import ./samples { Sample, files_of, listing_of, many_files }
+import ./tally { Tally }
 
 with Fs, Disk, FileInfo, FileControl = FakeDisk.new()
 
@@ -13,17 +14,26 @@ fn check_notes(paths: [Text], block_bytes: Size) {
   io.save("listing", text)
   hasher = Hasher.new(1)
   var wanted = Wanted.new(hasher), seen = Set<Int>()
-  for number, folder in folders { wanted.add(copy folder.bytes, number) }
+  for number, folder in folders { wanted.add(Trie.new(), copy folder.bytes, number) }
 
   with Stdin = FakeStdin.new(text) {
     input = Input.open(if each(false, true) { none } else { "listing" }, '\n')
-    var cursor = Cursor.new(), block = Block {}, parser = Parser.new()
+    var cursor = Cursor.new(), block = Block {}, parser = Parser.new(), scratch = List<u8>()
     while input.next(edit cursor, block_bytes, edit block) is some(source) {
       if source is :span(from, to) { input.read_span(from, to, edit block) }
       _ = parser.parse(edit block, '\n')
       files = parser.files()
-      chosen = List.filled_by(files.size, at => u32(at)).filter(at => files[at].size % 3 == 0)
-      note = write_note(hasher, source, block.text, files, chosen)
+      routes = files.map(file => Route {
+        hash: hasher.hash(block.text, file.start, file.name - file.start),
+      })
+
+      stats = files.map(file => Stats {
+        tally: Tally { files: 1 },
+        ranks: if file.size % 3 == 0 { 0 } else { 255 },
+      })
+
+      delivered = Delivered { text: block.text, files, routes, stats }
+      note = delivered.write_note(source, Policy { threshold: 9999, top: 1 }, edit scratch)
       wanted.each_in(note, input, source, (number, name, size) => {
         expect concat([folders[number], name]) == paths[size].bytes and not seen.has(size)
         seen.add(size)
@@ -44,4 +54,15 @@ test "notes lead back to each wanted candidate once" (samples: List<Sample>, blo
 
 test "blocks on each side of where windows double" {
   check_notes(many_files(8, 400).map(file => file.path), each(128, 129, 4096, 4097))
+}
+
+test "paths that share more than a copy can say" {
+  check_notes(List.filled_by(20, at => "a/{"x".repeat(245 + at)}"), 9999)
+}
+
+test "sizes of every width read back" {
+  size = (Int.max_value() >> each(1..=63)) + each(0, 1)
+  var out = [u8(0xff); 16], at = 0
+  count = put_size(edit out, size)
+  expect leb128.read(out, edit at) == u64(size) and at == count
 }

@@ -18,7 +18,7 @@ pub data Limits {
 
 pub data Setup { layout: Layout, hasher: Hasher, limits: Limits }
 
-pub locked port Nodes = Trie { route, admit, split, prefix_of, buckets_in_order }
+pub locked port Nodes = Trie { route, admit, split, prefix_of, take_whole }
 
 // How much memory is in use, and the lane that's to give some up next.
 pub data Meter { resident: Int = 0, next_lane: Size = 0 }
@@ -36,16 +36,17 @@ pub locked port Memory = Meter { add, take_turn }
 // Takes the buckets out of the lanes, once every batch has settled.
 pub fn finish(layout: Layout) -> Tree {
   var by_lane = List.filled_by(lane_count, lane => Lanes.take_all(lane)), leaves = List<Leaf>()
-  for bucket in Nodes.buckets_in_order() {
+  nodes = Nodes.take_whole()
+  for bucket in nodes.buckets_in_order() {
     edit contents = by_lane[bucket % lane_count].get(bucket / lane_count) else continue
     if contents.size() == 0 { continue }
     leaves.push(Leaf {
-      prefix: keys.encode(Nodes.prefix_of(bucket)),
+      prefix: keys.encode(nodes.prefix_of(bucket)),
       contents: replace(edit contents, Contents {}),
     })
   }
 
-  Tree { layout, leaves }
+  Tree { layout, nodes, leaves }
 }
 
 // Paths on their way into the tree. Its lists only grow, and are reused from block to block.
@@ -53,7 +54,7 @@ pub type Batch {
   setup: Setup,
   count: Size = 0,
   routes: List<Route> = [],
-  pub readonly stats: List<Stats> = [],
+  stats: List<Stats> = [],
   pending: List<u32> = [],
   probes: List<Probe> = [],
   spare_probes: List<Probe> = [],
@@ -63,17 +64,20 @@ pub type Batch {
 
 pub fn Batch.new(setup: Setup) -> Batch { Batch { setup } }
 
-// Replaces the batch's paths with `count` new ones.
-pub inline fn Batch.set(edit self, count: Size, path_at: fn(Size) -> (Route, Stats)) {
-  @count = count
-  @routes.grow_to(count, Route {})
-  @stats.grow_to(count, Stats {})
-  @pending.grow_to(count, 0)
-  @probes.grow_to(count, Probe {})
-  @spare_probes.grow_to(2 * count, Probe {})
-  edit routes = @routes[..count]
-  edit stats = @stats[..count]
-  for index in 0..count { (routes[index], stats[index]) = path_at(index) }
+pub fn Batch.paths(self) -> ([Route], [Stats]) { (@routes[..@count], @stats[..@count]) }
+
+// Replaces the batch's paths. `write` is given room for `most` of them, and returns their count.
+pub inline fn Batch.fill(edit self, most: Size, write: fn(edit [Route], edit [Stats]) -> Size) {
+  @routes.grow_to(most, Route {})
+  @stats.grow_to(most, Stats {})
+  @count = write(edit @routes[..most], edit @stats[..most])
+}
+
+fn Batch.set(edit self, paths: [(Route, Stats)]) {
+  @fill(paths.size, (edit routes, edit stats) => {
+    for index, path in paths { (routes[index], stats[index]) = path }
+    paths.size
+  })
 }
 
 // Adds the paths to their buckets. Each one's `stats` is left with ranks from its folder.
@@ -81,7 +85,7 @@ pub fn Batch.deliver(edit self, text: [u8]) {
   var refused = @try_deliver(text)
   while not refused.is_empty() {
     var again = Batch { setup: @setup, resident: @resident }
-    again.set(refused.size, at => refused[at])
+    again.set(refused)
     refused = again.try_deliver(text)
     @overfull.extend(again.overfull)
     @resident = again.resident
@@ -91,13 +95,16 @@ pub fn Batch.deliver(edit self, text: [u8]) {
 // Returns the paths that were refused, because another core split their buckets once they'd been
 // routed.
 fn Batch.try_deliver(edit self, text: [u8]) -> List<(Route, Stats)> {
+  @pending.grow_to(@count, 0)
+  @probes.grow_to(@count, Probe {})
+  @spare_probes.grow_to(2 * @count, Probe {})
   loop {
     strays = Nodes.route(text, edit @routes[..@count], edit @pending[..@count])
     if strays.is_empty() { break }
     Nodes.admit(text, strays)
   }
 
-  bounds = sort_by_lane(@setup.hasher, text, @routes[..@count], edit @probes)
+  bounds = sort_by_lane(@setup.hasher, text, edit @routes[..@count], edit @probes)
   split_at = @split_at()
   var memory_taken = 0, refused = List<u32>()
   for lane in 0..lane_count {
@@ -113,11 +120,11 @@ fn Batch.try_deliver(edit self, text: [u8]) -> List<(Route, Stats)> {
   refused.map(index => (@routes[index], @stats[index]))
 }
 
-// Makes a probe for each route, and returns where each lane's probes start.
+// Hashes each route and makes a probe for it, and returns where each lane's probes start.
 simd fn sort_by_lane(
   hasher: Hasher,
   text: [u8],
-  routes: [Route],
+  edit routes: [Route],
   edit probes: [Probe],
 ) -> [Size; lane_count + 1] {
   var bounds: [Size; lane_count + 1] = [0; lane_count + 1]
@@ -125,10 +132,10 @@ simd fn sort_by_lane(
   for lane in 0..lane_count { bounds[lane + 1] += bounds[lane] }
 
   var next = copy bounds
-  for index, route in routes {
+  for index, edit route in routes {
     edit at = next[route.bucket % lane_count]
-    hash = hasher.hash(text, route.rest, route.end - route.rest)
-    probes[at] = Probe { index: u32(index), leaf: route.bucket / lane_count, hash }
+    route.hash = hasher.hash(text, route.rest, route.end - route.rest)
+    probes[at] = Probe { index: u32(index), leaf: route.bucket / lane_count, hash: route.hash }
     at += 1
   }
 
@@ -209,7 +216,7 @@ fn Batch.redeliver(edit self, prefix: [u8], packed: [u8]) {
     at = entry.end
     if text.size >= @setup.limits.block_bytes / 2 or at == packed.size - margin {
       text.grow_by(margin, 0)
-      @set(paths.size, index => paths[index])
+      @set(paths)
       @deliver(text)
       text.clear()
       paths.clear()

@@ -1,7 +1,7 @@
 // Reads a listing into a tree. Each core takes a block all the way from the input to the buckets.
 import cores
 import ./block { Block }
-import ./candidates
+import ./candidates { Delivered }
 import ./entries { Layout, Stats }
 import ./filling { Batch, Limits, Memory, Meter, Nodes, Setup }
 import ./input { Cursor, Input, Next }
@@ -10,6 +10,7 @@ import ./listing { BadLine, File, Parser, Summary }
 import ./lists
 import ./ranks
 import ./share { Selection }
+import ./shortlist { Policy }
 import ./spans { Hasher, margin }
 import ./spill { Chain, SpillFile }
 import ./tally { Amount, Tally }
@@ -35,8 +36,7 @@ type Worker {
   block: Block = Block {},
   parser: Parser = Parser.new(),
   batch: Batch,
-  numbered: List<u8> = [],
-  chosen: List<u32> = [],
+  scratch: List<u8> = [],
 }
 
 // What the cores share, apart from the tree.
@@ -130,9 +130,14 @@ fn Worker.load_block(
   }
 
   if purpose is :report(selection) {
-    count = @choose(selection.top, share.threshold(bytes_so_far, selection.share))
-    written =
-      candidates.write_note(setup.hasher, source, @block.text, @parser.files(), @chosen[..count])
+    policy = Policy {
+      threshold: share.threshold(bytes_so_far, selection.share),
+      top: selection.top,
+    }
+
+    (routes, stats) = @batch.paths()
+    delivered = Delivered { text: @block.text, files: @parser.files(), routes, stats }
+    written = delivered.write_note(source, policy, edit @scratch)
     note = keep_note(source, written, setup.limits)
   }
 
@@ -143,41 +148,49 @@ fn Worker.load_block(
 // No block has more lines than bytes, so the positions of two blocks don't overlap.
 fn Worker.deliver_files(edit self, first_position: Size) {
   files = @parser.files()
-  @numbered.clear()
-  @batch.set(files.size, index => {
-    start = @numbered.size
-    lists.put_numbered(edit @numbered, @block.text, files[index], first_position + index)
-    (Route { start, end: @numbered.size }, Stats {})
+  @scratch.clear()
+  @batch.fill(files.size, (edit routes, edit _) => {
+    for index, file in files {
+      start = @scratch.size
+      lists.put_numbered(edit @scratch, @block.text, file, first_position + index)
+      routes[index] = Route { start, end: @scratch.size }
+    }
+
+    files.size
   })
 
-  @numbered.grow_by(margin, 0)
-  @batch.deliver(@numbered)
+  @scratch.grow_by(margin, 0)
+  @batch.deliver(@scratch)
 }
 
-simd fn Worker.deliver_folders(edit self) {
+fn Worker.deliver_folders(edit self) {
   files = @parser.files()
-  @batch.set(files.size, index => {
-    File { start, name, size, .. } = files[index]
-    (
-      Route { start, end: name },
-      Stats { tally: Tally { bytes: size, files: 1 }, ranks: ranks.rank_of(size) },
-    )
-  })
-
+  @batch.fill(
+    files.size,
+    (edit routes, edit stats) => join_neighbors(@block.text, files, edit routes, edit stats),
+  )
   @batch.deliver(@block.text)
 }
 
-// Finds the candidates among the files that were just delivered, and returns their count. They're
-// the files that may be among their folder's `top`, or above the share. The total can only grow, so
-// the report's threshold will be at least `threshold_so_far`.
-simd fn Worker.choose(edit self, top: Size, threshold_so_far: Amount) -> Size {
-  files = @parser.files()
-  @chosen.grow_to(files.size, 0)
-  var count: Size = 0
-  for index, file in files {
-    may_be_top = ranks.rank_of(file.size) >= ranks.cutoff(@batch.stats[index].ranks, top)
-    @chosen[count] = u32(index)
-    count += Int(may_be_top | (file.size > threshold_so_far))
+// Makes one route for each stretch of files that are in the same folder, and returns their count.
+simd fn join_neighbors(
+  text: [u8],
+  files: [File],
+  edit routes: [Route],
+  edit stats: [Stats],
+) -> Size {
+  var count: Size = 0, last_start: Size = 0, last_length = -1
+  for File { start, name, size, .. } in files {
+    (tally, rank) = (Tally { bytes: size, files: 1 }, ranks.rank_of(size))
+    if name - start == last_length and spans.are_equal(text, start, text, last_start, last_length) {
+      edit joined = stats[count - 1]
+      joined.tally.add(tally)
+      joined.ranks = ranks.insert(joined.ranks, rank)
+    } else {
+      routes[count] = Route { start, end: name }
+      stats[count] = Stats { tally, ranks: rank }
+      (count, last_start, last_length) = (count + 1, start, name - start)
+    }
   }
 
   count

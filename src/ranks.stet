@@ -23,7 +23,11 @@ pub inline fn insert(ranks: Ranks, rank: u8) -> Ranks {
   (ranks & staying) | ((staying +% 1) *% rank) | ((ranks & ~staying) <<% 8)
 }
 
-// A file whose rank is below this has at least `top` larger files beside it.
-pub inline fn cutoff(ranks: Ranks, top: Size) -> u8 {
-  if top == 0 { 255 } else if top > 8 { 0 } else { u8.wrap(ranks >> (8 * (top - 1))) }
+const least_sizes: List<Amount> =
+  List.filled_by(256, rank => if rank < 16 { rank } else { (8 + rank % 8) << (rank / 8 - 1) })
+
+// A file that's smaller than this has at least `top` larger files beside it.
+pub inline fn cutoff(ranks: Ranks, top: Size) -> Amount {
+  if top == 0 { return Int.max_value() }
+  if top > 8 { 0 } else { least_sizes[u8.wrap(ranks >> (8 * (top - 1)))] }
 }

@@ -11,12 +11,22 @@ test "the word holds the highest ranks in order" (all: List<u8>) {
   for rank in all { ranks = insert(ranks, rank) }
 
   highest = all.sorted().reversed()
-  for top in 1..=8 { expect cutoff(ranks, top) == (highest.get(top - 1) else 0) }
+  for top in 1..=8 {
+    expect rank_of(cutoff(ranks, top)) == (highest.get(top - 1) else 0)
+  }
+
   expect cutoff(ranks, 9) == 0
 }
 
 test "any two ranks are put in order" {
   for a in 0..256 {
     for b in 0..256 { expect insert(u64(a), u8(b)) == max(a, b) + 256 * min(a, b) }
+  }
+}
+
+test "a cutoff is the least size of its rank" {
+  for rank in 1..256 {
+    least = cutoff(u64(rank), 1)
+    expect rank_of(least) == rank and rank_of(least - 1) == rank - 1
   }
 }

@@ -11,6 +11,7 @@ import ./shortlist { Policy, Shortlist }
 import ./spill { SpillFile }
 import ./tally { Amount, Tally }
 import ./totals
+import ./trie { Trie }
 import ./walk { Folder }
 
 // An Entry's `contents` is a position in `opened`. The last one there is the top level.
@@ -86,13 +87,13 @@ fn Builder.add_folder(edit self, depth: Size, name: [u8], total: Tally) {
 data Pending { position: Size, parent_size: Size, name: [u8] }
 
 // Asks for the candidates of each opened folder that has files of its own.
-fn Builder.ask_for_files(self, edit wanted: Wanted) {
+fn Builder.ask_for_files(self, nodes: Trie, edit wanted: Wanted) {
   var path = List<u8>()
   var stack: List<Pending> = [Pending { position: @opened.size - 1, parent_size: 0, name: [] }]
   while stack.pop() is some(folder) {
     path.truncate(folder.parent_size)
     path.extend(keys.decode(folder.name))
-    if @unnamed[folder.position].files > 0 { wanted.add(path, folder.position) }
+    if @unnamed[folder.position].files > 0 { wanted.add(nodes, path, folder.position) }
 
     list = @opened[folder.position]
     for entry in list.entries {
@@ -135,7 +136,7 @@ pub fn build(loaded: Loaded, input: Input, selection: Selection) -> Report {
   _ = builder.open(0, total)
 
   var wanted = Wanted.new(loaded.hasher)
-  builder.ask_for_files(edit wanted)
+  builder.ask_for_files(loaded.tree.nodes, edit wanted)
   builder = cores.fold(
     loaded.notes,
     :in_order,

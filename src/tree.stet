@@ -1,16 +1,17 @@
-// The finished burst trie, as its buckets in order of key.
+// The finished burst trie, with its buckets in order of key.
 import cores
 import ./entries { Layout }
 import ./lanes { Contents }
 import ./sorting { Run }
 import ./spans { margin }
 import ./spill { SpillFile }
+import ./trie { Trie }
 
 // `prefix` is the key that all of the bucket's keys begin with. The keys of any other bucket part
 // from them by the byte after it.
 pub data Leaf { prefix: List<u8>, contents: Contents }
 
-pub data Tree { layout: Layout, leaves: List<Leaf> }
+pub data Tree { layout: Layout, nodes: Trie, leaves: List<Leaf> }
 
 // A bucket's entries, from the disk and from memory, in one piece with a margin.
 pub fn gather(contents: Contents) -> List<u8> {

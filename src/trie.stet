@@ -30,6 +30,8 @@ pub fn Trie.new() -> Trie {
   trie
 }
 
+pub fn Trie.take_whole(edit self) -> Trie { replace(edit self, Trie.new()) }
+
 fn Trie.add_node(edit self, prefix: Prefix) -> u32 {
   @prefixes.push(prefix)
   @links.grow_by(256, bucket_flag)
@@ -52,8 +54,9 @@ fn Trie.spell(self, prefix: Prefix) -> [u8] { @stems[prefix.at..prefix.at + pref
 // What a bucket's paths begin with, and its entries leave out.
 pub fn Trie.prefix_of(self, bucket: u32) -> List<u8> { copy @spell(@homes[bucket].prefix) }
 
-// The path `text[start..end]` on its way to a bucket, which is to hold `text[rest..end]`.
-pub data Route { start: Size = 0, end: Size = 0, rest: Size = 0, bucket: u32 = 0 }
+// The path `text[start..end]` on its way to a bucket, which is to hold `text[rest..end]`. `hash` is
+// of that part.
+pub data Route { start: Size = 0, end: Size = 0, rest: Size = 0, bucket: u32 = 0, hash: u32 = 0 }
 
 // Nearly every path goes down this many levels of a large trie.
 const top_levels = 3
@@ -104,6 +107,19 @@ inline fn Trie.follow(self, node: u32, text: [u8], route: Route) -> Link {
   at = min(route.start + @prefixes[node].depth, route.end)
   byte = text[at]
   @link(node, if at < route.end { byte } else { 0 })
+}
+
+// The depth of each node on a path's way. Nodes are never removed, so these include the length of
+// every prefix that has ever been left out of it. `text` has the path, and then at least one more
+// byte.
+pub fn Trie.depths_along(self, text: [u8], end: Size) -> List<Size> {
+  var depths = List<Size>(), link = root
+  while link < bucket_flag {
+    depths.push(@prefixes[link].depth)
+    link = @follow(link, text, Route { end })
+  }
+
+  depths
 }
 
 // Makes a place for each stray, with a new node where it leaves an old one's prefix.
