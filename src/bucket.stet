@@ -5,7 +5,7 @@
 // spilled, and the walk adds them up.
 import hint
 import masks
-import ./entries { Layout, Stats }
+import ./entries { Layout, Merge, Stats }
 import ./spans { Hasher, margin }
 
 // Pages start small, since many buckets stay that way. Each ends with a margin.
@@ -16,6 +16,7 @@ const largest_page = 1 << offset_bits
 // A slot is 0, or has a tag from an entry's hash, then its page's number, and then its offset
 // there.
 const page_bits = 6
+const most_indexed_pages = 1 << page_bits
 const tag_shift = page_bits + offset_bits
 
 // An entry's slot is in the first group with room, from the one that its hash picks.
@@ -26,7 +27,7 @@ pub type Bucket {
   pages: List<List<u8>> = [],
   slots: List<u32>,
   used: Size = 0,  // of the last page
-  slots_used: Size = 0,
+  count: Size = 0,
   pub readonly size: Size = 0,       // of the entries
   pub readonly footprint: Size = 0,  // the memory that they've taken
 }
@@ -47,6 +48,10 @@ inline fn Bucket.next_group(self, group: Size) -> Size {
 inline fn Bucket.tagged(self, group: Size, tag: u32) -> u16 {
   row = @slots[group..group + group_size]
   masks.bitmask_x16(k => (row[k] >> tag_shift) == tag)
+}
+
+inline fn slot_for(tag: u32, page: Size, offset: Size) -> u32 {
+  (tag << tag_shift) | u32((page << offset_bits) + offset)
 }
 
 inline fn page_of(slot: u32) -> u32 { (slot >> offset_bits) & ((1 << page_bits) - 1) }
@@ -77,7 +82,7 @@ pub inline fn Bucket.prefetch_end(self) {
 }
 
 // Merges `stats` into the slot's entry, if that's for `text[from..from + length]`.
-pub inline fn Bucket.try_merge(
+pub inline fn Bucket.merge(
   edit self,
   layout: Layout,
   slot: u32,
@@ -85,8 +90,8 @@ pub inline fn Bucket.try_merge(
   from: Size,
   length: Size,
   edit stats: Stats,
-) -> Bool {
-  layout.try_merge(edit @pages[page_of(slot)], offset_of(slot), text, from, length, edit stats)
+) -> Merge {
+  layout.merge(edit @pages[page_of(slot)], offset_of(slot), text, from, length, edit stats)
 }
 
 // Merges `stats` into the entry for `text[from..from + length]`, or makes one.
@@ -104,15 +109,11 @@ pub inline fn Bucket.add(
   loop {
     var matches = @tagged(group, tag_of(hash))
     while matches != 0 {
-      if @try_merge(
-        layout,
-        @slots[group + matches.trailing_zeros()],
-        text,
-        from,
-        length,
-        edit stats,
-      ) {
-        return
+      at = group + matches.trailing_zeros()
+      match @merge(layout, @slots[at], text, from, length, edit stats) {
+        :merged => return
+        :too_narrow => return @widen(layout, at, text, from, length, stats)
+        :other_path => {}
       }
 
       matches &= matches - 1
@@ -123,10 +124,28 @@ pub inline fn Bucket.add(
   }
 
   offset = @append(layout, text, from, length, stats)
-  if @pages.size > 1 << page_bits { return }
+  if @pages.size > most_indexed_pages { return }
+  if @count * group_size > @slots.size * most_per_group { return @grow_table(layout, hasher) }
   @index(hash, @pages.size - 1, offset)
-  @slots_used += 1
-  if @slots_used * group_size > @slots.size * most_per_group { @grow_table(layout, hasher) }
+}
+
+// Moves the files of the entry in `slots[at]` to a new one, along with those of `stats`.
+fn Bucket.widen(
+  edit self,
+  layout: Layout,
+  at: Size,
+  text: [u8],
+  from: Size,
+  length: Size,
+  stats: Stats,
+) {
+  hint.no_inline()
+  slot = @slots[at]
+  earlier = entries.take_tally(edit @pages[page_of(slot)], offset_of(slot))
+  offset = @append(layout, text, from, length, Stats { ..stats, tally: earlier.plus(stats.tally) })
+  if @pages.size <= most_indexed_pages {
+    @slots[at] = slot_for(slot >> tag_shift, @pages.size - 1, offset)
+  }
 }
 
 // Makes an entry that the table doesn't know of, and returns its offset in the last page.
@@ -138,10 +157,11 @@ pub inline fn Bucket.append(
   length: Size,
   stats: Stats,
 ) -> Size {
-  bytes = layout.entry_bytes(length)
+  bytes = layout.entry_bytes(length, stats.tally)
   if @used + bytes + margin > (@pages.last()?.size else 0) { @turn_page(bytes + margin) }
   layout.put(edit @pages[@pages.size - 1], @used, text, from, length, stats)
   @size += bytes
+  @count += 1
   replace(edit @used, @used + bytes)
 }
 
@@ -159,8 +179,7 @@ fn Bucket.turn_page(edit self, least_bytes: Size) {
 inline fn Bucket.index(edit self, hash: u32, page: Size, offset: Size) {
   var group = @first_group(hash)
   while @tagged(group, 0) == 0 { group = @next_group(group) }
-  slot = (tag_of(hash) << tag_shift) | u32((page << offset_bits) + offset)
-  @slots[group + @tagged(group, 0).trailing_zeros()] = slot
+  @slots[group + @tagged(group, 0).trailing_zeros()] = slot_for(tag_of(hash), page, offset)
 }
 
 // Growing hashes every entry again, so a table takes longer strides until it has this many slots.

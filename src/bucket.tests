@@ -3,7 +3,15 @@ import ./tally
 fn Bucket.add_file(edit self, hasher: Hasher, folder: Str, bytes: Int) {
   text = concat([folder, [u8(0); margin]])
   var stats = Stats { tally: tally.Tally { bytes, files: 1 } }
-  @add(:tallied, hasher, hasher.hash(text, 0, folder.size), text, 0, folder.size, edit stats)
+  @add(
+    Layout.tallied(),
+    hasher,
+    hasher.hash(text, 0, folder.size),
+    text,
+    0,
+    folder.size,
+    edit stats,
+  )
 }
 
 fn Bucket.contents(self) -> List<(Text, Int)> {
@@ -11,8 +19,8 @@ fn Bucket.contents(self) -> List<(Text, Int)> {
   @gather_into(edit packed)
   expect packed.size == @size and @size <= @footprint
   packed.grow_by(margin, 0)
-  Layout.tallied.for_each(packed, entry => {
-    bytes = Layout.tallied.stats_at(packed, entry.at).tally.bytes
+  Layout.tallied().for_each(packed, entry => {
+    bytes = Layout.tallied().stats_at(packed, entry.at).tally.bytes
     found.push((packed[entry.start..entry.end].utf8_lossy(), bytes))
   })
 
@@ -39,7 +47,7 @@ test "enough folders to fill groups, share tags and turn pages" {
 }
 
 test "entries that just fill a page, or are larger than one" {
-  large = "x".repeat(each(359, 360, 361, 40_000))
+  large = "x".repeat(each(351, 352, 353, 40_000))
   check_against_map([large, "", "a", large, "a"])
 }
 
@@ -51,4 +59,16 @@ test "entries on more pages than a slot can name still count" {
   }
 
   expect bucket.contents().map(((_, bytes)) => bytes) == List.filled(64, 2) + List.filled(12, 1)
+}
+
+test "folders that outgrow their entries, while the table grows" {
+  hasher = Hasher.new(2)
+  var bucket = Bucket.new(), sums = Map<Text, Int>()
+  for last in 0..80 {
+    for number in 0..=last { bucket.add_file(hasher, "{number}", 1 << 39) }
+  }
+
+  for (folder, bytes) in bucket.contents() { sums.get_or_insert(folder, 0) += bytes }
+  expect sums.values() == List.filled_by(80, number => (80 - number) << 39)
+  expect bucket.count < 4 * 80
 }

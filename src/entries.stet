@@ -2,19 +2,30 @@
 // of a path that the trie doesn't hold.
 //
 // The header is as much of this as the run needs: the path's length in 1 byte, a count of files in
-// 7, their size in 8, and their ranks in 8. A path of `long` bytes or more has its length in 8
-// more.
+// 2, their size in 5, and up to 8 of their ranks. If a number doesn't fit, the length is `wide`,
+// and all three follow the header in 8 bytes each.
+import hint
 import ./ranks { Ranks }
 import ./spans { margin }
 import ./tally { Tally }
 
-pub table Layout | header_bytes: Size {
-  bare           | 1
-  tallied        | 16
-  ranked         | 24
+type HeaderBytes = Int where 1 <= it <= 16
+
+pub type Layout { pub readonly header_bytes: HeaderBytes, ranks_mask: u64 = 0 }
+
+// Only paths, which are never merged.
+pub fn Layout.bare() -> Layout { Layout { header_bytes: 1 } }
+
+pub inline fn Layout.is_bare(self) -> Bool { @header_bytes == 1 }
+
+// Tallies, and the ranks that a cutoff for the `top` largest files needs.
+pub fn Layout.tallied(top: Size = 0) -> Layout {
+  if top == 0 or top > ranks.most { return Layout { header_bytes: 8 } }
+  Layout { header_bytes: 8 + top, ranks_mask: u64.max_value() >> (64 - 8 * top) }
 }
 
-const long = 255
+const wide = 255
+const wide_bytes = 24
 
 // What's known of some of the files that are directly in one folder.
 pub data Stats { tally: Tally = Tally {}, ranks: Ranks = 0 }
@@ -22,14 +33,28 @@ pub data Stats { tally: Tally = Tally {}, ranks: Ranks = 0 }
 // The header is at `at`, the path is `start..end`, and the next entry is at `end`.
 pub data Entry { at: Size, start: Size, end: Size }
 
-pub inline fn Layout.entry_bytes(self, length: Size) -> Size {
-  @header_bytes + length + if length < long { 0 } else { 8 }
+inline fn is_narrow(length: Size, tally: Tally) -> Bool {
+  length < wide and tally.files < 1 << 16 and tally.bytes < 1 << 40
+}
+
+inline fn pack(length: Size, tally: Tally) -> u64 {
+  require is_narrow(length, tally)
+
+  u64(length) | (u64(tally.files) << 8) | (u64(tally.bytes) << 24)
+}
+
+inline fn unpack(word: u64) -> Tally {
+  Tally { bytes: Int(word >> 24), files: u16.wrap(word >> 8) }
+}
+
+pub inline fn Layout.entry_bytes(self, length: Size, tally: Tally) -> Size {
+  @header_bytes + length + if is_narrow(length, tally) { 0 } else { wide_bytes }
 }
 
 pub inline fn Layout.read_at(self, packed: [u8], at: Size) -> Entry {
-  start = at + @header_bytes
-  if packed[at] < long { return Entry { at, start, end: start + packed[at] } }
-  Entry { at, start: start + 8, end: start + 8 + Int(packed.load_le64(start)) }
+  after = at + @header_bytes
+  if packed[at] != wide { return Entry { at, start: after, end: after + packed[at] } }
+  Entry { at, start: after + wide_bytes, end: after + wide_bytes + Int(packed.load_le64(after)) }
 }
 
 // `packed` ends with a margin.
@@ -43,12 +68,15 @@ pub inline fn Layout.for_each(self, packed: [u8], visit: fn(Entry)) {
 }
 
 pub inline fn Layout.stats_at(self, packed: [u8], at: Size) -> Stats {
-  if self is :bare { return Stats {} }
-  header = packed[at..at + 24]
-  Stats {
-    tally: Tally { bytes: Int(header.load_le64(8)), files: Int(header.load_le64(0) >> 8) },
-    ranks: if self is :ranked { header.load_le64(16) } else { 0 },
+  if @is_bare() { return Stats {} }
+  after = at + @header_bytes
+  tally = if packed[at] != wide {
+    unpack(packed.load_le64(at))
+  } else {
+    Tally { files: Int(packed.load_le64(after + 8)), bytes: Int(packed.load_le64(after + 16)) }
   }
+
+  Stats { tally, ranks: packed.load_le64(at + 8) & @ranks_mask }
 }
 
 // Writes an entry for `text[from..from + length]`, and may overwrite the margin after it.
@@ -61,17 +89,29 @@ pub inline fn Layout.put(
   length: Size,
   stats: Stats,
 ) {
-  edit header = packed[at..at + 32]
-  header.store_le64(0, (u64(stats.tally.files) << 8) | u64(min(length, long)))
-  header.store_le64(8, u64(stats.tally.bytes))
-  header.store_le64(16, stats.ranks)
-  if length >= long { header.store_le64(@header_bytes, u64(length)) }
-  spans.copy_over(edit packed, at + @entry_bytes(length) - length, text, from, length)
+  packed.store_le64(at + 8, stats.ranks)
+  if is_narrow(length, stats.tally) {
+    packed.store_le64(at, pack(length, stats.tally))
+  } else {
+    @put_wide(edit packed, at, length, stats.tally)
+  }
+
+  spans.copy_over(edit packed, at + @entry_bytes(length, stats.tally) - length, text, from, length)
 }
+
+fn Layout.put_wide(self, edit packed: [u8], at: Size, length: Size, tally: Tally) {
+  packed[at] = wide
+  for index, number in [length, tally.files, tally.bytes] {
+    packed.store_le64(at + @header_bytes + 8 * index, u64(number))
+  }
+}
+
+// `too_narrow` means that the entry is the right one, but the sum doesn't fit in it.
+pub type Merge = merged | other_path | too_narrow
 
 // If the entry is for `text[from..from + length]`, counts more files in it, and leaves its ranks in
 // `stats`. Only the highest of the new ranks is kept, which at worst lets in more candidates.
-pub inline fn Layout.try_merge(
+pub inline fn Layout.merge(
   self,
   edit packed: [u8],
   at: Size,
@@ -79,20 +119,36 @@ pub inline fn Layout.try_merge(
   from: Size,
   length: Size,
   edit stats: Stats,
-) -> Bool {
-  entry = @read_at(packed, at)
-  if entry.end - entry.start != length
-      or not spans.are_equal(packed, entry.start, text, from, length) {
-    return false
+) -> Merge {
+  word = packed[at..at + 16].load_le64(0)
+  if u8.wrap(word) == wide {
+    hint.cold_path()
+    entry = @read_at(packed, at)
+    if packed[entry.start..entry.end] != text[from..from + length] { return :other_path }
+    @put_wide(edit packed, at, length, @stats_at(packed, at).tally.plus(stats.tally))
+  } else {
+    if u8.wrap(word) != length
+        or not spans.are_equal(packed, at + @header_bytes, text, from, length) {
+      return :other_path
+    }
+
+    sum = unpack(word).plus(stats.tally)
+    if not is_narrow(length, sum) { return :too_narrow }
+    packed.store_le64(at, pack(length, sum))
   }
 
-  edit header = packed[at..at + 24]
-  header.store_le64(0, header.load_le64(0) + (u64(stats.tally.files) << 8))
-  header.store_le64(8, header.load_le64(8) + u64(stats.tally.bytes))
-  if self is :ranked {
-    stats.ranks = ranks.insert(header.load_le64(16), u8.wrap(stats.ranks))
-    header.store_le64(16, stats.ranks)
+  if @ranks_mask != 0 {
+    stored = packed.load_le64(at + 8)
+    stats.ranks = ranks.insert(stored & @ranks_mask, u8.wrap(stats.ranks)) & @ranks_mask
+    packed.store_le64(at + 8, (stored & ~@ranks_mask) | stats.ranks)
   }
 
-  true
+  :merged
+}
+
+// Leaves a narrow entry with no files, and returns those that it had.
+pub fn take_tally(edit packed: [u8], at: Size) -> Tally {
+  word = packed.load_le64(at)
+  packed.store_le64(at, u8.wrap(word))
+  unpack(word)
 }

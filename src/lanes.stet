@@ -52,7 +52,7 @@ simd fn Lane.deliver(
   for probe in probes { last_leaf = max(last_leaf, probe.leaf) }
   while @leaves.size <= last_leaf { @leaves.push(Leaf {}) }
 
-  if @layout is :bare { return @add_each(text, routes, edit stats, probes, split_at) }
+  if @layout.is_bare() { return @add_each(text, routes, edit stats, probes, split_at) }
   half = probes.size
   count = @merge_known(text, routes, edit stats, probes, edit scratch[half..], edit scratch[..half])
   @add_each(text, routes, edit stats, scratch[..count], split_at)
@@ -115,14 +115,9 @@ inline fn Lane.merge_known(
     },
     (edit leaf, probe) => {
       route = routes[probe.index]
-      if not leaf.contents.bucket.try_merge(
-        layout,
-        probe.slot,
-        text,
-        route.rest,
-        route.end - route.rest,
-        edit stats[probe.index],
-      ) {
+      edit bucket = leaf.contents.bucket
+      (from, length) = (route.rest, route.end - route.rest)
+      if bucket.merge(layout, probe.slot, text, from, length, edit stats[probe.index]) != :merged {
         hint.cold_path()
         misses[miss_count] = probe
         miss_count += 1
@@ -152,8 +147,8 @@ inline fn Lane.add_each(
       route = routes[probe.index]
       edit bucket = leaf.contents.bucket
       (length, footprint) = (route.end - route.rest, bucket.footprint)
-      if @layout is :bare {
-        _ = bucket.append(:bare, text, route.rest, length, Stats {})
+      if @layout.is_bare() {
+        _ = bucket.append(@layout, text, route.rest, length, Stats {})
       } else {
         bucket.add(@layout, @hasher, probe.hash, text, route.rest, length, edit stats[probe.index])
       }

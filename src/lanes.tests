@@ -1,30 +1,30 @@
 import ./spans { margin }
 import ./tally { Tally }
 
-fn new_lane() -> Lane { Lane.new(:tallied, Hasher.new(3)) }
+fn new_lane() -> Lane { Lane.new(Layout.tallied(), Hasher.new(3)) }
 
 fn Lane.send(edit self, bucket: u32, path: Str) -> Receipt {
   text = concat([path, [u8(0); margin]])
   var stats = [Stats { tally: Tally { bytes: 1, files: 1 } }], scratch = [Probe {}; 2]
   probes = [Probe { leaf: bucket / lane_count, hash: @hasher.hash(text, 0, path.size) }]
   routes = [Route { end: path.size, bucket }]
-  @deliver(0, text, routes, edit stats, probes, edit scratch, SplitAt { in_memory: 40, in_all: 80 })
+  @deliver(0, text, routes, edit stats, probes, edit scratch, SplitAt { in_memory: 25, in_all: 50 })
 }
 
 test "only one caller is told to split a bucket, and nothing is lost meanwhile" {
   var lane = new_lane()
   expect ["a/", "b/", "a/", "c/", "d/"].map(path => lane.send(32, path).overfull.size)
     == [0, 0, 0, 1, 0]
-  expect lane.take_contents(32).size() == 4 * 18
+  expect lane.take_contents(32).size() == 4 * 10
   expect lane.send(32, "e/").refused.is_empty() and lane.take_largest(0) is none
-  expect lane.retire(32).size() == 18
+  expect lane.retire(32).size() == 10
   expect lane.send(32, "e/").refused == [0]
 }
 
 test "a bucket that couldn't be split is left to grow for a while" {
   var lane = new_lane()
   _ = lane.send(0, "a/")
-  lane.reopen(0, Chain.new(), 60)
+  lane.reopen(0, Chain.new(), 35)
   expect ["b/", "c/", "d/"].map(path => lane.send(0, path).overfull.size) == [0, 0, 1]
 }
 

@@ -20,10 +20,12 @@ import ./trie { Route, Trie }
 // What the tree is for, which decides what it has to hold.
 pub type Purpose = files | folders | report(Selection)
 
-table layout_for(purpose: Purpose) -> Layout {
-  :files     => :bare
-  :folders   => :tallied
-  :report(_) => :ranked
+fn layout_for(purpose: Purpose) -> Layout {
+  match purpose {
+    :files => Layout.bare()
+    :folders => Layout.tallied()
+    :report(selection) => Layout.tallied(selection.top)
+  }
 }
 
 // A block's note of candidates, which is either in `kept` or on disk.

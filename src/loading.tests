@@ -124,5 +124,6 @@ test "a shared beginning isn't stored in the buckets" {
   files =
     List.filled_by(10, size => samples.File { path: "srv/customers/a-long-name/{size}/x", size })
   tree = check_folders(files, Limits { memory_bytes: 1 << 30, bucket_bytes: 100 })
-  expect tree.leaves.sum(leaf => leaf.contents.size()) == 10 * Layout.tallied.entry_bytes(2)
+  expect tree.leaves.sum(leaf => leaf.contents.size())
+    == 10 * Layout.tallied().entry_bytes(2, Tally {})
 }

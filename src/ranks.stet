@@ -10,6 +10,7 @@ pub inline fn rank_of(size: Amount) -> u8 {
 
 // The eight highest ranks so far, one in each byte, with the highest in the lowest byte.
 pub type Ranks = u64
+pub const most = 8
 
 const every_byte: u64 = 0x0101_0101_0101_0101
 const top_bits: u64 = every_byte * 0x80
@@ -29,5 +30,5 @@ const least_sizes: List<Amount> =
 // A file that's smaller than this has at least `top` larger files beside it.
 pub inline fn cutoff(ranks: Ranks, top: Size) -> Amount {
   if top == 0 { return Int.max_value() }
-  if top > 8 { 0 } else { least_sizes[u8.wrap(ranks >> (8 * (top - 1)))] }
+  if top > most { 0 } else { least_sizes[u8.wrap(ranks >> (8 * (top - 1)))] }
 }

@@ -2,11 +2,11 @@ import ./entries { Stats }
 import ./samples { File, Sample, files_of, in_path_order, many_files }
 
 fn run_of(files: [File]) -> Run {
-  layout = Layout.tallied
+  layout = Layout.tallied()
   var packed = List.filled(spans.margin, u8(0))
   for file in files {
     at = packed.size - spans.margin
-    packed.grow_by(layout.entry_bytes(file.path.size), 0)
+    packed.grow_by(layout.entry_bytes(file.path.size, Tally {}), 0)
     stats = Stats { tally: Tally { bytes: file.size, files: 1 } }
     layout.put(
       edit packed,

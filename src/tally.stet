@@ -8,6 +8,10 @@ pub inline fn Tally.add(edit self, other: Tally) {
   @files += other.files
 }
 
+pub inline fn Tally.plus(self, other: Tally) -> Tally {
+  Tally { bytes: @bytes + other.bytes, files: @files + other.files }
+}
+
 // Returns none if `part` is too large to be part of this.
 pub fn Tally.without(self, part: Tally) -> Tally? {
   Tally { bytes: try Amount.of(@bytes - part.bytes), files: try Amount.of(@files - part.files) }
