@@ -8,6 +8,7 @@ import ./spill { Chain, SpillFile }
 import ./tally { Amount }
 import ./tree { Leaf, Tree }
 import ./trie { Route, Trie }
+import ./notes
 
 // These change the speed but never the answer. Tests make them tiny.
 pub data Limits {
@@ -144,31 +145,40 @@ simd fn sort_by_lane(
 
 // A young tree splits any bucket that has this share of it, while that's still cheap. If the
 // listing is shuffled, its buckets then grow evenly, and few have to be split once they're large.
-const early_share = 256
+const early_share = 512
 
 fn Batch.split_at(self) -> SplitAt {
   most = @setup.limits.bucket_bytes
 
   // A spilled bucket has to be read back to be split, so it's given longer.
-  SplitAt { in_memory: (@resident / early_share).clamp(most / 32, most), in_all: 2 * most }
+  SplitAt { in_memory: (@resident / early_share).clamp(most / 32, most), in_all: 3 * most }
 }
 
 // Splits the buckets that deliveries have filled, and spills what doesn't fit in memory.
 pub fn Batch.settle(edit self) {
   while @overfull.pop() is some(bucket) { @split(bucket) }
 
-  var idle_turns = 0
-  while @resident > @setup.limits.memory_bytes and idle_turns < lane_count {
-    if Lanes.take_largest(Memory.take_turn()) is some((bucket, contents)) {
-      @resident = Memory.add(-contents.bucket.footprint)
-      var packed = List<u8>()
-      contents.bucket.gather_into(edit packed)
-      Lanes.reopen(bucket, SpillFile.append(contents.spilled, packed), 0)
-      idle_turns = 0
-    } else {
-      idle_turns += 1
-    }
+  // Notes go first, since a spilled bucket soon has new entries for the same folders.
+  @resident = Memory.add(0)
+  while @resident > @setup.limits.memory_bytes {
+    freed = notes.spill_one() else spill_bucket() else break
+    @resident = Memory.add(-freed)
   }
+}
+
+// Moves the largest bucket of the next lane that has one to the disk, and returns the memory it
+// took.
+fn spill_bucket() -> Size? {
+  first = Memory.take_turn()
+  for turn in first..first + lane_count {
+    (bucket, contents) = Lanes.take_largest(turn % lane_count) else continue
+    var packed = List<u8>()
+    contents.bucket.gather_into(edit packed)
+    Lanes.reopen(bucket, SpillFile.append(contents.spilled, packed), 0)
+    return contents.bucket.footprint
+  }
+
+  none
 }
 
 const most_samples = 128

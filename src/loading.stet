@@ -8,11 +8,12 @@ import ./input { Cursor, Input, Next }
 import ./lanes { Lane, Lanes, lane_count }
 import ./listing { BadLine, File, Parser, Summary }
 import ./lists
+import ./notes { Note, Notes, Shelf }
 import ./ranks
 import ./share { Selection }
 import ./shortlist { Policy }
 import ./spans { Hasher, margin }
-import ./spill { Chain, SpillFile }
+import ./spill { SpillFile }
 import ./tally { Amount, Tally }
 import ./tree { Tree }
 import ./trie { Route, Trie }
@@ -27,9 +28,6 @@ fn layout_for(purpose: Purpose) -> Layout {
     :report(selection) => Layout.tallied(selection.top)
   }
 }
-
-// A block's note of candidates, which is either in `kept` or on disk.
-pub data Note { source: Next, kept: List<u8> = [], spilled: Chain = Chain.new() }
 
 pub data Loaded { tree: Tree, total: Tally, hasher: Hasher, notes: List<Note> }
 
@@ -59,9 +57,7 @@ locked port Shared = Depot { take_worker, return_worker, count }
 type Job { number: Size, source: Next, worker: Worker }
 
 // A bad line is kept as a value, since its number depends on the blocks before it.
-type Outcome = loaded(Summary, Note?) | bad(BadLine)
-
-data Progress { summary: Summary = Summary {}, notes: List<Note> = [] }
+type Outcome = loaded(Summary) | bad(BadLine)
 
 pub fn load(input: Input, purpose: Purpose, limits: Limits) -> Loaded {
   hasher = Hasher.new(u64(Random.below(1 << 62)))
@@ -69,8 +65,9 @@ pub fn load(input: Input, purpose: Purpose, limits: Limits) -> Loaded {
   with Nodes = Trie.new(),
       Lanes = List.filled(lane_count, Lane.new(setup.layout, hasher)),
       Memory = Meter {},
+      Notes = Shelf.new(),
       Shared = Depot {} {
-    (progress, _) = cores.fold_stream(
+    (summary, _) = cores.fold_stream(
       (Cursor.new(), 0),
       (edit place) => {
         var worker = Shared.take_worker() else Worker { batch: Batch.new(setup) }
@@ -79,7 +76,7 @@ pub fn load(input: Input, purpose: Purpose, limits: Limits) -> Loaded {
         some(Job { number: place.1 - 1, source, worker })
       },
       :in_order,
-      Progress {},
+      Summary {},
       (take job) => {
         Job { number, source, worker } = take job
         var working = worker
@@ -87,26 +84,23 @@ pub fn load(input: Input, purpose: Purpose, limits: Limits) -> Loaded {
         Shared.return_worker(working)
         outcome
       },
-      (edit so_far, take outcome) => so_far.add(outcome),
+      (edit so_far, take outcome) => add_outcome(edit so_far, outcome),
     )
 
     SpillFile.flush()
     Loaded {
       tree: filling.finish(setup.layout),
-      total: progress.summary.total,
+      total: summary.total,
       hasher,
-      notes: progress.notes,
+      notes: Notes.take_all(),
     }
   }
 }
 
-fn Progress.add(edit self, take outcome: Outcome) {
-  match take outcome {
-    :bad(line) => fail BadLine { ..line, number: @summary.lines + line.number }
-    :loaded(summary, note) => {
-      @summary.add(summary)
-      if take note is some(written) { @notes.push(written) }
-    }
+fn add_outcome(edit whole: Summary, outcome: Outcome) {
+  match outcome {
+    :bad(line) => fail BadLine { ..line, number: whole.lines + line.number }
+    :loaded(summary) => whole.add(summary)
   }
 }
 
@@ -122,9 +116,8 @@ fn Worker.load_block(
   summary = @parser.parse(edit @block, input.line_end) catch BadLine(line) { return :bad(line) }
 
   // Such a listing will be refused, and its sums mustn't overflow in the tree before then.
-  bytes_so_far = Shared.count(summary.total.bytes) else return :loaded(summary, none)
+  bytes_so_far = Shared.count(summary.total.bytes) else return :loaded(summary)
 
-  var note: Note? = none
   if purpose is :files {
     @deliver_files(number * setup.limits.block_bytes)
   } else {
@@ -140,11 +133,12 @@ fn Worker.load_block(
     (routes, stats) = @batch.paths()
     delivered = Delivered { text: @block.text, files: @parser.files(), routes, stats }
     written = delivered.write_note(source, policy, edit @scratch)
-    note = keep_note(source, written, setup.limits)
+    _ = Memory.add(written.size)
+    Notes.add(Note { source, kept: written })
   }
 
   @batch.settle()
-  :loaded(summary, note)
+  :loaded(summary)
 }
 
 // No block has more lines than bytes, so the positions of two blocks don't overlap.
@@ -196,14 +190,4 @@ simd fn join_neighbors(
   }
 
   count
-}
-
-// A note is read only once, so it goes to the disk before any bucket does.
-fn keep_note(source: Next, take written: List<u8>, limits: Limits) -> Note {
-  if Memory.add(0) + written.size > limits.memory_bytes / 4 * 3 {
-    return Note { source, spilled: SpillFile.append(Chain.new(), written) }
-  }
-
-  _ = Memory.add(written.size)
-  Note { source, kept: written }
 }

@@ -5,10 +5,10 @@ import cores
 import ./candidates { Wanted }
 import ./input { Input }
 import ./keys
-import ./loading { Loaded, Note }
+import ./loading { Loaded }
+import ./notes { Note }
 import ./share { Selection }
 import ./shortlist { Policy, Shortlist }
-import ./spill { SpillFile }
 import ./tally { Amount, Tally }
 import ./totals
 import ./trie { Trie }
@@ -105,15 +105,9 @@ fn Builder.ask_for_files(self, nodes: Trie, edit wanted: Wanted) {
 
 fn find_files(wanted: Wanted, input: Input, note: Note) -> Findings {
   var findings = Findings {}
-  spilled = SpillFile.read(note.spilled)
-  wanted.each_in(
-    if spilled.is_empty() { note.kept[..] } else { spilled[..] },
-    input,
-    note.source,
-    (position, name, size) => {
-      findings.push(position, name, Tally { bytes: size, files: 1 })
-    },
-  )
+  note.with_bytes(bytes => wanted.each_in(bytes, input, note.source, (position, name, size) => {
+    findings.push(position, name, Tally { bytes: size, files: 1 })
+  }))
 
   Findings { names: keys.encode(findings.names), found: findings.found }
 }

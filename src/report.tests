@@ -4,7 +4,7 @@ import tasks
 import ./filling { Limits }
 import ./samples { File, Sample, files_of, listing_of, many_files }
 import ./share { Percent }
-import ./spill { Spill }
+import ./spill { Spill, SpillFile }
 
 with Fs, Disk, FileInfo, FileControl = FakeDisk.new()
 

@@ -20,15 +20,23 @@ pub fn Spill.new(take folder: Path) -> Spill { Spill { folder } }
 
 pub locked port SpillFile = Spill { append, flush, read }
 
-const bytes_per_write = 1 << 20
+// Small pieces are gathered into writes of this size, and larger ones aren't copied.
+const bytes_per_write = 256 << 10
 
-// Returns the longer chain, which can't be read until after a `flush`.
+// Returns the longer chain.
 pub fn Spill.append(edit self, chain: Chain, piece: [u8]) -> Chain fails io.Error {
   latest_at = @written + @unwritten.size
   @unwritten.put_le64(u64(chain.latest_at))
   @unwritten.put_le64(u64(chain.latest_size))
-  @unwritten.extend(piece)
-  if @unwritten.size >= bytes_per_write { @flush() }
+  if piece.size >= bytes_per_write {
+    @flush()
+    @open_file().write_at(@written, piece)
+    @written += piece.size
+  } else {
+    @unwritten.extend(piece)
+    if @unwritten.size >= bytes_per_write { @flush() }
+  }
+
   Chain { size: chain.size + piece.size, latest_at, latest_size: piece.size }
 }
 
@@ -42,21 +50,30 @@ pub fn Spill.flush(edit self) fails io.Error {
 
 fn Spill.open_file(self) -> read io.File { @file else panic("the first flush creates the file") }
 
-// A chain's pieces, joined in the order that they were appended.
-pub fn Spill.read(self, chain: Chain) -> List<u8> fails io.Error {
-  var joined = List.filled(chain.size, u8(0)), rest = chain
+// Puts a chain's pieces at the start of `joined`, in the order that they were appended.
+pub fn Spill.read(self, chain: Chain, edit joined: [u8]) fails io.Error {
+  var rest = chain
   while rest.size > 0 {
-    file = @open_file()
-    linked =
-      file.read_exact(rest.latest_at, link_bytes + rest.latest_size) else fail file.error(:changed)
     start = rest.size - rest.latest_size
-    joined[start..rest.size].copy_from(linked[link_bytes..])
+    @read_at(rest.latest_at + link_bytes, edit joined[start..rest.size])
+    if start == 0 { return }
+
+    var link = [u8(0); link_bytes]
+    @read_at(rest.latest_at, edit link)
     rest = Chain {
       size: start,
-      latest_at: Int(linked.load_le64(0)),
-      latest_size: Int(linked.load_le64(8)),
+      latest_at: Int(link.load_le64(0)),
+      latest_size: Int(link.load_le64(8)),
     }
   }
+}
 
-  joined
+// No link or piece is ever partly written.
+fn Spill.read_at(self, at: Size, edit bytes: [u8]) {
+  if at >= @written {
+    return bytes.copy_from(@unwritten[at - @written..][..bytes.size])
+  }
+
+  file = @open_file()
+  bytes.copy_from(file.read_exact(at, bytes.size) else fail file.error(:changed))
 }

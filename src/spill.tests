@@ -2,6 +2,12 @@ import system { FakeDisk }
 
 with Fs, Disk, FileInfo, FileControl = FakeDisk.new()
 
+fn Spill.joined(self, chain: Chain) -> List<u8> {
+  var bytes = List.filled(chain.size, u8(0))
+  @read(chain, edit bytes)
+  bytes
+}
+
 data Write { is_second_chain: Bool, piece: List<u8>, flushes: Bool }
 
 test "chains that are written in turns read back apart" (writes: List<Write>) {
@@ -13,16 +19,24 @@ test "chains that are written in turns read back apart" (writes: List<Write>) {
     if write.flushes { spill.flush() }
   }
 
+  expect chains.map(chain => spill.joined(chain)) == expected
   spill.flush()
-  expect chains.map(chain => spill.read(chain)) == expected
+  expect chains.map(chain => spill.joined(chain)) == expected
   expect io.list_names(".").is_empty()
 }
 
 test "the folder is only needed once there's something to write" {
   var spill = Spill.new("missing")
   spill.flush()
-  expect spill.read(Chain.new()).is_empty()
+  expect spill.joined(Chain.new()).is_empty()
 
   _ = spill.append(Chain.new(), "piece")
   expect spill.flush() fails io.Error { reason: :missing, .. }
+}
+
+test "a large piece reads back between small ones" {
+  pieces: List<Text> = ["a", "b".repeat(bytes_per_write), "c"]
+  var spill = Spill.new("."), chain = Chain.new()
+  for piece in pieces { chain = spill.append(chain, piece) }
+  expect spill.joined(chain) == pieces.join("").bytes
 }

@@ -16,11 +16,9 @@ pub data Tree { layout: Layout, nodes: Trie, leaves: List<Leaf> }
 // A bucket's entries, from the disk and from memory, in one piece with a margin.
 pub fn gather(contents: Contents) -> List<u8> {
   var packed = List<u8>()
-  if contents.spilled.size > 0 {
-    SpillFile.flush()
-    packed = SpillFile.read(contents.spilled)
-  }
-
+  packed.reserve_exact(contents.size() + margin)
+  packed.grow_by(contents.spilled.size, 0)
+  if contents.spilled.size > 0 { SpillFile.read(contents.spilled, edit packed) }
   contents.bucket.gather_into(edit packed)
   packed.grow_by(margin, 0)
   packed
