@@ -183,7 +183,7 @@ inline fn Bucket.index(edit self, hash: u32, page: Size, offset: Size) {
 }
 
 // Growing hashes every entry again, so a table takes longer strides until it has this many slots.
-const large_table = 1 << 12
+const large_table = 1 << 14
 
 simd fn Bucket.grow_table(edit self, layout: Layout, hasher: Hasher) {
   hint.no_inline()

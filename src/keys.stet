@@ -31,6 +31,10 @@ pub simd fn encode(path: [u8]) -> List<u8> { path.map(byte => encode_byte(byte))
 
 pub simd fn decode(key: [u8]) -> List<u8> { key.map(byte => decode_byte(byte)) }
 
+pub simd fn decode_in_place(edit key: [u8]) {
+  for edit byte in key { byte = decode_byte(byte) }
+}
+
 pub proof fn decoding_undoes_encoding(path: [u8]) { claim decode(encode(path)) == path }
 
 // Whether the text has "//" or "/./". It has no branches, so a whole block of lines is quick to

@@ -6,12 +6,18 @@ import ./sorting { Run }
 import ./totals
 import ./tree { Tree }
 
-inline fn put_path(edit out: List<u8>, key: [u8]) {
-  for byte in key { out.push(keys.decode_byte(byte)) }
+// Lines are put together in the bytes of keys, and decoded all at once. Digits are the same in
+// both.
+inline fn finish_line(edit out: List<u8>, key: [u8], line_end: u8) {
+  out.push(keys.encode_byte('\t'))
+  out.extend(key)
+  out.push(keys.encode_byte(line_end))
 }
 
-fn print(lines: [u8]) {
-  if not lines.is_empty() { io.write_stdout(lines) }
+fn print(take lines: List<u8>) {
+  if lines.is_empty() { return }
+  keys.decode_in_place(edit lines)
+  io.write_stdout(lines)
 }
 
 pub fn print_folders(folders: Tree, line_end: u8) {
@@ -21,11 +27,9 @@ pub fn print_folders(folders: Tree, line_end: u8) {
     List<u8>(),
     (edit out, folder) => {
       out.extend_number(folder.tally.bytes, 10)
-      out.push('\t')
-      put_path(edit out, folder.key)
-      out.push(line_end)
+      finish_line(edit out, folder.key, line_end)
     },
-    (edit _, lines) => print(lines),
+    (edit _, take lines) => print(lines),
   )
 }
 
@@ -36,25 +40,24 @@ pub inline fn put_numbered(edit out: List<u8>, text: [u8], file: File, position:
   out.extend(text[file.start..file.end])
   out.push(0)
 
-  // This is a count of digits, and then the digits, in bytes that are above any of the size's.
+  // This is a count of digits, and then the digits, in high bytes, which keys don't renumber.
   digits = u64(position).bit_width().ceil_div(7)
   out.push(u8(0x80 + digits))
   for digit in reverse 0..digits { out.push(u8.wrap(position >> (7 * digit)) | 0x80) }
   out.extend_number(file.size, 10)
 }
 
-pub simd fn file_lines(prefix: [u8], run: Run, line_end: u8) -> List<u8> {
-  var out = List<u8>(), numbered = keys.decode(prefix)
+pub fn file_lines(prefix: [u8], run: Run, line_end: u8) -> List<u8> {
+  var out = List<u8>(), numbered = copy prefix
   run.for_each((key, shared, _) => {
     numbered.truncate(prefix.size + shared)
-    put_path(edit numbered, key[shared..])
+    numbered.extend(key[shared..])
     path_end = numbered.find_or_end(0)
     out.extend(numbered[path_end + 2 + (numbered[path_end + 1] - 0x80)..])
-    out.push('\t')
 
     // Only the path ./ is tidied to nothing.
-    if path_end == 0 { out.extend("./") } else { out.extend(numbered[..path_end]) }
-    out.push(line_end)
+    if path_end == 0 { return finish_line(edit out, keys.encode("./"), line_end) }
+    finish_line(edit out, numbered[..path_end], line_end)
   })
 
   out

@@ -35,7 +35,7 @@ fn check_folders(files: [samples.File], limits: Limits) -> Tree {
     List<(Text, Tally)>(),
     List<(Text, Tally)>(),
     (edit stretch, folder) => stretch.push((keys.decode(folder.key).utf8_lossy(), folder.tally)),
-    (edit all, stretch) => all.extend(stretch),
+    (edit all, take stretch) => all.append(stretch),
   )
 
   expect seen == plain_folders(files)
@@ -50,7 +50,7 @@ fn check_files(files: [samples.File], limits: Limits) -> Tree {
     (prefix, run) => lists.file_lines(prefix, run, '\n'),
     (edit all, take some_lines) => all.append(some_lines),
   )
-  expect lines.utf8_lossy() == listing_of(in_path_order(files))
+  expect keys.decode(lines).utf8_lossy() == listing_of(in_path_order(files))
   loaded.tree
 }
 

@@ -30,7 +30,7 @@ pub fn fold_folders<S: Owned, R: Copy + Owned, E: Copy>(
   take initial: S,
   empty: R,
   visit: concurrent fn(edit R, Folder),
-  add: concurrent fn(edit S, R) fails E,
+  add: concurrent fn(edit S, take R) fails E,
 ) -> (S, Tally) {
   var (state, outer) = folders.fold_sorted(
     (initial, Walk.new([])),
