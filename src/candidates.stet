@@ -2,10 +2,10 @@
 // leaves a note of its candidates, the files that would need a line if their folders were opened.
 // Once the walk has shown which folders are, the notes lead back to those files.
 //
-// A note is a count, a 4-byte mark for each candidate, and for a stream, a copy of the candidates.
-// A mark has a hash of the folder, so that most notes can be passed over, and the number of the
-// window of the block that the line starts in, so that a stored listing can be read again just
-// there.
+// A note has a mark for each candidate, which is 3 bytes of its folder's hash, so that most notes
+// can be passed over. Before those, a table says where the marks end for each small window of the
+// block, so that a stored listing can be read again just there. A stream can't be, so its notes end
+// with a copy of each candidate.
 import leb128
 import ./block { Block }
 import ./entries { Stats }
@@ -18,14 +18,13 @@ import ./tally { Amount }
 import ./trie { Route, Trie }
 
 const windows_per_block = 128
-const window_mask: u32 = windows_per_block - 1
+const table_bytes = 4 * windows_per_block
+const mark_bytes = 3
 
 // Windows have a size of 1 << this.
 fn window_shift(block_bytes: Size) -> Int { u64((block_bytes - 1) / windows_per_block).bit_width() }
 
-inline fn mark_of(hash: u32, file: File, shift: Int) -> u32 {
-  (hash & ~window_mask) | u32((file.line - margin) >> shift)
-}
+inline fn mark_of(hash: u32) -> u32 { hash >> 8 }
 
 // A block whose files are in the tree. Each route took the next files, as many as its stats count.
 pub data Delivered { text: [u8], files: [File], routes: [Route], stats: [Stats] }
@@ -54,7 +53,7 @@ pub fn Delivered.write_note(
 ) -> List<u8> {
   // All of a stream's block is in window 0.
   shift = if source is :span(from, to) { window_shift(to - from) } else { 62 }
-  scratch.grow_to(4 + 4 * @files.size, 0)
+  scratch.grow_to(table_bytes + mark_bytes * @files.size + 1, 0)
   var end = @write_marks(policy, shift, edit scratch)
   if source is :filled {
     scratch.grow_to(end + @text.size, 0)
@@ -65,25 +64,33 @@ pub fn Delivered.write_note(
 }
 
 simd fn Delivered.write_marks(self, policy: Policy, shift: Int, edit note: [u8]) -> Size {
-  var end: Size = 4
+  var end: Size = table_bytes, window_ends = [0; windows_per_block]
   @each_route(policy, (hash, files, bar) => {
     // A shuffled listing has one file at a time, and no telling whether it's a candidate.
     if files is [file] {
-      note.store_le32(end, mark_of(hash, file, shift))
-      end += 4 * Int(file.size > bar)
+      note.store_le32(end, mark_of(hash))
+      end += mark_bytes * Int(file.size > bar)
+      window_ends[(file.line - margin) >> shift] = end
       return
     }
 
-    var previous = -1
+    var marked = -1
     for file in files {
-      mark = mark_of(hash, file, shift)
-      if mark == previous or file.size <= bar { continue }
-      note.store_le32(end, mark)
-      (end, previous) = (end + 4, mark)
+      window = (file.line - margin) >> shift
+      if window == marked or file.size <= bar { continue }
+      note.store_le32(end, mark_of(hash))
+      (end, marked) = (end + mark_bytes, window)
+      window_ends[window] = end
     }
   })
 
-  note.store_le32(0, u32(end / 4 - 1))
+  // A window that was passed over ends where the one before it does.
+  var latest = table_bytes
+  for window, window_end in window_ends {
+    latest = max(latest, window_end)
+    note.store_le32(4 * window, u32(latest))
+  }
+
   end
 }
 
@@ -142,21 +149,21 @@ pub type Wanted {
   hasher: Hasher,
   numbers: Map<List<u8>, Size> = Map(),
   marks: Set<u32> = Set(),
-  filter: List<Bool>,  // by a mark's top bits, which is much quicker than `marks`
+  filter: List<Bool>,  // by a mark's low bits, which is much quicker than `marks`
 }
 
-const filter_bits = 15
+const filter_size = 1 << 15
 
 pub fn Wanted.new(hasher: Hasher) -> Wanted {
-  Wanted { hasher, filter: List.filled(1 << filter_bits, false) }
+  Wanted { hasher, filter: List.filled(filter_size, false) }
 }
 
 // A route's hash left out its bucket's prefix at the time, so a folder may have several.
 pub fn Wanted.add(edit self, nodes: Trie, take path: List<u8>, number: Size) {
   text = concat([path, [u8(0); margin]])
   for depth in nodes.depths_along(text, path.size) {
-    mark = @hasher.hash(text, depth, path.size - depth) & ~window_mask
-    @filter[mark >> (32 - filter_bits)] = true
+    mark = mark_of(@hasher.hash(text, depth, path.size - depth))
+    @filter[mark % filter_size] = true
     @marks.add(mark)
   }
 
@@ -164,25 +171,28 @@ pub fn Wanted.add(edit self, nodes: Trie, take path: List<u8>, number: Size) {
 }
 
 // The windows that may have a wanted candidate, in order.
-fn Wanted.windows(self, marks: [u8]) -> List<u32> {
-  var windows = List<u32>()
-  filter = @filter[..1 << filter_bits]
-  for index in 0..marks.size / 4 {
-    mark = marks.load_le32(4 * index)
-    if filter[mark >> (32 - filter_bits)] and @marks.has(mark & ~window_mask) {
-      windows.push(mark & window_mask)
+fn Wanted.windows(self, note: [u8]) -> List<u32> {
+  var windows = List<u32>(), start: Size = table_bytes
+  filter = @filter[..filter_size]
+  for window in 0..windows_per_block {
+    end: Size = note.load_le32(4 * window)
+    for at in replace(edit start, end)..end by mark_bytes {
+      mark = note.load_le32(at - 1) >> 8
+      if filter[mark % filter_size] and @marks.has(mark) {
+        windows.push(u32(window))
+        break
+      }
     }
   }
 
-  windows.dedup()
   windows
 }
 
 // Passes on the folder's number, the name and the size of each wanted candidate in a note. It may
 // pass on other files of the wanted folders too, but none twice.
 pub fn Wanted.each_in(self, note: [u8], input: Input, source: Next, visit: fn(Size, [u8], Amount)) {
-  marks_end = 4 + 4 * Int(note.load_le32(0))
-  windows = @windows(note[4..marks_end])
+  marks_end = note.load_le32(table_bytes - 4)
+  windows = @windows(note)
   if windows.is_empty() { return }
 
   match source {
