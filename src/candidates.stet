@@ -26,20 +26,27 @@ fn window_shift(block_bytes: Size) -> Int { u64((block_bytes - 1) / windows_per_
 
 inline fn mark_of(hash: u32) -> u32 { hash >> 8 }
 
+// A route's hash leaves out its bucket's prefix at the time, so a folder may have a mark for each
+// node above it. Looking for all of those would be slow for a longer path than this, so that's
+// hashed whole.
+const longest_routed = 255
+
 // A block whose files are in the tree. Each route took the next files, as many as its stats count.
-pub data Delivered { text: [u8], files: [File], routes: [Route], stats: [Stats] }
+pub data Delivered { hasher: Hasher, text: [u8], files: [File], routes: [Route], stats: [Stats] }
 
 // Passes on each route's hash, its files, and the size that a candidate among them is above.
 inline fn Delivered.each_route(self, policy: Policy, visit: fn(u32, [File], Int)) {
   Policy { threshold, top } = policy
   var files = @files
   for index, route in @routes {
-    stats = @stats[index]
-    visit(
-      route.hash,
-      files[..stats.tally.files],
-      min(ranks.cutoff(stats.ranks, top) - 1, threshold),
-    )
+    (stats, length) = (@stats[index], route.end - route.start)
+    hash = if length <= longest_routed {
+      route.hash
+    } else {
+      @hasher.hash(@text, route.start, length)
+    }
+
+    visit(hash, files[..stats.tally.files], min(ranks.cutoff(stats.ranks, top) - 1, threshold))
     files = files[stats.tally.files..]
   }
 }
@@ -158,10 +165,15 @@ pub fn Wanted.new(hasher: Hasher) -> Wanted {
   Wanted { hasher, filter: List.filled(filter_size, false) }
 }
 
-// A route's hash left out its bucket's prefix at the time, so a folder may have several.
 pub fn Wanted.add(edit self, nodes: Trie, take path: List<u8>, number: Size) {
   text = concat([path, [u8(0); margin]])
-  for depth in nodes.depths_along(text, path.size) {
+  depths: List<Size> = if path.size <= longest_routed {
+    nodes.depths_along(text, path.size)
+  } else {
+    [0]
+  }
+
+  for depth in depths {
     mark = mark_of(@hasher.hash(text, depth, path.size - depth))
     @filter[mark % filter_size] = true
     @marks.add(mark)

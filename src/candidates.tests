@@ -32,7 +32,7 @@ fn check_notes(paths: [Text], block_bytes: Size) {
         ranks: if file.size % 3 == 0 { 0 } else { 255 },
       })
 
-      delivered = Delivered { text: block.text, files, routes, stats }
+      delivered = Delivered { hasher, text: block.text, files, routes, stats }
       note = delivered.write_note(source, Policy { threshold: 9999, top: 1 }, edit scratch)
       wanted.each_in(note, input, source, (number, name, size) => {
         expect concat([folders[number], name]) == paths[size].bytes and not seen.has(size)

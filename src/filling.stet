@@ -41,10 +41,7 @@ pub fn finish(layout: Layout) -> Tree {
   for bucket in nodes.buckets_in_order() {
     edit contents = by_lane[bucket % lane_count].get(bucket / lane_count) else continue
     if contents.size() == 0 { continue }
-    leaves.push(Leaf {
-      prefix: keys.encode(nodes.prefix_of(bucket)),
-      contents: replace(edit contents, Contents {}),
-    })
+    leaves.push(Leaf { bucket, contents: replace(edit contents, Contents {}) })
   }
 
   Tree { layout, nodes, leaves }

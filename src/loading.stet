@@ -131,7 +131,14 @@ fn Worker.load_block(
     }
 
     (routes, stats) = @batch.paths()
-    delivered = Delivered { text: @block.text, files: @parser.files(), routes, stats }
+    delivered = Delivered {
+      hasher: setup.hasher,
+      text: @block.text,
+      files: @parser.files(),
+      routes,
+      stats,
+    }
+
     written = delivered.write_note(source, policy, edit @scratch)
     _ = Memory.add(written.size)
     Notes.add(Note { source, kept: written })

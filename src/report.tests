@@ -116,3 +116,8 @@ test "a shut folder leaves nothing behind, even if the folders between were pass
   builder.add_folder(1, "e", Tally { bytes: 9, files: 1 })
   expect builder.opened[0].entries.is_empty()
 }
+
+test "folders whose paths are on each side of a byte's range" {
+  files = List.filled_by(12, at => File { path: "{"x".repeat(252 + at % 6)}/{at}", size: at })
+  check_report(files, 0, 1)
+}

@@ -6,10 +6,9 @@ import ./sorting { Run }
 import ./spans { margin }
 import ./spill { SpillFile }
 import ./trie { Trie }
+import ./keys
 
-// `prefix` is the key that all of the bucket's keys begin with. The keys of any other bucket part
-// from them by the byte after it.
-pub data Leaf { prefix: List<u8>, contents: Contents }
+pub data Leaf { bucket: u32, contents: Contents }
 
 pub data Tree { layout: Layout, nodes: Trie, leaves: List<Leaf> }
 
@@ -24,8 +23,8 @@ pub fn gather(contents: Contents) -> List<u8> {
   packed
 }
 
-// Sorts each bucket and passes it to `digest` with its prefix, on all cores. Passes the results to
-// `add` in order, one at a time.
+// Sorts each bucket and passes it to `digest` with the key of its prefix, on all cores. The keys of
+// any other bucket part from its own by the byte after that. Passes the results to `add` in order.
 pub fn Tree.fold_sorted<S: Owned, R: Copy + Owned, E: Copy>(
   self,
   take initial: S,
@@ -36,7 +35,10 @@ pub fn Tree.fold_sorted<S: Owned, R: Copy + Owned, E: Copy>(
     @leaves,
     :in_order,
     initial,
-    leaf => digest(leaf.prefix, sorting.sort(@layout, gather(leaf.contents))),
+    leaf => digest(
+      keys.encode(@nodes.prefix_of(leaf.bucket)),
+      sorting.sort(@layout, gather(leaf.contents)),
+    ),
     (edit state, take digested) => add(edit state, digested),
   )
 }

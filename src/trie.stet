@@ -190,10 +190,14 @@ fn Trie.divide(
 }
 
 fn Trie.add_child(edit self, parent: u32, stem: [u8]) -> u32 {
-  prefix = concat([@spell(@prefixes[parent]), stem])
-  at = @stems.size - margin
-  @stems.replace_range(at, at, prefix)
-  child = @add_node(Prefix { at, depth: prefix.size })
+  Prefix { at, depth } = @prefixes[parent]
+  end = @stems.size - margin
+
+  // If the parent's prefix is the last one, the child's can just go on from it.
+  added = if at + depth == end { copy stem } else { concat([@stems[at..at + depth], stem]) }
+  prefix = Prefix { at: end + added.size - depth - stem.size, depth: depth + stem.size }
+  @stems.replace_range(end, end, added)
+  child = @add_node(prefix)
   @link(parent, stem[0]) = child
   child
 }
