@@ -165,7 +165,15 @@ pub fn Wanted.new(hasher: Hasher) -> Wanted {
   Wanted { hasher, filter: List.filled(filter_size, false) }
 }
 
+// With this many marks, most windows would have one anyway, so it's quicker to take them all.
+inline fn Wanted.is_saturated(self) -> Bool { @marks.size > 8 * filter_size }
+
 pub fn Wanted.add(edit self, nodes: Trie, take path: List<u8>, number: Size) {
+  if not @is_saturated() { @add_marks(nodes, path) }
+  @numbers[path] = number
+}
+
+fn Wanted.add_marks(edit self, nodes: Trie, path: [u8]) {
   text = concat([path, [u8(0); margin]])
   depths: List<Size> = if path.size <= longest_routed {
     nodes.depths_along(text, path.size)
@@ -178,19 +186,17 @@ pub fn Wanted.add(edit self, nodes: Trie, take path: List<u8>, number: Size) {
     @filter[mark % filter_size] = true
     @marks.add(mark)
   }
-
-  @numbers[path] = number
 }
 
 // The windows that may have a wanted candidate, in order.
 fn Wanted.windows(self, note: [u8]) -> List<u32> {
   var windows = List<u32>(), start: Size = table_bytes
-  filter = @filter[..filter_size]
+  (filter, wants_all) = (@filter[..filter_size], @is_saturated())
   for window in 0..windows_per_block {
     end: Size = note.load_le32(4 * window)
     for at in replace(edit start, end)..end by mark_bytes {
       mark = note.load_le32(at - 1) >> 8
-      if filter[mark % filter_size] and @marks.has(mark) {
+      if wants_all or (filter[mark % filter_size] and @marks.has(mark)) {
         windows.push(u32(window))
         break
       }

@@ -9,11 +9,12 @@ with Fs, Disk, FileInfo, FileControl = FakeDisk.new()
 const folders: List<Text> = ["", "a/", "a/a-/", "public_html/"]
 
 // Each file's size is its position, and every third is a candidate.
-fn check_notes(paths: [Text], block_bytes: Size) {
+fn check_notes(paths: [Text], block_bytes: Size, other_marks: Size = 0) {
   text = listing_of(List.filled_by(paths.size, size => samples.File { path: paths[size], size }))
   io.save("listing", text)
   hasher = Hasher.new(1)
   var wanted = Wanted.new(hasher), seen = Set<Int>()
+  for mark in 0..other_marks { wanted.marks.add(u32(mark)) }
   for number, folder in folders { wanted.add(Trie.new(), copy folder.bytes, number) }
 
   with Stdin = FakeStdin.new(text) {
@@ -65,4 +66,8 @@ test "sizes of every width read back" {
   var out = [u8(0xff); 16], at = 0
   count = put_size(edit out, size)
   expect leb128.read(out, edit at) == u64(size) and at == count
+}
+
+test "more folders than are worth marking" {
+  check_notes(many_files(8, 100).map(file => file.path), 500, 8 * filter_size + 1)
 }

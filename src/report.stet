@@ -113,7 +113,7 @@ fn find_files(wanted: Wanted, input: Input, note: Note) -> Findings {
 }
 
 // `loaded` has to have been loaded for the same selection.
-pub fn build(loaded: Loaded, input: Input, selection: Selection) -> Report {
+pub fn build(take loaded: Loaded, input: Input, selection: Selection) -> Report {
   threshold = share.threshold(loaded.total.bytes, selection.share)
   policy = Policy { threshold, top: selection.top }
   var (builder, total) = totals.fold_folders(
@@ -128,6 +128,7 @@ pub fn build(loaded: Loaded, input: Input, selection: Selection) -> Report {
 
   if total != loaded.total { panic("the walk's total differs from the listing's") }
   _ = builder.open(0, total)
+  loaded.tree.leaves.clear()
 
   var wanted = Wanted.new(loaded.hasher)
   builder.ask_for_files(loaded.tree.nodes, edit wanted)
@@ -145,10 +146,11 @@ pub fn build(loaded: Loaded, input: Input, selection: Selection) -> Report {
   )
 
   input.check_not_rewritten()
-  for position, edit list in builder.opened {
+  var opened = take builder.opened
+  opened.parallel_each((position, edit list) => {
     list.add_unnamed(builder.unnamed[position])
     list.trim()
-  }
+  })
 
-  Report { total, opened: builder.opened }
+  Report { total, opened }
 }
