@@ -23,7 +23,7 @@ template = "".join(lines).encode()
 
 os.mkdir("spill")
 program = subprocess.Popen(
-    [os.environ["PROGRAM"], "--memory", "64M", "--list", "folders"],
+    [os.environ["PROGRAM"], "--memory", "256K", "--list", "folders"],
     stdin=subprocess.PIPE,
     stdout=subprocess.PIPE,
     env={**os.environ, "TMPDIR": os.path.abspath("spill"), "STET_CORES": "4"},

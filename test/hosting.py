@@ -1,0 +1,86 @@
+#!/usr/bin/env python3
+"""Runs the built program on real threads over a small hosting listing, stored and piped, in memory
+and spilling, and compares all that it prints with a plain version."""
+import collections
+import itertools
+import os
+import pathlib
+import random
+import subprocess
+import sys
+
+generator = pathlib.Path(__file__).resolve().parent.parent / "bench" / "hosting.py"
+in_order = subprocess.check_output([sys.executable, generator, "300"], text=True).splitlines(True)
+shuffled = random.Random(1).sample(in_order, len(in_order))
+
+
+def names_in(line):
+    return line[:-1].split("\t")[1].split("/")
+
+
+# By a folder's names: its bytes and files, and the name and size of each of its own files.
+totals = collections.defaultdict(lambda: [0, 0])
+own_files = collections.defaultdict(list)
+for line in in_order:
+    size, (*folder, name) = int(line.split("\t")[0]), names_in(line)
+    own_files[tuple(folder)].append((name, size))
+    for depth in range(len(folder) + 1):
+        total = totals[tuple(folder[:depth])]
+        total[0] += size
+        total[1] += 1
+
+folders = sorted((folder for folder in totals if folder), key=lambda folder: (*folder, "\uffff"))
+subfolders = collections.defaultdict(list)
+for folder in folders:
+    subfolders[folder[:-1]].append(folder)
+
+SHARE, PARTS, TOP = "0.01", 10_000, 3
+
+
+def entries_in(folder):
+    """Each entry's name, whether it's a folder, its bytes and its files, heaviest first."""
+    entries = [(name, False, size, 1) for name, size in own_files[folder]]
+    entries += [(inner[-1], True, *totals[inner]) for inner in subfolders[folder]]
+    return sorted(entries, key=lambda entry: (-entry[2], entry))
+
+
+def plain_rows(folder):
+    entries = entries_in(folder)
+    above = sum(entry[2] * PARTS > totals[()][0] for entry in entries)
+    shown = max(TOP, above)
+    for rank, (name, is_folder, size, files) in enumerate(entries[:shown]):
+        inner, is_opened = (*folder, name), is_folder and rank < above
+        while is_opened and not own_files[inner] and len(subfolders[inner]) == 1:
+            [inner] = subfolders[inner]
+        yield size, files, "/".join(inner[len(folder) :]) + "/" * is_folder
+        if is_opened:
+            yield from plain_rows(inner)
+    if rest := entries[shown:]:
+        yield sum(entry[2] for entry in rest), sum(entry[3] for entry in rest), f"{len(rest):,} more"
+
+
+def parse_row(line):
+    _, _, _, size, files, name = line.split(None, 5)
+    return int(size.replace(",", "")), int(files.replace(",", "")), name.lstrip("│├└─… ")
+
+
+report = [(*totals[()], "total"), *plain_rows(())]
+folder_lines = [f"{totals[folder][0]}\t{'/'.join(folder)}/\n" for folder in folders]
+
+for lines in [in_order, shuffled]:
+    text, file_lines = "".join(lines), sorted(lines, key=names_in)
+    pathlib.Path("listing").write_text(text)
+    for case in itertools.product(["listing", "-"], ["2G", "200K"], ["1", "8"]):
+        source, memory, cores = case
+
+        def run(*options):
+            return subprocess.check_output(
+                [os.environ["PROGRAM"], source, "--memory", memory, *options],
+                input=text if source == "-" else "",
+                env={**os.environ, "TMPDIR": os.getcwd(), "STET_CORES": cores},
+                encoding="utf-8",
+            ).splitlines(True)
+
+        assert [parse_row(line[:-1]) for line in run("-s", SHARE, "-n", str(TOP))[1:]] == report, case
+        assert run("--list", "folders") == folder_lines, case
+        assert run("--list", "files") == file_lines, case
