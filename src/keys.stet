@@ -27,6 +27,8 @@ claim every a: u8, b: u8 {
   a == '/' or b == '/' or (a < b) == (encode_byte(a) < encode_byte(b))
 }
 
+claim every byte: u8 { decode_byte(encode_byte(byte)) == byte }
+
 pub simd fn encode(path: [u8]) -> List<u8> { path.map(byte => encode_byte(byte)) }
 
 pub simd fn decode(key: [u8]) -> List<u8> { key.map(byte => decode_byte(byte)) }

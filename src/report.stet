@@ -70,7 +70,7 @@ fn Builder.open(edit self, depth: Size, total: Tally) -> Size {
 
 // Returns the position of the folder's contents, if it's opened.
 fn Builder.end_folder(edit self, depth: Size, total: Tally) -> Size? {
-  tested claim (result is not none) == (total.bytes > @policy.threshold)
+  claim (result is not none) == (total.bytes > @policy.threshold)
 
   if total.bytes > @policy.threshold { return @open(depth + 1, total) }
   @unfinished.truncate(depth + 1)

@@ -54,12 +54,12 @@ inline fn Remainder.add(edit self, tally: Tally) {
 }
 
 pub fn Shortlist.add(edit self, name: [u8], tally: Tally, contents: Size?) {
-  tested claim @bytes() == (old self).bytes() + tally.bytes
-  tested claim @files() == (old self).files() + tally.files
-  tested claim @entry_count() == (old self).entry_count() + 1
+  claim @bytes() == (old self).bytes() + tally.bytes
+  claim @files() == (old self).files() + tally.files
+  claim @entry_count() == (old self).entry_count() + 1
 
   // Nothing above the threshold is ever hidden.
-  tested claim @heavy_count() == (old self).heavy_count() + Int(tally.bytes > @policy.threshold)
+  claim @heavy_count() == (old self).heavy_count() + Int(tally.bytes > @policy.threshold)
 
   if tally.bytes < @heaviest_folded or (tally.bytes == @heaviest_folded and not @wins_tie(name)) {
     return @remainder.add(tally)
@@ -79,9 +79,9 @@ fn Shortlist.wins_tie(self, name: [u8]) -> Bool {
 
 // Counts files that are known to be too light for a line, and whose names weren't kept.
 pub fn Shortlist.add_unnamed(edit self, files: Tally) {
-  tested claim @bytes() == (old self).bytes() + files.bytes
-  tested claim @files() == (old self).files() + files.files
-  tested claim @entry_count() == (old self).entry_count() + files.files
+  claim @bytes() == (old self).bytes() + files.bytes
+  claim @files() == (old self).files() + files.files
+  claim @entry_count() == (old self).entry_count() + files.files
 
   @remainder.entries += files.files
   @remainder.tally.add(files)
@@ -89,10 +89,10 @@ pub fn Shortlist.add_unnamed(edit self, files: Tally) {
 
 // Leaves just the entries that get a line, heaviest first. Those that tie are in order of name.
 pub fn Shortlist.trim(edit self) {
-  tested claim @bytes() == (old self).bytes()
-  tested claim @files() == (old self).files()
-  tested claim @entry_count() == (old self).entry_count()
-  tested claim @heavy_count() == (old self).heavy_count()
+  claim @bytes() == (old self).bytes()
+  claim @files() == (old self).files()
+  claim @entry_count() == (old self).entry_count()
+  claim @heavy_count() == (old self).heavy_count()
 
   @fold_lightest()
   @kept_by_last_trim = @entries.size

@@ -24,7 +24,7 @@ spec fn Walk.bytes(self) -> Int { @stack.sum(frame => frame.tally.bytes) }
 // Counts some files in the innermost folder of the next key, which has exactly `shared` bytes in
 // common with the last one.
 pub inline fn Walk.step(edit self, shared: Size, tail: [u8], files: Tally, visit: fn(Folder)) {
-  tested claim @bytes() == (old self).bytes() + files.bytes
+  claim @bytes() == (old self).bytes() + files.bytes
 
   while @stack[@stack.size - 1].key_size > shared { @leave_folder(visit) }
 
@@ -33,6 +33,8 @@ pub inline fn Walk.step(edit self, shared: Size, tail: [u8], files: Tally, visit
 
   var entered = 0
   while tail[entered..].find(keys.separator) is some(name_size) {
+    invariant @bytes() == (old self).bytes()
+
     entered += name_size + 1
     @stack.push(Frame { key_size: shared + entered })
   }
@@ -42,7 +44,7 @@ pub inline fn Walk.step(edit self, shared: Size, tail: [u8], files: Tally, visit
 
 // Visits the folders around the last key, and returns the total of everything.
 pub inline fn Walk.finish(edit self, visit: fn(Folder)) -> Tally {
-  tested claim result.bytes == (old self).bytes()
+  claim result.bytes == (old self).bytes()
 
   while @stack.size > 1 { @leave_folder(visit) }
 
@@ -51,7 +53,7 @@ pub inline fn Walk.finish(edit self, visit: fn(Folder)) -> Tally {
 
 // Adds the innermost folder to the one that it's in, and visits it.
 inline fn Walk.leave_folder(edit self, visit: fn(Folder)) {
-  tested claim @bytes() == (old self).bytes()
+  claim @bytes() == (old self).bytes()
 
   Frame { key_size, tally } = @stack.remove(@stack.size - 1)
   parent = @stack.size - 1
