@@ -16,11 +16,3 @@ pub fn Block.select(edit self, start: Size, end: Size, line_end: u8) {
     @end += 1
   }
 }
-
-pub fn Block.of(lines: [u8], line_end: u8) -> Block {
-  var block = Block {}
-  block.make_room(margin + lines.size)
-  block.text[margin..margin + lines.size].copy_from(lines)
-  block.select(margin, margin + lines.size, line_end)
-  block
-}

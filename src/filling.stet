@@ -3,12 +3,12 @@
 import ./entries { Layout, Stats }
 import ./keys
 import ./lanes { Contents, Lanes, Probe, SplitAt, lane_count }
+import ./notes
 import ./spans { Hasher, margin }
 import ./spill { Chain, SpillFile }
 import ./tally { Amount }
 import ./tree { Leaf, Tree }
 import ./trie { Route, Trie }
-import ./notes
 
 // These change the speed but never the answer. Tests make them tiny.
 pub data Limits {

@@ -39,8 +39,7 @@ pub simd fn decode_in_place(edit key: [u8]) {
 
 pub proof fn decoding_undoes_encoding(path: [u8]) { claim decode(encode(path)) == path }
 
-// Whether the text has "//" or "/./". It has no branches, so a whole block of lines is quick to
-// test.
+// Whether the text has "//" or "/./".
 pub simd fn has_redundant_folder(text: [u8]) -> Bool {
   var found = u8(text.ends_with("//"))
   for at in 0..text.size - 2 {

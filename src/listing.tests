@@ -1,9 +1,18 @@
 import sim
+import ./spans { margin }
 
 data Parsed { files: List<(List<u8>, Amount)> = [], summary: Summary = Summary {} }
 
+fn block_of(lines: [u8], line_end: u8) -> Block {
+  var block = Block {}
+  block.make_room(margin + lines.size)
+  block.text[margin..margin + lines.size].copy_from(lines)
+  block.select(margin, margin + lines.size, line_end)
+  block
+}
+
 fn parse_text(lines: [u8], line_end: u8) -> Parsed {
-  var block = Block.of(lines, line_end), parser = Parser.new()
+  var block = block_of(lines, line_end), parser = Parser.new()
   summary = parser.parse(edit block, line_end)
   files = parser.files().map(file => {
     path = block.text[file.start..file.end]

@@ -40,7 +40,7 @@ type Worker {
 }
 
 // What the cores share, apart from the tree.
-type Depot { idle: List<Worker> = [], bytes_so_far: Amount? = 0 }
+type Depot { idle: List<Worker> = [], bytes_so_far: Amount = 0 }
 
 fn Depot.take_worker(edit self) -> Worker? { @idle.pop() }
 
@@ -48,7 +48,7 @@ fn Depot.return_worker(edit self, take worker: Worker) { @idle.push(worker) }
 
 // Returns the sum so far, or none if it's too large.
 fn Depot.count(edit self, bytes: Amount) -> Amount? {
-  @bytes_so_far = try (try @bytes_so_far).checked_add(bytes)
+  @bytes_so_far = try @bytes_so_far.checked_add(bytes)
   @bytes_so_far
 }
 
@@ -78,10 +78,8 @@ pub fn load(input: Input, purpose: Purpose, limits: Limits) -> Loaded {
       :in_order,
       Summary {},
       (take job) => {
-        Job { number, source, worker } = take job
-        var working = worker
-        outcome = working.load_block(input, purpose, setup, number, source)
-        Shared.return_worker(working)
+        outcome = job.worker.load_block(input, purpose, setup, job.number, job.source)
+        Shared.return_worker(take job.worker)
         outcome
       },
       (edit so_far, take outcome) => add_outcome(edit so_far, outcome),
@@ -125,27 +123,21 @@ fn Worker.load_block(
   }
 
   if purpose is :report(selection) {
-    policy = Policy {
-      threshold: share.threshold(bytes_so_far, selection.share),
-      top: selection.top,
-    }
-
-    (routes, stats) = @batch.paths()
-    delivered = Delivered {
-      hasher: setup.hasher,
-      text: @block.text,
-      files: @parser.files(),
-      routes,
-      stats,
-    }
-
-    written = delivered.write_note(source, policy, edit @scratch)
-    _ = Memory.add(written.size)
-    Notes.add(Note { source, kept: written })
+    threshold = share.threshold(bytes_so_far, selection.share)
+    @leave_note(setup.hasher, source, Policy { threshold, top: selection.top })
   }
 
   @batch.settle()
   :loaded(summary)
+}
+
+// This has to come before the batch settles, which reuses its lists.
+fn Worker.leave_note(edit self, hasher: Hasher, source: Next, policy: Policy) {
+  (routes, stats) = @batch.paths()
+  delivered = Delivered { hasher, text: @block.text, files: @parser.files(), routes, stats }
+  written = delivered.write_note(source, policy, edit @scratch)
+  _ = Memory.add(written.size)
+  Notes.add(Note { source, kept: written })
 }
 
 // No block has more lines than bytes, so the positions of two blocks don't overlap.
