@@ -4,6 +4,7 @@
 - SPEC.md doesn't say what the listing looks like. It's taken to be a size in bytes, a tab or a space, and a path on each line, as `find -printf` writes.
 - Should a path that's listed twice count once? It counts each time, since listings from several servers may be joined.
 - Is the share measured against the whole listing or the parent folder? It's the whole listing.
+- Does SPEC.md's method mean that every file's name is sorted? It's taken not to. Files of one folder share an entry in their bucket, so only `--list files` sorts names. The walk's stretches through the buckets run on all cores, and are joined in order.
 
 ## Rules that must always hold
 1. Every file in the listing is counted exactly once, whatever order it came in and however little memory there is.
@@ -24,5 +25,7 @@
 - An opened folder that holds nothing but one subfolder shares its line, as in `srv/www/`.
 - The report writes control characters, backslashes and bytes that aren't UTF-8 as `\xNN`. `--list` writes names as they are, and ends its lines as the listing does.
 - `--list` prints as it goes, so if the temporary file can't be read back, it stops partway with exit code 2.
-- `--memory` limits the stored paths only. The tree and the buffers take 60 to 170 MB more at 30 million paths, or about 430 MB if they're all one path. The report is held in memory too, so for every folder use `--list folders` and not `--share 0`.
+- For a report, a few lines of a listing that's a file are read twice. If it has been rewritten, shortened or touched by then, the run stops with exit code 2. A file that has grown is taken to have been added to, and the new lines are left out.
+- A piped listing can't be read twice, so its report keeps the names of the files that may be shown, which takes more memory: at 30 million files, 0.8 GB in folder order, and all of the default 2G if they're shuffled.
+- `--memory` limits the stored paths and names only. The tree's nodes and the buffers take 80 to 240 MB more at 30 million paths on four cores. The report is held in memory too, so for every folder use `--list folders` and not `--share 0`.
 - Space in the temporary file isn't reused, so with little memory it can grow larger than the listing. It's gone when the run ends.
