@@ -3,7 +3,6 @@
 //
 // The table is only a saving. A folder may end up with several entries, as when one has been
 // spilled, and the walk adds them up.
-import hint
 import masks
 import ./entries { Layout, Merge, Stats }
 import ./spans { Hasher, margin }
@@ -139,7 +138,6 @@ fn Bucket.widen(
   length: Size,
   stats: Stats,
 ) {
-  hint.no_inline()
   slot = @slots[at]
   earlier = entries.take_tally(edit @pages[page_of(slot)], offset_of(slot))
   offset = @append(layout, text, from, length, Stats { ..stats, tally: earlier.plus(stats.tally) })
@@ -167,7 +165,6 @@ pub inline fn Bucket.append(
 
 // An entry that's too large for a page gets one that it just fills.
 fn Bucket.turn_page(edit self, least_bytes: Size) {
-  hint.no_inline()
   if edit @pages.last() is some(page) { page.truncate(@used + margin) }
   page_bytes =
     max((1 << u64(@size / 2).bit_width()).clamp(smallest_page, largest_page), least_bytes)
@@ -186,7 +183,6 @@ inline fn Bucket.index(edit self, hash: u32, page: Size, offset: Size) {
 const large_table = 1 << 14
 
 simd fn Bucket.grow_table(edit self, layout: Layout, hasher: Hasher) {
-  hint.no_inline()
   count = @slots.size * if @slots.size < large_table { 4 } else { 2 }
   @footprint += 4 * (count - @slots.size)
   @slots = List.filled(count, 0)

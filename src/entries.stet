@@ -4,7 +4,6 @@
 // The header is as much of this as the run needs: the path's length in 1 byte, a count of files in
 // 2, their size in 5, and up to 8 of their ranks. If a number doesn't fit, the length is `wide`,
 // and all three follow the header in 8 bytes each.
-import hint
 import ./ranks { Ranks }
 import ./spans { margin }
 import ./tally { Tally }
@@ -122,7 +121,6 @@ pub inline fn Layout.merge(
 ) -> Merge {
   word = packed[at..at + 16].load_le64(0)
   if u8.wrap(word) == wide {
-    hint.cold_path()
     entry = @read_at(packed, at)
     if packed[entry.start..entry.end] != text[from..from + length] { return :other_path }
     @put_wide(edit packed, at, length, @stats_at(packed, at).tally.plus(stats.tally))

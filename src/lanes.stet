@@ -1,6 +1,5 @@
 // The buckets are dealt out to lanes, each with its own lock, so that all cores can fill them at
 // once. A core sorts a block's paths by lane, and then locks each lane once.
-import hint
 import ./bucket { Bucket }
 import ./entries { Layout, Stats }
 import ./spans { Hasher }
@@ -118,7 +117,6 @@ inline fn Lane.merge_known(
       edit bucket = leaf.contents.bucket
       (from, length) = (route.rest, route.end - route.rest)
       if bucket.merge(layout, probe.slot, text, from, length, edit stats[probe.index]) != :merged {
-        hint.cold_path()
         misses[miss_count] = probe
         miss_count += 1
       }

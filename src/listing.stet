@@ -1,6 +1,5 @@
 // Parses the listing, which has a size, a tab or a space, and a path on each line. It's parsed in
 // blocks of whole lines, so that each core can take one.
-import hint
 import masks
 import ./block { Block }
 import ./keys
@@ -90,7 +89,6 @@ simd fn parse_lines(
     line = replace(edit next_line, end + 1)
     var (size, start) = parse_short_size(text, line)
     if start >= end or not is_plain {
-      hint.cold_path()
       if line == end { continue }
       (size, start) = parse_any_line(edit text, line, end) catch problem {
         fail BadLine { number: index + 1, problem }
@@ -127,7 +125,6 @@ const digit_set = ascii_set("0123456789")
 
 // Returns the size, and where the path starts. Tidying the path moves its start and not its end.
 fn parse_any_line(edit text: [u8], line: Size, end: Size) -> (Amount, Size) {
-  hint.no_inline()
   size_end = text[..end].skip(line, digit_set)
   if size_end == line or text[size_end] is not '\t' | ' ' { fail Problem.no_size }
   size = text[line..size_end].parse_digits(10) else fail Problem.huge_size

@@ -1,7 +1,6 @@
 // The nodes of the burst trie, which lead each path to a bucket. All the paths below a node begin
 // with its prefix, which is stored only here, and the next byte picks a link. A range of bytes can
 // share a bucket, so that names which are nearly random don't scatter over many tiny ones.
-import hint
 import ./keys
 import ./spans { margin }
 
@@ -95,7 +94,6 @@ pub simd fn Trie.route(self, text: [u8], edit routes: [Route], edit pending: [u3
     route.rest = route.start + prefix.depth
     if route.rest > route.end
         or spans.common_length(text, route.start, @stems, prefix.at, prefix.depth) < prefix.depth {
-      hint.cold_path()
       strays.push(route)
     }
   }
