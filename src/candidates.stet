@@ -8,8 +8,9 @@
 // with a copy of each candidate.
 import leb128
 import ./block { Block }
+import ./checksums { Checksums, windows_per_block }
 import ./entries { Stats }
-import ./input { Input, Next }
+import ./input { Input }
 import ./listing { File, Parser }
 import ./ranks
 import ./shortlist { Policy }
@@ -17,12 +18,8 @@ import ./spans { Hasher, margin }
 import ./tally { Amount }
 import ./trie { Route, Trie }
 
-const windows_per_block = 128
 const table_bytes = 4 * windows_per_block
 const mark_bytes = 3
-
-// Windows have a size of 1 << this.
-fn window_shift(block_bytes: Size) -> Int { u64((block_bytes - 1) / windows_per_block).bit_width() }
 
 inline fn mark_of(hash: u32) -> u32 { hash >> 8 }
 
@@ -51,18 +48,19 @@ inline fn Delivered.each_route(self, policy: Policy, visit: fn(u32, [File], Int)
   }
 }
 
-// The policy's threshold may be lower than the report's, as one from the total so far is.
+// The policy's threshold may be lower than the report's, as one from the total so far is. `source`
+// is none for a stream.
 pub fn Delivered.write_note(
   self,
-  source: Next,
+  source: Checksums?,
   policy: Policy,
   edit scratch: List<u8>,
 ) -> List<u8> {
   // All of a stream's block is in window 0.
-  shift = if source is :span(from, to) { window_shift(to - from) } else { 62 }
+  shift = source?.window_shift() else 62
   scratch.grow_to(table_bytes + mark_bytes * @files.size + 1, 0)
   var end = @write_marks(policy, shift, edit scratch)
-  if source is :filled {
+  if source is none {
     scratch.grow_to(end + @text.size, 0)
     end = @write_copies(policy, edit scratch, end)
   }
@@ -208,15 +206,20 @@ fn Wanted.windows(self, note: [u8]) -> List<u32> {
 
 // Passes on the folder's number, the name and the size of each wanted candidate in a note. It may
 // pass on other files of the wanted folders too, but none twice.
-pub fn Wanted.each_in(self, note: [u8], input: Input, source: Next, visit: fn(Size, [u8], Amount)) {
+pub fn Wanted.each_in(
+  self,
+  note: [u8],
+  input: Input,
+  source: Checksums?,
+  visit: fn(Size, [u8], Amount),
+) {
   marks_end = note.load_le32(table_bytes - 4)
   windows = @windows(note)
   if windows.is_empty() { return }
 
   match source {
-    :filled => each_copy(note[marks_end..], (path, size) => @offer(path, size, visit))
-    :span(from, to) =>
-      each_reread(input, from, to, windows, (path, size) => @offer(path, size, visit))
+    none => each_copy(note[marks_end..], (path, size) => @offer(path, size, visit))
+    some(stored) => each_reread(input, stored, windows, (path, size) => @offer(path, size, visit))
   }
 }
 
@@ -225,12 +228,10 @@ fn Wanted.offer(self, path: [u8], size: Amount, visit: fn(Size, [u8], Amount)) {
   if @numbers.get(path[..name_start]) is some(number) { visit(number, path[name_start..], size) }
 }
 
-fn each_reread(input: Input, from: Size, to: Size, windows: [u32], visit: fn([u8], Amount)) {
-  window_bytes = 1 << window_shift(to - from)
+fn each_reread(input: Input, stored: Checksums, windows: [u32], visit: fn([u8], Amount)) {
   var block = Block {}, parser = Parser.new()
   for window in windows {
-    start = from + window * window_bytes
-    input.read_span(start, min(start + window_bytes, to), edit block)
+    stored.reread(input, window, edit block)
     _ = parser.parse(edit block, input.line_end) catch _ { fail input.changed() }
     for file in parser.files() { visit(block.text[file.start..file.end], file.size) }
   }

@@ -20,8 +20,8 @@ fn check_notes(paths: [Text], block_bytes: Size, other_marks: Size = 0) {
   with Stdin = FakeStdin.new(text) {
     input = Input.open(if each(false, true) { none } else { "listing" }, '\n')
     var cursor = Cursor.new(), block = Block {}, parser = Parser.new(), scratch = List<u8>()
-    while input.next(edit cursor, block_bytes, edit block) is some(source) {
-      if source is :span(from, to) { input.read_span(from, to, edit block) }
+    while input.next(edit cursor, block_bytes, edit block) is some(next) {
+      source = checksums.read_block(input, next, edit block)
       _ = parser.parse(edit block, '\n')
       files = parser.files()
       routes = files.map(file => Route {

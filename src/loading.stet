@@ -2,6 +2,7 @@
 import cores
 import ./block { Block }
 import ./candidates { Delivered }
+import ./checksums { Checksums }
 import ./entries { Layout, Stats }
 import ./filling { Batch, Limits, Memory, Meter, Nodes, Setup }
 import ./input { Cursor, Input, Next }
@@ -108,9 +109,9 @@ fn Worker.load_block(
   purpose: Purpose,
   setup: Setup,
   number: Size,
-  source: Next,
+  next: Next,
 ) -> Outcome {
-  if source is :span(from, to) { input.read_span(from, to, edit @block) }
+  source = checksums.read_block(input, next, edit @block)
   summary = @parser.parse(edit @block, input.line_end) catch BadLine(line) { return :bad(line) }
 
   // Such a listing will be refused, and its sums mustn't overflow in the tree before then.
@@ -132,7 +133,7 @@ fn Worker.load_block(
 }
 
 // This has to come before the batch settles, which reuses its lists.
-fn Worker.leave_note(edit self, hasher: Hasher, source: Next, policy: Policy) {
+fn Worker.leave_note(edit self, hasher: Hasher, source: Checksums?, policy: Policy) {
   (routes, stats) = @batch.paths()
   delivered = Delivered { hasher, text: @block.text, files: @parser.files(), routes, stats }
   written = delivered.write_note(source, policy, edit @scratch)

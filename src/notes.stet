@@ -1,9 +1,9 @@
 // Holds the blocks' notes of candidates until the report needs them.
-import ./input { Next }
+import ./checksums { Checksums }
 import ./spill { Chain, SpillFile }
 
-// A note is either in `kept` or on disk.
-pub data Note { source: Next, kept: List<u8> = [], spilled: Chain = Chain.new() }
+// A note is either in `kept` or on disk. `source` is none if its block came from a stream.
+pub data Note { source: Checksums?, kept: List<u8> = [], spilled: Chain = Chain.new() }
 
 pub fn Note.with_bytes<E>(self, use: fn([u8]) fails E) {
   if @spilled.size == 0 { return use(@kept) }

@@ -109,6 +109,19 @@ test "a listing that's rewritten before its names are read gives an error" {
   }
 }
 
+test "so does one that's rewritten and ends up longer" {
+  selection = Selection { share: 50, top: 2 }
+  io.save("listing", "900 top/old.iso\n1 top/z\n")
+  with SpillFile = Spill.new(".") {
+    input = Input.open("listing", '\n')
+    loaded = loading.load(input, :report(selection), Limits { memory_bytes: each(0, 1 << 30) })
+    line = each("100 top/new.iso", "900 tip/old.iso", "900 top/new.iso")
+    io.open_to_write("listing").write_at(0, line)
+    io.append_lines("listing", "1 later\n")
+    expect build(loaded, input, selection) fails io.Error { reason: :changed, .. }
+  }
+}
+
 test "a shut folder leaves nothing behind, even if the folders between were passed over" {
   var builder = Builder { policy: Policy { threshold: 5, top: 5 } }
   builder.add_folder(2, "c", Tally { bytes: 1, files: 1 })
