@@ -1,6 +1,7 @@
 // A stored listing is read more than once, and another program may write to it meanwhile. Its size
 // and time can't rule that out, so each block leaves a checksum of each of its small windows, and
 // lines that are read again have to match.
+import cores
 import crc
 import ./block { Block }
 import ./input { Input, Next }
@@ -48,4 +49,14 @@ pub fn Checksums.reread(self, input: Input, window: Size, edit block: Block) {
   start = @from + (window << @window_shift())
   input.read_span(start, min(start + (1 << @window_shift()), @to), edit block)
   if checksum(block.text[block.start..block.end]) != @by_window[window] { fail input.changed() }
+}
+
+// Fails unless the listing still has all the blocks that were read from it. If it was rewritten
+// while they were read, they'd be parts of two listings, with lines lost or doubled between them.
+pub fn check_listing(input: Input, blocks: [Checksums]) {
+  if not input.has_grown() { return }
+  _ = cores.map(blocks, first => {
+    var block = Block {}
+    if read_span(input, first.from, first.to, edit block) != first { fail input.changed() }
+  })
 }

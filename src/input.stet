@@ -121,11 +121,15 @@ pub fn Input.changed(self) -> io.Error {
   if @file is some(file) { file.error(:changed) } else { stdin_error(:changed) }
 }
 
-// A stored file may be added to between its two readings, but not rewritten.
-pub fn Input.check_not_rewritten(self) {
-  (some(file), some(stored)) = (@file, @stored) else return
+// Whether a stored file is longer than when it was opened. It may then have been rewritten too.
+// This fails if the file has plainly changed in any way but by new lines.
+pub fn Input.has_grown(self) -> Bool {
+  (some(file), some(stored)) = (@file, @stored) else return false
   now = file.stat()
-  if now.size < stored.size or (now.size == stored.size and now.modified != stored.modified) {
-    fail @changed()
-  }
+  if now.size == stored.size and now.modified == stored.modified { return false }
+
+  // With no ending on either side of the old end, only a part of the last line was read.
+  seam = file.read_exact(stored.size - 1, 2) else fail @changed()
+  if not seam.has(@line_end) { fail @changed() }
+  true
 }

@@ -50,9 +50,20 @@ test "a file that grows is read as it was, and one that shrinks is an error" {
 test "adding to a file isn't rewriting it" {
   io.save("listing", "1 a\n")
   input = Input.open("listing", '\n')
+  expect not input.has_grown()
   io.append_lines("listing", "3 c\n")
-  expect input.check_not_rewritten() succeeds
+  expect input.has_grown()
 
   io.open_to_write("listing").resize(2)
-  expect input.check_not_rewritten() fails io.Error { reason: :changed, .. }
+  expect input.has_grown() fails io.Error { reason: :changed, .. }
+}
+
+test "a last line may be given its ending, but not made longer" {
+  io.save("listing", "1 a")
+  input = Input.open("listing", '\n')
+  io.open_to_write("listing").write_at(3, "\n2 b\n")
+  expect input.has_grown()
+
+  io.open_to_write("listing").write_at(3, "/")
+  expect input.has_grown() fails io.Error { reason: :changed, .. }
 }

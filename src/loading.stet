@@ -30,7 +30,14 @@ fn layout_for(purpose: Purpose) -> Layout {
   }
 }
 
-pub data Loaded { tree: Tree, total: Tally, hasher: Hasher, notes: List<Note> }
+// `blocks` is empty for a stream.
+pub data Loaded {
+  tree: Tree,
+  total: Tally,
+  hasher: Hasher,
+  notes: List<Note>,
+  blocks: List<Checksums>,
+}
 
 // One core's buffers.
 type Worker {
@@ -58,9 +65,13 @@ locked port Shared = Depot { take_worker, return_worker, count }
 type Job { number: Size, source: Next, worker: Worker }
 
 // A bad line is kept as a value, since its number depends on the blocks before it.
-type Outcome = loaded(Summary) | bad(BadLine)
+type Outcome = loaded(Summary, Checksums?) | bad(BadLine)
+
+data Progress { summary: Summary = Summary {}, blocks: List<Checksums> = [] }
 
 pub fn load(input: Input, purpose: Purpose, limits: Limits) -> Loaded {
+  claim if succeeds { checksums.check_listing returned _ }
+
   hasher = Hasher.new(u64(Random.below(1 << 62)))
   setup = Setup { layout: layout_for(purpose), hasher, limits }
   with Nodes = Trie.new(),
@@ -68,7 +79,7 @@ pub fn load(input: Input, purpose: Purpose, limits: Limits) -> Loaded {
       Memory = Meter {},
       Notes = Shelf.new(),
       Shared = Depot {} {
-    (summary, _) = cores.fold_stream(
+    (progress, _) = cores.fold_stream(
       (Cursor.new(), 0),
       (edit place) => {
         var worker = Shared.take_worker() else Worker { batch: Batch.new(setup) }
@@ -77,7 +88,7 @@ pub fn load(input: Input, purpose: Purpose, limits: Limits) -> Loaded {
         some(Job { number: place.1 - 1, source, worker })
       },
       :in_order,
-      Summary {},
+      Progress {},
       (take job) => {
         outcome = job.worker.load_block(input, purpose, setup, job.number, job.source)
         Shared.return_worker(take job.worker)
@@ -86,20 +97,25 @@ pub fn load(input: Input, purpose: Purpose, limits: Limits) -> Loaded {
       (edit so_far, take outcome) => add_outcome(edit so_far, outcome),
     )
 
+    checksums.check_listing(input, progress.blocks)
     SpillFile.flush()
     Loaded {
       tree: filling.finish(setup.layout),
-      total: summary.total,
+      total: progress.summary.total,
       hasher,
       notes: Notes.take_all(),
+      blocks: progress.blocks,
     }
   }
 }
 
-fn add_outcome(edit whole: Summary, outcome: Outcome) {
+fn add_outcome(edit whole: Progress, outcome: Outcome) {
   match outcome {
-    :bad(line) => fail BadLine { ..line, number: whole.lines + line.number }
-    :loaded(summary) => whole.add(summary)
+    :bad(line) => fail BadLine { ..line, number: whole.summary.lines + line.number }
+    :loaded(summary, source) => {
+      whole.summary.add(summary)
+      if source is some(stored) { whole.blocks.push(stored) }
+    }
   }
 }
 
@@ -115,7 +131,7 @@ fn Worker.load_block(
   summary = @parser.parse(edit @block, input.line_end) catch BadLine(line) { return :bad(line) }
 
   // Such a listing will be refused, and its sums mustn't overflow in the tree before then.
-  bytes_so_far = Shared.count(summary.total.bytes) else return :loaded(summary)
+  bytes_so_far = Shared.count(summary.total.bytes) else return :loaded(summary, source)
 
   if purpose is :files {
     @deliver_files(number * setup.limits.block_bytes)
@@ -129,7 +145,7 @@ fn Worker.load_block(
   }
 
   @batch.settle()
-  :loaded(summary)
+  :loaded(summary, source)
 }
 
 // This has to come before the batch settles, which reuses its lists.

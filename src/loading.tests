@@ -1,5 +1,6 @@
 import io
 import system { FakeDisk }
+import tasks
 import ./keys
 import ./samples { Sample, files_of, in_path_order, listing_of, many_files }
 import ./spill { Spill }
@@ -95,6 +96,24 @@ test "a listing of NULs is refused as one line, wherever its block ends" {
     number: 2,
     problem: :nul_in_path,
   }
+}
+
+test "a listing that another task rewrites is loaded as the old one or the new one, or refused" {
+  limits = Limits { memory_bytes: 1 << 20, block_bytes: 6 }
+  purpose = each(Purpose.files, :folders)
+  io.save("listing", "1 a/x\n".repeat(4))
+  (input, writer) = (Input.open("listing", '\n'), io.open_to_write("listing"))
+  (bytes, _) = simulate(
+    only: [],
+    () => tasks.all(
+      () => some(load(input, purpose, limits).total.bytes) catch io.Error { reason: :changed, .. } {
+        none
+      },
+      () => writer.write_at(0, "2 b/y\n".repeat(5)),
+    ),
+  )
+
+  expect bytes is none | some(4 | 8)
 }
 
 test "a long listing, shuffled, sorted or backward" {

@@ -3,6 +3,7 @@
 // of the opened folders are added afterward, from the notes of candidates.
 import cores
 import ./candidates { Wanted }
+import ./checksums
 import ./input { Input }
 import ./keys
 import ./loading { Loaded }
@@ -145,7 +146,7 @@ pub fn build(take loaded: Loaded, input: Input, selection: Selection) -> Report 
     },
   )
 
-  input.check_not_rewritten()
+  checksums.check_listing(input, loaded.blocks)
   var opened = take builder.opened
   opened.parallel_each((position, edit list) => {
     list.add_unnamed(builder.unnamed[position])

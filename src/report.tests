@@ -122,6 +122,21 @@ test "so does one that's rewritten and ends up longer" {
   }
 }
 
+test "lines that are added during the run are left out" {
+  selection = Selection { share: 1, top: 2 }
+  files = many_files(5, 40)
+  io.save("listing", listing_of(files))
+  with SpillFile = Spill.new(".") {
+    input = Input.open("listing", '\n')
+    io.append_lines("listing", "99999 early\n")
+    loaded = loading.load(input, :report(selection), Limits { memory_bytes: 0, block_bytes: 100 })
+    io.append_lines("listing", "99999 late\n")
+    report = build(loaded, input, selection)
+    expect outline(report, report.opened[report.opened.size - 1])
+      == model_outline(files, files.sum(file => file.size), 1, 2)
+  }
+}
+
 test "a shut folder leaves nothing behind, even if the folders between were passed over" {
   var builder = Builder { policy: Policy { threshold: 5, top: 5 } }
   builder.add_folder(2, "c", Tally { bytes: 1, files: 1 })
