@@ -2,9 +2,10 @@
 import io
 import ./keys
 import ./listing { File }
+import ./loading { Loaded }
 import ./sorting { Run }
+import ./tally { Tally }
 import ./totals
-import ./tree { Tree }
 
 // Lines are put together in the bytes of keys, and decoded all at once. Digits are the same in
 // both.
@@ -20,9 +21,9 @@ fn print(take lines: List<u8>) {
   io.write_stdout(lines)
 }
 
-pub fn print_folders(folders: Tree, line_end: u8) {
-  _ = totals.fold_folders(
-    folders,
+pub fn print_folders(loaded: Loaded, line_end: u8) {
+  (_, total) = totals.fold_folders(
+    loaded.tree,
     (),
     List<u8>(),
     (edit out, folder) => {
@@ -31,6 +32,8 @@ pub fn print_folders(folders: Tree, line_end: u8) {
     },
     (edit _, take lines) => print(lines),
   )
+
+  loaded.check_total(total)
 }
 
 // For a list of files, the tree is given each path, then a NUL, its position and its size. So no
@@ -47,26 +50,34 @@ pub inline fn put_numbered(edit out: List<u8>, text: [u8], file: File, position:
   out.extend_number(file.size, 10)
 }
 
-pub fn file_lines(prefix: [u8], run: Run, line_end: u8) -> List<u8> {
-  var out = List<u8>(), numbered = copy prefix
+// Returns the lines, and what they add up to.
+pub fn file_lines(prefix: [u8], run: Run, line_end: u8) -> (List<u8>, Tally) {
+  var out = List<u8>(), numbered = copy prefix, total = Tally {}
   run.for_each((key, shared, _) => {
     numbered.truncate(prefix.size + shared)
     numbered.extend(key[shared..])
     path_end = numbered.find_or_end(0)
-    out.extend(numbered[path_end + 2 + (numbered[path_end + 1] - 0x80)..])
+    size = numbered[path_end + 2 + (numbered[path_end + 1] - 0x80)..]
+    out.extend(size)
+    total.add(Tally { bytes: size.parse_digits(10) else panic("a key ends with a size"), files: 1 })
 
     // Only the path ./ is tidied to nothing.
     if path_end == 0 { return finish_line(edit out, keys.encode("./"), line_end) }
     finish_line(edit out, numbered[..path_end], line_end)
   })
 
-  out
+  (out, total)
 }
 
-pub fn print_files(files: Tree, line_end: u8) {
-  files.fold_sorted(
-    (),
+pub fn print_files(loaded: Loaded, line_end: u8) {
+  total = loaded.tree.fold_sorted(
+    Tally {},
     (prefix, run) => file_lines(prefix, run, line_end),
-    (edit _, take lines) => print(lines),
+    (edit so_far, take part) => {
+      so_far.add(part.1)
+      print(take part.0)
+    },
   )
+
+  loaded.check_total(total)
 }

@@ -39,6 +39,11 @@ pub data Loaded {
   blocks: List<Checksums>,
 }
 
+// Each output ends with this, since it's only tested that the tree keeps every file.
+pub fn Loaded.check_total(self, walked: Tally) {
+  if walked != @total { panic("the walk's total differs from the listing's") }
+}
+
 // One core's buffers.
 type Worker {
   block: Block = Block {},

@@ -48,7 +48,7 @@ fn check_files(files: [samples.File], limits: Limits) -> Tree {
   loaded = load_text(listing_of(files), limits, :files)
   lines = loaded.tree.fold_sorted(
     List<u8>(),
-    (prefix, run) => lists.file_lines(prefix, run, '\n'),
+    (prefix, run) => lists.file_lines(prefix, run, '\n').0,
     (edit all, take some_lines) => all.append(some_lines),
   )
   expect keys.decode(lines).utf8_lossy() == listing_of(in_path_order(files))

@@ -3,6 +3,7 @@ import cli
 import cores
 import io
 import settings
+import ./checksums
 import ./drawing
 import ./filling { Limits }
 import ./input { Input }
@@ -40,6 +41,13 @@ Options is cli.Cli {
 }
 
 fn run(options: Options) {
+  // No output ends well without these checks, or after a failure to load the listing.
+  claim if succeeds {
+    checksums.check_listing returned _
+      and loading.Loaded.check_total returned _
+      and loading.load never failed
+  }
+
   cores.use_huge_pages()
   line_end: u8 = if options.null { 0 } else { '\n' }
   memory_bytes = parse_memory(options.memory) else panic("a Memory is a valid size")
@@ -47,8 +55,8 @@ fn run(options: Options) {
   limits = Limits { memory_bytes }
   with SpillFile = Spill.new(io.temp_folder()) {
     match options.list {
-      some(:files) => lists.print_files(loading.load(input, :files, limits).tree, line_end)
-      some(:folders) => lists.print_folders(loading.load(input, :folders, limits).tree, line_end)
+      some(:files) => lists.print_files(loading.load(input, :files, limits), line_end)
+      some(:folders) => lists.print_folders(loading.load(input, :folders, limits), line_end)
       none => {
         selection = Selection { share: options.share, top: options.top }
         heaviest = report.build(loading.load(input, :report(selection), limits), input, selection)

@@ -127,7 +127,7 @@ pub fn build(take loaded: Loaded, input: Input, selection: Selection) -> Report 
     ),
   )
 
-  if total != loaded.total { panic("the walk's total differs from the listing's") }
+  loaded.check_total(total)
   _ = builder.open(0, total)
   loaded.tree.leaves.clear()
 
