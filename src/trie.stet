@@ -153,20 +153,18 @@ fn Trie.fork(edit self, upper: u32, lower: u32, depth: Size) -> u32 {
 // those are all the same. The samples are keys of the bucket's entries, in order.
 pub fn Trie.split(edit self, bucket: u32, samples: [List<u8>], most: Size) {
   home = @homes[bucket]
-  @divide(home.node, home.low, home.high, samples, 0, most)
+  var parts: List<Part> = [Part { node: home.node, low: home.low, high: home.high, samples }]
+  while parts.pop() is some(part) { parts.append(@divide(part, most)) }
 }
 
-// The node's prefix covers the first `offset` bytes of each sample.
-fn Trie.divide(
-  edit self,
-  node: u32,
-  low: u16,
-  high: u16,
-  samples: [List<u8>],
-  offset: Size,
-  most: Size,
-) {
-  var from = low, taken = 0
+// A node's links in `low..high`, which are to share out the samples. The node's prefix covers the
+// first `offset` bytes of each.
+data Part { node: u32, low: u16 = 0, high: u16 = 256, samples: [List<u8>], offset: Size = 0 }
+
+// Returns the parts of the nodes that it added, which have no buckets yet.
+fn Trie.divide(edit self, part: Part, most: Size) -> List<Part> {
+  Part { node, low, high, samples, offset } = part
+  var from = low, taken = 0, children = List<Part>()
   for group in samples.chunks_by(sample => sample.get(offset) else keys.end) {
     (first, last) = (group[0][..], group[group.size - 1][..])
     code = first.get(offset) else keys.end
@@ -174,7 +172,7 @@ fn Trie.divide(
       shared = first.common_prefix(last)
       child = @add_child(node, keys.decode(shared[offset..]))
       @hang_bucket(node, from, code)
-      @divide(child, 0, 256, group, shared.size, most)
+      children.push(Part { node: child, samples: group, offset: shared.size })
       (from, taken) = (u16(code) + 1, 0)
     } else if taken > 0 and taken + group.size > most {
       @hang_bucket(node, from, code)
@@ -185,6 +183,7 @@ fn Trie.divide(
   }
 
   @hang_bucket(node, from, high)
+  children
 }
 
 fn Trie.add_child(edit self, parent: u32, stem: [u8]) -> u32 {

@@ -27,6 +27,7 @@ fn Trie.split_last(edit self, paths: [Text], most: Size) {
   }
 
   @split(bucket, samples.sorted(), most)
+  expect not @buckets_in_order().has(bucket)
 }
 
 fn check_order(files: [File], step: Size, most: Size) {
@@ -46,6 +47,15 @@ test "the buckets are in the order of their paths" (samples: List<Sample>, step:
 }
 
 test "a trie of many splits" { check_order(many_files(7, 200), 10, each(1, 5)) }
+
+test "one split may add a level for each sample" {
+  paths = List.filled_by(128, depth => "a/".repeat(depth))
+  var trie = Trie.new()
+  trie.split_last(paths, 1)
+  buckets = trie.place(paths)
+  expect trie.prefixes.size == 127
+  expect trie.buckets_in_order().filter(bucket => buckets.has(bucket)) == buckets
+}
 
 test "a shared beginning takes one node, and neighbors share a bucket" {
   home = "srv/customers/a-long-name/"
