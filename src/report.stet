@@ -149,8 +149,8 @@ pub fn build(take loaded: Loaded, input: Input, selection: Selection) -> Report 
   checksums.check_listing(input, loaded.blocks)
   var opened = take builder.opened
   opened.parallel_each((position, edit list) => {
-    list.add_unnamed(builder.unnamed[position])
     list.trim()
+    list.add_unnamed(builder.unnamed[position])
   })
 
   Report { total, opened }

@@ -19,6 +19,13 @@ pub type Shortlist {
   kept_by_last_trim: Size = 0,
 }
   claim @heaviest_folded <= @policy.threshold
+  // A remainder is never too heavy for its count of entries. So `1 more` is never above the share,
+  // and a remainder that gets no line has no bytes or files to lose.
+  claim @remainder.tally.bytes <= @remainder.entries * @policy.threshold
+  claim @remainder.entries > 0 or @remainder.tally.files == 0
+  // Nothing is folded while there are fewer lines than were asked for.
+  claim @remainder.entries == 0 or @entries.size >= @policy.top
+  claim @heaviest_folded < 0 or @entries.size >= @policy.top
 
 // Trimming waits until the list has doubled and grown by this much, so that it's cheap on average.
 const slack = 256
@@ -26,6 +33,8 @@ const slack = 256
 pub fn Shortlist.new(policy: Policy) -> Shortlist { Shortlist { policy } }
 
 pub fn Shortlist.total(self) -> Tally {
+  claim result.bytes == @bytes() and result.files == @files()
+
   var total = copy @remainder.tally
   for entry in @entries { total.add(entry.tally) }
   total
@@ -77,8 +86,17 @@ fn Shortlist.wins_tie(self, name: [u8]) -> Bool {
   last_kept.tally.bytes == @heaviest_folded and name.less(@name_of(last_kept))
 }
 
-// Counts files that are known to be too light for a line, and whose names weren't kept.
+// Whether files with this total could each be too light for a line in a list that's been trimmed.
+pub fn Shortlist.can_fold(self, files: Tally) -> Bool {
+  if files.files == 0 { return files.bytes == 0 }
+  most_each = min(@policy.threshold, @entries.last()?.tally.bytes else @policy.threshold)
+  @entries.size >= @policy.top and i128(files.bytes) <= i128(files.files) * i128(most_each)
+}
+
+// Counts the files whose names weren't kept. This comes after the last trim.
 pub fn Shortlist.add_unnamed(edit self, files: Tally) {
+  require @can_fold(files)
+  claim @entries == old @entries
   claim @bytes() == (old self).bytes() + files.bytes
   claim @files() == (old self).files() + files.files
   claim @entry_count() == (old self).entry_count() + files.files

@@ -47,3 +47,23 @@ test "so does one whose files all tie, in any order" {
   list.trim()
   expect list.entries.map(entry => list.name_of(entry).utf8_lossy()) == ["0000", "0001"]
 }
+
+// The list has one entry, and a threshold of 10.
+fn can_fold_beside(kept: Amount, top: Size, bytes: Amount, files: Amount) -> Bool {
+  var list = Shortlist.new(Policy { threshold: 10, top })
+  list.add("kept", Tally { bytes: kept, files: 1 }, none)
+  list.trim()
+  list.can_fold(Tally { bytes, files })
+}
+
+test can_fold_beside {
+  50, 1, 0, 0  => true
+  50, 1, 1, 0  => false
+  50, 1, 20, 2 => true
+  50, 1, 21, 2 => false
+  4, 1, 8, 2   => true
+  4, 1, 9, 2   => false
+  4, 0, 20, 2  => true
+  50, 2, 0, 0  => true
+  50, 2, 0, 1  => false
+}
