@@ -90,6 +90,8 @@ pub inline fn Bucket.merge(
   length: Size,
   edit stats: Stats,
 ) -> Merge {
+  proved require not layout.is_bare()
+
   layout.merge(edit @pages[page_of(slot)], offset_of(slot), text, from, length, edit stats)
 }
 
@@ -104,6 +106,8 @@ pub inline fn Bucket.add(
   length: Size,
   edit stats: Stats,
 ) {
+  proved require not layout.is_bare()
+
   var group = @first_group(hash)
   loop {
     var matches = @tagged(group, tag_of(hash))
@@ -139,7 +143,7 @@ fn Bucket.widen(
   stats: Stats,
 ) {
   slot = @slots[at]
-  earlier = entries.take_tally(edit @pages[page_of(slot)], offset_of(slot))
+  earlier = layout.take_tally(edit @pages[page_of(slot)], offset_of(slot))
   offset = @append(layout, text, from, length, Stats { ..stats, tally: earlier.plus(stats.tally) })
   if @pages.size <= most_indexed_pages {
     @slots[at] = slot_for(slot >> tag_shift, @pages.size - 1, offset)

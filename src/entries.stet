@@ -11,6 +11,8 @@ import ./tally { Tally }
 type HeaderBytes = Int where 1 <= it <= 16
 
 pub type Layout { pub readonly header_bytes: HeaderBytes, ranks_mask: u64 = 0 }
+  claim @header_bytes == 1 or @header_bytes >= 8
+  claim @ranks_mask == (1 << (8 * max(@header_bytes - 8, 0))) - 1
 
 // Only paths, which are never merged.
 pub fn Layout.bare() -> Layout { Layout { header_bytes: 1 } }
@@ -78,6 +80,11 @@ pub inline fn Layout.stats_at(self, packed: [u8], at: Size) -> Stats {
   Stats { tally, ranks: packed.load_le64(at + 8) & @ranks_mask }
 }
 
+pub spec fn Layout.path_at(self, packed: [u8], at: Size) -> [u8] {
+  entry = @read_at(packed, at)
+  packed[entry.start..entry.end]
+}
+
 // Writes an entry for `text[from..from + length]`, and may overwrite the margin after it.
 pub inline fn Layout.put(
   self,
@@ -88,7 +95,15 @@ pub inline fn Layout.put(
   length: Size,
   stats: Stats,
 ) {
+  // The entry reads back as it was written, and those before it are left alone.
+  claim @path_at(packed, at) == text[from..from + length]
+  claim @read_at(packed, at).end == at + @entry_bytes(length, stats.tally)
+  claim @is_bare() or @stats_at(packed, at).tally == stats.tally
+  claim @stats_at(packed, at).ranks == stats.ranks & @ranks_mask
+  claim packed[..at] == (old packed)[..at]
+
   packed.store_le64(at + 8, stats.ranks)
+  spec with_ranks = packed
   if is_narrow(length, stats.tally) {
     packed.store_le64(at, pack(length, stats.tally))
   } else {
@@ -96,13 +111,33 @@ pub inline fn Layout.put(
   }
 
   spans.copy_over(edit packed, at + @entry_bytes(length, stats.tally) - length, text, from, length)
+  proof ranks_are_in_header(self, packed, with_ranks, at)
+}
+
+proof fn ranks_are_in_header(layout: Layout, a: [u8], b: [u8], at: Size) {
+  require at + 16 <= a.size, at + 16 <= b.size
+  require every i in at + 8..at + layout.header_bytes { a[i] == b[i] }
+  claim a.load_le64(at + 8) & layout.ranks_mask == b.load_le64(at + 8) & layout.ranks_mask by {
+    cases layout.header_bytes
+  }
 }
 
 fn Layout.put_wide(self, edit packed: [u8], at: Size, length: Size, tally: Tally) {
-  packed[at] = wide
-  for index, number in [length, tally.files, tally.bytes] {
-    packed.store_le64(at + @header_bytes + 8 * index, u64(number))
+  claim packed[at] == wide and packed.load_le64(at + @header_bytes) == length
+  claim packed.load_le64(at + @header_bytes + 8) == tally.files
+  claim packed.load_le64(at + @header_bytes + 16) == tally.bytes
+  claim every i in 0..packed.size {
+    i == at or 0 <= i - at - @header_bytes < wide_bytes or packed[i] == (old packed)[i]
   }
+
+  packed[at] = wide
+  packed.store_le64(at + @header_bytes, u64(length))
+  packed.store_le64(at + @header_bytes + 8, u64(tally.files))
+  packed.store_le64(at + @header_bytes + 16, u64(tally.bytes))
+}
+
+pub spec fn same_outside(now: [u8], before: [u8], from: Int, to: Int) -> Bool {
+  now.size == before.size and every i in 0..now.size { from <= i < to or now[i] == before[i] }
 }
 
 // `too_narrow` means that the entry is the right one, but the sum doesn't fit in it.
@@ -119,6 +154,21 @@ pub inline fn Layout.merge(
   length: Size,
   edit stats: Stats,
 ) -> Merge {
+  proved require not @is_bare()
+
+  // Files are only added to their own folder's entry, and then all of them are.
+  claim result is :other_path or @path_at(old packed, at) == text[from..from + length]
+  claim if result is :merged {
+    @stats_at(packed, at).tally == @stats_at(old packed, at).tally.plus(stats.tally)
+  } else {
+    packed == old packed and stats == old stats
+  }
+
+  // No path changes, and nor does any other entry.
+  claim stats.tally == old stats.tally
+  claim @read_at(packed, at) == @read_at(old packed, at)
+  claim same_outside(packed, old packed, at, @read_at(old packed, at).start)
+
   word = packed[at..at + 16].load_le64(0)
   if u8.wrap(word) == wide {
     entry = @read_at(packed, at)
@@ -135,17 +185,62 @@ pub inline fn Layout.merge(
     packed.store_le64(at, pack(length, sum))
   }
 
+  spec counted = packed
   if @ranks_mask != 0 {
-    stored = packed.load_le64(at + 8)
-    stats.ranks = ranks.insert(stored & @ranks_mask, u8.wrap(stats.ranks)) & @ranks_mask
-    packed.store_le64(at + 8, (stored & ~@ranks_mask) | stats.ranks)
+    stats.ranks = @add_rank(edit packed, at, u8.wrap(stats.ranks))
   }
 
+  proof ranks_are_apart(self, packed, counted, at)
   :merged
 }
 
+// Returns the entry's new ranks. The word that holds them may reach into the path.
+inline fn Layout.add_rank(self, edit packed: [u8], at: Size, rank: u8) -> Ranks {
+  claim result == packed.load_le64(at + 8) & @ranks_mask
+  claim same_outside(packed, old packed, at + 8, at + @header_bytes)
+
+  stored = packed.load_le64(at + 8)
+  highest = ranks.insert(stored & @ranks_mask, rank) & @ranks_mask
+  packed.store_le64(at + 8, (stored & ~@ranks_mask) | highest)
+  proof masked_store(self, packed, old packed, at + 8, highest)
+  highest
+}
+
+proof fn masked_store(layout: Layout, now: [u8], before: [u8], at: Size, word: u64) {
+  require at + 8 <= now.size, at + 8 <= before.size, word & layout.ranks_mask == word
+  require now.load_le64(at) == (before.load_le64(at) & ~layout.ranks_mask) | word
+  claim word == now.load_le64(at) & layout.ranks_mask
+  claim every i in at + max(layout.header_bytes - 8, 0)..at + 8 { now[i] == before[i] }
+
+  prove every k in max(layout.header_bytes - 8, 0)..8 { now[at + k] == before[at + k] } by {
+    loaded_word_has_bytes(now, at)
+    loaded_word_has_bytes(before, at)
+    masked_byte(layout, before.load_le64(at), word, k)
+  }
+}
+
+proof fn masked_byte(layout: Layout, stored: u64, word: u64, k: Int) {
+  require word & layout.ranks_mask == word, max(layout.header_bytes - 8, 0) <= k < 8
+  claim byte_of((stored & ~layout.ranks_mask) | word, k) == byte_of(stored, k) by {
+    cases layout.header_bytes
+  }
+}
+
+proof fn ranks_are_apart(layout: Layout, now: [u8], before: [u8], at: Size) {
+  require same_outside(now, before, at + 8, at + layout.header_bytes), at + 8 <= now.size
+  claim now[at] == before[at] and now.load_le64(at) == before.load_le64(at)
+  claim every i in at + layout.header_bytes..now.size - 7 {
+    now.load_le64(i) == before.load_le64(i)
+  }
+}
+
 // Leaves a narrow entry with no files, and returns those that it had.
-pub fn take_tally(edit packed: [u8], at: Size) -> Tally {
+pub fn Layout.take_tally(self, edit packed: [u8], at: Size) -> Tally {
+  require at + 16 <= packed.size and packed[at] != wide
+  claim @is_bare() or result == @stats_at(old packed, at).tally
+  claim @stats_at(packed, at).tally == Tally {}
+  claim same_outside(packed, old packed, at + 1, at + 8)
+
   word = packed.load_le64(at)
   packed.store_le64(at, u8.wrap(word))
   unpack(word)

@@ -88,6 +88,8 @@ inline fn Lane.merge_known(
   edit hits: [Probe],
   edit misses: [Probe],
 ) -> Size {
+  proved require not @layout.is_bare()
+
   layout = @layout
   var hit_count: Size = 0, miss_count: Size = 0
   each_fetched(

@@ -11,6 +11,11 @@ inline fn differences(a: [u8], a_at: Size, b: [u8], b_at: Size) -> u64 {
 }
 
 pub inline fn are_equal(a: [u8], a_at: Size, b: [u8], b_at: Size, length: Size) -> Bool {
+  claim result
+    == (a_at + length <= a.size
+      and b_at + length <= b.size
+      and a[a_at..a_at + length] == b[b_at..b_at + length])
+
   if length > 128 { return common_length(a, a_at, b, b_at, length) == length }
 
   // The rows overlap, so that a short run touches no more memory than one row does.
@@ -21,6 +26,9 @@ pub inline fn are_equal(a: [u8], a_at: Size, b: [u8], b_at: Size, length: Size) 
 
 // How many bytes the two runs start with in common, up to `most`.
 pub inline fn common_length(a: [u8], a_at: Size, b: [u8], b_at: Size, most: Size) -> Size {
+  claim result <= most and a[a_at..a_at + result] == b[b_at..b_at + result]
+  claim result == most or a[a_at + result] != b[b_at + result]
+
   var length: Size = 0
   loop {
     found = differences(a, a_at + length, b, b_at + length)
@@ -31,6 +39,9 @@ pub inline fn common_length(a: [u8], a_at: Size, b: [u8], b_at: Size, most: Size
 
 // This overwrites the margin after the copy too.
 pub inline fn copy_over(edit to: [u8], to_at: Size, from: [u8], from_at: Size, length: Size) {
+  claim to[to_at..to_at + length] == from[from_at..from_at + length]
+  claim to[..to_at] == (old to)[..to_at]
+
   if length > 128 {
     return to[to_at..to_at + length].copy_from(from[from_at..from_at + length])
   }
