@@ -108,6 +108,12 @@ pub inline fn Bucket.add(
 ) {
   proved require not layout.is_bare()
 
+  // The files go into exactly one entry.
+  claim (Layout.merge returned :merged) != (Layout.put called)
+  claim before Layout.merge(_, _, _, _, _, _, _) { not Layout.merge returned :merged }
+  claim Layout.put.calls.size <= 1
+  claim stats.tally == old stats.tally
+
   var group = @first_group(hash)
   loop {
     var matches = @tagged(group, tag_of(hash))
@@ -142,6 +148,11 @@ fn Bucket.widen(
   length: Size,
   stats: Stats,
 ) {
+  claim Layout.take_tally.calls.size == 1 and Layout.put.calls.size == 1
+  claim before Layout.put(stats: written) {
+    last Layout.take_tally returned taken and written.tally == taken.plus(stats.tally)
+  }
+
   slot = @slots[at]
   earlier = layout.take_tally(edit @pages[page_of(slot)], offset_of(slot))
   offset = @append(layout, text, from, length, Stats { ..stats, tally: earlier.plus(stats.tally) })

@@ -189,6 +189,32 @@ fn Worker.deliver_folders(edit self) {
   @batch.deliver(@block.text)
 }
 
+spec fn spells(text: [u8], start: Int, end: Int, path: [u8]) -> Bool {
+  0 <= start <= end <= text.size and text[start..end] == path
+}
+
+// The first `count` routes give the folder just the bytes and the files that are directly in it.
+spec fn counts_files_in(
+  folder: [u8],
+  text: [u8],
+  files: [File],
+  routes: [Route],
+  stats: [Stats],
+  count: Int,
+) -> Bool {
+  0 <= count <= min(routes.size, stats.size)
+    and range_list(0, count).sum(at => if spells(text, routes[at].start, routes[at].end, folder) {
+      stats[at].tally.bytes
+    } else {
+      0
+    }) == files.sum(file => if spells(text, file.start, file.name, folder) { file.size } else { 0 })
+    and range_list(0, count).sum(at => if spells(text, routes[at].start, routes[at].end, folder) {
+      stats[at].tally.files
+    } else {
+      0
+    }) == files.count(file => spells(text, file.start, file.name, folder))
+}
+
 // Makes one route for each stretch of files that are in the same folder, and returns their count.
 simd fn join_neighbors(
   text: [u8],
@@ -196,8 +222,21 @@ simd fn join_neighbors(
   edit routes: [Route],
   edit stats: [Stats],
 ) -> Size {
+  claim every folder: List<u8> { counts_files_in(folder, text, files, routes, stats, result) }
+
   var count: Size = 0, last_start: Size = 0, last_length = -1
-  for File { start, name, size, .. } in files {
+  for index, File { start, name, size, .. } in files {
+    invariant count <= routes.size and count <= stats.size
+    invariant if count == 0 {
+      last_length == -1
+    } else {
+      routes[count - 1].start == last_start and routes[count - 1].end == last_start + last_length
+    }
+
+    invariant every folder: List<u8> {
+      counts_files_in(folder, text, files[..index], routes, stats, count)
+    }
+
     (tally, rank) = (Tally { bytes: size, files: 1 }, ranks.rank_of(size))
     if name - start == last_length and spans.are_equal(text, start, text, last_start, last_length) {
       edit joined = stats[count - 1]

@@ -9,6 +9,8 @@ pub inline fn Tally.add(edit self, other: Tally) {
 }
 
 pub inline fn Tally.plus(self, other: Tally) -> Tally {
+  claim result.bytes == @bytes + other.bytes and result.files == @files + other.files
+
   Tally { bytes: @bytes + other.bytes, files: @files + other.files }
 }
 
