@@ -31,9 +31,17 @@ const longest_routed = 255
 // A block whose files are in the tree. Each route took the next files, as many as its stats count.
 pub data Delivered { hasher: Hasher, text: [u8], files: [File], routes: [Route], stats: [Stats] }
 
+// The size that a file has to be above to be a candidate, given the ranks of its folder so far.
+inline fn bar_for(folder_ranks: ranks.Ranks, policy: Policy) -> Int {
+  // A file above the threshold is a candidate, whatever the ranks say.
+  claim result <= policy.threshold
+  claim result < ranks.cutoff(folder_ranks, policy.top)
+
+  min(ranks.cutoff(folder_ranks, policy.top) - 1, policy.threshold)
+}
+
 // Passes on each route's hash, its files, and the size that a candidate among them is above.
 inline fn Delivered.each_route(self, policy: Policy, visit: fn(u32, [File], Int)) {
-  Policy { threshold, top } = policy
   var files = @files
   for index, route in @routes {
     (stats, length) = (@stats[index], route.end - route.start)
@@ -43,7 +51,7 @@ inline fn Delivered.each_route(self, policy: Policy, visit: fn(u32, [File], Int)
       @hasher.hash(@text, route.start, length)
     }
 
-    visit(hash, files[..stats.tally.files], min(ranks.cutoff(stats.ranks, top) - 1, threshold))
+    visit(hash, files[..stats.tally.files], bar_for(stats.ranks, policy))
     files = files[stats.tally.files..]
   }
 }

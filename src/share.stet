@@ -17,3 +17,9 @@ pub fn threshold(total: Amount, share: Share) -> Amount {
 
   Int(i128(total) * i128(share.units) / units_in_whole)
 }
+
+// Candidates are chosen by the total so far, which can only let in more of them.
+pub proof fn threshold_only_rises(so_far: Amount, total: Amount, share: Share) {
+  require so_far <= total
+  claim threshold(so_far, share) <= threshold(total, share)
+}
