@@ -16,7 +16,27 @@ import ./trie { Trie }
 import ./walk { Folder }
 
 // An Entry's `contents` is a position in `opened`. The last one there is the top level.
-pub data Report { total: Tally, opened: List<Shortlist> }
+pub type Report { pub readonly total: Tally, pub readonly opened: List<Shortlist> }
+  // The entries and the remainder under each opened folder add up to its own line.
+  claim @opened.last() is some(top_level) and adds_up_to(top_level, Tally {}, @total)
+  claim every list in @opened {
+    every entry in list.entries {
+      if entry.contents is some(position) {
+        @opened.get(position) is some(inner) and adds_up_to(inner, Tally {}, entry.tally)
+      }
+    }
+  }
+
+spec fn adds_up_to(list: Shortlist, unnamed: Tally, total: Tally) -> Bool {
+  list.bytes() + unnamed.bytes == total.bytes and list.files() + unnamed.files == total.files
+}
+
+// Each opened folder in the list has the total that's at its position.
+spec fn agrees_with(list: Shortlist, opened_totals: [Tally]) -> Bool {
+  every entry in list.entries {
+    if entry.contents is some(position) { opened_totals.get(position) == entry.tally }
+  }
+}
 
 // For a folder, `place` is its depth, and for a file, it's its folder's position in the report.
 data Found { place: Size, name_end: Size, tally: Tally }
@@ -39,8 +59,19 @@ inline fn Findings.for_each<E>(self, visit: fn(Size, [u8], Tally) fails E) {
 
 // A folder that stays shut takes the place of its subfolders, which came just before it.
 inline fn Findings.add_folder(edit self, folder: Folder, threshold: Amount) {
+  // Every folder above the threshold stays, and so does every one that isn't deeper than this one.
+  claim @found.last() is some(added) and added.place == folder.depth and added.tally == folder.tally
+  claim @found[..@found.size - 1].is_prefix_of(old @found)
+  claim every dropped in (old @found)[@found.size - 1..] {
+    dropped.place > folder.depth and dropped.tally.bytes <= folder.tally.bytes <= threshold
+  }
+
   if folder.tally.bytes <= threshold {
-    while @found.last() is some(last) and last.place > folder.depth { @found.pop() }
+    while @found.last() is some(last) and last.place > folder.depth {
+      if last.tally.bytes > folder.tally.bytes { panic("a folder holds its subfolders") }
+      @found.pop()
+    }
+
     @names.truncate(@found.last()?.name_end else 0)
   }
 
@@ -54,10 +85,17 @@ type Builder {
   unfinished: List<Shortlist> = [],
   opened: List<Shortlist> = [],
   unnamed: List<Tally> = [],
+  opened_totals: ProofOnly<List<Tally>> = proof_only([]),
 }
+  claim @opened.size == @unnamed.size == @opened_totals.size
+  claim every at, list in @opened { adds_up_to(list, @unnamed[at], @opened_totals[at]) }
+  claim every list in @opened { agrees_with(list, @opened_totals) }
+  claim every list in @unfinished { agrees_with(list, @opened_totals) }
 
 // Opens the folder whose entries are at `depth`, and returns its position.
 fn Builder.open(edit self, depth: Size, total: Tally) -> Size {
+  claim @opened_totals == old @opened_totals + [total] and result == @opened.size - 1
+
   subfolders = if depth < @unfinished.size {
     @unfinished.remove(depth)
   } else {
@@ -66,12 +104,14 @@ fn Builder.open(edit self, depth: Size, total: Tally) -> Size {
 
   @unnamed.push(total.without(subfolders.total()) else panic("a folder holds its subfolders"))
   @opened.push(subfolders)
+  @opened_totals = proof_only(@opened_totals + [total])
   @opened.size - 1
 }
 
 // Returns the position of the folder's contents, if it's opened.
 fn Builder.end_folder(edit self, depth: Size, total: Tally) -> Size? {
   claim (result is not none) == (total.bytes > @policy.threshold)
+  claim if result is some(position) { @opened_totals.get(position) == total }
 
   if total.bytes > @policy.threshold { return @open(depth + 1, total) }
   @unfinished.truncate(depth + 1)
@@ -82,6 +122,36 @@ fn Builder.add_folder(edit self, depth: Size, name: [u8], total: Tally) {
   while @unfinished.size <= depth { @unfinished.push(Shortlist.new(@policy)) }
   contents = @end_folder(depth, total)
   @unfinished[depth].add(name, total, contents)
+}
+
+// Returns false if the folder has no such file left.
+fn Builder.add_file(edit self, position: Size, name: [u8], tally: Tally) -> Bool {
+  @unnamed[position] = @unnamed[position].without(tally) else return false
+  @opened[position].add(name, tally, none)
+  true
+}
+
+fn Builder.finish(take self, total: Tally) -> Report {
+  require @opened.last() is some(top_level) and @unnamed.last() == total.without(top_level.total())
+
+  spec opened_totals = @opened_totals
+  Builder { opened: lists, unnamed, .. } = take self
+  var opened = lists
+  opened.parallel_each((position, edit list) => {
+    invariant every at, each_list in opened {
+      agrees_with(each_list, opened_totals)
+        and adds_up_to(
+          each_list,
+          if at < position { Tally {} } else { unnamed[at] },
+          opened_totals[at],
+        )
+    }
+
+    list.trim()
+    list.add_unnamed(unnamed[position])
+  })
+
+  Report { total, opened }
 }
 
 // An opened folder whose path is the first `parent_size` bytes of the last one's, and then `name`.
@@ -140,18 +210,11 @@ pub fn build(take loaded: Loaded, input: Input, selection: Selection) -> Report 
     note => find_files(wanted, input, note),
     (edit so_far, take findings) => {
       findings.for_each((position, name, tally) => {
-        so_far.unnamed[position] = so_far.unnamed[position].without(tally) else fail input.changed()
-        so_far.opened[position].add(name, tally, none)
+        if not so_far.add_file(position, name, tally) { fail input.changed() }
       })
     },
   )
 
   checksums.check_listing(input, loaded.blocks)
-  var opened = take builder.opened
-  opened.parallel_each((position, edit list) => {
-    list.trim()
-    list.add_unnamed(builder.unnamed[position])
-  })
-
-  Report { total, opened }
+  builder.finish(total)
 }

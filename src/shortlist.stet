@@ -43,11 +43,11 @@ pub fn Shortlist.total(self) -> Tally {
 pub fn Shortlist.name_of(self, entry: Entry) -> [u8] { @names[entry.name_start..entry.name_end] }
 
 // What the kept entries and the remainder come to together.
-spec fn Shortlist.bytes(self) -> Int {
+pub spec fn Shortlist.bytes(self) -> Int {
   @entries.sum(entry => entry.tally.bytes) + @remainder.tally.bytes
 }
 
-spec fn Shortlist.files(self) -> Int {
+pub spec fn Shortlist.files(self) -> Int {
   @entries.sum(entry => entry.tally.files) + @remainder.tally.files
 }
 
@@ -55,6 +55,11 @@ spec fn Shortlist.entry_count(self) -> Int { @entries.size + @remainder.entries 
 
 spec fn Shortlist.heavy_count(self) -> Int {
   @entries.count(entry => entry.tally.bytes > @policy.threshold)
+}
+
+// Whether a kept entry has this total and these contents.
+pub spec fn Shortlist.has_entry(self, tally: Tally, contents: Size?) -> Bool {
+  any entry in @entries { entry.tally == tally and entry.contents == contents }
 }
 
 inline fn Remainder.add(edit self, tally: Tally) {
@@ -66,6 +71,10 @@ pub fn Shortlist.add(edit self, name: [u8], tally: Tally, contents: Size?) {
   claim @bytes() == (old self).bytes() + tally.bytes
   claim @files() == (old self).files() + tally.files
   claim @entry_count() == (old self).entry_count() + 1
+  claim every entry in @entries {
+    (entry.tally == tally and entry.contents == contents)
+      or (old self).has_entry(entry.tally, entry.contents)
+  }
 
   // Nothing above the threshold is ever hidden.
   claim @heavy_count() == (old self).heavy_count() + Int(tally.bytes > @policy.threshold)
@@ -111,6 +120,7 @@ pub fn Shortlist.trim(edit self) {
   claim @files() == (old self).files()
   claim @entry_count() == (old self).entry_count()
   claim @heavy_count() == (old self).heavy_count()
+  claim every entry in @entries { (old self).has_entry(entry.tally, entry.contents) }
 
   @fold_lightest()
   @kept_by_last_trim = @entries.size
