@@ -39,6 +39,35 @@ pub simd fn decode_in_place(edit key: [u8]) {
 
 pub proof fn decoding_undoes_encoding(path: [u8]) { claim decode(encode(path)) == path }
 
+// `key` has exactly `shared` bytes in common with `earlier`, and doesn't sort before it.
+pub spec fn follows(earlier: [u8], key: [u8], shared: Int) -> Bool {
+  0 <= shared <= min(earlier.size, key.size)
+    and earlier[..shared] == key[..shared]
+    and (shared == earlier.size or (shared < key.size and earlier[shared] < key[shared]))
+}
+
+pub proof fn following_is_byte_order(earlier: [u8], key: [u8], shared: Int) {
+  require follows(earlier, key, shared)
+  claim not key.less(earlier)
+
+  less_past(key, earlier, shared)
+}
+
+// Whatever sorts between two keys in a folder is in that folder too.
+pub proof fn descendants_are_together(folder: [u8], first: [u8], middle: [u8], last: [u8]) {
+  require folder.is_prefix_of(first), folder.is_prefix_of(last)
+  require not middle.less(first), not last.less(middle)
+  claim folder.is_prefix_of(middle)
+
+  size = min(folder.size, middle.size)
+  if middle[..size] == folder[..size] {
+    less_past(middle, first, size)
+  } else {
+    less_before(middle, first, size)
+    less_before(last, middle, size)
+  }
+}
+
 // Whether the text has "//" or "/./".
 pub simd fn has_redundant_folder(text: [u8]) -> Bool {
   var found = u8(text.ends_with("//"))

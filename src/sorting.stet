@@ -10,11 +10,11 @@ import ./keys
 import ./spans
 import ./tally { Tally }
 
-// Its key is `start..end` in the run's `keys`.
+// Its key is `start..end` in the ranking's `keys`.
 data Item { start: Size, end: Size, tally: Tally }
 
-// A bucket's entries in order of key. `words` and `shared` go by rank.
-pub type Run {
+// A bucket's entries, as far as they've been sorted. `words` and `shared` go by rank.
+type Ranking {
   keys: List<u8>,
   items: List<Item>,
   position_mask: u64,
@@ -22,11 +22,38 @@ pub type Run {
   shared: List<Size>,
 }
 
+spec fn positions_in(words: [u64], mask: u64) -> [Int] { words.map(word => Int(word & mask)) }
+
+spec fn Ranking.has_each_item_once(self) -> Bool {
+  is_permutation(positions_in(@words, @position_mask), range_list(0, @items.size))
+}
+
+spec fn Ranking.item_at(self, rank: Int) -> Item {
+  @items.get(Int((@words.get(rank) else 0) & @position_mask))
+    else Item { start: 0, end: 0, tally: Tally {} }
+}
+
+spec fn Ranking.key_at(self, rank: Int) -> [u8] {
+  Item { start, end, .. } = @item_at(rank)
+  if start <= end <= @keys.size { @keys[start..end] } else { [] }
+}
+
+spec fn Ranking.is_in_order_up_to(self, count: Int) -> Bool {
+  count <= @shared.size and every rank in 0..count {
+    keys.follows(if rank == 0 { [] } else { @key_at(rank - 1) }, @key_at(rank), @shared[rank])
+  }
+}
+
+// A bucket's entries in order of key.
+pub type Run { ranking: Ranking }
+  claim @ranking.has_each_item_once()
+  claim @ranking.is_in_order_up_to(@ranking.words.size)
+
 // Passes on each key, how many bytes it has in common with the one before it, and its tally.
 pub inline fn Run.for_each(self, visit: fn([u8], Size, Tally)) {
-  for rank, word in @words {
-    item = @items[Int(word & @position_mask)]
-    visit(@keys[item.start..item.end], @shared[rank], item.tally)
+  for rank, word in @ranking.words {
+    item = @ranking.items[Int(word & @ranking.position_mask)]
+    visit(@ranking.keys[item.start..item.end], @ranking.shared[rank], item.tally)
   }
 }
 
@@ -34,22 +61,50 @@ pub inline fn Run.for_each(self, visit: fn([u8], Size, Tally)) {
 data Tie { from: Size, to: Size, depth: Size }
 
 // `packed` ends with a margin.
-pub simd fn sort(layout: Layout, take packed: List<u8>) -> Run {
-  var items = List<Item>()
-  layout.for_each(packed, entry => {
+inline fn read_items(layout: Layout, packed: [u8]) -> List<Item> {
+  // Each item is the entry that starts where the one before it ends, and they reach the margin.
+  claim are_first_entries(result, layout, packed)
+  claim (result.last()?.end else 0) >= packed.size - spans.margin
+
+  var items = List<Item>(), at: Size = 0
+  while at < packed.size - spans.margin {
+    invariant are_first_entries(items, layout, packed) and at == (items.last()?.end else 0)
+
+    entry = layout.read_at(packed, at)
     items.push(Item {
       start: entry.start,
       end: entry.end,
-      tally: layout.stats_at(packed, entry.at).tally,
+      tally: layout.stats_at(packed, at).tally,
     })
-  })
+
+    at = entry.end
+  }
+
+  items
+}
+
+spec fn are_first_entries(items: [Item], layout: Layout, packed: [u8]) -> Bool {
+  every position, item in items {
+    at = if position == 0 { 0 } else { items[position - 1].end }
+    item.start == layout.read_at(packed, at).start
+      and item.end == layout.read_at(packed, at).end
+      and item.tally == layout.stats_at(packed, at).tally
+  }
+}
+
+// `packed` ends with a margin.
+pub simd fn sort(layout: Layout, take packed: List<u8>) -> Run {
+  claim result.ranking.items == read_items(layout, old packed)
+  claim result.ranking.keys == keys.encode(old packed)
+
+  items = read_items(layout, packed)
 
   // This spoils the headers, which have been read.
   for edit byte in packed { byte = keys.encode_byte(byte) }
 
   count = items.size
   position_bytes = max(1, u64(count).bit_width().ceil_div(8))
-  var run = Run {
+  var ranking = Ranking {
     keys: packed,
     items,
     position_mask: (u64(1) << (8 * position_bytes)) - 1,
@@ -57,10 +112,49 @@ pub simd fn sort(layout: Layout, take packed: List<u8>) -> Run {
     shared: List.filled(count, 0),
   }
 
+  prove count <= ranking.position_mask by { cases position_bytes }
+  prove every position in 0..count {
+    ranking.words[position] & ranking.position_mask == position
+  } by {
+    cases position_bytes
+  }
+
+  prove positions_in(ranking.words, ranking.position_mask) == range_list(0, count)
+
   var ties = List<Tie>()
   if count > 1 { ties.push(Tie { from: 0, to: count, depth: 0 }) }
-  while ties.pop() is some(tie) { run.refine(tie, edit ties) }
-  run
+  while ties.pop() is some(tie) {
+    invariant ranking.has_each_item_once()
+
+    ranking.refine(tie, edit ties)
+  }
+
+  ranking.check_order()
+  Run { ranking }
+}
+
+// The order that `refine` leaves isn't proved, so it's checked while the keys are still in the
+// cache.
+inline fn Ranking.check_order(self) {
+  claim @is_in_order_up_to(@words.size)
+
+  text = @keys[..]
+  var last_start: Size = 0, last_length: Size = 0
+  for rank, word in @words {
+    invariant @is_in_order_up_to(rank)
+    invariant last_start + last_length <= text.size
+    invariant text[last_start..last_start + last_length]
+      == if rank == 0 { [] } else { @key_at(rank - 1) }
+
+    item = @items[Int(word & @position_mask)]
+    (length, shared) = (text[item.start..item.end].size, @shared[rank])
+    rises = (shared < length) & (text[last_start + shared] < text[item.start + shared])
+    is_in_order = shared <= min(last_length, length)
+      and ((shared == last_length) | rises)
+      and spans.are_equal(text, last_start, text, item.start, shared)
+    if not is_in_order { panic("a sorted bucket is out of order") }
+    (last_start, last_length) = (item.start, length)
+  }
 }
 
 // The first 8 bytes of `text[from..to]`, most significant first, and padded with `keys.end`.
@@ -70,7 +164,12 @@ inline fn leading_bytes(text: [u8], from: Size, to: Size) -> u64 {
 }
 
 // Sorts the tie on one word, and leaves any ties that remain for later.
-inline fn Run.refine(edit self, tie: Tie, edit ties: List<Tie>) {
+inline fn Ranking.refine(edit self, tie: Tie, edit ties: List<Tie>) {
+  claim is_permutation(
+    positions_in(@words, @position_mask),
+    positions_in(old @words, @position_mask),
+  )
+
   (text, items, mask) = (@keys[..], @items[..], @position_mask)
   edit words = @words[tie.from..tie.to]
   edit shared = @shared[tie.from..tie.to]
@@ -87,12 +186,7 @@ inline fn Run.refine(edit self, tie: Tie, edit ties: List<Tie>) {
 
   if depth == longest { return shared[1..].fill(depth) }
 
-  for edit word in words {
-    item = items[Int(word & mask)]
-    word = (leading_bytes(text, item.start + depth, item.end) & ~mask) | (word & mask)
-  }
-
-  numbers.sort_u64s(edit words)
+  sort_by_word_at(depth, text, items, mask, edit words)
 
   var start: Size = 0
   for rank in 1..words.size {
@@ -107,4 +201,18 @@ inline fn Run.refine(edit self, tie: Tie, edit ties: List<Tie>) {
   }
 
   if words.size - start > 1 { ties.push(Tie { from: tie.from + start, to: tie.to, depth }) }
+}
+
+inline fn sort_by_word_at(depth: Size, text: [u8], items: [Item], mask: u64, edit words: [u64]) {
+  claim is_permutation(positions_in(words, mask), positions_in(old words, mask))
+
+  for edit word in words {
+    invariant every at in 0..words.size { words[at] & mask == (old words)[at] & mask }
+
+    item = items[Int(word & mask)]
+    word = (leading_bytes(text, item.start + depth, item.end) & ~mask) | (word & mask)
+  }
+
+  prove positions_in(words, mask) == positions_in(old words, mask)
+  numbers.sort_u64s(edit words)
 }
