@@ -131,9 +131,8 @@ fn Builder.add_file(edit self, position: Size, name: [u8], tally: Tally) -> Bool
   true
 }
 
-fn Builder.finish(take self, total: Tally) -> Report {
-  require @opened.last() is some(top_level) and @unnamed.last() == total.without(top_level.total())
-
+// The top level has to be the last that was opened.
+fn Builder.finish(take self) -> Report {
   spec opened_totals = @opened_totals
   Builder { opened: lists, unnamed, .. } = take self
   var opened = lists
@@ -151,7 +150,7 @@ fn Builder.finish(take self, total: Tally) -> Report {
     list.add_unnamed(unnamed[position])
   })
 
-  Report { total, opened }
+  Report { total: opened[opened.size - 1].total(), opened }
 }
 
 // An opened folder whose path is the first `parent_size` bytes of the last one's, and then `name`.
@@ -216,5 +215,5 @@ pub fn build(take loaded: Loaded, input: Input, selection: Selection) -> Report 
   )
 
   checksums.check_listing(input, loaded.blocks)
-  builder.finish(total)
+  builder.finish()
 }
