@@ -6,7 +6,7 @@ import ./tally { Tally }
 import ./tree { Tree }
 import ./walk { Folder, Walk }
 
-data Stretch<R> { prefix: List<u8>, total: Tally, visited: R }
+data Stretch<R> { finished: Walk, visited: R }
 
 simd fn walk_bucket<R>(
   prefix: [u8],
@@ -19,8 +19,8 @@ simd fn walk_bucket<R>(
     inner.step(prefix.size + shared, key[shared..], files, folder => visit(edit visited, folder))
   })
 
-  total = inner.finish(folder => visit(edit visited, folder))
-  Stretch { prefix, total, visited }
+  _ = inner.finish(folder => visit(edit visited, folder))
+  Stretch { finished: inner, visited }
 }
 
 // Visits every folder, each after its subfolders, and returns the total of everything. Each stretch
@@ -42,13 +42,7 @@ pub fn fold_folders<S: Owned, R: Copy + Owned, E: Copy>(
     ),
     (edit so_far, take stretch) => {
       var ended = copy empty
-      shared = stretch.prefix.common_prefix(so_far.1.key).size
-      so_far.1.step(
-        shared,
-        stretch.prefix[shared..],
-        stretch.total,
-        folder => visit(edit ended, folder),
-      )
+      so_far.1.join(stretch.finished, folder => visit(edit ended, folder))
       add(edit so_far.0, ended)
       add(edit so_far.0, stretch.visited)
     },

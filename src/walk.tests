@@ -1,3 +1,5 @@
+import sim
+import tasks
 import ./samples { File, Sample, files_of, in_path_order, many_files }
 
 data Seen { path: Text, parent: Text, depth: Int, tally: Tally }
@@ -48,3 +50,34 @@ test "each folder comes once, straight after its descendants, with their total" 
 }
 
 test "a longer walk" { check_walk(many_files(4, 200)) }
+
+// Each stretch is a prefix and the rest of one path, with one byte in it.
+fn join_all(stretches: [(Str, Str)]) -> List<Text> {
+  var outer = Walk.new([]), seen = List<Seen>()
+  for (prefix, rest) in stretches {
+    var inner = Walk.new(keys.encode(prefix)), inside = List<Seen>()
+    inner.step(prefix.size, keys.encode(rest), Tally { bytes: 1, files: 1 }, _ => {})
+    _ = inner.finish(folder => inside.push(seen_as(folder)))
+    outer.join(inner, folder => seen.push(seen_as(folder)))
+    seen.append(inside)
+  }
+
+  _ = outer.finish(folder => seen.push(seen_as(folder)))
+  seen.map(item => "{item.path}={item.tally.bytes}")
+}
+
+test "a folder may span stretches, whose prefixes needn't be in order" {
+  expect join_all([("a/", "b/"), ("a/m/", "x/"), ("a/", "z/"), ("a", "-/")])
+    == ["a/b/=1", "a/m/x/=1", "a/m/=1", "a/z/=1", "a/=3", "a-/=1"]
+}
+
+test "stretches that would visit a folder twice stop the run" {
+  sim.allow_panics(3)
+  expect tasks.isolated(() => join_all([
+    ("a/", ""),
+    ("b/", ""),
+    ("a/", ""),
+  ])) fails tasks.StopReport { .. }
+  expect tasks.isolated(() => join_all([("", "a/b/"), ("a/", "c/")])) fails tasks.StopReport { .. }
+  expect tasks.isolated(() => join_all([("a/", "b/"), ("", "a/c/")])) fails tasks.StopReport { .. }
+}

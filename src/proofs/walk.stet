@@ -1,0 +1,327 @@
+// What a Walk claims, and why each of its moves keeps that true.
+part of walk
+
+pub spec fn totals_are_right(visited: [Counted], given: [Counted]) -> Bool {
+  every folder in visited { folder == total_below(given, folder.key) }
+}
+
+pub spec fn are_in_order(visited: [Counted]) -> Bool {
+  every later in 0..visited.size {
+    every earlier in 0..later { comes_before(visited[earlier].key, visited[later].key) }
+  }
+}
+
+// Each folder of a given key has been visited, unless it ends in the prefix or is still `around`.
+pub spec fn none_is_missed(
+  visited: [Counted],
+  given: [Counted],
+  prefix_size: Size,
+  around: [u8],
+) -> Bool {
+  every item in given {
+    every at in prefix_size..item.key.size {
+      if item.key[at] == keys.separator { is_seen(item.key[..at + 1], visited, around) }
+    }
+  }
+}
+
+spec fn is_seen(folder: [u8], visited: [Counted], around: [u8]) -> Bool {
+  folder.is_prefix_of(around) or any seen in visited { seen.key == folder }
+}
+
+spec fn frames_fit(stack: [Frame], key: [u8], prefix_size: Size, reach: Int) -> Bool {
+  stack.size > 0
+    and stack[0].key_size <= prefix_size <= reach <= key.size
+    and (every at in 1..stack.size {
+      prefix_size < stack[at].key_size <= reach and key[stack[at].key_size - 1] == keys.separator
+    })
+    and (every inner in 0..stack.size {
+      every outer in 0..inner { stack[outer].key_size < stack[inner].key_size }
+    })
+    and every at in prefix_size..reach { key[at] != keys.separator or has_frame(stack, at + 1) }
+}
+
+spec fn has_frame(stack: [Frame], key_size: Int) -> Bool {
+  any frame in stack { frame.key_size == key_size }
+}
+
+// All that's below a frame's folder, or nothing if the stack isn't that high.
+spec fn below_frame(stack: [Frame], at: Int, key: [u8], given: [Counted]) -> Counted {
+  frame = stack.get(at) else return Counted { key: [], bytes: 0, files: 0 }
+  total_below(given, key[..min(frame.key_size, key.size)])
+}
+
+// A frame has all that's below its folder, apart from the subfolder that isn't finished.
+spec fn frame_adds_up(stack: [Frame], at: Int, key: [u8], given: [Counted]) -> Bool {
+  (whole, unfinished) = (below_frame(stack, at, key, given), below_frame(stack, at + 1, key, given))
+  stack.get(at) is some(frame)
+    and frame.tally.bytes + unfinished.bytes == whole.bytes
+    and frame.tally.files + unfinished.files == whole.files
+}
+
+spec fn frames_add_up(stack: [Frame], key: [u8], given: [Counted]) -> Bool {
+  every at in 0..stack.size { frame_adds_up(stack, at, key, given) }
+}
+
+spec fn are_between(items: [Counted], lowest: [u8]?, highest: [u8]) -> Bool {
+  low = lowest else return items.size == 0
+  every item in items { not item.key.less(low) and not highest.less(item.key) }
+}
+
+spec fn lowest_fits(lowest: [u8]?, key: [u8], prefix_size: Size, reach: Int) -> Bool {
+  low = lowest else return reach == prefix_size
+  prefix_size <= key.size
+    and key[..prefix_size].is_prefix_of(low)
+    and low.size <= prefix_size + 1
+    and not key.less(low)
+}
+
+// No visited folder is still on the stack.
+spec fn are_left(visited: [Counted], key: [u8], prefix_size: Int, reach: Int) -> Bool {
+  every folder in visited {
+    folder.key.size > prefix_size and (folder.key.size > reach or not folder.key.is_prefix_of(key))
+  }
+}
+
+spec fn has_entered(
+  stack: [Frame],
+  before: [Frame],
+  shared: Int,
+  tail: [u8],
+  files: Tally,
+) -> Bool {
+  stack.size >= before.size
+    and (every at in 0..before.size { stack[at].key_size == before[at].key_size })
+    and (every at in before.size..stack.size {
+      shared < stack[at].key_size <= shared + tail.size
+        and tail[stack[at].key_size - shared - 1] == keys.separator
+    })
+    and (every inner in before.size..stack.size {
+      every outer in before.size..inner { stack[outer].key_size < stack[inner].key_size }
+    })
+    and (every at in 0..tail.size {
+      tail[at] != keys.separator or has_frame(stack, shared + at + 1)
+    })
+    and every at in 0..stack.size {
+      had = if at < before.size { before[at].tally } else { Tally {} }
+      added = if at == stack.size - 1 { files } else { Tally {} }
+      stack[at].tally.bytes == had.bytes + added.bytes
+        and stack[at].tally.files == had.files + added.files
+    }
+}
+
+// In the walk's order, all that comes between a folder's descendant and itself is in that folder.
+pub proof fn visited_descendants_are_together(descendant: [u8], between: [u8], folder: [u8]) {
+  require comes_before(descendant, between), comes_before(between, folder)
+  require folder.is_prefix_of(descendant)
+  claim folder.is_prefix_of(between)
+
+  prefix_is_lower(folder, descendant)
+}
+
+proof fn prefix_is_lower(prefix: [u8], key: [u8]) {
+  claim if prefix.is_prefix_of(key) { not key.less(prefix) }
+
+  if prefix.is_prefix_of(key) { less_past(key, prefix, prefix.size) }
+}
+
+proof fn cut_key_is_lower(key: [u8], size: Int) {
+  require size >= 0
+  claim not key.less(key[..min(size, key.size)])
+
+  prefix_is_lower(key[..min(size, key.size)], key)
+}
+
+proof fn cut_key_stays_above(low: [u8], key: [u8], size: Int) {
+  require not key.less(low), low.size <= size <= key.size
+  claim not key[..size].less(low)
+
+  if key[..low.size] == low {
+    prefix_is_lower(low, key[..size])
+  } else {
+    less_before(key, low, low.size)
+    less_before(key[..size], low, low.size)
+  }
+}
+
+// Once the walk has turned away from a folder, no later key is in it.
+proof fn left_for_good(folder: [u8], last: [u8], next: [u8], shared: Int, later: [u8]) {
+  require keys.follows(last, next, shared), not last.less(folder), not later.less(next)
+  require folder.size > shared or not folder.is_prefix_of(last)
+  claim not folder.is_prefix_of(later) and folder.less(later)
+
+  keys.following_is_byte_order(last, next, shared)
+  if folder.is_prefix_of(later) {
+    keys.descendants_are_together(folder, folder, last, later)
+    keys.descendants_are_together(folder, folder, next, later)
+  }
+}
+
+// No earlier key is in a folder that the walk turns to.
+proof fn not_seen_before(folder: [u8], last: [u8], next: [u8], shared: Int, given: [Counted]) {
+  require keys.follows(last, next, shared), not folder.less(next), folder.size > shared
+  require every item in given { not last.less(item.key) }
+  claim total_below(given, folder) == Counted { key: folder, bytes: 0, files: 0 }
+
+  keys.following_is_byte_order(last, next, shared)
+  prove last.less(folder)
+  prove every item in given { not folder.is_prefix_of(item.key) } by {
+    prefix_is_lower(folder, item.key)
+  }
+}
+
+proof fn all_are_below(given: [Counted], lowest: [u8], highest: [u8], folder: [u8]) {
+  require are_between(given, lowest, highest),
+    folder.is_prefix_of(lowest),
+    folder.is_prefix_of(highest)
+  claim total_below(given, folder).bytes == given.sum(item => item.bytes)
+  claim total_below(given, folder).files == given.sum(item => item.files)
+
+  prove every item in given { folder.is_prefix_of(item.key) } by {
+    keys.descendants_are_together(folder, lowest, item.key, highest)
+  }
+}
+
+proof fn totals_join(given: [Counted], added: [Counted], folder: [u8]) {
+  claim total_below(given + added, folder).bytes
+    == total_below(given, folder).bytes + total_below(added, folder).bytes
+  claim total_below(given + added, folder).files
+    == total_below(given, folder).files + total_below(added, folder).files
+}
+
+proof fn bottom_frame_has_all(walk: Walk) {
+  require walk.stack.size == 1
+  claim walk.stack[0].tally.bytes == walk.given.sum(item => item.bytes)
+  claim walk.stack[0].tally.files == walk.given.sum(item => item.files)
+  claim none_is_missed(walk.visited, walk.given, walk.prefix_size, [])
+
+  prove frame_adds_up(walk.stack, 0, walk.key, walk.given)
+  prove every at in walk.prefix_size..walk.reach { walk.key[at] != keys.separator }
+
+  if walk.lowest is some(lowest) {
+    all_are_below(walk.given, lowest, walk.key, walk.key[..walk.stack[0].key_size])
+  }
+}
+
+// The walk has left its innermost folder, and now has `stack`.
+proof fn leaving(walk: Walk, stack: [Frame], folder: Counted) {
+  spec top = walk.stack.size - 1
+
+  require top > 0, stack.size == top, stack[..top - 1] == walk.stack[..top - 1]
+  require folder.key == walk.key[..walk.stack[top].key_size]
+  require folder.bytes == walk.stack[top].tally.bytes, folder.files == walk.stack[top].tally.files
+  require stack[top - 1].key_size == walk.stack[top - 1].key_size
+  require stack[top - 1].tally.bytes == walk.stack[top - 1].tally.bytes + folder.bytes
+  require stack[top - 1].tally.files == walk.stack[top - 1].tally.files + folder.files
+
+  spec visited = walk.visited + [folder]
+  spec reach = folder.key.size - 1
+  claim frames_fit(stack, walk.key, walk.prefix_size, reach)
+  claim frames_add_up(stack, walk.key, walk.given)
+  claim are_between(visited, walk.lowest, walk.key)
+  claim are_left(visited, walk.key, walk.prefix_size, reach)
+  claim totals_are_right(visited, walk.given)
+  claim are_in_order(visited)
+  claim none_is_missed(visited, walk.given, walk.prefix_size, walk.key[..reach])
+
+  prove frame_adds_up(walk.stack, top, walk.key, walk.given)
+  prove every at in 0..top { frame_adds_up(stack, at, walk.key, walk.given) } by {
+    prove frame_adds_up(walk.stack, at, walk.key, walk.given)
+  }
+
+  prefix_is_lower(folder.key, walk.key)
+  if walk.lowest is some(lowest) { cut_key_stays_above(lowest, walk.key, folder.key.size) }
+  prove every earlier in walk.visited { comes_before(earlier.key, folder.key) } by {
+    if not earlier.key.less(folder.key) {
+      keys.descendants_are_together(folder.key, folder.key, earlier.key, walk.key)
+    }
+  }
+}
+
+// The walk has been given `added`, whose keys go from `next` to `key`, and agree on `reach` bytes.
+// Their folders that are longer than that are in `inner`.
+proof fn moving_on(
+  walk: Walk,
+  shared: Size,
+  next: [u8],
+  key: [u8],
+  reach: Size,
+  stack: [Frame],
+  files: Tally,
+  added: [Counted],
+  inner: [Counted],
+) {
+  require walk.stack[walk.stack.size - 1].key_size <= shared,
+    walk.prefix_size <= shared <= walk.reach
+  require keys.follows(walk.key, next, shared)
+  require shared <= reach <= key.size, key[..reach].is_prefix_of(next), not key.less(next)
+  require has_entered(stack, walk.stack, shared, key[shared..reach], files)
+  require files.bytes == added.sum(item => item.bytes), files.files == added.sum(item => item.files)
+  require are_between(added, next, key),
+    are_between(inner, next, key),
+    are_left(inner, key, reach, reach)
+  require totals_are_right(inner, added),
+    are_in_order(inner),
+    none_is_missed(inner, added, reach, [])
+
+  spec given = walk.given + added
+  spec visited = walk.visited + inner
+  claim not next.less(walk.key) and key[..shared] == walk.key[..shared]
+  claim frames_fit(stack, key, walk.prefix_size, reach)
+  claim frames_add_up(stack, key, given)
+  claim are_left(visited, key, walk.prefix_size, reach)
+  claim totals_are_right(visited, given)
+  claim are_in_order(visited)
+  claim none_is_missed(visited, given, walk.prefix_size, key[..reach])
+
+  keys.following_is_byte_order(walk.key, next, shared)
+  prove key[..shared] == walk.key[..shared]
+  prove frames_fit(stack, key, walk.prefix_size, reach)
+  prove every at in 0..stack.size {
+    (now, before) =
+      (below_frame(stack, at, key, given), below_frame(walk.stack, at, walk.key, walk.given))
+    now.bytes == before.bytes + files.bytes and now.files == before.files + files.files
+  } by {
+    folder = key[..stack[at].key_size]
+    totals_join(walk.given, added, folder)
+    all_are_below(added, next, key, folder)
+    if at >= walk.stack.size {
+      not_seen_before(folder, walk.key, folder, shared, walk.given)
+    } else {
+      prove folder == walk.key[..walk.stack[at].key_size]
+    }
+  }
+
+  prove every at in 0..stack.size { frame_adds_up(stack, at, key, given) } by {
+    if at < walk.stack.size { prove frame_adds_up(walk.stack, at, walk.key, walk.given) }
+  }
+
+  prove every folder in walk.visited {
+    folder == total_below(given, folder.key) and not folder.key.is_prefix_of(key)
+  } by {
+    totals_join(walk.given, added, folder.key)
+    left_for_good(folder.key, walk.key, next, shared, key)
+    prove every item in added { not folder.key.is_prefix_of(item.key) } by {
+      left_for_good(folder.key, walk.key, next, shared, item.key)
+    }
+  }
+
+  prove every folder in inner { folder == total_below(given, folder.key) } by {
+    totals_join(walk.given, added, folder.key)
+    not_seen_before(folder.key, walk.key, next, shared, walk.given)
+  }
+
+  prove every earlier in walk.visited {
+    every later in inner { comes_before(earlier.key, later.key) }
+  } by {
+    left_for_good(earlier.key, walk.key, next, shared, later.key)
+  }
+
+  prove every at in shared..walk.reach { walk.key[at] != keys.separator }
+  prove none_is_missed(walk.visited, walk.given, walk.prefix_size, key[..reach])
+  prove every item in added { key[..reach].is_prefix_of(item.key) } by {
+    keys.descendants_are_together(key[..reach], next, item.key, key)
+  }
+
+  prove none_is_missed(inner, added, walk.prefix_size, key[..reach])
+}
