@@ -49,6 +49,12 @@ pub type Run { ranking: Ranking }
   claim @ranking.has_each_item_once()
   claim @ranking.is_in_order_up_to(@ranking.words.size)
 
+pub spec fn Run.size(self) -> Int { @ranking.words.size }
+
+pub spec fn Run.key_at(self, rank: Int) -> [u8] { @ranking.key_at(rank) }
+
+pub spec fn Run.tally_at(self, rank: Int) -> Tally { @ranking.item_at(rank).tally }
+
 // Passes on each key, how many bytes it has in common with the one before it, and its tally.
 pub inline fn Run.for_each(self, visit: fn([u8], Size, Tally)) {
   for rank, word in @ranking.words {

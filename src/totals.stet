@@ -8,14 +8,30 @@ import ./walk { Folder, Walk }
 
 data Stretch<R> { finished: Walk, visited: R }
 
+// The walk has counted just the run's first entries, each with the bucket's prefix put back.
+spec fn was_given(inner: Walk, prefix: [u8], run: Run, count: Int) -> Bool {
+  inner.given.size == count and every rank, item in inner.given {
+    item.key == prefix + run.key_at(rank)
+      and item.bytes == run.tally_at(rank).bytes
+      and item.files == run.tally_at(rank).files
+  }
+}
+
 simd fn walk_bucket<R>(
   prefix: [u8],
   run: Run,
   take visited: R,
   visit: fn(edit R, Folder),
 ) -> Stretch<R> {
+  claim was_given(result.finished, prefix, run, run.size())
+
   var inner = Walk.new(prefix)
+  spec var rank = 0
   run.for_each((key, shared, files) => {
+    invariant was_given(inner, prefix, run, rank)
+    invariant inner.key == prefix + if rank == 0 { [] } else { run.key_at(rank - 1) }
+
+    spec rank += 1
     inner.step(prefix.size + shared, key[shared..], files, folder => visit(edit visited, folder))
   })
 
