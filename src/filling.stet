@@ -182,6 +182,16 @@ const most_samples = 128
 
 // Chooses new buckets by a sample of the old one's entries, and then delivers those all over again.
 fn Batch.split(edit self, bucket: u32) {
+  // Whatever is taken out of the bucket is delivered again, with that bucket's prefix.
+  claim if succeeds { Batch.redeliver.calls.size == 1 + Lanes.retire.calls.size }
+  claim if succeeds {
+    after Batch.unpack returned taken { Batch.redeliver(packed: taken) called }
+  }
+
+  claim before Batch.redeliver(_, restored, _) {
+    any Nodes.prefix_of(asked) returned found { asked == bucket and found == restored }
+  }
+
   contents = Lanes.take_contents(bucket)
   limit = if contents.spilled.size > 0 { @split_at().in_all } else { @split_at().in_memory }
   packed = @unpack(contents)
@@ -212,16 +222,12 @@ fn sample_keys(layout: Layout, packed: [u8]) -> List<List<u8>> {
 
 // Puts the prefix back on each entry's path, and delivers them a block at a time.
 fn Batch.redeliver(edit self, prefix: [u8], packed: [u8]) {
-  layout = @setup.layout
   var at: Size = 0, text = List<u8>(), paths = List<(Route, Stats)>()
   while at < packed.size - margin {
-    entry = layout.read_at(packed, at)
-    start = text.size
-    text.extend(prefix)
-    text.extend(packed[entry.start..entry.end])
-    paths.push((Route { start, end: text.size }, layout.stats_at(packed, at)))
-    at = entry.end
-    if text.size >= @setup.limits.block_bytes / 2 or at == packed.size - margin {
+    invariant at < packed.size - margin or paths.is_empty()
+
+    at = restore_entry(@setup.layout, prefix, packed, at, edit text, edit paths)
+    if text.size >= @setup.limits.block_bytes / 2 or at >= packed.size - margin {
       text.grow_by(margin, 0)
       @set(paths)
       @deliver(text)
@@ -229,4 +235,26 @@ fn Batch.redeliver(edit self, prefix: [u8], packed: [u8]) {
       paths.clear()
     }
   }
+}
+
+// Adds the entry at `at` to `paths`, and its whole path to `text`. Returns where the next one is.
+inline fn restore_entry(
+  layout: Layout,
+  prefix: [u8],
+  packed: [u8],
+  at: Size,
+  edit text: List<u8>,
+  edit paths: List<(Route, Stats)>,
+) -> Size {
+  claim text == old text + prefix + layout.path_at(packed, at)
+  claim paths
+    == old paths + [(Route { start: old text.size, end: text.size }, layout.stats_at(packed, at))]
+  claim result == layout.read_at(packed, at).end
+
+  entry = layout.read_at(packed, at)
+  start = text.size
+  text.extend(prefix)
+  text.extend(packed[entry.start..entry.end])
+  paths.push((Route { start, end: text.size }, layout.stats_at(packed, at)))
+  entry.end
 }

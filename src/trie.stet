@@ -20,6 +20,27 @@ pub type Trie {
   homes: List<Home> = [],       // by bucket
   stems: List<u8>,
 }
+  claim @stems.size >= margin
+  claim every prefix in @prefixes { prefix.at + prefix.depth <= @stems.size - margin }
+  claim every home in @homes { home.prefix.at + home.prefix.depth <= @stems.size - margin }
+
+spec fn Trie.prefix_at(self, bucket: Int) -> [u8] {
+  home = @homes.get(bucket) else return []
+  @stems[home.prefix.at..home.prefix.at + home.prefix.depth]
+}
+
+// Buckets and stems have only been added since `earlier`.
+spec fn Trie.extends(self, earlier: Trie) -> Bool {
+  earlier.homes.is_prefix_of(@homes)
+    and earlier.stems.size <= @stems.size
+    and every at in 0..earlier.stems.size - margin { @stems[at] == earlier.stems[at] }
+}
+
+// So the entries that a bucket already has go on standing for the same paths.
+pub proof fn prefixes_never_change(earlier: Trie, later: Trie, bucket: Size) {
+  require later.extends(earlier), bucket < earlier.homes.size
+  claim later.prefix_at(bucket) == earlier.prefix_at(bucket)
+}
 
 const root: u32 = 0
 
@@ -32,6 +53,8 @@ pub fn Trie.new() -> Trie {
 pub fn Trie.take_whole(edit self) -> Trie { replace(edit self, Trie.new()) }
 
 fn Trie.add_node(edit self, prefix: Prefix) -> u32 {
+  proved require prefix.at + prefix.depth <= @stems.size - margin
+
   @prefixes.push(prefix)
   @links.grow_by(256, bucket_flag)
   u32(@prefixes.size - 1)
@@ -51,11 +74,22 @@ fn Trie.hang_bucket(edit self, node: u32, low: u16, high: u16) {
 fn Trie.spell(self, prefix: Prefix) -> [u8] { @stems[prefix.at..prefix.at + prefix.depth] }
 
 // What a bucket's paths begin with, and its entries leave out.
-pub fn Trie.prefix_of(self, bucket: u32) -> List<u8> { copy @spell(@homes[bucket].prefix) }
+pub fn Trie.prefix_of(self, bucket: u32) -> List<u8> {
+  claim result == @prefix_at(bucket)
+
+  copy @spell(@homes[bucket].prefix)
+}
 
 // The path `text[start..end]` on its way to a bucket, which is to hold `text[rest..end]`. `hash` is
 // of that part.
 pub data Route { start: Size = 0, end: Size = 0, rest: Size = 0, bucket: u32 = 0, hash: u32 = 0 }
+
+// The route's path is its bucket's prefix, and then its rest.
+spec fn Trie.has_placed(self, text: [u8], route: Route) -> Bool {
+  route.bucket < @homes.size
+    and route.start <= route.rest <= min(route.end, text.size)
+    and text[route.start..route.rest] == @prefix_at(route.bucket)
+}
 
 // Nearly every path goes down this many levels of a large trie.
 const top_levels = 3
@@ -63,6 +97,14 @@ const top_levels = 3
 // Sets each route's bucket and rest, and returns the strays, which leave a node's prefix partway
 // and so have no bucket yet. `pending` is scratch space, as long as `routes`.
 pub simd fn Trie.route(self, text: [u8], edit routes: [Route], edit pending: [u32]) -> List<Route> {
+  claim if result.is_empty() {
+    every route in routes { @has_placed(text, route) }
+  }
+
+  claim every at, route in routes {
+    route.start == (old routes)[at].start and route.end == (old routes)[at].end
+  }
+
   // Below the top, all the paths go down a level together, so that no branch has to be guessed.
   // They look only at the bytes that pick links, and the rest of the prefix is compared at the end.
   var count: Size = 0
@@ -122,6 +164,8 @@ pub fn Trie.depths_along(self, text: [u8], end: Size) -> List<Size> {
 
 // Makes a place for each stray, with a new node where it leaves an old one's prefix.
 pub fn Trie.admit(edit self, text: [u8], strays: [Route]) {
+  claim @extends(old self)
+
   for stray in strays {
     path = text[stray.start..stray.end]
     var node = root
@@ -137,6 +181,9 @@ pub fn Trie.admit(edit self, text: [u8], strays: [Route]) {
 
 // Puts a node between two others. No path has to move.
 fn Trie.fork(edit self, upper: u32, lower: u32, depth: Size) -> u32 {
+  proved require lower < @prefixes.size and depth < @prefixes[lower].depth
+  claim @extends(old self)
+
   at = @prefixes[lower].at
   middle = @add_node(Prefix { at, depth })
   @link(upper, @stems[at + @prefixes[upper].depth]) = middle
@@ -152,6 +199,8 @@ fn Trie.fork(edit self, upper: u32, lower: u32, depth: Size) -> u32 {
 // Replaces a bucket with empty ones that would each take at most `most` of the samples, unless
 // those are all the same. The samples are keys of the bucket's entries, in order.
 pub fn Trie.split(edit self, bucket: u32, samples: [List<u8>], most: Size) {
+  claim @extends(old self)
+
   home = @homes[bucket]
   var parts: List<Part> = [Part { node: home.node, low: home.low, high: home.high, samples }]
   while parts.pop() is some(part) { parts.append(@divide(part, most)) }
@@ -163,6 +212,8 @@ data Part { node: u32, low: u16 = 0, high: u16 = 256, samples: [List<u8>], offse
 
 // Returns the parts of the nodes that it added, which have no buckets yet.
 fn Trie.divide(edit self, part: Part, most: Size) -> List<Part> {
+  claim @extends(old self)
+
   Part { node, low, high, samples, offset } = part
   var from = low, taken = 0, children = List<Part>()
   for group in samples.chunks_by(sample => sample.get(offset) else keys.end) {
@@ -187,6 +238,8 @@ fn Trie.divide(edit self, part: Part, most: Size) -> List<Part> {
 }
 
 fn Trie.add_child(edit self, parent: u32, stem: [u8]) -> u32 {
+  claim @extends(old self)
+
   Prefix { at, depth } = @prefixes[parent]
   end = @stems.size - margin
 
