@@ -30,13 +30,15 @@ fn layout_for(purpose: Purpose) -> Layout {
   }
 }
 
-// `blocks` is empty for a stream.
+// `blocks` is empty for a stream. `large_sizes` has the size of each file that may be above the
+// report's share, unless that share is 0.
 pub data Loaded {
   tree: Tree,
   total: Tally,
   hasher: Hasher,
   notes: List<Note>,
   blocks: List<Checksums>,
+  large_sizes: List<Amount>,
 }
 
 // Each output ends with this, since it's only tested that the tree keeps every file.
@@ -70,9 +72,13 @@ locked port Shared = Depot { take_worker, return_worker, count }
 type Job { number: Size, source: Next, worker: Worker }
 
 // A bad line is kept as a value, since its number depends on the blocks before it.
-type Outcome = loaded(Summary, Checksums?) | bad(BadLine)
+type Outcome = loaded(Summary, Checksums?, large_sizes: List<Amount>) | bad(BadLine)
 
-data Progress { summary: Summary = Summary {}, blocks: List<Checksums> = [] }
+data Progress {
+  summary: Summary = Summary {},
+  blocks: List<Checksums> = [],
+  large_sizes: List<Amount> = [],
+}
 
 pub fn load(input: Input, purpose: Purpose, limits: Limits) -> Loaded {
   claim if succeeds { checksums.check_listing returned _ }
@@ -110,6 +116,7 @@ pub fn load(input: Input, purpose: Purpose, limits: Limits) -> Loaded {
       hasher,
       notes: Notes.take_all(),
       blocks: progress.blocks,
+      large_sizes: progress.large_sizes,
     }
   }
 }
@@ -117,9 +124,10 @@ pub fn load(input: Input, purpose: Purpose, limits: Limits) -> Loaded {
 fn add_outcome(edit whole: Progress, outcome: Outcome) {
   match outcome {
     :bad(line) => fail BadLine { ..line, number: whole.summary.lines + line.number }
-    :loaded(summary, source) => {
+    :loaded(summary, source, large_sizes) => {
       whole.summary.add(summary)
       if source is some(stored) { whole.blocks.push(stored) }
+      whole.large_sizes.extend(large_sizes)
     }
   }
 }
@@ -136,7 +144,7 @@ fn Worker.load_block(
   summary = @parser.parse(edit @block, input.line_end) catch BadLine(line) { return :bad(line) }
 
   // Such a listing will be refused, and its sums mustn't overflow in the tree before then.
-  bytes_so_far = Shared.count(summary.total.bytes) else return :loaded(summary, source)
+  bytes_so_far = Shared.count(summary.total.bytes) else return :loaded(summary, source, [])
 
   if purpose is :files {
     @deliver_files(number * setup.limits.block_bytes)
@@ -144,13 +152,21 @@ fn Worker.load_block(
     @deliver_folders()
   }
 
+  var large_sizes = List<Amount>()
   if purpose is :report(selection) {
     threshold = share.threshold(bytes_so_far, selection.share)
     @leave_note(setup.hasher, source, Policy { threshold, top: selection.top })
+    if selection.share > 0 and summary.total.bytes > threshold {
+      large_sizes = sizes_above(threshold, @parser.files())
+    }
   }
 
   @batch.settle()
-  :loaded(summary, source)
+  :loaded(summary, source, large_sizes)
+}
+
+fn sizes_above(threshold: Amount, files: [File]) -> List<Amount> {
+  files.filter(file => file.size > threshold).map(file => file.size)
 }
 
 // This has to come before the batch settles, which reuses its lists.

@@ -184,6 +184,8 @@ fn find_files(wanted: Wanted, input: Input, note: Note) -> Findings {
 
 // `loaded` has to have been loaded for the same selection.
 pub fn build(take loaded: Loaded, input: Input, selection: Selection) -> Report {
+  claim if succeeds and selection.share > 0 { Report.check_none_is_hidden returned _ }
+
   threshold = share.threshold(loaded.total.bytes, selection.share)
   policy = Policy { threshold, top: selection.top }
   var (builder, total) = totals.fold_folders(
@@ -215,5 +217,20 @@ pub fn build(take loaded: Loaded, input: Input, selection: Selection) -> Report 
   )
 
   checksums.check_listing(input, loaded.blocks)
-  builder.finish()
+  report = builder.finish()
+
+  // At a share of 0, a remainder is proved to have no bytes at all.
+  if selection.share > 0 { report.check_none_is_hidden(loaded.large_sizes, threshold) }
+  report
+}
+
+// The sizes come straight from the parser, so this doesn't rely on the tree, the ranks or the
+// notes.
+fn Report.check_none_is_hidden(self, large_sizes: [Amount], threshold: Amount) {
+  shown = @opened.sum(
+    list => list.entries.count(entry => entry.contents is none and entry.tally.bytes > threshold)
+  )
+  if shown != large_sizes.count(size => size > threshold) {
+    panic("the report doesn't have one line for each file above the share")
+  }
 }

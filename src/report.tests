@@ -1,4 +1,5 @@
 import io
+import sim
 import system { FakeDisk, FakeStdin }
 import tasks
 import ./filling { Limits }
@@ -134,6 +135,29 @@ test "lines that are added during the run are left out" {
     report = build(loaded, input, selection)
     expect outline(report, report.opened[report.opened.size - 1])
       == model_outline(files, files.sum(file => file.size), 1, 2)
+  }
+}
+
+fn build_without_notes(listing: Str, top: Size) -> Tally {
+  selection = Selection { share: 50, top }
+  io.save("listing", listing)
+  with SpillFile = Spill.new(".") {
+    input = Input.open("listing", '\n')
+    var loaded = loading.load(input, :report(selection), Limits { memory_bytes: 1 << 30 })
+    loaded.notes.clear()
+    build(loaded, input, selection).total
+  }
+}
+
+test "there's no report if a file that needs a line wasn't found" {
+  sim.allow_panics(2)
+  expect build_without_notes("5 a\n5 b\n0 c\n", 0) == Tally { bytes: 10, files: 3 }
+  expect tasks.isolated(() => build_without_notes("6 a\n4 b\n0 c\n", 0)) fails tasks.StopReport {
+    ..,
+  }
+
+  expect tasks.isolated(() => build_without_notes("5 a\n5 b\n0 c\n", 1)) fails tasks.StopReport {
+    ..,
   }
 }
 
