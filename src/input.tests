@@ -67,3 +67,11 @@ test "a last line may be given its ending, but not made longer" {
   io.open_to_write("listing").write_at(3, "/")
   expect input.has_grown() fails io.Error { reason: :changed, .. }
 }
+
+test "a stream that breaks off isn't taken to have ended" with Stdin = FakeStdin.new("1 a\n2 b\n") {
+  input = Input.open(none, '\n')
+  var cursor = Cursor.new(), block = Block {}
+  expect input.next(edit cursor, 4, edit block) is some(:filled)
+  Stdin.read_into.answer_next(each(:failed(:other), :canceled, :timed_out, :malformed))
+  expect input.next(edit cursor, 4, edit block) fails io.Error { .. }
+}

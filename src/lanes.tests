@@ -36,3 +36,20 @@ test "the largest bucket is spilled first" {
   some((0, small)) = lane.take_largest(0) else panic("the small one is left")
   expect lane.take_largest(0) is none and large.bucket.footprint + small.bucket.footprint == taken
 }
+
+test "folders whose hashes have the same tag stay apart" {
+  var lane = new_lane(), packed = List<u8>(), found = List<(Text, Int)>()
+  folders = List
+    .filled_by(40_000, number => "{number}/")
+    .filter(path => lane.hasher.hash(concat([path, [u8(0); margin]]), 0, path.size) % 2048 == 7)
+  expect folders.size > 13
+  for path in folders + folders + folders { _ = lane.send(0, path) }
+  lane.take_contents(0).bucket.gather_into(edit packed)
+  packed.grow_by(margin, 0)
+  lane.layout.for_each(packed, entry => {
+    files = lane.layout.stats_at(packed, entry.at).tally.files
+    found.push((packed[entry.start..entry.end].utf8_lossy(), files))
+  })
+
+  expect found == folders.map(path => (path, 3))
+}

@@ -90,6 +90,23 @@ test "the first bad line is numbered from the start of the listing" {
   }) fails BadLine { number: 201, .. }
 }
 
+test "sizes in different blocks can add up to the largest Int, and no more" {
+  limits = Limits { memory_bytes: 1 << 20, block_bytes: 4 }
+  purpose = each(Purpose.files, :folders, :report(Selection { share: 1, top: 5 }))
+  text = "9223372036854775806 a/x\n1 a/y\n"
+  expect load_text(text, limits, purpose).total.bytes == Int.max_value()
+  expect load_text(text + "1 a/z\n", limits, purpose) fails listing.TotalTooLarge {}
+}
+
+test "folders outgrow their entries while buckets split and spill" {
+  files = many_files(4, 300).map(file => samples.File { ..file, size: file.size << 27 })
+  check_load(files, Limits {
+    memory_bytes: each(2000, 1 << 30),
+    block_bytes: 200,
+    bucket_bytes: 400,
+  })
+}
+
 test "a listing of NULs is refused as one line, wherever its block ends" {
   limits = Limits { memory_bytes: 1 << 20, block_bytes: each(1..12) }
   expect load_text("1 a\n" + "22 b\u{0}".repeat(200), limits) fails BadLine {
@@ -129,6 +146,11 @@ test "a long listing, shuffled, sorted or backward" {
 test "cores that fill, split and spill at the same time lose nothing" {
   limits = Limits { memory_bytes: 2000, block_bytes: 60, bucket_bytes: 50 }
   simulate(only: [], () => _ = check_folders(many_files(9, 30), limits))
+}
+
+test "nor do they put a list of files out of order" {
+  limits = Limits { memory_bytes: 2000, block_bytes: 60, bucket_bytes: 50 }
+  simulate(only: [], () => _ = check_files(many_files(9, 20), limits))
 }
 
 test "no bucket is left larger than its limit, even by copies of one path" {

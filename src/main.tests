@@ -82,6 +82,7 @@ test "the printed lines under each folder add up to its own" (
       inside = later[..later.find_where(other => other.depth <= row.depth) else later.size]
       children = inside.filter(other => other.depth == row.depth + 1)
       if inside.is_empty() { continue }
+      expect at == 0 or row.bytes * 100 > rows[0].bytes * (share % 40)
       expect children.sum(child => child.bytes) == row.bytes
       expect children.sum(child => child.files) == row.files
     }
@@ -175,5 +176,15 @@ test "whatever fails, the report is right or the run says that it failed" with s
     } else {
       expect outcome == expected or (outcome.exit_code == 2 and outcome.stdout == "")
     }
+  })
+}
+
+test "whatever fails, a list is whole or the run says that it failed" with scenarios {
+  list = each("files", "folders")
+  with_tool(() => {
+    expected = run_command("in --list {list}")
+    outcome = simulate(() => run_command("-m 0 --list {list}", input: sample))
+    expect expected.stdout.starts_with(outcome.stdout)
+    expect outcome == expected or outcome.exit_code is 2 | 137
   })
 }

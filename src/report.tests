@@ -58,11 +58,22 @@ type WholePercent = Int where 0 <= it <= 100
 type Top = Int where 0 <= it <= 4
 
 fn check_report(files: [File], percent: WholePercent, top: Size) {
-  selection = Selection { share: Percent.units(percent * 10_000), top }
   limits = Limits { memory_bytes: each(0, 1 << 30), block_bytes: 300, bucket_bytes: 100 }
-  io.save("listing", listing_of(files))
-  with Stdin = FakeStdin.new(listing_of(files)), SpillFile = Spill.new(".") {
-    input = Input.open(if each(false, true) { none } else { "listing" }, '\n')
+  check_reading(files, percent, top, Reading {
+    text: listing_of(files),
+    is_piped: each(false, true),
+    limits,
+  })
+}
+
+data Reading { text: Text, line_end: u8 = '\n', is_piped: Bool, limits: Limits }
+
+fn check_reading(files: [File], percent: WholePercent, top: Size, reading: Reading) {
+  Reading { text, line_end, is_piped, limits } = reading
+  selection = Selection { share: Percent.units(percent * 10_000), top }
+  io.save("listing", text)
+  with Stdin = FakeStdin.new(text), SpillFile = Spill.new(".") {
+    input = Input.open(if is_piped { none } else { "listing" }, line_end)
     report = build(loading.load(input, :report(selection), limits), input, selection)
     expect outline(report, report.opened[report.opened.size - 1])
       == model_outline(files, files.sum(file => file.size), percent, top)
@@ -75,6 +86,48 @@ test "the report matches the model" (samples: List<Sample>, percent: WholePercen
 
 test "a longer report matches the model" {
   check_report(many_files(6, 400), each(0, 1, 10), each(0, 2))
+}
+
+test "so does one of any order, spelling and scale, with any limits" (
+  seed: u8,
+  is_piped: Bool,
+  is_sorted: Bool,
+) {
+  // The larger scales pass the last rank, and what a narrow entry can hold.
+  scale = sim.one_of([0, 22, 30])
+  var files =
+    many_files(seed, Sim.below(120)).map(file => File { ..file, size: file.size << scale })
+  if is_sorted { files = samples.in_path_order(files) }
+
+  line_end = sim.one_of(["\n", "\u{0}"])
+  lines = files.map(file => {
+    path = file.path.replace("/", sim.one_of(["/", "/", "//", "/./"]))
+    "{file.size} {sim.one_of(["", "./"])}{path}{line_end}"
+  })
+
+  check_reading(files, Sim.below(20), Sim.below(10), Reading {
+    text: lines.join(""),
+    line_end: line_end[0],
+    is_piped,
+    limits: Limits {
+      memory_bytes: sim.one_of([0, 5000, 1 << 30]),
+      block_bytes: sim.one_of([50, 700, 1 << 14]),
+      bucket_bytes: sim.one_of([30, 300, 1 << 20]),
+    },
+  })
+}
+
+test "a window may hold many files of one folder" {
+  files = List.filled_by(2000, at => File { path: "{at / 100}/{at}", size: at * 7919 % 1000 })
+  limits = Limits { memory_bytes: 1 << 30 }
+  check_reading(files, 1, each(1, 8), Reading { text: listing_of(files), is_piped: false, limits })
+}
+
+test "the order of the cores doesn't change the report" {
+  files = many_files(9, 20)
+  limits = Limits { memory_bytes: 3000, block_bytes: 60, bucket_bytes: 50 }
+  reading = Reading { text: listing_of(files), is_piped: each(false, true), limits }
+  simulate(only: [], () => check_reading(files, 5, 1, reading))
 }
 
 test "a folder at exactly the share stays shut, and one byte more opens it" {

@@ -40,3 +40,13 @@ test "a large piece reads back between small ones" {
   for piece in pieces { chain = spill.append(chain, piece) }
   expect spill.joined(chain) == pieces.join("").bytes
 }
+
+test "small pieces read back from many writes, and not from a file that's been cut short" {
+  pieces = List.filled_by(9, number => "{number}".repeat(bytes_per_write / 4))
+  var spill = Spill.new("."), chain = Chain.new()
+  for piece in pieces { chain = spill.append(chain, piece) }
+  expect spill.joined(chain) == pieces.join("").bytes
+
+  spill.open_file().resize(spill.written - 1)
+  expect spill.joined(chain) fails io.Error { reason: :changed, .. }
+}
