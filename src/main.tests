@@ -169,9 +169,9 @@ test "whatever fails, the report is right or the run says that it failed" with s
   with_tool(() => {
     expected = run_command("in")
     outcome = simulate(() => run_command("in -m 0"))
-    if outcome.exit_code == 137
+    if outcome.exit_code is 137 | 143
         or (outcome.exit_code == 2 and outcome.stderr.contains("standard output")) {
-      // A kill or a failed print can come after some of the report has gone out.
+      // SIGKILL, SIGTERM or a failed print can come after some of the report has gone out.
       expect expected.stdout.starts_with(outcome.stdout)
     } else {
       expect outcome == expected or (outcome.exit_code == 2 and outcome.stdout == "")
@@ -185,6 +185,6 @@ test "whatever fails, a list is whole or the run says that it failed" with scena
     expected = run_command("in --list {list}")
     outcome = simulate(() => run_command("-m 0 --list {list}", input: sample))
     expect expected.stdout.starts_with(outcome.stdout)
-    expect outcome == expected or outcome.exit_code is 2 | 137
+    expect outcome == expected or outcome.exit_code is 2 | 137 | 143
   })
 }
