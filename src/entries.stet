@@ -4,6 +4,8 @@
 // The header is as much of this as the run needs: the path's length in 1 byte, a count of files in
 // 2, their size in 5, and up to 8 of their ranks. If a number doesn't fit, the length is `wide`,
 // and all three follow the header in 8 bytes each.
+part proofs/entries
+
 import ./ranks { Ranks }
 import ./spans { margin }
 import ./tally { Tally }
@@ -114,14 +116,6 @@ pub inline fn Layout.put(
   proof ranks_are_in_header(self, packed, with_ranks, at)
 }
 
-proof fn ranks_are_in_header(layout: Layout, a: [u8], b: [u8], at: Size) {
-  require at + 16 <= a.size, at + 16 <= b.size
-  require every i in at + 8..at + layout.header_bytes { a[i] == b[i] }
-  claim a.load_le64(at + 8) & layout.ranks_mask == b.load_le64(at + 8) & layout.ranks_mask by {
-    cases layout.header_bytes
-  }
-}
-
 fn Layout.put_wide(self, edit packed: [u8], at: Size, length: Size, tally: Tally) {
   claim packed[at] == wide and packed.load_le64(at + @header_bytes) == length
   claim packed.load_le64(at + @header_bytes + 8) == tally.files
@@ -204,34 +198,6 @@ inline fn Layout.add_rank(self, edit packed: [u8], at: Size, rank: u8) -> Ranks 
   packed.store_le64(at + 8, (stored & ~@ranks_mask) | highest)
   proof masked_store(self, packed, old packed, at + 8, highest)
   highest
-}
-
-proof fn masked_store(layout: Layout, now: [u8], before: [u8], at: Size, word: u64) {
-  require at + 8 <= now.size, at + 8 <= before.size, word & layout.ranks_mask == word
-  require now.load_le64(at) == (before.load_le64(at) & ~layout.ranks_mask) | word
-  claim word == now.load_le64(at) & layout.ranks_mask
-  claim every i in at + max(layout.header_bytes - 8, 0)..at + 8 { now[i] == before[i] }
-
-  prove every k in max(layout.header_bytes - 8, 0)..8 { now[at + k] == before[at + k] } by {
-    loaded_word_has_bytes(now, at)
-    loaded_word_has_bytes(before, at)
-    masked_byte(layout, before.load_le64(at), word, k)
-  }
-}
-
-proof fn masked_byte(layout: Layout, stored: u64, word: u64, k: Int) {
-  require word & layout.ranks_mask == word, max(layout.header_bytes - 8, 0) <= k < 8
-  claim byte_of((stored & ~layout.ranks_mask) | word, k) == byte_of(stored, k) by {
-    cases layout.header_bytes
-  }
-}
-
-proof fn ranks_are_apart(layout: Layout, now: [u8], before: [u8], at: Size) {
-  require same_outside(now, before, at + 8, at + layout.header_bytes), at + 8 <= now.size
-  claim now[at] == before[at] and now.load_le64(at) == before.load_le64(at)
-  claim every i in at + layout.header_bytes..now.size - 7 {
-    now.load_le64(i) == before.load_le64(i)
-  }
 }
 
 // Leaves a narrow entry with no files, and returns those that it had.
