@@ -224,6 +224,7 @@ fn sample_keys(layout: Layout, packed: [u8]) -> List<List<u8>> {
 fn Batch.redeliver(edit self, prefix: [u8], packed: [u8]) {
   var at: Size = 0, text = List<u8>(), paths = List<(Route, Stats)>()
   while at < packed.size - margin {
+    // No path is left undelivered at the end.
     invariant at < packed.size - margin or paths.is_empty()
 
     at = restore_entry(@setup.layout, prefix, packed, at, edit text, edit paths)

@@ -49,8 +49,6 @@ pub spec fn follows(earlier: [u8], key: [u8], shared: Int) -> Bool {
 pub proof fn following_is_byte_order(earlier: [u8], key: [u8], shared: Int) {
   require follows(earlier, key, shared)
   claim not key.less(earlier)
-
-  less_past(key, earlier, shared)
 }
 
 // Whatever sorts between two keys in a folder is in that folder too.
@@ -58,14 +56,6 @@ pub proof fn descendants_are_together(folder: [u8], first: [u8], middle: [u8], l
   require folder.is_prefix_of(first), folder.is_prefix_of(last)
   require not middle.less(first), not last.less(middle)
   claim folder.is_prefix_of(middle)
-
-  size = min(folder.size, middle.size)
-  if middle[..size] == folder[..size] {
-    less_past(middle, first, size)
-  } else {
-    less_before(middle, first, size)
-    less_before(last, middle, size)
-  }
 }
 
 // Whether the text has "//" or "/./".

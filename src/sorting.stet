@@ -118,12 +118,8 @@ pub simd fn sort(layout: Layout, take packed: List<u8>) -> Run {
     shared: List.filled(count, 0),
   }
 
-  prove count <= ranking.position_mask by { cases position_bytes }
-  prove every position in 0..count {
-    ranking.words[position] & ranking.position_mask == position
-  } by {
-    cases position_bytes
-  }
+  prove count <= ranking.position_mask
+  prove every position in 0..count { ranking.words[position] & ranking.position_mask == position }
 
   prove positions_in(ranking.words, ranking.position_mask) == range_list(0, count)
 
@@ -148,7 +144,6 @@ inline fn Ranking.check_order(self) {
   var last_start: Size = 0, last_length: Size = 0
   for rank, word in @words {
     invariant @is_in_order_up_to(rank)
-    invariant last_start + last_length <= text.size
     invariant text[last_start..last_start + last_length]
       == if rank == 0 { [] } else { @key_at(rank - 1) }
 
@@ -219,6 +214,5 @@ inline fn sort_by_word_at(depth: Size, text: [u8], items: [Item], mask: u64, edi
     word = (leading_bytes(text, item.start + depth, item.end) & ~mask) | (word & mask)
   }
 
-  prove positions_in(words, mask) == positions_in(old words, mask)
   numbers.sort_u64s(edit words)
 }

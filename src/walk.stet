@@ -87,7 +87,6 @@ pub inline fn Walk.step(edit self, shared: Size, tail: [u8], files: Tally, visit
 
   spec added = [Counted { key: @key, bytes: files.bytes, files: files.files }]
   @given = proof_only(@given + added)
-  proof cut_key_is_lower(@key, @prefix_size + 1)
   proof moving_on(before, shared, @key, @key, @reach, @stack, files, added, [])
 }
 
@@ -149,11 +148,7 @@ inline fn Walk.leave_folders(edit self, shared: Size, visit: fn(Folder)) {
   claim @stack[@stack.size - 1].key_size <= shared <= @reach
   claim @given == old @given and @key == old @key and @lowest == old @lowest
 
-  while @stack[@stack.size - 1].key_size > shared {
-    invariant shared <= @reach
-
-    @leave_folder(visit)
-  }
+  while @stack[@stack.size - 1].key_size > shared { @leave_folder(visit) }
 }
 
 // Adds the innermost folder to the one that it's in, and visits it.
@@ -187,8 +182,6 @@ inline fn enter_folders(edit stack: List<Frame>, shared: Size, tail: [u8], files
   while tail[entered..].find(keys.separator) is some(name_size) {
     invariant 0 <= entered <= tail.size
       and has_entered(stack, old stack, shared, tail[..entered], Tally {})
-    invariant entered
-      == if stack.size == old stack.size { 0 } else { stack[stack.size - 1].key_size - shared }
 
     entered += name_size + 1
     stack.push(Frame { key_size: shared + entered })

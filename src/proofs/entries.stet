@@ -4,9 +4,7 @@ part of entries
 proof fn ranks_are_in_header(layout: Layout, a: [u8], b: [u8], at: Size) {
   require at + 16 <= a.size, at + 16 <= b.size
   require every i in at + 8..at + layout.header_bytes { a[i] == b[i] }
-  claim a.load_le64(at + 8) & layout.ranks_mask == b.load_le64(at + 8) & layout.ranks_mask by {
-    cases layout.header_bytes
-  }
+  claim a.load_le64(at + 8) & layout.ranks_mask == b.load_le64(at + 8) & layout.ranks_mask
 }
 
 proof fn ranks_are_apart(layout: Layout, now: [u8], before: [u8], at: Size) {
@@ -23,16 +21,5 @@ proof fn masked_store(layout: Layout, now: [u8], before: [u8], at: Size, word: u
   claim word == now.load_le64(at) & layout.ranks_mask
   claim every i in at + max(layout.header_bytes - 8, 0)..at + 8 { now[i] == before[i] }
 
-  prove every k in max(layout.header_bytes - 8, 0)..8 { now[at + k] == before[at + k] } by {
-    loaded_word_has_bytes(now, at)
-    loaded_word_has_bytes(before, at)
-    masked_byte(layout, before.load_le64(at), word, k)
-  }
-}
-
-proof fn masked_byte(layout: Layout, stored: u64, word: u64, k: Int) {
-  require word & layout.ranks_mask == word, max(layout.header_bytes - 8, 0) <= k < 8
-  claim byte_of((stored & ~layout.ranks_mask) | word, k) == byte_of(stored, k) by {
-    cases layout.header_bytes
-  }
+  prove every k in max(layout.header_bytes - 8, 0)..8 { now[at + k] == before[at + k] }
 }

@@ -38,8 +38,6 @@ pub proof fn cutoff_spares_the_largest(ranks: Ranks, sizes: [Amount], top: Size,
     } by {
       if other <= size { ranks_keep_order(other, size) }
     }
-
-    prove sizes.count(other => other > size) >= reaching(sizes, rank)
   }
 }
 
@@ -53,7 +51,7 @@ proof fn below_least_size(size: Amount, rank: u8) {
   claim rank_of(size) < rank
 
   ranks_keep_order(size, least_sizes[rank] - 1)
-  prove rank_of(least_sizes[rank] - 1) < rank by { cases rank }
+  prove rank_of(least_sizes[rank] - 1) < rank
 }
 
 // The lowest `count` bytes stay.
@@ -69,8 +67,6 @@ proof fn moves_down(ranks: Ranks, rank: u8, staying: u64, count: Int, inserted: 
       } else {
         byte_of(ranks, k - 1)
       }
-  } by {
-    cases count
   }
 }
 

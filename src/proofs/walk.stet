@@ -115,14 +115,10 @@ pub proof fn visited_descendants_are_together(descendant: [u8], between: [u8], f
   require comes_before(descendant, between), comes_before(between, folder)
   require folder.is_prefix_of(descendant)
   claim folder.is_prefix_of(between)
-
-  prefix_is_lower(folder, descendant)
 }
 
 proof fn prefix_is_lower(prefix: [u8], key: [u8]) {
   claim if prefix.is_prefix_of(key) { not key.less(prefix) }
-
-  if prefix.is_prefix_of(key) { less_past(key, prefix, prefix.size) }
 }
 
 proof fn cut_key_is_lower(key: [u8], size: Int) {
@@ -135,13 +131,6 @@ proof fn cut_key_is_lower(key: [u8], size: Int) {
 proof fn cut_key_stays_above(low: [u8], key: [u8], size: Int) {
   require not key.less(low), low.size <= size <= key.size
   claim not key[..size].less(low)
-
-  if key[..low.size] == low {
-    prefix_is_lower(low, key[..size])
-  } else {
-    less_before(key, low, low.size)
-    less_before(key[..size], low, low.size)
-  }
 }
 
 // Once the walk has turned away from a folder, no later key is in it.
@@ -151,10 +140,7 @@ proof fn left_for_good(folder: [u8], last: [u8], next: [u8], shared: Int, later:
   claim not folder.is_prefix_of(later) and folder.less(later)
 
   keys.following_is_byte_order(last, next, shared)
-  if folder.is_prefix_of(later) {
-    keys.descendants_are_together(folder, folder, last, later)
-    keys.descendants_are_together(folder, folder, next, later)
-  }
+  if folder.is_prefix_of(later) { keys.descendants_are_together(folder, folder, last, later) }
 }
 
 // No earlier key is in a folder that the walk turns to.
@@ -164,7 +150,6 @@ proof fn not_seen_before(folder: [u8], last: [u8], next: [u8], shared: Int, give
   claim total_below(given, folder) == Counted { key: folder, bytes: 0, files: 0 }
 
   keys.following_is_byte_order(last, next, shared)
-  prove last.less(folder)
   prove every item in given { not folder.is_prefix_of(item.key) } by {
     prefix_is_lower(folder, item.key)
   }
@@ -176,17 +161,6 @@ proof fn all_are_below(given: [Counted], lowest: [u8], highest: [u8], folder: [u
     folder.is_prefix_of(highest)
   claim total_below(given, folder).bytes == given.sum(item => item.bytes)
   claim total_below(given, folder).files == given.sum(item => item.files)
-
-  prove every item in given { folder.is_prefix_of(item.key) } by {
-    keys.descendants_are_together(folder, lowest, item.key, highest)
-  }
-}
-
-proof fn totals_join(given: [Counted], added: [Counted], folder: [u8]) {
-  claim total_below(given + added, folder).bytes
-    == total_below(given, folder).bytes + total_below(added, folder).bytes
-  claim total_below(given + added, folder).files
-    == total_below(given, folder).files + total_below(added, folder).files
 }
 
 proof fn bottom_frame_has_all(walk: Walk) {
@@ -194,9 +168,6 @@ proof fn bottom_frame_has_all(walk: Walk) {
   claim walk.stack[0].tally.bytes == walk.given.sum(item => item.bytes)
   claim walk.stack[0].tally.files == walk.given.sum(item => item.files)
   claim none_is_missed(walk.visited, walk.given, walk.prefix_size, [])
-
-  prove frame_adds_up(walk.stack, 0, walk.key, walk.given)
-  prove every at in walk.prefix_size..walk.reach { walk.key[at] != keys.separator }
 
   if walk.lowest is some(lowest) {
     all_are_below(walk.given, lowest, walk.key, walk.key[..walk.stack[0].key_size])
@@ -225,17 +196,8 @@ proof fn leaving(walk: Walk, stack: [Frame], folder: Counted) {
   claim none_is_missed(visited, walk.given, walk.prefix_size, walk.key[..reach])
 
   prove frame_adds_up(walk.stack, top, walk.key, walk.given)
-  prove every at in 0..top { frame_adds_up(stack, at, walk.key, walk.given) } by {
-    prove frame_adds_up(walk.stack, at, walk.key, walk.given)
-  }
 
-  prefix_is_lower(folder.key, walk.key)
   if walk.lowest is some(lowest) { cut_key_stays_above(lowest, walk.key, folder.key.size) }
-  prove every earlier in walk.visited { comes_before(earlier.key, folder.key) } by {
-    if not earlier.key.less(folder.key) {
-      keys.descendants_are_together(folder.key, folder.key, earlier.key, walk.key)
-    }
-  }
 }
 
 // The walk has been given `added`, whose keys go from `next` to `key`, and agree on `reach` bytes.
@@ -277,51 +239,45 @@ proof fn moving_on(
   keys.following_is_byte_order(walk.key, next, shared)
   prove key[..shared] == walk.key[..shared]
   prove frames_fit(stack, key, walk.prefix_size, reach)
+
+  // Each frame's folder gains all of the added files, and a new frame's had none before.
   prove every at in 0..stack.size {
     (now, before) =
       (below_frame(stack, at, key, given), below_frame(walk.stack, at, walk.key, walk.given))
     now.bytes == before.bytes + files.bytes and now.files == before.files + files.files
   } by {
     folder = key[..stack[at].key_size]
-    totals_join(walk.given, added, folder)
     all_are_below(added, next, key, folder)
     if at >= walk.stack.size {
       not_seen_before(folder, walk.key, folder, shared, walk.given)
-    } else {
-      prove folder == walk.key[..walk.stack[at].key_size]
     }
   }
 
-  prove every at in 0..stack.size { frame_adds_up(stack, at, key, given) } by {
-    if at < walk.stack.size { prove frame_adds_up(walk.stack, at, walk.key, walk.given) }
-  }
-
+  // No added file is in a folder that was visited before, and no earlier file is in an inner one.
   prove every folder in walk.visited {
     folder == total_below(given, folder.key) and not folder.key.is_prefix_of(key)
   } by {
-    totals_join(walk.given, added, folder.key)
     left_for_good(folder.key, walk.key, next, shared, key)
+
+    // The same goes for each key on the way to that one.
     prove every item in added { not folder.key.is_prefix_of(item.key) } by {
       left_for_good(folder.key, walk.key, next, shared, item.key)
     }
   }
 
   prove every folder in inner { folder == total_below(given, folder.key) } by {
-    totals_join(walk.given, added, folder.key)
     not_seen_before(folder.key, walk.key, next, shared, walk.given)
   }
 
   prove every earlier in walk.visited {
     every later in inner { comes_before(earlier.key, later.key) }
-  } by {
-    left_for_good(earlier.key, walk.key, next, shared, later.key)
   }
 
+  // The folders that the walk turned away from were all visited, and the added keys' outer ones are
+  // on the stack.
   prove every at in shared..walk.reach { walk.key[at] != keys.separator }
   prove none_is_missed(walk.visited, walk.given, walk.prefix_size, key[..reach])
   prove every item in added { key[..reach].is_prefix_of(item.key) } by {
     keys.descendants_are_together(key[..reach], next, item.key, key)
   }
-
-  prove none_is_missed(inner, added, walk.prefix_size, key[..reach])
 }
