@@ -5,6 +5,7 @@
 - Should a path that's listed twice count once? It counts each time, since listings from several servers may be joined.
 - Is the share measured against the whole listing or the parent folder? It's the whole listing.
 - Does SPEC.md's method mean that every file's name is sorted? It's taken not to. Files of one folder share an entry in their bucket, so only `--list files` sorts names. The walk's stretches through the buckets run on all cores, and are joined in order.
+- Should a listing that's still being written be refused outright? It's taken to be usable as it stood when it was opened, provided that it then ended with a whole line.
 
 ## Rules that must always hold
 1. Every file in the listing is counted exactly once, whatever order it came in and however little memory there is.
