@@ -114,6 +114,21 @@ pub inline fn Bucket.add(
   claim Layout.put.calls.size <= 1
   claim stats.tally == old stats.tally
 
+  // That entry is given this path and these files. If it takes over another's files, see `widen`.
+  claim before Layout.merge(_, _, _, source, start, size, added) {
+    source == text and start == from and size == length and added.tally == old stats.tally
+  }
+
+  claim before Layout.put(_, _, _, source, start, size, _) {
+    source == text and start == from and size == length
+  }
+
+  claim before Layout.put(stats: written) {
+    Layout.merge returned :too_narrow or written.tally == old stats.tally
+  }
+
+  claim before Bucket.widen(stats: added) { added.tally == old stats.tally }
+
   var group = @first_group(hash)
   loop {
     var matches = @tagged(group, tag_of(hash))
@@ -149,6 +164,10 @@ fn Bucket.widen(
   stats: Stats,
 ) {
   claim Layout.take_tally.calls.size == 1 and Layout.put.calls.size == 1
+  claim before Layout.put(_, _, _, source, start, size, _) {
+    source == text and start == from and size == length
+  }
+
   claim before Layout.put(stats: written) {
     last Layout.take_tally returned taken and written.tally == taken.plus(stats.tally)
   }
