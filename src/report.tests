@@ -1,3 +1,4 @@
+import file_details
 import io
 import sim
 import system { FakeDisk, FakeStdin }
@@ -172,6 +173,20 @@ test "so does one that's rewritten and ends up longer" {
     line = each("100 top/new.iso", "900 tip/old.iso", "900 top/new.iso")
     io.open_to_write("listing").write_at(0, line)
     io.append_lines("listing", "1 later\n")
+    expect build(loaded, input, selection) fails io.Error { reason: :changed, .. }
+  }
+}
+
+test "so does one that keeps its size and its time, though no name is read again" {
+  selection = Selection { share: 100, top: 0 }
+  io.save("listing", "1 a/x\n1 a/y\n")
+  with SpillFile = Spill.new(".") {
+    (input, writer) = (Input.open("listing", '\n'), io.open_to_write("listing"))
+    modified = writer.stat().modified
+    loaded = loading.load(input, :report(selection), Limits { memory_bytes: 1 << 30 })
+    _ = tasks.sleep(1s)
+    writer.write_at(0, "2 b/x\n2 b/y\n")
+    file_details.set_metadata(writer, modified: modified)
     expect build(loaded, input, selection) fails io.Error { reason: :changed, .. }
   }
 }
