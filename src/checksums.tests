@@ -1,5 +1,7 @@
+import file_details
 import io
 import system { FakeDisk }
+import tasks
 
 with Fs, Disk, FileInfo, FileControl = FakeDisk.new()
 
@@ -33,5 +35,37 @@ test "a change to any byte is noticed" {
     io.open_to_write("listing").write_at(at, [byte ^ 1])
     expect checksums.reread_all(input) fails io.Error { reason: :changed, .. }
     io.open_to_write("listing").write_at(at, [byte])
+  }
+}
+
+type Change = overwrite(at: u8, byte: u8) | resize(u8) | add_line | chmod | remove
+
+fn apply(change: Change, writer: io.File) {
+  match change {
+    :overwrite(at, byte) => writer.write_at(at % 16, [byte])
+    :resize(size) => writer.resize(size % 16)
+    :add_line => writer.add("4 d\n")
+    :chmod => file_details.set_metadata(writer, mode: 0o600)
+    :remove => io.remove("listing")
+  }
+}
+
+test "whatever its time says, a listing passes just if it still starts with the lines that were read" (
+  changes: List<Change>,
+) {
+  text = "1 a\n2 b\n3 c\n"
+  io.save("listing", text)
+  (input, writer) = (Input.open("listing", '\n'), io.open_to_write("listing"))
+  modified = writer.stat().modified
+  var block = Block {}
+  blocks = [read_span(input, 0, 6, edit block), read_span(input, 6, text.size, edit block)]
+
+  _ = tasks.sleep(1s)
+  for change in changes { apply(change, writer) }
+  file_details.set_metadata(writer, modified: modified)
+  if writer.read_all().starts_with(text) {
+    expect check_listing(input, blocks) succeeds
+  } else {
+    expect check_listing(input, blocks) fails io.Error { reason: :changed, .. }
   }
 }
