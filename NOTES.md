@@ -28,7 +28,8 @@
 - `--list` prints as it goes, so if the temporary file can't be read back, it stops partway with exit code 2.
 - If a listing that's a file is rewritten, shortened or touched while it's being read, the run prints nothing and exits with 2. For a report, that lasts until a few lines have been read a second time.
 - A file that has grown is read again, to see that it was only added to, and the new lines are left out. If what was added makes its last line longer, that's a rewrite.
-- A rewrite that keeps both the file's size and its time is noticed only in the lines that a report reads twice.
+- A file that keeps its size and time is read again if its ctime has moved. So putting the time back doesn't hide a rewrite, and a rename, a removal or a chmod does no harm.
+- A rewrite that leaves even the ctime alone, as one through a mapping may, is noticed only in the lines that a report reads twice.
 - A piped listing can't be read twice, so its report keeps the names of the files that may be shown, which takes more memory: at 30 million files, 0.8 GB in folder order, and all of the default 2G if they're shuffled.
 - `--memory` limits the stored paths and names only. The tree's nodes and the buffers take 80 to 240 MB more at 30 million paths on four cores. The report is held in memory too, so for every folder use `--list folders` and not `--share 0`.
 - Space in the temporary file isn't reused, so with little memory it can grow larger than the listing. It's gone when the run ends.

@@ -54,7 +54,7 @@ pub fn Checksums.reread(self, input: Input, window: Size, edit block: Block) {
 // Fails unless the listing still has all the blocks that were read from it. If it was rewritten
 // while they were read, they'd be parts of two listings, with lines lost or doubled between them.
 pub fn check_listing(input: Input, blocks: [Checksums]) {
-  if not input.has_grown() { return }
+  if not input.is_in_doubt() { return }
   _ = cores.map(blocks, first => {
     var block = Block {}
     if read_span(input, first.from, first.to, edit block) != first { fail input.changed() }

@@ -1,17 +1,19 @@
 // Cuts the listing into blocks of whole lines. A pipe has to be read in order, but any core can
 // read any block of a file, and read it again later.
+import file_details
 import io
 import system
+import unix { Metadata }
 import ./block { Block }
 import ./spans { margin }
 
 // `file` is none for a stream on standard input. `stored` describes a regular file as it was when
 // it was opened, and what's added to it later is left out.
-pub type Input { pub readonly line_end: u8, file: io.File?, stored: io.Stat? }
+pub type Input { pub readonly line_end: u8, file: io.File?, stored: Metadata? }
 
 pub fn Input.open(path: Path?, line_end: u8) -> Input {
   file: io.File? = if path is some(named) { io.open(named) } else { io.open_stdin() }
-  stat = file.map(opened => opened.stat())
+  stat = file.map(opened => file_details.metadata_of(opened))
 
   // The files in /proc say that they're empty.
   is_stored = stat is some(found) and found.kind == :file and found.size > 0
@@ -121,12 +123,16 @@ pub fn Input.changed(self) -> io.Error {
   if @file is some(file) { file.error(:changed) } else { stdin_error(:changed) }
 }
 
-// Whether a stored file is longer than when it was opened. It may then have been rewritten too.
-// This fails if the file has plainly changed in any way but by new lines.
-pub fn Input.has_grown(self) -> Bool {
+// Whether a stored file has to be read again, to tell that it still has the lines it was opened
+// with. This fails if the file has plainly changed in any way but by new lines.
+pub fn Input.is_in_doubt(self) -> Bool {
   (some(file), some(stored)) = (@file, @stored) else return false
-  now = file.stat()
-  if now.size == stored.size and now.modified == stored.modified { return false }
+  now = file_details.metadata_of(file)
+
+  // A writer can put `modified` back, but not `changed`. That also moves with a rename or a chmod.
+  if now.size == stored.size and now.modified == stored.modified {
+    return now.changed != stored.changed
+  }
 
   // With no ending on either side of the old end, only a part of the last line was read.
   seam = file.read_exact(stored.size - 1, 2) else fail @changed()

@@ -50,22 +50,22 @@ test "a file that grows is read as it was, and one that shrinks is an error" {
 test "adding to a file isn't rewriting it" {
   io.save("listing", "1 a\n")
   input = Input.open("listing", '\n')
-  expect not input.has_grown()
+  expect not input.is_in_doubt()
   io.append_lines("listing", "3 c\n")
-  expect input.has_grown()
+  expect input.is_in_doubt()
 
   io.open_to_write("listing").resize(2)
-  expect input.has_grown() fails io.Error { reason: :changed, .. }
+  expect input.is_in_doubt() fails io.Error { reason: :changed, .. }
 }
 
 test "a last line may be given its ending, but not made longer" {
   io.save("listing", "1 a")
   input = Input.open("listing", '\n')
   io.open_to_write("listing").write_at(3, "\n2 b\n")
-  expect input.has_grown()
+  expect input.is_in_doubt()
 
   io.open_to_write("listing").write_at(3, "/")
-  expect input.has_grown() fails io.Error { reason: :changed, .. }
+  expect input.is_in_doubt() fails io.Error { reason: :changed, .. }
 }
 
 test "a stream that breaks off isn't taken to have ended" with Stdin = FakeStdin.new("1 a\n2 b\n") {
