@@ -44,7 +44,7 @@ test "a file that grows is read as it was, and one that shrinks is an error" {
   expect blocks_of(input, 100) == ["1 a\n2 b\n"]
 
   io.open_to_write("listing").resize(4)
-  expect blocks_of(input, 100) fails io.Error { reason: :busy, .. }
+  expect blocks_of(input, 100) fails io.Error { reason: :changed, .. }
 }
 
 test "adding to a file isn't rewriting it" {

@@ -133,6 +133,16 @@ test "a listing that another task rewrites is loaded as the old one or the new o
   expect bytes is none | some(4 | 8)
 }
 
+test "a line that was half written when the listing was opened isn't called bad" {
+  io.save("listing", "1 a/x\n12")
+  input = Input.open("listing", '\n')
+  io.open_to_write("listing").add("3 a/y\n")
+  expect load(input, :folders, Limits { memory_bytes: 1 << 20 }) fails io.Error {
+    reason: :changed,
+    ..,
+  }
+}
+
 test "a long listing, shuffled, sorted or backward" {
   shuffled = many_files(2, 600)
   files = each(shuffled, in_path_order(shuffled), in_path_order(shuffled).reversed())
