@@ -1,4 +1,5 @@
 import io
+import sim
 import system { FakeDisk }
 import tasks
 import ./keys
@@ -141,6 +142,38 @@ test "a line that was half written when the listing was opened isn't called bad"
     reason: :changed,
     ..,
   }
+}
+
+test "a good listing that's finished after it was opened is loaded, or refused as changed" (
+  drawn: List<Sample>,
+  block: u8,
+) {
+  limits = Limits { memory_bytes: 1 << 20, block_bytes: Int(block) + 4 }
+  files = files_of(drawn) + [samples.File { path: "last", size: 1 }]
+  finished = listing_of(files)
+
+  // When it's opened, it's any part of this listing or of a longer one.
+  earlier = "22 other/path\n".repeat(Sim.below(3)) + finished
+  opened_size = 1 + Sim.below(earlier.size)
+  io.save("listing", earlier.bytes[..opened_size])
+  (input, writer) = (Input.open("listing", '\n'), io.open_to_write("listing"))
+  _ = tasks.sleep(1s)
+  writer.write_at(0, finished)
+  writer.resize(finished.size)
+  total = load(input, :folders, limits).total catch io.Error { reason: :changed, .. } { return }
+  expect total.files == finished.bytes[..opened_size + 1].count(byte => byte == '\n')
+  expect total.bytes == files[..total.files].sum(file => file.size)
+}
+
+test "a bad listing that's only added to is still called bad" {
+  limits = Limits { memory_bytes: 1 << 20, block_bytes: each(4, 100) }
+  io.save("bad", "1 a\noops\n")
+  io.save("huge", "1 a\n{Int.max_value()} b\n")
+  (bad, huge) = (Input.open("bad", '\n'), Input.open("huge", '\n'))
+  io.append_lines("bad", "1 c\n")
+  io.append_lines("huge", "1 c\n")
+  expect load(bad, :folders, limits) fails BadLine { number: 2, .. }
+  expect load(huge, :folders, limits) fails listing.TotalTooLarge {}
 }
 
 test "a long listing, shuffled, sorted or backward" {
