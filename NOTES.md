@@ -26,7 +26,7 @@
 - An opened folder that holds nothing but one subfolder shares its line, as in `srv/www/`.
 - The report writes control characters, backslashes and bytes that aren't UTF-8 as `\xNN`. `--list` writes names as they are, and ends its lines as the listing does.
 - `--list` prints as it goes, so if the temporary file can't be read back, it stops partway with exit code 2.
-- If a listing that's a file is rewritten, shortened or touched while it's being read, the run prints nothing and exits with 2. For a report, that lasts until a few lines have been read a second time.
+- If a listing that's a file is rewritten, shortened or touched while it's being read, the run prints nothing and exits with 2. For a report, that lasts until a few lines have been read a second time. A change is reported in place of a bad line, which it may have caused.
 - A file that has grown is read again, to see that it was only added to, and the new lines are left out. If what was added makes its last line longer, that's a rewrite.
 - A file that keeps its size and time is read again if its ctime has moved. So putting the time back doesn't hide a rewrite, and a rename, a removal or a chmod does no harm.
 - A rewrite that leaves even the ctime alone, as one through a mapping may, is noticed only in the lines that a report reads twice.

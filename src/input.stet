@@ -105,7 +105,7 @@ pub fn Input.read_span(self, from: Size, to: Size, edit block: Block) {
     unread = replace(edit end, min(max(span_end + overrun, 2 * end), file_end))
     block.make_room(end)
     count = file.read_at(from + unread - margin, edit block.text[unread..end])
-    if count < end - unread { fail file.error(:busy) }
+    if count < end - unread { fail @changed() }
 
     start = margin + block.text[margin - 1..span_end - 1].find_or_end(@line_end)
     if start == span_end { return block.select(start, start, @line_end) }

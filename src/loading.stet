@@ -7,7 +7,7 @@ import ./entries { Layout, Stats }
 import ./filling { Batch, Limits, Memory, Meter, Nodes, Setup }
 import ./input { Cursor, Input, Next }
 import ./lanes { Lane, Lanes, lane_count }
-import ./listing { BadLine, File, Parser, Summary }
+import ./listing { BadLine, File, Parser, Summary, TotalTooLarge }
 import ./lists
 import ./notes { Note, Notes, Shelf }
 import ./ranks
@@ -71,8 +71,8 @@ locked port Shared = Depot { take_worker, return_worker, count }
 
 type Job { number: Size, source: Next, worker: Worker }
 
-// A bad line is kept as a value, since its number depends on the blocks before it.
-type Outcome = loaded(Summary, Checksums?, large_sizes: List<Amount>) | bad(BadLine)
+// A mistake in the listing is kept as a value, since reporting it takes the blocks before it.
+type Outcome = loaded(Summary, large_sizes: List<Amount>) | bad(BadLine) | too_large
 
 data Progress {
   summary: Summary = Summary {},
@@ -101,11 +101,19 @@ pub fn load(input: Input, purpose: Purpose, limits: Limits) -> Loaded {
       :in_order,
       Progress {},
       (take job) => {
-        outcome = job.worker.load_block(input, purpose, setup, job.number, job.source)
+        source = checksums.read_block(input, job.source, edit job.worker.block)
+        outcome = job.worker.load_block(input, purpose, setup, job.number, source)
         Shared.return_worker(take job.worker)
-        outcome
+        (source, outcome)
       },
-      (edit so_far, take outcome) => add_outcome(edit so_far, outcome),
+      (edit so_far, (source, outcome)) => {
+        if source is some(stored) { so_far.blocks.push(stored) }
+        add_outcome(edit so_far, outcome) catch mistake {
+          // A listing that's being written may only seem bad.
+          checksums.check_listing(input, so_far.blocks)
+          fail mistake
+        }
+      },
     )
 
     checksums.check_listing(input, progress.blocks)
@@ -124,9 +132,9 @@ pub fn load(input: Input, purpose: Purpose, limits: Limits) -> Loaded {
 fn add_outcome(edit whole: Progress, outcome: Outcome) {
   match outcome {
     :bad(line) => fail BadLine { ..line, number: whole.summary.lines + line.number }
-    :loaded(summary, source, large_sizes) => {
+    :too_large => fail TotalTooLarge {}
+    :loaded(summary, large_sizes) => {
       whole.summary.add(summary)
-      if source is some(stored) { whole.blocks.push(stored) }
       whole.large_sizes.extend(large_sizes)
     }
   }
@@ -138,13 +146,17 @@ fn Worker.load_block(
   purpose: Purpose,
   setup: Setup,
   number: Size,
-  next: Next,
+  source: Checksums?,
 ) -> Outcome {
-  source = checksums.read_block(input, next, edit @block)
-  summary = @parser.parse(edit @block, input.line_end) catch BadLine(line) { return :bad(line) }
+  summary = @parser.parse(edit @block, input.line_end) catch mistake {
+    return match mistake {
+      BadLine(line) => :bad(line)
+      TotalTooLarge(_) => :too_large
+    }
+  }
 
   // Such a listing will be refused, and its sums mustn't overflow in the tree before then.
-  bytes_so_far = Shared.count(summary.total.bytes) else return :loaded(summary, source, [])
+  bytes_so_far = Shared.count(summary.total.bytes) else return :loaded(summary, [])
 
   if purpose is :files {
     @deliver_files(number * setup.limits.block_bytes)
@@ -162,7 +174,7 @@ fn Worker.load_block(
   }
 
   @batch.settle()
-  :loaded(summary, source, large_sizes)
+  :loaded(summary, large_sizes)
 }
 
 fn sizes_above(threshold: Amount, files: [File]) -> List<Amount> {
