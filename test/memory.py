@@ -1,9 +1,17 @@
 #!/usr/bin/env python3
-"""Checks that the built program doesn't take far more than --memory to print long paths."""
+"""Checks that no output takes far more than --memory, on each shape of listing whose buckets are much
+smaller than the lines that they stand for."""
+import itertools
 import os
 import subprocess
 
 MOST_MB = 300
+OUTPUTS = ["--share 1", "--list folders", "--list files"]
+SHAPES = {
+    "one very deep path": [f"{'a/' * 30_000}x"],
+    "many deep paths": (f"{number}/{'a/' * 2000}x" for number in range(1000)),
+    "a long shared beginning": (f"{'a' * 8000}/{number}/x" for number in range(60_000)),
+}
 
 
 def peak_mb(*options):
@@ -17,7 +25,12 @@ def peak_mb(*options):
     return usage.ru_maxrss // 1024
 
 
-with open("listing", "w") as listing:
-    listing.write(f"1 {'a/' * 30_000}x\n")
-taken = peak_mb("--memory", "8M", "--list", "folders")
-assert taken < MOST_MB, f"it took {taken} MB"
+too_large = []
+for shape, paths in SHAPES.items():
+    with open("listing", "w") as listing:
+        listing.writelines(f"1 {path}\n" for path in paths)
+    for output, memory in itertools.product(OUTPUTS, ["0", "16M"]):
+        taken = peak_mb("--memory", memory, *output.split())
+        if taken > MOST_MB:
+            too_large.append(f"{shape}, {output}, --memory {memory}: {taken} MB")
+assert not too_large, "\n".join(too_large)
