@@ -1,36 +1,22 @@
 // Prints every file or every folder, for other programs to read. The lines have the listing's form.
 import io
 import ./keys
+import ./lines { Lines }
 import ./listing { File }
 import ./loading { Loaded }
 import ./sorting { Run }
 import ./tally { Tally }
 import ./totals
 
-// Lines are put together in the bytes of keys, and decoded all at once. Digits are the same in
-// both.
-inline fn finish_line(edit out: List<u8>, key: [u8], line_end: u8) {
-  out.push(keys.encode_byte('\t'))
-  out.extend(key)
-  out.push(keys.encode_byte(line_end))
-}
-
-fn print(take lines: List<u8>) {
-  if lines.is_empty() { return }
-  keys.decode_in_place(edit lines)
-  io.write_stdout(lines)
-}
+fn print(take out: Lines) { out.write_to(piece => io.write_stdout(piece)) }
 
 pub fn print_folders(loaded: Loaded, line_end: u8) {
   (_, total) = totals.fold_folders(
     loaded.tree,
     (),
-    List<u8>(),
-    (edit out, folder) => {
-      out.extend_number(folder.tally.bytes, 10)
-      finish_line(edit out, folder.key, line_end)
-    },
-    (edit _, take lines) => print(lines),
+    Lines.new(line_end),
+    (edit out, folder) => out.add(folder.tally.bytes, folder.key),
+    (edit _, take out) => print(out),
   )
 
   loaded.check_total(total)
@@ -51,19 +37,19 @@ pub inline fn put_numbered(edit out: List<u8>, text: [u8], file: File, position:
 }
 
 // Returns the lines, and what they add up to.
-pub fn file_lines(prefix: [u8], run: Run, line_end: u8) -> (List<u8>, Tally) {
-  var out = List<u8>(), numbered = copy prefix, total = Tally {}
+pub fn file_lines(prefix: [u8], run: Run, line_end: u8) -> (Lines, Tally) {
+  var out = Lines.new(line_end), numbered = copy prefix, total = Tally {}
   run.for_each((key, shared, _) => {
     numbered.truncate(prefix.size + shared)
     numbered.extend(key[shared..])
     path_end = numbered.find_or_end(0)
-    size = numbered[path_end + 2 + (numbered[path_end + 1] - 0x80)..]
-    out.extend(size)
-    total.add(Tally { bytes: size.parse_digits(10) else panic("a key ends with a size"), files: 1 })
+    digits = numbered[path_end + 2 + (numbered[path_end + 1] - 0x80)..]
+    size = digits.parse_digits(10) else panic("a key ends with a size")
+    total.add(Tally { bytes: size, files: 1 })
 
     // Only the path ./ is tidied to nothing.
-    if path_end == 0 { return finish_line(edit out, keys.encode("./"), line_end) }
-    finish_line(edit out, numbered[..path_end], line_end)
+    if path_end == 0 { return out.add(size, keys.encode("./")) }
+    out.add(size, numbered[..path_end])
   })
 
   (out, total)

@@ -50,9 +50,9 @@ fn check_files(files: [samples.File], limits: Limits) -> Tree {
   lines = loaded.tree.fold_sorted(
     List<u8>(),
     (prefix, run) => lists.file_lines(prefix, run, '\n').0,
-    (edit all, take some_lines) => all.append(some_lines),
+    (edit all, take some_lines) => some_lines.write_to(piece => all.extend(piece)),
   )
-  expect keys.decode(lines).utf8_lossy() == listing_of(in_path_order(files))
+  expect lines.utf8_lossy() == listing_of(in_path_order(files))
   loaded.tree
 }
 
