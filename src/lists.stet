@@ -36,12 +36,16 @@ pub inline fn put_numbered(edit out: List<u8>, text: [u8], file: File, position:
   out.extend_number(file.size, 10)
 }
 
-// Returns the lines, and what they add up to.
-pub fn file_lines(prefix: [u8], run: Run, line_end: u8) -> (Lines, Tally) {
-  var out = Lines.new(line_end), numbered = copy prefix, total = Tally {}
+// One bucket's lines, what they add up to, and the numbered keys of the first and the last.
+pub data FileLines { lines: Lines, total: Tally, first: List<u8>, last: List<u8> }
+
+pub fn file_lines(prefix: [u8], run: Run, line_end: u8) -> FileLines {
+  var out = Lines.new(line_end), numbered = copy prefix, total = Tally {}, first = List<u8>()
   run.for_each((key, shared, _) => {
     numbered.truncate(prefix.size + shared)
     numbered.extend(key[shared..])
+    if total.files == 0 { first = numbered }
+
     path_end = numbered.find_or_end(0)
     digits = numbered[path_end + 2 + (numbered[path_end + 1] - 0x80)..]
     size = digits.parse_digits(10) else panic("a key ends with a size")
@@ -52,18 +56,21 @@ pub fn file_lines(prefix: [u8], run: Run, line_end: u8) -> (Lines, Tally) {
     out.add(size, numbered[..path_end])
   })
 
-  (out, total)
+  FileLines { lines: out, total, first, last: numbered }
 }
 
+data Printed { total: Tally = Tally {}, last: List<u8> = [] }
+
 pub fn print_files(loaded: Loaded, line_end: u8) {
-  total = loaded.tree.fold_sorted(
-    Tally {},
+  printed = loaded.tree.fold_sorted(
+    Printed {},
     (prefix, run) => file_lines(prefix, run, line_end),
     (edit so_far, take part) => {
-      so_far.add(part.1)
-      print(take part.0)
+      if not so_far.last.less(part.first) { panic("two buckets overlap, or are out of order") }
+      so_far = Printed { total: so_far.total.plus(part.total), last: take part.last }
+      print(take part.lines)
     },
   )
 
-  loaded.check_total(total)
+  loaded.check_total(printed.total)
 }

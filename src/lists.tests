@@ -4,22 +4,35 @@ import tasks
 import ./filling { Limits }
 import ./input { Input }
 import ./spill { Spill, SpillFile }
+import ./tree { Leaf }
 
 with Fs, Disk, FileInfo, FileControl = FakeDisk.new(), Stdout = FakeStdout.new()
 
-fn print_with_buckets_lost(purpose: loading.Purpose, lost: Size) {
+fn print_damaged(purpose: loading.Purpose, damage: fn(edit List<Leaf>)) {
   with SpillFile = Spill.new(".") {
     limits = Limits { memory_bytes: 1 << 20, bucket_bytes: 1 }
     var loaded = loading.load(Input.open("listing", '\n'), purpose, limits)
-    loaded.tree.leaves.remove_range(0, lost)
+    damage(edit loaded.tree.leaves)
     if purpose is :files { print_files(loaded, '\n') } else { print_folders(loaded, '\n') }
   }
+}
+
+fn panics_after(purpose: loading.Purpose, damage: fn(edit List<Leaf>)) -> Bool {
+  tasks.isolated(() => print_damaged(purpose, damage)) catch tasks.StopReport(_) { return true }
+  false
 }
 
 test "a list doesn't end well if the tree has lost a file, even an empty one" {
   sim.allow_panics(1)
   purpose = each(loading.Purpose.files, :folders)
   io.save("listing", "0 a/x\n5 b/y\n")
-  print_with_buckets_lost(purpose, 0)
-  expect tasks.isolated(() => print_with_buckets_lost(purpose, 1)) fails tasks.StopReport { .. }
+  expect not panics_after(purpose, (edit _) => {})
+  expect panics_after(purpose, (edit leaves) => leaves.remove_range(0, 1))
+}
+
+test "nor if its buckets are out of order" {
+  sim.allow_panics(1)
+  purpose = each(loading.Purpose.files, :folders)
+  io.save("listing", "0 a/x\n5 b/y\n")
+  expect panics_after(purpose, (edit leaves) => leaves.reverse())
 }

@@ -49,7 +49,7 @@ fn check_files(files: [samples.File], limits: Limits) -> Tree {
   loaded = load_text(listing_of(files), limits, :files)
   lines = loaded.tree.fold_sorted(
     List<u8>(),
-    (prefix, run) => lists.file_lines(prefix, run, '\n').0,
+    (prefix, run) => lists.file_lines(prefix, run, '\n').lines,
     (edit all, take some_lines) => some_lines.write_to(piece => all.extend(piece)),
   )
   expect lines.utf8_lossy() == listing_of(in_path_order(files))
