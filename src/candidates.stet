@@ -240,7 +240,7 @@ fn each_reread(input: Input, stored: Checksums, windows: [u32], visit: fn([u8], 
   var block = Block {}, parser = Parser.new()
   for window in windows {
     stored.reread(input, window, edit block)
-    _ = parser.parse(edit block, input.line_end) catch _ { fail input.changed() }
+    _ = parser.parse(edit block, input.line_end) catch _ { panic("these lines were parsed before") }
     for file in parser.files() { visit(block.text[file.start..file.end], file.size) }
   }
 }

@@ -124,11 +124,9 @@ fn Builder.add_folder(edit self, depth: Size, name: [u8], total: Tally) {
   @unfinished[depth].add(name, total, contents)
 }
 
-// Returns false if the folder has no such file left.
-fn Builder.add_file(edit self, position: Size, name: [u8], tally: Tally) -> Bool {
-  @unnamed[position] = @unnamed[position].without(tally) else return false
+fn Builder.add_file(edit self, position: Size, name: [u8], tally: Tally) {
+  @unnamed[position] = @unnamed[position].without(tally) else panic("a folder holds its files")
   @opened[position].add(name, tally, none)
-  true
 }
 
 // The top level has to be the last that was opened.
@@ -209,11 +207,9 @@ pub fn build(take loaded: Loaded, input: Input, selection: Selection) -> Report 
     :in_order,
     builder,
     note => find_files(wanted, input, note),
-    (edit so_far, take findings) => {
-      findings.for_each((position, name, tally) => {
-        if not so_far.add_file(position, name, tally) { fail input.changed() }
-      })
-    },
+    (edit so_far, take findings) => findings.for_each(
+      (position, name, tally) => so_far.add_file(position, name, tally)
+    ),
   )
 
   checksums.check_listing(input, loaded.blocks)

@@ -206,27 +206,32 @@ test "lines that are added during the run are left out" {
   }
 }
 
-fn build_without_notes(listing: Str, top: Size) -> Tally {
+fn build_with_notes(listing: Str, top: Size, copies: Size) -> Tally {
   selection = Selection { share: 50, top }
   io.save("listing", listing)
   with SpillFile = Spill.new(".") {
     input = Input.open("listing", '\n')
     var loaded = loading.load(input, :report(selection), Limits { memory_bytes: 1 << 30 })
-    loaded.notes.clear()
+    loaded.notes = loaded.notes.flat_map(note => List.filled(copies, note))
     build(loaded, input, selection).total
   }
 }
 
 test "there's no report if a file that needs a line wasn't found" {
   sim.allow_panics(2)
-  expect build_without_notes("5 a\n5 b\n0 c\n", 0) == Tally { bytes: 10, files: 3 }
-  expect tasks.isolated(() => build_without_notes("6 a\n4 b\n0 c\n", 0)) fails tasks.StopReport {
-    ..,
-  }
+  expect build_with_notes("5 a\n5 b\n0 c\n", 0, copies: 0) == Tally { bytes: 10, files: 3 }
+  expect tasks.isolated(
+    () => build_with_notes("6 a\n4 b\n0 c\n", 0, copies: 0)
+  ) fails tasks.StopReport { .. }
 
-  expect tasks.isolated(() => build_without_notes("5 a\n5 b\n0 c\n", 1)) fails tasks.StopReport {
-    ..,
-  }
+  expect tasks.isolated(
+    () => build_with_notes("5 a\n5 b\n0 c\n", 1, copies: 0)
+  ) fails tasks.StopReport { .. }
+}
+
+test "a file that's found twice is a bug, and isn't blamed on the listing" {
+  sim.allow_panics(1)
+  expect tasks.isolated(() => build_with_notes("5 a\n", 1, copies: 2)) fails tasks.StopReport { .. }
 }
 
 test "a shut folder leaves nothing behind, even if the folders between were passed over" {
