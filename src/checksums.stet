@@ -54,9 +54,19 @@ pub fn Checksums.reread(self, input: Input, window: Size, edit block: Block) {
 // Fails unless the listing still has all the blocks that were read from it. If it was rewritten
 // while they were read, they'd be parts of two listings, with lines lost or doubled between them.
 pub fn check_listing(input: Input, blocks: [Checksums]) {
+  claim if succeeds {
+    Input.is_in_doubt returned false or check_block.calls.size == blocks.size
+  }
+
+  claim if succeeds { check_block never failed }
+
   if not input.is_in_doubt() { return }
-  _ = cores.map(blocks, first => {
-    var block = Block {}
-    if read_span(input, first.from, first.to, edit block) != first { fail input.changed() }
-  })
+  _ = cores.map(blocks, first => check_block(input, first))
+}
+
+fn check_block(input: Input, first: Checksums) {
+  claim if succeeds { last read_span returned again and again == first }
+
+  var block = Block {}
+  if read_span(input, first.from, first.to, edit block) != first { fail input.changed() }
 }

@@ -43,6 +43,8 @@ pub data Loaded {
 
 // Each output ends with this, since it's only tested that the tree keeps every file.
 pub fn Loaded.check_total(self, walked: Tally) {
+  claim walked == @total
+
   if walked != @total { panic("the walk's total differs from the listing's") }
 }
 

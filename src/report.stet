@@ -119,6 +119,14 @@ fn Builder.end_folder(edit self, depth: Size, total: Tally) -> Size? {
 }
 
 fn Builder.add_folder(edit self, depth: Size, name: [u8], total: Tally) {
+  // The folder gets one entry, which is opened exactly when it's above the threshold.
+  claim Shortlist.add.calls.size == 1
+  claim before Shortlist.add(_, added, tally, inside) {
+    added == name
+      and tally == total
+      and (inside is not none) == (total.bytes > old @policy.threshold)
+  }
+
   while @unfinished.size <= depth { @unfinished.push(Shortlist.new(@policy)) }
   contents = @end_folder(depth, total)
   @unfinished[depth].add(name, total, contents)
@@ -223,10 +231,15 @@ pub fn build(take loaded: Loaded, input: Input, selection: Selection) -> Report 
 // The sizes come straight from the parser, so this doesn't rely on the tree, the ranks or the
 // notes.
 fn Report.check_none_is_hidden(self, large_sizes: [Amount], threshold: Amount) {
-  shown = @opened.sum(
-    list => list.entries.count(entry => entry.contents is none and entry.tally.bytes > threshold)
-  )
-  if shown != large_sizes.count(size => size > threshold) {
+  claim large_sizes.count(size => size > threshold) == @files_above(threshold)
+
+  if @files_above(threshold) != large_sizes.count(size => size > threshold) {
     panic("the report doesn't have one line for each file above the share")
   }
+}
+
+fn Report.files_above(self, threshold: Amount) -> Int {
+  @opened.sum(
+    list => list.entries.count(entry => entry.contents is none and entry.tally.bytes > threshold)
+  )
 }
