@@ -57,6 +57,18 @@ spec fn Shortlist.heavy_count(self) -> Int {
   @entries.count(entry => entry.tally.bytes > @policy.threshold)
 }
 
+spec fn Shortlist.count_above(self, bytes: Int) -> Int {
+  @entries.count(entry => entry.tally.bytes > bytes)
+}
+
+// The entries are the heaviest of the earlier ones, in order, and no more than need a line.
+spec fn Shortlist.keeps_heaviest_of(self, earlier: Shortlist) -> Bool {
+  lightest = @entries.last()?.tally.bytes else return true
+  @count_above(lightest) == earlier.count_above(lightest)
+    and (@entries.size <= @policy.top or lightest > @policy.threshold)
+    and every at in 1..@entries.size { @entries[at - 1].tally.bytes >= @entries[at].tally.bytes }
+}
+
 // Whether a kept entry has this total and these contents.
 pub spec fn Shortlist.has_entry(self, tally: Tally, contents: Size?) -> Bool {
   any entry in @entries { entry.tally == tally and entry.contents == contents }
@@ -121,6 +133,7 @@ pub fn Shortlist.trim(edit self) {
   claim @entry_count() == (old self).entry_count()
   claim @heavy_count() == (old self).heavy_count()
   claim every entry in @entries { (old self).has_entry(entry.tally, entry.contents) }
+  claim @keeps_heaviest_of(old self)
 
   @fold_lightest()
   @kept_by_last_trim = @entries.size
@@ -135,13 +148,23 @@ pub fn Shortlist.trim(edit self) {
 }
 
 fn Shortlist.fold_lightest(edit self) {
+  claim @keeps_heaviest_of(old self)
+
   names = @names[..]
   @entries.sort_by(entry => (-entry.tally.bytes, names[entry.name_start..entry.name_end]))
+  spec sorted = @entries
   while @entries.size > @policy.top {
+    invariant @entries.is_prefix_of(sorted)
+
     lightest = @entries[@entries.size - 1].tally
     if lightest.bytes > @policy.threshold { break }
     @entries.pop()
     @remainder.add(lightest)
     @heaviest_folded = lightest.bytes
   }
+
+  spec least = @entries.last()?.tally.bytes else Int.max_value()
+  prove sorted.count(entry => entry.tally.bytes > least) == (old self).count_above(least)
+  prove sorted[@entries.size..].count(entry => entry.tally.bytes > least) == 0
+  prove sorted == @entries + sorted[@entries.size..]
 }
