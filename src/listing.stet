@@ -1,5 +1,7 @@
 // Parses the listing, which has a size, a tab or a space, and a path on each line. It's parsed in
 // blocks of whole lines, so that each core can take one.
+part proofs/listing
+
 import masks
 import ./block { Block }
 import ./keys
@@ -105,20 +107,45 @@ simd fn parse_lines(
   total
 }
 
+// The line has just this size and a blank before `path_start`.
+spec fn starts_with_size(text: [u8], line: Int, size: Int, path_start: Int) -> Bool {
+  0 <= line < path_start <= text.size
+    and text[line..path_start - 1].parse_digits(10) == size
+    and text[path_start - 1] is '\t' | ' '
+}
+
 const every_byte: u64 = 0x0101_0101_0101_0101
 
 // Reads a size of 1 to 8 digits and the blank after it, all in one word. Returns the size and where
 // the path starts, which is the end of the text if the line starts in any other way.
 inline fn parse_short_size(text: [u8], line: Size) -> (Amount, Size) {
+  claim result == (0, text.size) or starts_with_size(text, line, result.0, result.1)
+
   head = text[line..line + 9]
   digits = head.load_le64(0) ^ (every_byte * 0x30)
-  count = (((digits +% every_byte * 0x76) | digits) & (every_byte * 0x80)).trailing_zeros() / 8
+  count = count_digits(digits)
   if count == 0 or head[count] is not '\t' | ' ' { return (0, text.size) }
+
+  prove every k in 0..8 { byte_of(digits, k) == head[k] ^ 0x30 }
+  proof digits_spell(text[line..line + count], digits)
+  (join_digits(digits, count), line + count + 1)
+}
+
+// A word holds a digit in each byte, with the first in the lowest, until a byte is above 9.
+inline fn count_digits(digits: u64) -> Int {
+  claim starts_with_digits(digits, result)
+
+  (((digits +% every_byte * 0x76) | digits) & (every_byte * 0x80)).trailing_zeros() / 8
+}
+
+inline fn join_digits(digits: u64, count: Int) -> Amount {
+  proved require count > 0 and starts_with_digits(digits, count)
+  claim result == value_of(digits, count) by { cases count }
 
   // Each product joins neighbors, and what wraps out of the word isn't wanted.
   pairs = (((digits <<% (64 - 8 * count)) *% ((10 << 8) + 1)) >> 8) & 0x00ff_00ff_00ff_00ff
   fours = ((pairs *% ((100 << 16) + 1)) >> 16) & 0x0000_ffff_0000_ffff
-  (Int((fours *% ((10_000 << 32) + 1)) >> 32), line + count + 1)
+  Int((fours *% ((10_000 << 32) + 1)) >> 32)
 }
 
 const digit_set = ascii_set("0123456789")
