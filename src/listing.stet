@@ -140,7 +140,7 @@ inline fn count_digits(digits: u64) -> Int {
 
 inline fn join_digits(digits: u64, count: Int) -> Amount {
   proved require count > 0 and starts_with_digits(digits, count)
-  claim result == value_of(digits, count) by { cases count }
+  claim result == value_of(digits, count)
 
   // Each product joins neighbors, and what wraps out of the word isn't wanted.
   pairs = (((digits <<% (64 - 8 * count)) *% ((10 << 8) + 1)) >> 8) & 0x00ff_00ff_00ff_00ff
