@@ -6,6 +6,7 @@
 - Is the share measured against the whole listing or the parent folder? It's the whole listing.
 - Does SPEC.md's method mean that every file's name is sorted? It's taken not to. Files of one folder share an entry in their bucket, so only `--list files` sorts names. The walk's stretches through the buckets run on all cores, and are joined in order.
 - Should a listing that's still being written be refused outright? It's taken to be usable as it stood when it was opened, provided that it then ended with a whole line.
+- Should a last line with no ending be refused? It's accepted. So a listing whose writer died partway through a path gives a report that looks complete, and `--null` on a listing of newlines counts all of it as one file with a huge path. Refusing would catch both, but also a handwritten listing with no final newline.
 
 ## Rules that must always hold
 1. Every file in the listing is counted exactly once, whatever order it came in and however little memory there is.
