@@ -1,11 +1,6 @@
 # Notes
 
 ## Open questions
-- SPEC.md doesn't say what the listing looks like. It's taken to be a size in bytes, a tab or a space, and a path on each line, as `find -printf` writes.
-- Should a path that's listed twice count once? It counts each time, since listings from several servers may be joined.
-- Is the share measured against the whole listing or the parent folder? It's the whole listing.
-- Does SPEC.md's method mean that every file's name is sorted? It's taken not to. Files of one folder share an entry in their bucket, so only `--list files` sorts names. The walk's stretches through the buckets run on all cores, and are joined in order.
-- Should a listing that's still being written be refused outright? It's taken to be usable as it stood when it was opened, provided that it then ended with a whole line.
 - Should a last line with no ending be refused? It's accepted. So a listing whose writer died partway through a path gives a report that looks complete, and `--null` on a listing of newlines counts all of it as one file with a huge path. Refusing would catch both, but also a handwritten listing with no final newline.
 
 ## Rules that must always hold
@@ -17,17 +12,22 @@
 6. A listing that can't be read in full gives an error, and never a report that looks complete.
 
 ## Other rules
+- A line is a size in bytes, one tab or space, and a path.
 - The first bad line stops the run, and its number is reported. Empty lines are skipped, and the last line needs no ending.
 - A listing whose sizes add up to 8 EiB or more is refused.
 - A path is any bytes but NUL, of any length and depth. A CR before the newline is part of the file's name.
 - `a//b`, `a/./b` and `./a/b` are all `a/b`. `..` is an ordinary name, since links could make it lead anywhere. `/a` and `a` are different folders.
 - A path that ends with a slash counts as a file inside that folder, and the report calls it `.`. A file and a folder may have the same name.
+- A path that's listed twice counts each time, since listings from several servers may be joined.
+- The share is of the whole listing, and not of the parent folder.
+- The files of one folder may share an entry in a bucket, so only `--list files` sorts their names.
 - Entries of equal size are shown in byte order of name, and copies of one path keep the listing's order.
 - The top level is always opened. A folder at exactly the share isn't.
 - An opened folder that holds nothing but one subfolder shares its line, as in `srv/www/`.
 - The report writes control characters, backslashes and bytes that aren't UTF-8 as `\xNN`. `--list` writes names as they are, and ends its lines as the listing does.
 - `--list` prints as it goes, so if the temporary file can't be read back, it stops partway with exit code 2.
 - If a listing that's a file is rewritten, shortened or touched while it's being read, the run prints nothing and exits with 2. For a report, that lasts until a few lines have been read a second time. A change is reported in place of a bad line, which it may have caused.
+- A listing that's still being written is taken as it stood when it was opened, if it then ended with a whole line.
 - A file that has grown is read again, to see that it was only added to, and the new lines are left out. If what was added makes its last line longer, that's a rewrite.
 - A file that keeps its size and time is read again if its ctime has moved. So putting the time back doesn't hide a rewrite, and a rename, a removal or a chmod does no harm.
 - A rewrite that leaves even the ctime alone, as one through a mapping may, is noticed only in the lines that a report reads twice.
