@@ -82,7 +82,7 @@ test "generated listings parse as they do a line at a time" (count: u8, null: Bo
 test "any byte may follow any number of digits" {
   for count in 0..=9 {
     for byte in 0..256 {
-      check_against_plain(concat(["918273645"[..count], [u8(byte)], " a"]), '\n')
+      check_against_plain(concat(["918273645"[..count], [u8(byte)], " a\n"]), '\n')
     }
   }
 }
@@ -90,7 +90,7 @@ test "any byte may follow any number of digits" {
 test "an oddity is found wherever it lies in a row" {
   oddity = each("//", "/./", "\u{0}", "/")
   for before in 0..140 {
-    check_against_plain("1 {"a".repeat(before)}{oddity}{"b".repeat(before)}", '\n')
+    check_against_plain("1 {"a".repeat(before)}{oddity}{"b".repeat(before)}\n", '\n')
   }
 }
 
@@ -100,7 +100,7 @@ fn files_in(lines: [u8], line_end: u8 = '\n') -> Text {
 
 test "lines give paths and sizes" {
   expect files_in("") == ""
-  expect files_in("5\ta/b\n\n007 c d") == "a/b=5,c d=7"
+  expect files_in("5\ta/b\n\n007 c d\n") == "a/b=5,c d=7"
   expect files_in("1\t\ta \r\n") == "\ta \r=1"
   expect files_in("1 a\nb\u{0}2 c\u{0}", 0) == "a\nb=1,c=2"
 }
@@ -110,23 +110,23 @@ test "a path is tidied in the same way, whatever else is in its block" {
   for _ in 0..each(1..6) { path.add(each("/", ".", "a")) }
   tidied = keys.tidy(path).utf8_lossy()
   expect files_in("1 {path}\n") == "{tidied}=1"
-  expect files_in("1 {path}\n2 b//c") == "{tidied}=1,b/c=2"
+  expect files_in("1 {path}\n2 b//c\n") == "{tidied}=1,b/c=2"
 }
 
 test "a bad line is refused, with its number" {
   expect files_in("1 a\n\nb\n") fails BadLine { number: 3, problem: :no_size }
-  expect files_in(each("-1 a", "1.5 a", " 1 a", "1")) fails BadLine { problem: :no_size, .. }
-  expect files_in("1\t") fails BadLine { problem: :no_path, .. }
-  expect files_in("1 a\n1 a\u{0}b") fails BadLine { number: 2, problem: :nul_in_path }
+  expect files_in(each("-1 a", "1.5 a", " 1 a", "1") + "\n") fails BadLine { problem: :no_size, .. }
+  expect files_in("1\t\n") fails BadLine { problem: :no_path, .. }
+  expect files_in("1 a\n1 a\u{0}b\n") fails BadLine { number: 2, problem: :nul_in_path }
 }
 
 test "sizes can add up to the largest Int, and no more" {
-  expect files_in("9223372036854775806 a\n1 b") succeeds
-  expect files_in("9223372036854775807 a\n1 b") fails TotalTooLarge {}
-  expect files_in("9223372036854775808 a") fails BadLine { problem: :huge_size, .. }
+  expect files_in("9223372036854775806 a\n1 b\n") succeeds
+  expect files_in("9223372036854775807 a\n1 b\n") fails TotalTooLarge {}
+  expect files_in("9223372036854775808 a\n") fails BadLine { problem: :huge_size, .. }
 }
 
 test "the summary counts empty lines, but not as files" {
-  expect parse_text("5 a\n\n0 b\n2 c", '\n').summary
+  expect parse_text("5 a\n\n0 b\n2 c\n", '\n').summary
     == Summary { lines: 4, total: Tally { bytes: 7, files: 3 } }
 }

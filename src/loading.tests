@@ -110,7 +110,7 @@ test "folders outgrow their entries while buckets split and spill" {
 
 test "a listing of NULs is refused as one line, wherever its block ends" {
   limits = Limits { memory_bytes: 1 << 20, block_bytes: each(1..12) }
-  expect load_text("1 a\n" + "22 b\u{0}".repeat(200), limits) fails BadLine {
+  expect load_text("1 a\n" + "22 b\u{0}".repeat(200) + "\n", limits) fails BadLine {
     number: 2,
     problem: :nul_in_path,
   }

@@ -10,6 +10,7 @@ const sample = """
   5600\tsrv/shop/media/tour.mp4
   3\tsrv/notes.txt
   70\tsrv/shop/lib/cart.php
+
   """
 
 fn with_tool(scene: fn()) {
@@ -39,7 +40,7 @@ test "the report opens the heavy folders, and folds the rest" with scenarios {
 
 test "lone folders share a line, unless that would hide an empty file" with scenarios {
   with_tool(() => {
-    expect run_command("-n 0", input: "5 /a/b/c/\n0 /a/x").stdout == """
+    expect run_command("-n 0", input: "5 /a/b/c/\n0 /a/x\n").stdout == """
             size   share  bytes  files  name
              5 B  100.0%      5      2  total
              5 B  100.0%      5      2  └─ /a/
@@ -104,7 +105,7 @@ test "files are listed with each folder's descendants together" with scenarios {
         """,
     }
 
-    expect run_command("-z --list files -", input: "1 b\u{0}2 a\nb").stdout
+    expect run_command("-z --list files -", input: "1 b\u{0}2 a\nb\u{0}").stdout
       == "2\ta\nb\u{0}1\tb\u{0}"
   })
 }
@@ -140,7 +141,7 @@ fn refusal(exit_code: u8, message: Str) -> CommandResult {
 test "bad input gives an error and no output" with scenarios {
   with_tool(() => {
     expect run_command("", input: "1 a\n2 \n") == refusal(1, "line 2: the path is missing")
-    expect run_command("", input: "9223372036854775807 a\n1 b")
+    expect run_command("", input: "9223372036854775807 a\n1 b\n")
       == refusal(1, "the sizes add up to 8 EiB or more")
     for options in ["-s 100.1", "-s -1", "-s x", "-n -1", "--list all", "-m lots"] {
       expect run_command("in {options}") is CommandResult { exit_code: 2, stdout: "", .. }
