@@ -151,6 +151,45 @@ test "bad input gives an error and no output" with scenarios {
   })
 }
 
+fn cut_off(line: Int, advice: Str = "") -> CommandResult {
+  refusal(1, "line {line}: the line has no ending, so the listing may have been cut off{advice}")
+}
+
+test "a listing that stops partway through a line is refused" with scenarios {
+  with_tool(() => {
+    expect run_command("", input: "500\tsrv/ann/mail/1\n9000\tsrv/bo") == cut_off(2)
+    expect run_command("--list files --memory 0", input: "500\tsrv/ann/a\n90") == cut_off(2)
+    expect run_command("", input: "9223372036854775807 a\n1 b") == cut_off(2)
+    scenarios.write_file("cut.txt", "500\tsrv/ann/a\n\n9000\tsrv/bob/")
+    expect run_command("--list folders cut.txt") == cut_off(3)
+  })
+}
+
+test "a listing with the other kind of ending is refused, with advice" with scenarios {
+  with_tool(() => {
+    expect run_command("--null", input: "500\tsrv/ann/a\n9000\tsrv/bob/b\n")
+      == cut_off(1, ". If lines end with newlines, leave --null out")
+    expect run_command("", input: "500\tsrv/ann/a\u{0}9000\tsrv/bob/b\u{0}")
+      == cut_off(1, ". If lines end with NULs, pass --null")
+  })
+}
+
+test "an earlier bad line is reported in place of the cut" with scenarios {
+  with_tool(() => {
+    expect run_command("", input: "500\tsrv/ann/a\nfind: denied\n9000\tsrv/bo")
+      == refusal(1, "line 2: expected a size in bytes, and then a tab or a space")
+  })
+}
+
+test "a listing may end with an empty line, and under --null a path with a newline" with scenarios {
+  with_tool(() => {
+    expect run_command("--list folders", input: "9000\tsrv/bob/b\n500\tsrv/ann/a\n\n")
+      == CommandResult { stdout: "500\tsrv/ann/\n9000\tsrv/bob/\n9500\tsrv/\n" }
+    expect run_command("--null --list files", input: "9000\tsrv/bob/b\n\u{0}500\tsrv/ann/a\u{0}")
+      == CommandResult { stdout: "500\tsrv/ann/a\u{0}9000\tsrv/bob/b\n\u{0}" }
+  })
+}
+
 test "a reader that goes away ends the tool with 141" with scenarios {
   with_tool(() => {
     process = start_command("in")
