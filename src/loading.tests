@@ -1,6 +1,6 @@
 import io
 import sim
-import system { FakeDisk }
+import system { FakeDisk, FakeStdin }
 import tasks
 import ./keys
 import ./samples { Sample, files_of, in_path_order, listing_of, many_files }
@@ -116,6 +116,79 @@ test "a listing of NULs is refused as one line, wherever its block ends" {
   }
 }
 
+type Verdict = loaded(files: Int) | bad(line: Int) | cut_off(line: Int, has_advice: Bool)
+
+// Loads the listing from a file or a pipe, for any purpose and with any memory.
+fn verdict_on(text: [u8], line_end: u8, block_bytes: Size) -> Verdict {
+  io.save("listing", text)
+  purpose = sim.one_of([Purpose.files, :folders, :report(Selection { share: 1, top: 5 })])
+  limits = Limits { memory_bytes: sim.one_of([0, 1 << 20]), block_bytes }
+  with Stdin = FakeStdin.new(text) {
+    input = Input.open(if Sim.below(2) == 0 { none } else { "listing" }, line_end)
+    loaded = load(input, purpose, limits) catch BadLine { number, problem } {
+      message = "{problem.message}"
+      if not message.contains("no ending") { return :bad(number) }
+      return :cut_off(number, message.contains("--null"))
+    }
+
+    :loaded(loaded.total.files)
+  }
+}
+
+test "wherever a good listing is cut, it's loaded only if that's at the end of a line" (
+  seed: u8,
+  null: Bool,
+  block: u8,
+) {
+  line_end = if null { "\u{0}" } else { "\n" }
+  whole = listing_of(many_files(seed, 3)).replace("\n", line_end)
+  for size in 0..=whole.size {
+    text = whole.bytes[..size]
+    lines = text.count(byte => byte == line_end[0])
+    is_whole = text.is_empty() or text.ends_with(line_end)
+    expect verdict_on(text, line_end[0], block % 64 + 1)
+      == if is_whole { :loaded(lines) } else { :cut_off(lines + 1, false) }
+  }
+}
+
+type Scrap = file | junk | long_junk | newline | nul
+
+// The long one takes a line well past the block that it starts in.
+fn Scrap.text(self) -> Text {
+  match self {
+    :file => "1 a"
+    :junk => "x"
+    :long_junk => "x".repeat(600)
+    :newline => "\n"
+    :nul => "\u{0}"
+  }
+}
+
+// The plain version, for a listing that's made of scraps.
+fn plain_verdict(text: [u8], line_end: u8) -> Verdict {
+  var files = 0
+  for index, ended in text.split_inclusive(line_end) {
+    line = ended.strip_suffix([line_end])
+      else return :cut_off(index + 1, ended.has(0) or ended.has('\n'))
+
+    if line.is_empty() { continue }
+    if not line.starts_with("1 a") or line.has(0) { return :bad(index + 1) }
+    files += 1
+  }
+
+  :loaded(files)
+}
+
+test "a line is called cut off just if it has no ending, and no earlier line is bad" (
+  scraps: List<Scrap>,
+  null: Bool,
+  block: u8,
+) {
+  line_end: u8 = if null { 0 } else { '\n' }
+  text = scraps.map(scrap => scrap.text()).join("")
+  expect verdict_on(text, line_end, Int(block) + 1) == plain_verdict(text, line_end)
+}
+
 test "a listing that another task rewrites is loaded as the old one or the new one, or refused" {
   limits = Limits { memory_bytes: 1 << 20, block_bytes: 6 }
   purpose = each(Purpose.files, :folders)
@@ -161,7 +234,8 @@ test "a good listing that's finished after it was opened is loaded, or refused a
   writer.write_at(0, finished)
   writer.resize(finished.size)
   total = load(input, :folders, limits).total catch io.Error { reason: :changed, .. } { return }
-  expect total.files == finished.bytes[..opened_size + 1].count(byte => byte == '\n')
+  expect finished.bytes[..opened_size].ends_with("\n")
+  expect total.files == finished.bytes[..opened_size].count(byte => byte == '\n')
   expect total.bytes == files[..total.files].sum(file => file.size)
 }
 
