@@ -1,7 +1,7 @@
 # Notes
 
 ## Open questions
-- Should a last line with no ending be refused? It's accepted. So a listing whose writer died partway through a path gives a report that looks complete, and `--null` on a listing of newlines counts all of it as one file with a huge path. Refusing would catch both, but also a handwritten listing with no final newline.
+None.
 
 ## Rules that must always hold
 1. Every file in the listing is counted exactly once, whatever order it came in and however little memory there is.
@@ -10,10 +10,14 @@
 4. Small entries folded into a remainder line still count exactly.
 5. A folder is opened only if it's above the chosen share, and nothing above that share is hidden.
 6. A listing that can't be read in full gives an error, and never a report that looks complete.
+7. A listing that stops partway through a line never gives a report or a list, wherever it was cut.
+8. A good listing of whole lines is never said to be cut off, however it arrives.
 
 ## Other rules
 - A line is a size in bytes, one tab or space, and a path.
-- The first bad line stops the run, and its number is reported. Empty lines are skipped, and the last line needs no ending.
+- The first bad line stops the run, and its number is reported. Empty lines are skipped.
+- Anything after the last ending is a bad line that has `no ending`, whatever else is wrong with it. If it holds the other kind of ending, the message also says to pass `--null` or to leave it out.
+- Refusing a long line takes only the usual buffers and a few times the line's length. If `--null` was forgotten, the listing isn't held, but it's read up to a newline or its end, to see which comes first.
 - A listing whose sizes add up to 8 EiB or more is refused.
 - A path is any bytes but NUL, of any length and depth. A CR before the newline is part of the file's name.
 - `a//b`, `a/./b` and `./a/b` are all `a/b`. `..` is an ordinary name, since links could make it lead anywhere. `/a` and `a` are different folders.
@@ -28,7 +32,7 @@
 - `--list` prints as it goes, so if the temporary file can't be read back, it stops partway with exit code 2.
 - If a listing that's a file is rewritten, shortened or touched while it's being read, the run prints nothing and exits with 2. For a report, that lasts until a few lines have been read a second time. A change is reported in place of a bad line, which it may have caused.
 - A listing that's still being written is taken as it stood when it was opened, if it then ended with a whole line.
-- A file that has grown is read again, to see that it was only added to, and the new lines are left out. If what was added makes its last line longer, that's a rewrite.
+- A file that has grown is read again, to see that it was only added to, and the new lines are left out. If it was opened partway through a line, anything that's added counts as a change, even just that line's ending.
 - A file that keeps its size and time is read again if its ctime has moved. So putting the time back doesn't hide a rewrite, and a rename, a removal or a chmod does no harm.
 - A rewrite that leaves even the ctime alone, as one through a mapping may, is noticed only in the lines that a report reads twice.
 - A piped listing can't be read twice, so its report keeps the names of the files that may be shown, which takes more memory: at 30 million files, 0.8 GB in folder order, and all of the default 2G if they're shuffled.

@@ -2,17 +2,11 @@
 // whole row wherever a line starts or ends.
 import ./spans { margin }
 
-// `text[start..end]` is whole lines, each with its ending. The rest of `text` may hold anything.
+// `text[start..end]` is lines, each with its ending unless the listing stops short of that. The
+// rest of `text` may hold anything.
 pub data Block { text: List<u8> = [], start: Size = 0, end: Size = 0 }
 
 // Buffers are reused, so this seldom has anything to do.
 pub fn Block.make_room(edit self, end: Size) { @text.grow_to(end + 1 + margin, 0) }
 
-// Marks out the lines, and ends the last one if the listing didn't.
-pub fn Block.select(edit self, start: Size, end: Size, line_end: u8) {
-  (@start, @end) = (start, end)
-  if start < end and @text[end - 1] != line_end {
-    @text[end] = line_end
-    @end += 1
-  }
-}
+pub fn Block.select(edit self, start: Size, end: Size) { (@start, @end) = (start, end) }

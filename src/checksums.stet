@@ -31,7 +31,9 @@ fn read_span(input: Input, from: Size, to: Size, edit block: Block) -> Checksums
   checksums.by_window = List.filled_by(windows_per_block, window => {
     edge = min(margin + ((window + 1) << shift), block.end)
     if edge <= start { return checksum([]) }
-    end = edge + block.text[edge - 1..block.end].find_or_end(input.line_end)
+
+    // The block's last byte ends a line, even one that was cut off.
+    end = edge + block.text[edge - 1..block.end - 1].find_or_end(input.line_end)
     checksum(block.text[replace(edit start, end)..end])
   })
 

@@ -55,14 +55,32 @@ fn Input.read_stream(self, edit cursor: Cursor, size: Size, edit block: Block) {
     end += count
     if count == size and latest.find_last(@line_end) is some(last) {
       cursor.unfinished = copy latest[last + 1..]
-      return block.select(margin, end - cursor.unfinished.size, @line_end)
+      return block.select(margin, end - cursor.unfinished.size)
     }
 
-    // A line with a NUL will be refused. If --null was forgotten, it's the whole listing.
     if count < size or latest.has(0) {
       cursor.has_ended = true
-      return block.select(margin, end, @line_end)
+      if count < size { return block.select(margin, end) }
+      return @select_abridged(margin, end, cursor.offset, edit block)
     }
+  }
+}
+
+const skip_bytes = 64 << 10
+
+// A line with a NUL will be refused, and if --null was forgotten, it's the whole listing. So of the
+// rest of it, from `offset` on, the block gets only the ending, if there is one.
+fn Input.select_abridged(self, start: Size, end: Size, offset: Size, edit block: Block) {
+  var skipped = List.filled(skip_bytes, u8(0)), at = offset
+  loop {
+    count = @fill(at, edit skipped)
+    if skipped[..count].has(@line_end) {
+      block.text[end] = @line_end
+      return block.select(start, end + 1)
+    }
+
+    if count < skip_bytes { return block.select(start, end) }
+    at += count
   }
 }
 
@@ -108,14 +126,15 @@ pub fn Input.read_span(self, from: Size, to: Size, edit block: Block) {
     if count < end - unread { fail @changed() }
 
     start = margin + block.text[margin - 1..span_end - 1].find_or_end(@line_end)
-    if start == span_end { return block.select(start, start, @line_end) }
+    if start == span_end { return block.select(start, start) }
 
     last_line = block.text[span_end - 1..end]
-    if last_line.find(@line_end) is some(at) {
-      return block.select(start, span_end + at, @line_end)
-    }
+    if last_line.find(@line_end) is some(at) { return block.select(start, span_end + at) }
 
-    if end == file_end or last_line.has(0) { return block.select(start, end, @line_end) }
+    if end == file_end { return block.select(start, end) }
+    if last_line.has(0) {
+      return @select_abridged(start, end, from + end - margin, edit block)
+    }
   }
 }
 
@@ -134,8 +153,8 @@ pub fn Input.is_in_doubt(self) -> Bool {
     return now.changed != stored.changed
   }
 
-  // With no ending on either side of the old end, only a part of the last line was read.
+  // One that was opened partway through a line can't be taken as it stood, but it wasn't cut off.
   seam = file.read_exact(stored.size - 1, 2) else fail @changed()
-  if not seam.has(@line_end) { fail @changed() }
+  if seam[0] != @line_end { fail @changed() }
   true
 }

@@ -21,8 +21,13 @@ fn cut(text: Str, size: Size, is_piped: Bool) -> List<Text> {
 
 fn check_cut(text: Str, size: Size) {
   blocks = cut(text, size, each(false, true))
-  expect blocks.all(block => block.is_empty() or block.ends_with("\n"))
-  expect blocks.join("") == text + if text.is_empty() or text.ends_with("\n") { "" } else { "\n" }
+  expect blocks.join("") == text
+
+  var done = 0
+  for block in blocks {
+    done += block.size
+    expect block.is_empty() or block.ends_with("\n") or done == text.size
+  }
 }
 
 test "each line is in exactly one block" (lengths: List<u8>, size: u8) {
@@ -33,8 +38,17 @@ test "lines that are far longer than a block" {
   check_cut("a\n{"b".repeat(5000)}\nc\n{"d".repeat(each(511, 512, 513, 3000))}", each(7, 1000))
 }
 
-test "a listing of NULs isn't read to its end" {
+test "a listing of NULs isn't held whole" {
   expect cut("1 a\u{0}".repeat(2000), 100, each(false, true))[0].size < 1000
+}
+
+test "a long line of NULs keeps its ending, or its lack of one, wherever that falls" {
+  (is_piped, ending) = (each(false, true), each("", "\n", "\n2 b"))
+  held = cut("\u{0}".repeat(2000), 100, is_piped)[0]
+  for skipped in [0, 1, skip_bytes - 1, skip_bytes, skip_bytes + 1] {
+    text = "\u{0}".repeat(held.size + skipped) + ending
+    expect cut(text, 100, is_piped)[0] == held + ending.first_bytes(1)
+  }
 }
 
 test "a file that grows is read as it was, and one that shrinks is an error" {
@@ -58,13 +72,11 @@ test "adding to a file isn't rewriting it" {
   expect input.is_in_doubt() fails io.Error { reason: :changed, .. }
 }
 
-test "a last line may be given its ending, but not made longer" {
+test "a file that was opened partway through a line has changed if it grows at all" {
   io.save("listing", "1 a")
   input = Input.open("listing", '\n')
-  io.open_to_write("listing").write_at(3, "\n2 b\n")
-  expect input.is_in_doubt()
-
-  io.open_to_write("listing").write_at(3, "/")
+  expect not input.is_in_doubt()
+  io.open_to_write("listing").write_at(3, each("\n", "\n2 b\n", "/"))
   expect input.is_in_doubt() fails io.Error { reason: :changed, .. }
 }
 

@@ -7,11 +7,14 @@ import ./block { Block }
 import ./keys
 import ./tally { Amount, Tally }
 
-pub table Problem | message: LogLine {
-  no_size         | "expected a size in bytes, and then a tab or a space"
-  huge_size       | "the size is 8 EiB or more"
-  no_path         | "the path is missing"
-  nul_in_path     | "the path has a NUL in it. If lines end with NULs, pass --null"
+pub table Problem  | message: LogLine {
+  no_size          | "expected a size in bytes, and then a tab or a space"
+  huge_size        | "the size is 8 EiB or more"
+  no_path          | "the path is missing"
+  nul_in_path      | "the path has a NUL in it. If lines end with NULs, pass --null"
+  no_ending        | "the line has no ending, so the listing may have been cut off"
+  unended_nuls     | "the line has no ending, so the listing may have been cut off. If lines end with NULs, pass --null"
+  unended_newlines | "the line has no ending, so the listing may have been cut off. If lines end with newlines, leave --null out"
 }
 
 pub data BadLine { number: Int, problem: Problem }
@@ -40,12 +43,32 @@ pub fn Parser.files(self) -> [File] { @found[..@file_count] }
 
 // Tidies the paths in place. A BadLine's number counts from the block's start.
 pub fn Parser.parse(edit self, edit block: Block, line_end: u8) -> Summary {
+  // Lines that stop short of an ending are never accepted, and no others are called cut off.
+  claim if succeeds { not stops_short(old block, line_end) }
+  claim if fails BadLine { problem: :no_ending | :unended_nuls | :unended_newlines, .. } {
+    stops_short(old block, line_end)
+  }
+
+  last_problem = check_ending(block.text[block.start..block.end], line_end)
   block.text[block.end..block.end + scan_width].fill(' ')
   (lines, is_plain) = scan(block, line_end, edit @ends)
   @found.grow_to(lines, File {})
   total = parse_lines(edit block.text, block.start, @ends[..lines], is_plain, edit @found)
+  if last_problem is some(problem) { fail BadLine { number: lines + 1, problem } }
   @file_count = total.files
   Summary { lines, total }
+}
+
+spec fn stops_short(block: Block, line_end: u8) -> Bool {
+  0 <= block.start < block.end <= block.text.size and block.text[block.end - 1] != line_end
+}
+
+// What's wrong with anything that comes after the last ending.
+fn check_ending(lines: [u8], line_end: u8) -> Problem? {
+  unended = lines[(lines.find_last(line_end) else -1) + 1..]
+  if unended.is_empty() { return none }
+  if unended.has(0) { return :unended_nuls }
+  if unended.has('\n') { :unended_newlines } else { :no_ending }
 }
 
 // A row of 64 bytes, and the two after it.

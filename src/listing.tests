@@ -3,16 +3,16 @@ import ./spans { margin }
 
 data Parsed { files: List<(List<u8>, Amount)> = [], summary: Summary = Summary {} }
 
-fn block_of(lines: [u8], line_end: u8) -> Block {
+fn block_of(lines: [u8]) -> Block {
   var block = Block {}
   block.make_room(margin + lines.size)
   block.text[margin..margin + lines.size].copy_from(lines)
-  block.select(margin, margin + lines.size, line_end)
+  block.select(margin, margin + lines.size)
   block
 }
 
 fn parse_text(lines: [u8], line_end: u8) -> Parsed {
-  var block = block_of(lines, line_end), parser = Parser.new()
+  var block = block_of(lines), parser = Parser.new()
   summary = parser.parse(edit block, line_end)
   files = parser.files().map(file => {
     path = block.text[file.start..file.end]
@@ -29,7 +29,17 @@ fn plain_parse(lines: [u8], line_end: u8) -> Parsed {
   for index, ended in lines.split_inclusive(line_end) {
     number = index + 1
     parsed.summary.lines = number
-    line = ended.strip_suffix([line_end]) else ended
+    line = ended.strip_suffix([line_end]) else {
+      if not ended.has(if line_end == 0 { '\n' } else { 0 }) {
+        fail BadLine { number, problem: :no_ending }
+      }
+
+      fail BadLine {
+        number,
+        problem: if line_end == 0 { :unended_newlines } else { :unended_nuls },
+      }
+    }
+
     if line.is_empty() { continue }
 
     size_end = line.find_where(byte => not byte.is_digit()) else line.size

@@ -110,10 +110,9 @@ test "folders outgrow their entries while buckets split and spill" {
 
 test "a listing of NULs is refused as one line, wherever its block ends" {
   limits = Limits { memory_bytes: 1 << 20, block_bytes: each(1..12) }
-  expect load_text("1 a\n" + "22 b\u{0}".repeat(200) + "\n", limits) fails BadLine {
-    number: 2,
-    problem: :nul_in_path,
-  }
+  text = "1 a\n" + "22 b\u{0}".repeat(200)
+  expect load_text(text, limits) fails BadLine { number: 2, problem: :unended_nuls }
+  expect load_text(text + "\n", limits) fails BadLine { number: 2, problem: :nul_in_path }
 }
 
 type Verdict = loaded(files: Int) | bad(line: Int) | cut_off(line: Int, has_advice: Bool)
