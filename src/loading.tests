@@ -216,6 +216,13 @@ test "a line that was half written when the listing was opened isn't called bad"
   }
 }
 
+test "a listing that was empty when it was opened is taken as empty" {
+  io.save("listing", "")
+  input = Input.open("listing", '\n')
+  io.open_to_write("listing").add("1 a/x\n2 a")
+  expect load(input, :folders, Limits { memory_bytes: 1 << 20 }).total == Tally {}
+}
+
 test "a good listing that's finished after it was opened is loaded, or refused as changed" (
   drawn: List<Sample>,
   block: u8,
