@@ -233,14 +233,14 @@ test "a good listing that's finished after it was opened is loaded, or refused a
 
   // When it's opened, it's any part of this listing or of a longer one.
   earlier = "22 other/path\n".repeat(Sim.below(3)) + finished
-  opened_size = 1 + Sim.below(earlier.size)
+  opened_size = Sim.below(earlier.size + 1)
   io.save("listing", earlier.bytes[..opened_size])
   (input, writer) = (Input.open("listing", '\n'), io.open_to_write("listing"))
   _ = tasks.sleep(1s)
   writer.write_at(0, finished)
   writer.resize(finished.size)
   total = load(input, :folders, limits).total catch io.Error { reason: :changed, .. } { return }
-  expect finished.bytes[..opened_size].ends_with("\n")
+  expect opened_size == 0 or finished.bytes[..opened_size].ends_with("\n")
   expect total.files == finished.bytes[..opened_size].count(byte => byte == '\n')
   expect total.bytes == files[..total.files].sum(file => file.size)
 }
