@@ -13,11 +13,17 @@ pub type Input { pub readonly line_end: u8, file: io.File?, stored: Metadata? }
 
 pub fn Input.open(path: Path?, line_end: u8) -> Input {
   file: io.File? = if path is some(named) { io.open(named) } else { io.open_stdin() }
-  stat = file.map(opened => file_details.metadata_of(opened))
+  stored = if file is some(opened) { metadata_if_stored(opened) } else { none }
+  Input { line_end, file, stored }
+}
 
-  // The files in /proc say that they're empty.
-  is_stored = stat is some(found) and found.kind == :file and found.size > 0
-  Input { line_end, file, stored: if is_stored { stat } else { none } }
+fn metadata_if_stored(file: io.File) -> Metadata? {
+  found = file_details.metadata_of(file)
+  if found.kind != :file { return none }
+
+  // The files in /proc say that they're empty, even after a byte has been read.
+  if found.size == 0 and file.read_exact(0, 1) is not none and file.size() == 0 { return none }
+  found
 }
 
 // How far the listing has been handed out. `unfinished` is the start of a stream's next line.
@@ -146,6 +152,7 @@ pub fn Input.changed(self) -> io.Error {
 // with. This fails if the file has plainly changed in any way but by new lines.
 pub fn Input.is_in_doubt(self) -> Bool {
   (some(file), some(stored)) = (@file, @stored) else return false
+  if stored.size == 0 { return false }
   now = file_details.metadata_of(file)
 
   // A writer can put `modified` back, but not `changed`. That also moves with a rename or a chmod.

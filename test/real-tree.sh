@@ -21,3 +21,8 @@ grep -qF 'line\x0abreak\xff' report
 awk 'BEGIN { for (n = 1; n <= 2; n++) { printf "%d ", n; for (i = 0; i < 300000; i++) printf "a/"; print n } }' > deep
 "$PROGRAM" deep > report
 test "$(wc -l < report)" -eq 5
+
+# A file in /proc says that it's empty, and mustn't be taken at its word.
+if test -r /proc/version; then
+  "$PROGRAM" /proc/version 2>&1 | grep -q 'line 1: expected a size'
+fi
