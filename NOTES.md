@@ -12,6 +12,9 @@ None.
 6. A listing that can't be read in full gives an error, and never a report that looks complete.
 7. A listing that stops partway through a line never gives a report or a list, wherever it was cut.
 8. A good listing of whole lines is never said to be cut off, however it arrives.
+9. Under `--since`, every folder's change, and the total's, is exactly its later total minus its earlier one, in bytes and in files, whatever the order of the lines and however little memory there is.
+10. Under each opened folder of a comparison, the entries and the remainder add up to its grown, its freed and its files.
+11. Growth never hides behind a deletion: no entry whose turnover is above the share is folded away, even where its folder's change is zero.
 
 ## Other rules
 - A line is a size in bytes, one tab or space, and a path.
@@ -24,7 +27,7 @@ None.
 - A path that ends with a slash counts as a file inside that folder, and the report calls it `.`. A file and a folder may have the same name.
 - A path that's listed twice counts each time, since listings from several servers may be joined.
 - The share is of the whole listing, and not of the parent folder.
-- The files of one folder may share an entry in a bucket, so only `--list files` sorts their names.
+- The files of one folder may share an entry in a bucket, so only `--list files` and `--since` sort their names.
 - Entries of equal size are shown in byte order of name, and copies of one path keep the listing's order.
 - The top level is always opened. A folder at exactly the share isn't.
 - An opened folder that holds nothing but one subfolder shares its line, as in `srv/www/`.
@@ -38,3 +41,6 @@ None.
 - A piped listing can't be read twice, so its report keeps the names of the files that may be shown, which takes more memory: at 30 million files, 0.8 GB in folder order, and all of the default 2G if they're shuffled.
 - `--memory` limits the stored paths and names only. The tree's nodes and the buffers take 80 to 240 MB more at 30 million paths on four cores. The report is held in memory too, so for every folder use `--list folders` and not `--share 0`.
 - Space in the temporary file isn't reused, so with little memory it can grow larger than the listing. It's gone when the run ends.
+- Under `--since`, both listings are opened at the start, so one that can't be opened is reported before any bad line. The earlier is then read to its end before the later is read at all.
+- A comparison exits with 2 if either listing changes before both have been read.
+- A comparison keeps every file's name from both listings, so it takes more memory, or more of the temporary file, than a report of one.
