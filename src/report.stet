@@ -58,7 +58,7 @@ inline fn Findings.for_each<E>(self, visit: fn(Size, [u8], Tally) fails E) {
 }
 
 // A folder that stays shut takes the place of its subfolders, which came just before it.
-inline fn Findings.add_folder(edit self, folder: Folder, threshold: Amount) {
+inline fn Findings.add_folder(edit self, folder: Folder<Tally>, threshold: Amount) {
   // Every folder above the threshold stays, and so does every one that isn't deeper than this one.
   claim @found.last() is some(added) and added.place == folder.depth and added.tally == folder.tally
   claim @found[..@found.size - 1].is_prefix_of(old @found)

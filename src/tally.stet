@@ -1,5 +1,17 @@
 pub type Amount = Int where it >= 0
 
+// Some numbers that describe files, and that add up to describe the folder that they're in.
+pub trait Sum: Plain {
+  // For proofs: one of the numbers. Each has a `which` that picks it.
+  spec number(self, which: Int) -> Int
+
+  zero() -> Self uses nothing
+    claim every which: Int { result.number(which) == 0 }
+
+  plus(self, other: Self) -> Self uses nothing
+    claim every which: Int { result.number(which) == @number(which) + other.number(which) }
+}
+
 // How much space some files take, and how many of them there are.
 pub data Tally { bytes: Amount = 0, files: Amount = 0 }
 
@@ -8,10 +20,23 @@ pub inline fn Tally.add(edit self, other: Tally) {
   @files += other.files
 }
 
-pub inline fn Tally.plus(self, other: Tally) -> Tally {
-  claim result.bytes == @bytes + other.bytes and result.files == @files + other.files
+pub Tally is Sum {
+  spec fn number(self, which: Int) -> Int {
+    if which == 0 { @bytes } else { @files }
+  }
 
-  Tally { bytes: @bytes + other.bytes, files: @files + other.files }
+  inline fn zero() -> Tally { Tally {} }
+
+  inline fn plus(self, other: Tally) -> Tally {
+    claim result.bytes == @bytes + other.bytes and result.files == @files + other.files
+
+    Tally { bytes: @bytes + other.bytes, files: @files + other.files }
+  }
+}
+
+// So what's proved of each number is proved of the bytes and the files.
+claim every tally: Tally {
+  tally.number(0) == tally.bytes and tally.number(1) == tally.files
 }
 
 // Returns none if `part` is too large to be part of this.

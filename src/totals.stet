@@ -6,14 +6,12 @@ import ./tally { Tally }
 import ./tree { Tree }
 import ./walk { Folder, Walk }
 
-data Stretch<R> { finished: Walk, visited: R }
+data Stretch<R> { finished: Walk<Tally>, visited: R }
 
 // The walk has counted just the run's first entries, each with the bucket's prefix put back.
-spec fn was_given(inner: Walk, prefix: [u8], run: Run, count: Int) -> Bool {
+spec fn was_given(inner: Walk<Tally>, prefix: [u8], run: Run, count: Int) -> Bool {
   inner.given.size == count and every rank, item in inner.given {
-    item.key == prefix + run.key_at(rank)
-      and item.bytes == run.tally_at(rank).bytes
-      and item.files == run.tally_at(rank).files
+    item.key == prefix + run.key_at(rank) and item.tally == run.tally_at(rank)
   }
 }
 
@@ -21,11 +19,11 @@ simd fn walk_bucket<R>(
   prefix: [u8],
   run: Run,
   take visited: R,
-  visit: fn(edit R, Folder),
+  visit: fn(edit R, Folder<Tally>),
 ) -> Stretch<R> {
   claim was_given(result.finished, prefix, run, run.size())
 
-  var inner = Walk.new(prefix)
+  var inner = Walk<Tally>.new(prefix)
   spec var rank = 0
   run.for_each((key, shared, files) => {
     invariant was_given(inner, prefix, run, rank)
@@ -45,11 +43,11 @@ pub fn fold_folders<S: Owned, R: Copy + Owned, E: Copy>(
   folders: Tree,
   take initial: S,
   empty: R,
-  visit: concurrent fn(edit R, Folder),
+  visit: concurrent fn(edit R, Folder<Tally>),
   add: concurrent fn(edit S, take R) fails E,
 ) -> (S, Tally) {
   var (state, outer) = folders.fold_sorted(
-    (initial, Walk.new([])),
+    (initial, Walk<Tally>.new([])),
     (prefix, run) => walk_bucket(
       prefix,
       run,

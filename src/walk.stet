@@ -3,23 +3,25 @@
 part proofs/walk
 
 import ./keys
-import ./tally { Tally }
+import ./tally { Sum }
 
 // A folder whose contents have all been visited. Its key ends with a separator.
-pub data Folder { key: [u8], name_start: Size, depth: Size, tally: Tally }
+pub data Folder<T> { key: [u8], name_start: Size, depth: Size, tally: T }
 
 // A folder's key is the first `key_size` bytes of the current one.
-data Frame { key_size: Size, tally: Tally = Tally {} }
+data Frame<T> { key_size: Size, tally: T }
 
 // For proofs: some files that a walk was given, or a folder that it visited.
-pub spec data Counted { key: List<u8>, bytes: Int, files: Int }
+pub spec data Counted<T> { key: List<u8>, tally: T }
 
-// All the files that are anywhere below a folder.
-pub spec fn total_below(given: [Counted], folder: [u8]) -> Counted {
-  Counted {
-    key: folder,
-    bytes: given.sum(item => if folder.is_prefix_of(item.key) { item.bytes } else { 0 }),
-    files: given.sum(item => if folder.is_prefix_of(item.key) { item.files } else { 0 }),
+// One number's sum over all the files that are anywhere below a folder.
+pub spec fn total_below<T: Sum>(given: [Counted<T>], folder: [u8], which: Int) -> Int {
+  given.sum(item => if folder.is_prefix_of(item.key) { item.tally.number(which) } else { 0 })
+}
+
+pub spec fn is_total_of<T: Sum>(total: T, given: [Counted<T>]) -> Bool {
+  every which: Int {
+    total.number(which) == given.sum(item => item.tally.number(which))
   }
 }
 
@@ -31,15 +33,15 @@ pub spec fn comes_before(earlier: [u8], later: [u8]) -> Bool {
 // All its keys begin with the same `prefix_size` bytes. The stack has a frame for each folder that
 // ends after those, and within `reach` bytes. The bottom frame stands for all that's outside the
 // walk, which is `outer_depth` folders.
-pub type Walk {
+pub type Walk<T: Sum> {
   pub readonly key: List<u8>,
   prefix_size: Size,
   reach: Size,
-  stack: List<Frame>,
+  stack: List<Frame<T>>,
   outer_depth: Size,
   lowest: List<u8>? = none,  // the first key, up to the byte after the prefix
-  pub readonly given: ProofOnly<List<Counted>> = proof_only([]),
-  pub readonly visited: ProofOnly<List<Counted>> = proof_only([]),
+  pub readonly given: ProofOnly<List<Counted<T>>> = proof_only([]),
+  pub readonly visited: ProofOnly<List<Counted<T>>> = proof_only([]),
 }
   claim frames_fit(@stack, @key, @prefix_size, @reach)
   claim frames_add_up(@stack, @key, @given)
@@ -52,14 +54,14 @@ pub type Walk {
   claim none_is_missed(@visited, @given, @prefix_size, @key[..@reach])
 
 // A walk of the folders whose keys are longer than `prefix`, and begin with it.
-pub fn Walk.new(prefix: [u8]) -> Walk {
+pub fn Walk.new(prefix: [u8]) -> Walk<T> {
   claim result.key == prefix and result.given == []
 
   Walk {
     key: prefix,
     prefix_size: prefix.size,
     reach: prefix.size,
-    stack: [Frame { key_size: (prefix.find_last(keys.separator) else -1) + 1 }],
+    stack: [Frame { key_size: (prefix.find_last(keys.separator) else -1) + 1, tally: T.zero() }],
     outer_depth: prefix.count(byte => byte == keys.separator),
   }
 }
@@ -71,10 +73,10 @@ pub inline fn Walk.can_go_to(self, shared: Size, tail: [u8]) -> Bool {
 }
 
 // Counts some files in the innermost folder of the next key.
-pub inline fn Walk.step(edit self, shared: Size, tail: [u8], files: Tally, visit: fn(Folder)) {
+pub inline fn Walk.step(edit self, shared: Size, tail: [u8], files: T, visit: fn(Folder<T>)) {
   require @can_go_to(shared, tail)
   claim @key == (old @key)[..shared] + tail
-  claim @given == old @given + [Counted { key: @key, bytes: files.bytes, files: files.files }]
+  claim @given == old @given + [Counted { key: @key, tally: files }]
 
   @leave_folders(shared, visit)
 
@@ -85,16 +87,15 @@ pub inline fn Walk.step(edit self, shared: Size, tail: [u8], files: Tally, visit
   if @lowest is none { @lowest = @key.first_items(@prefix_size + 1) }
   enter_folders(edit @stack, shared, tail, files)
 
-  spec added = [Counted { key: @key, bytes: files.bytes, files: files.files }]
+  spec added = [Counted { key: @key, tally: files }]
   @given = proof_only(@given + added)
   proof moving_on(before, shared, @key, @key, @reach, @stack, files, added, [])
 }
 
 // Visits the folders around the last key, and returns the total of everything.
-pub inline fn Walk.finish(edit self, visit: fn(Folder)) -> Tally {
+pub inline fn Walk.finish(edit self, visit: fn(Folder<T>)) -> T {
   claim @given == old @given
-  claim result.bytes == @given.sum(item => item.bytes)
-  claim result.files == @given.sum(item => item.files)
+  claim is_total_of(result, @given)
 
   // Every folder has been visited once, after its descendants, with the total of all below it.
   claim none_is_missed(@visited, @given, @prefix_size, [])
@@ -107,7 +108,7 @@ pub inline fn Walk.finish(edit self, visit: fn(Folder)) -> Tally {
 
 // Goes on past a finished walk, as if it had taken each of that one's steps. The folders that are
 // visited are those that end before it.
-pub fn Walk.join(edit self, inner: Walk, visit: fn(Folder)) {
+pub fn Walk.join(edit self, inner: Walk<T>, visit: fn(Folder<T>)) {
   require inner.stack.size == 1 and @prefix_size == 0
   claim @given == old @given + inner.given
 
@@ -143,7 +144,7 @@ pub fn Walk.join(edit self, inner: Walk, visit: fn(Folder)) {
 }
 
 // Visits the folders whose keys are longer than `shared`.
-inline fn Walk.leave_folders(edit self, shared: Size, visit: fn(Folder)) {
+inline fn Walk.leave_folders(edit self, shared: Size, visit: fn(Folder<T>)) {
   proved require @prefix_size <= shared <= @reach
   claim @stack[@stack.size - 1].key_size <= shared <= @reach
   claim @given == old @given and @key == old @key and @lowest == old @lowest
@@ -152,13 +153,13 @@ inline fn Walk.leave_folders(edit self, shared: Size, visit: fn(Folder)) {
 }
 
 // Adds the innermost folder to the one that it's in, and visits it.
-inline fn Walk.leave_folder(edit self, visit: fn(Folder)) {
+inline fn Walk.leave_folder(edit self, visit: fn(Folder<T>)) {
   proved require @stack.size > 1
   claim @reach == (old @stack)[old @stack.size - 1].key_size - 1
 
   Frame { key_size, tally } = @stack.remove(@stack.size - 1)
   parent = @stack.size - 1
-  @stack[parent].tally.add(tally)
+  @stack[parent].tally = @stack[parent].tally.plus(tally)
   @reach = key_size - 1
   folder = Folder {
     key: @key[..key_size],
@@ -168,24 +169,25 @@ inline fn Walk.leave_folder(edit self, visit: fn(Folder)) {
   }
 
   visit(folder)
-  spec seen = Counted { key: folder.key, bytes: folder.tally.bytes, files: folder.tally.files }
+  spec seen = Counted { key: folder.key, tally: folder.tally }
   @visited = proof_only(@visited + [seen])
   proof leaving(old self, @stack, seen)
 }
 
 // Adds a frame for each folder that ends in `tail`, and counts the files in the innermost one.
-inline fn enter_folders(edit stack: List<Frame>, shared: Size, tail: [u8], files: Tally) {
+inline fn enter_folders<T: Sum>(edit stack: List<Frame<T>>, shared: Size, tail: [u8], files: T) {
   proved require stack.size > 0
   claim has_entered(stack, old stack, shared, tail, files)
 
   var entered = 0
   while tail[entered..].find(keys.separator) is some(name_size) {
     invariant 0 <= entered <= tail.size
-      and has_entered(stack, old stack, shared, tail[..entered], Tally {})
+      and has_entered(stack, old stack, shared, tail[..entered], T.zero())
 
     entered += name_size + 1
-    stack.push(Frame { key_size: shared + entered })
+    stack.push(Frame { key_size: shared + entered, tally: T.zero() })
   }
 
-  stack[stack.size - 1].tally.add(files)
+  edit innermost = stack[stack.size - 1]
+  innermost.tally = innermost.tally.plus(files)
 }

@@ -1,16 +1,17 @@
 import sim
 import tasks
 import ./samples { File, Sample, files_of, in_path_order, many_files }
+import ./tally { Tally }
 
 data Seen { path: Text, parent: Text, depth: Int, tally: Tally }
 
-fn seen_as(folder: Folder) -> Seen {
+fn seen_as(folder: Folder<Tally>) -> Seen {
   path = keys.decode(folder.key).utf8_lossy()
   Seen { parent: path[..folder.name_start], path, depth: folder.depth, tally: folder.tally }
 }
 
 fn check_walk(files: [File]) {
-  var walk = Walk.new([]), seen = List<Seen>(), previous = List<u8>()
+  var walk = Walk<Tally>.new([]), seen = List<Seen>(), previous = List<u8>()
   for file in in_path_order(files) {
     key = keys.encode(file.path)
     shared = key.common_prefix(previous).size
@@ -53,9 +54,9 @@ test "a longer walk" { check_walk(many_files(4, 200)) }
 
 // Each stretch is a prefix and the rest of one path, with one byte in it.
 fn join_all(stretches: [(Str, Str)]) -> List<Text> {
-  var outer = Walk.new([]), seen = List<Seen>()
+  var outer = Walk<Tally>.new([]), seen = List<Seen>()
   for (prefix, rest) in stretches {
-    var inner = Walk.new(keys.encode(prefix)), inside = List<Seen>()
+    var inner = Walk<Tally>.new(keys.encode(prefix)), inside = List<Seen>()
     inner.step(prefix.size, keys.encode(rest), Tally { bytes: 1, files: 1 }, _ => {})
     _ = inner.finish(folder => inside.push(seen_as(folder)))
     outer.join(inner, folder => seen.push(seen_as(folder)))

@@ -1,20 +1,26 @@
 // What a Walk claims, and why each of its moves keeps that true.
 part of walk
 
-pub spec fn totals_are_right(visited: [Counted], given: [Counted]) -> Bool {
-  every folder in visited { folder == total_below(given, folder.key) }
+pub spec fn total_is_right<T: Sum>(folder: Counted<T>, given: [Counted<T>]) -> Bool {
+  every which: Int {
+    folder.tally.number(which) == total_below(given, folder.key, which)
+  }
 }
 
-pub spec fn are_in_order(visited: [Counted]) -> Bool {
+pub spec fn totals_are_right<T: Sum>(visited: [Counted<T>], given: [Counted<T>]) -> Bool {
+  every folder in visited { total_is_right(folder, given) }
+}
+
+pub spec fn are_in_order<T: Sum>(visited: [Counted<T>]) -> Bool {
   every later in 0..visited.size {
     every earlier in 0..later { comes_before(visited[earlier].key, visited[later].key) }
   }
 }
 
 // Each folder of a given key has been visited, unless it ends in the prefix or is still `around`.
-pub spec fn none_is_missed(
-  visited: [Counted],
-  given: [Counted],
+pub spec fn none_is_missed<T: Sum>(
+  visited: [Counted<T>],
+  given: [Counted<T>],
   prefix_size: Size,
   around: [u8],
 ) -> Bool {
@@ -25,11 +31,11 @@ pub spec fn none_is_missed(
   }
 }
 
-spec fn is_seen(folder: [u8], visited: [Counted], around: [u8]) -> Bool {
+spec fn is_seen<T: Sum>(folder: [u8], visited: [Counted<T>], around: [u8]) -> Bool {
   folder.is_prefix_of(around) or any seen in visited { seen.key == folder }
 }
 
-spec fn frames_fit(stack: [Frame], key: [u8], prefix_size: Size, reach: Int) -> Bool {
+spec fn frames_fit<T: Sum>(stack: [Frame<T>], key: [u8], prefix_size: Size, reach: Int) -> Bool {
   stack.size > 0
     and stack[0].key_size <= prefix_size <= reach <= key.size
     and (every at in 1..stack.size {
@@ -41,29 +47,35 @@ spec fn frames_fit(stack: [Frame], key: [u8], prefix_size: Size, reach: Int) -> 
     and every at in prefix_size..reach { key[at] != keys.separator or has_frame(stack, at + 1) }
 }
 
-spec fn has_frame(stack: [Frame], key_size: Int) -> Bool {
+spec fn has_frame<T: Sum>(stack: [Frame<T>], key_size: Int) -> Bool {
   any frame in stack { frame.key_size == key_size }
 }
 
 // All that's below a frame's folder, or nothing if the stack isn't that high.
-spec fn below_frame(stack: [Frame], at: Int, key: [u8], given: [Counted]) -> Counted {
-  frame = stack.get(at) else return Counted { key: [], bytes: 0, files: 0 }
-  total_below(given, key[..min(frame.key_size, key.size)])
+spec fn below_frame<T: Sum>(
+  stack: [Frame<T>],
+  at: Int,
+  key: [u8],
+  given: [Counted<T>],
+  which: Int,
+) -> Int {
+  frame = stack.get(at) else return 0
+  total_below(given, key[..min(frame.key_size, key.size)], which)
 }
 
 // A frame has all that's below its folder, apart from the subfolder that isn't finished.
-spec fn frame_adds_up(stack: [Frame], at: Int, key: [u8], given: [Counted]) -> Bool {
-  (whole, unfinished) = (below_frame(stack, at, key, given), below_frame(stack, at + 1, key, given))
-  stack.get(at) is some(frame)
-    and frame.tally.bytes + unfinished.bytes == whole.bytes
-    and frame.tally.files + unfinished.files == whole.files
+spec fn frame_adds_up<T: Sum>(stack: [Frame<T>], at: Int, key: [u8], given: [Counted<T>]) -> Bool {
+  stack.get(at) is some(frame) and every which: Int {
+    frame.tally.number(which) + below_frame(stack, at + 1, key, given, which)
+      == below_frame(stack, at, key, given, which)
+  }
 }
 
-spec fn frames_add_up(stack: [Frame], key: [u8], given: [Counted]) -> Bool {
+spec fn frames_add_up<T: Sum>(stack: [Frame<T>], key: [u8], given: [Counted<T>]) -> Bool {
   every at in 0..stack.size { frame_adds_up(stack, at, key, given) }
 }
 
-spec fn are_between(items: [Counted], lowest: [u8]?, highest: [u8]) -> Bool {
+spec fn are_between<T: Sum>(items: [Counted<T>], lowest: [u8]?, highest: [u8]) -> Bool {
   low = lowest else return items.size == 0
   every item in items { not item.key.less(low) and not highest.less(item.key) }
 }
@@ -77,18 +89,18 @@ spec fn lowest_fits(lowest: [u8]?, key: [u8], prefix_size: Size, reach: Int) -> 
 }
 
 // No visited folder is still on the stack.
-spec fn are_left(visited: [Counted], key: [u8], prefix_size: Int, reach: Int) -> Bool {
+spec fn are_left<T: Sum>(visited: [Counted<T>], key: [u8], prefix_size: Int, reach: Int) -> Bool {
   every folder in visited {
     folder.key.size > prefix_size and (folder.key.size > reach or not folder.key.is_prefix_of(key))
   }
 }
 
-spec fn has_entered(
-  stack: [Frame],
-  before: [Frame],
+spec fn has_entered<T: Sum>(
+  stack: [Frame<T>],
+  before: [Frame<T>],
   shared: Int,
   tail: [u8],
-  files: Tally,
+  files: T,
 ) -> Bool {
   stack.size >= before.size
     and (every at in 0..before.size { stack[at].key_size == before[at].key_size })
@@ -103,10 +115,11 @@ spec fn has_entered(
       tail[at] != keys.separator or has_frame(stack, shared + at + 1)
     })
     and every at in 0..stack.size {
-      had = if at < before.size { before[at].tally } else { Tally {} }
-      added = if at == stack.size - 1 { files } else { Tally {} }
-      stack[at].tally.bytes == had.bytes + added.bytes
-        and stack[at].tally.files == had.files + added.files
+      every which: Int {
+        had = if at < before.size { before[at].tally.number(which) } else { 0 }
+        added = if at == stack.size - 1 { files.number(which) } else { 0 }
+        stack[at].tally.number(which) == had + added
+      }
     }
 }
 
@@ -144,10 +157,16 @@ proof fn left_for_good(folder: [u8], last: [u8], next: [u8], shared: Int, later:
 }
 
 // No earlier key is in a folder that the walk turns to.
-proof fn not_seen_before(folder: [u8], last: [u8], next: [u8], shared: Int, given: [Counted]) {
+proof fn not_seen_before<T: Sum>(
+  folder: [u8],
+  last: [u8],
+  next: [u8],
+  shared: Int,
+  given: [Counted<T>],
+) {
   require keys.follows(last, next, shared), not folder.less(next), folder.size > shared
   require every item in given { not last.less(item.key) }
-  claim total_below(given, folder) == Counted { key: folder, bytes: 0, files: 0 }
+  claim every which: Int { total_below(given, folder, which) == 0 }
 
   keys.following_is_byte_order(last, next, shared)
   prove every item in given { not folder.is_prefix_of(item.key) } by {
@@ -155,18 +174,18 @@ proof fn not_seen_before(folder: [u8], last: [u8], next: [u8], shared: Int, give
   }
 }
 
-proof fn all_are_below(given: [Counted], lowest: [u8], highest: [u8], folder: [u8]) {
+proof fn all_are_below<T: Sum>(given: [Counted<T>], lowest: [u8], highest: [u8], folder: [u8]) {
   require are_between(given, lowest, highest),
     folder.is_prefix_of(lowest),
     folder.is_prefix_of(highest)
-  claim total_below(given, folder).bytes == given.sum(item => item.bytes)
-  claim total_below(given, folder).files == given.sum(item => item.files)
+  claim every which: Int {
+    total_below(given, folder, which) == given.sum(item => item.tally.number(which))
+  }
 }
 
-proof fn bottom_frame_has_all(walk: Walk) {
+proof fn bottom_frame_has_all<T: Sum>(walk: Walk<T>) {
   require walk.stack.size == 1
-  claim walk.stack[0].tally.bytes == walk.given.sum(item => item.bytes)
-  claim walk.stack[0].tally.files == walk.given.sum(item => item.files)
+  claim is_total_of(walk.stack[0].tally, walk.given)
   claim none_is_missed(walk.visited, walk.given, walk.prefix_size, [])
 
   if walk.lowest is some(lowest) {
@@ -175,15 +194,17 @@ proof fn bottom_frame_has_all(walk: Walk) {
 }
 
 // The walk has left its innermost folder, and now has `stack`.
-proof fn leaving(walk: Walk, stack: [Frame], folder: Counted) {
+proof fn leaving<T: Sum>(walk: Walk<T>, stack: [Frame<T>], folder: Counted<T>) {
   spec top = walk.stack.size - 1
 
-  require top > 0, stack.size == top, stack[..top - 1] == walk.stack[..top - 1]
+  require top > 0, stack.size == top, identical(stack[..top - 1], walk.stack[..top - 1])
   require folder.key == walk.key[..walk.stack[top].key_size]
-  require folder.bytes == walk.stack[top].tally.bytes, folder.files == walk.stack[top].tally.files
+  require identical(folder.tally, walk.stack[top].tally)
   require stack[top - 1].key_size == walk.stack[top - 1].key_size
-  require stack[top - 1].tally.bytes == walk.stack[top - 1].tally.bytes + folder.bytes
-  require stack[top - 1].tally.files == walk.stack[top - 1].tally.files + folder.files
+  require every which: Int {
+    stack[top - 1].tally.number(which)
+      == walk.stack[top - 1].tally.number(which) + folder.tally.number(which)
+  }
 
   spec visited = walk.visited + [folder]
   spec reach = folder.key.size - 1
@@ -202,23 +223,23 @@ proof fn leaving(walk: Walk, stack: [Frame], folder: Counted) {
 
 // The walk has been given `added`, whose keys go from `next` to `key`, and agree on `reach` bytes.
 // Their folders that are longer than that are in `inner`.
-proof fn moving_on(
-  walk: Walk,
+proof fn moving_on<T: Sum>(
+  walk: Walk<T>,
   shared: Size,
   next: [u8],
   key: [u8],
   reach: Size,
-  stack: [Frame],
-  files: Tally,
-  added: [Counted],
-  inner: [Counted],
+  stack: [Frame<T>],
+  files: T,
+  added: [Counted<T>],
+  inner: [Counted<T>],
 ) {
   require walk.stack[walk.stack.size - 1].key_size <= shared,
     walk.prefix_size <= shared <= walk.reach
   require keys.follows(walk.key, next, shared)
   require shared <= reach <= key.size, key[..reach].is_prefix_of(next), not key.less(next)
   require has_entered(stack, walk.stack, shared, key[shared..reach], files)
-  require files.bytes == added.sum(item => item.bytes), files.files == added.sum(item => item.files)
+  require is_total_of(files, added)
   require are_between(added, next, key),
     are_between(inner, next, key),
     are_left(inner, key, reach, reach)
@@ -242,9 +263,10 @@ proof fn moving_on(
 
   // Each frame's folder gains all of the added files, and a new frame's had none before.
   prove every at in 0..stack.size {
-    (now, before) =
-      (below_frame(stack, at, key, given), below_frame(walk.stack, at, walk.key, walk.given))
-    now.bytes == before.bytes + files.bytes and now.files == before.files + files.files
+    every which: Int {
+      below_frame(stack, at, key, given, which)
+        == below_frame(walk.stack, at, walk.key, walk.given, which) + files.number(which)
+    }
   } by {
     folder = key[..stack[at].key_size]
     all_are_below(added, next, key, folder)
@@ -255,7 +277,7 @@ proof fn moving_on(
 
   // No added file is in a folder that was visited before, and no earlier file is in an inner one.
   prove every folder in walk.visited {
-    folder == total_below(given, folder.key) and not folder.key.is_prefix_of(key)
+    total_is_right(folder, given) and not folder.key.is_prefix_of(key)
   } by {
     left_for_good(folder.key, walk.key, next, shared, key)
 
@@ -265,7 +287,7 @@ proof fn moving_on(
     }
   }
 
-  prove every folder in inner { folder == total_below(given, folder.key) } by {
+  prove every folder in inner { total_is_right(folder, given) } by {
     not_seen_before(folder.key, walk.key, next, shared, walk.given)
   }
 
