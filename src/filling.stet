@@ -4,6 +4,7 @@ import ./entries { Layout, Stats }
 import ./keys
 import ./lanes { Contents, Lanes, Probe, SplitAt, lane_count }
 import ./notes
+import ./sides
 import ./spans { Hasher, margin }
 import ./spill { Chain, SpillFile }
 import ./tally { Amount }
@@ -217,7 +218,12 @@ fn sample_keys(layout: Layout, packed: [u8]) -> List<List<u8>> {
   var paths = List<[u8]>()
   layout.for_each(packed, entry => paths.push(packed[entry.start..entry.end]))
   count = min(paths.size, most_samples)
-  List.filled_by(count, at => keys.encode(paths[at * paths.size / count])).sorted()
+  samples = List.filled_by(count, at => paths[at * paths.size / count])
+
+  // A split that never sees a mark can't part one file's entries in two listings.
+  samples
+    .map(path => keys.encode(if layout.is_bare() { path } else { sides.without_mark(path) }))
+    .sorted()
 }
 
 // Puts the prefix back on each entry's path, and delivers them a block at a time.

@@ -1,5 +1,6 @@
 // Reads a listing into a tree. Each core takes a block all the way from the input to the buckets.
 import cores
+import io
 import ./block { Block }
 import ./candidates { Delivered }
 import ./checksums { Checksums }
@@ -13,6 +14,7 @@ import ./notes { Note, Notes, Shelf }
 import ./ranks
 import ./share { Selection }
 import ./shortlist { Policy }
+import ./sides { Side }
 import ./spans { Hasher, margin }
 import ./spill { SpillFile }
 import ./tally { Amount, Tally }
@@ -20,12 +22,12 @@ import ./tree { Tree }
 import ./trie { Route, Trie }
 
 // What the tree is for, which decides what it has to hold.
-pub type Purpose = files | folders | report(Selection)
+pub type Purpose = files | folders | report(Selection) | comparison(Side)
 
 fn layout_for(purpose: Purpose) -> Layout {
   match purpose {
     :files => Layout.bare()
-    :folders => Layout.tallied()
+    :folders | :comparison(_) => Layout.tallied()
     :report(selection) => Layout.tallied(selection.top)
   }
 }
@@ -82,21 +84,73 @@ data Progress {
   large_sizes: List<Amount> = [],
 }
 
+fn set_up(layout: Layout, limits: Limits) -> Setup {
+  Setup { layout, hasher: Hasher.new(u64(Random.below(1 << 62))), limits }
+}
+
 pub fn load(input: Input, purpose: Purpose, limits: Limits) -> Loaded {
   claim if succeeds { checksums.check_listing returned _ }
 
-  hasher = Hasher.new(u64(Random.below(1 << 62)))
-  setup = Setup { layout: layout_for(purpose), hasher, limits }
+  setup = set_up(layout_for(purpose), limits)
   with Nodes = Trie.new(),
-      Lanes = List.filled(lane_count, Lane.new(setup.layout, hasher)),
+      Lanes = List.filled(lane_count, Lane.new(setup.layout, setup.hasher)),
       Memory = Meter {},
-      Notes = Shelf.new(),
-      Shared = Depot {} {
+      Notes = Shelf.new() {
+    progress = read_listing(input, purpose, setup)
+    SpillFile.flush()
+    Loaded {
+      tree: filling.finish(setup.layout),
+      total: progress.summary.total,
+      hasher: setup.hasher,
+      notes: Notes.take_all(),
+      blocks: progress.blocks,
+      large_sizes: progress.large_sizes,
+    }
+  }
+}
+
+// Two listings in one tree, and the total of each.
+pub data Pair { tree: Tree, earlier: Tally, later: Tally }
+
+pub type BadListing = bad_line(Side, BadLine) | too_large(Side)
+
+pub fn load_pair(earlier: Input, later: Input, limits: Limits) -> Pair {
+  setup = set_up(layout_for(:comparison(:earlier)), limits)
+  with Nodes = Trie.new(),
+      Lanes = List.filled(lane_count, Lane.new(setup.layout, setup.hasher)),
+      Memory = Meter {},
+      Notes = Shelf.new() {
+    first = read_side(earlier, :earlier, setup)
+    second = read_side(later, :later, setup)
+
+    // It may have changed while the later one was read.
+    checksums.check_listing(earlier, first.blocks)
+    SpillFile.flush()
+    Pair {
+      tree: filling.finish(setup.layout),
+      earlier: first.summary.total,
+      later: second.summary.total,
+    }
+  }
+}
+
+fn read_side(input: Input, side: Side, setup: Setup) -> Progress {
+  read_listing(input, :comparison(side), setup) catch e {
+    match e {
+      BadLine(line) => fail BadListing.bad_line(side, line)
+      TotalTooLarge(_) => fail BadListing.too_large(side)
+      io.Error(failure) => fail failure
+    }
+  }
+}
+
+fn read_listing(input: Input, purpose: Purpose, setup: Setup) -> Progress {
+  with Shared = Depot {} {
     (progress, _) = cores.fold_stream(
       (Cursor.new(), 0),
       (edit place) => {
         var worker = Shared.take_worker() else Worker { batch: Batch.new(setup) }
-        source = try input.next(edit place.0, limits.block_bytes, edit worker.block)
+        source = try input.next(edit place.0, setup.limits.block_bytes, edit worker.block)
         place.1 += 1
         some(Job { number: place.1 - 1, source, worker })
       },
@@ -119,15 +173,7 @@ pub fn load(input: Input, purpose: Purpose, limits: Limits) -> Loaded {
     )
 
     checksums.check_listing(input, progress.blocks)
-    SpillFile.flush()
-    Loaded {
-      tree: filling.finish(setup.layout),
-      total: progress.summary.total,
-      hasher,
-      notes: Notes.take_all(),
-      blocks: progress.blocks,
-      large_sizes: progress.large_sizes,
-    }
+    progress
   }
 }
 
@@ -160,10 +206,10 @@ fn Worker.load_block(
   // Such a listing will be refused, and its sums mustn't overflow in the tree before then.
   bytes_so_far = Shared.count(summary.total.bytes) else return :loaded(summary, [])
 
-  if purpose is :files {
-    @deliver_files(number * setup.limits.block_bytes)
-  } else {
-    @deliver_folders()
+  match purpose {
+    :files => @deliver_files(number * setup.limits.block_bytes)
+    :folders | :report(_) => @deliver_folders()
+    :comparison(side) => @deliver_marked(side)
   }
 
   var large_sizes = List<Amount>()
@@ -201,6 +247,24 @@ fn Worker.deliver_files(edit self, first_position: Size) {
       start = @scratch.size
       lists.put_numbered(edit @scratch, @block.text, file, first_position + index)
       routes[index] = Route { start, end: @scratch.size }
+    }
+
+    files.size
+  })
+
+  @scratch.grow_by(margin, 0)
+  @batch.deliver(@scratch)
+}
+
+fn Worker.deliver_marked(edit self, side: Side) {
+  files = @parser.files()
+  @scratch.clear()
+  @batch.fill(files.size, (edit routes, edit stats) => {
+    for index, file in files {
+      start = @scratch.size
+      sides.put_marked(edit @scratch, @block.text[file.start..file.end], side)
+      routes[index] = Route { start, end: @scratch.size }
+      stats[index] = Stats { tally: Tally { bytes: file.size, files: 1 } }
     }
 
     files.size

@@ -291,3 +291,63 @@ test "a shared beginning isn't stored in the buckets" {
   expect tree.leaves.sum(leaf => leaf.contents.size())
     == 10 * Layout.tallied().entry_bytes(2, Tally {})
 }
+
+fn load_texts(earlier: Str, later: Str, limits: Limits) -> Pair {
+  io.save("earlier", earlier)
+  io.save("later", later)
+  load_pair(Input.open("earlier", '\n'), Input.open("later", '\n'), limits)
+}
+
+test "two listings share the memory, and no path of theirs is in two buckets" {
+  limits = Limits {
+    memory_bytes: each(0, 2000, 1 << 30),
+    block_bytes: 100,
+    bucket_bytes: each(1, 200),
+  }
+
+  files = many_files(5, 150)
+  pair = load_texts(listing_of(files), listing_of(files.reversed()), limits)
+  expect pair.tree.leaves.sum(leaf => leaf.contents.bucket.footprint) <= limits.memory_bytes
+
+  paths = pair.tree.fold_sorted(
+    0,
+    (_, run) => {
+      var seen = Set<List<u8>>()
+      run.for_each((key, _, _) => _ = seen.add(sides.without_mark(key)))
+      seen.size
+    },
+    (edit sum, take count) => sum += count,
+  )
+  expect paths == Set.of(files.map(file => file.path)).size
+}
+
+test "each of two listings has its own line numbers, and its own limit" {
+  limits = Limits { memory_bytes: 1 << 20, block_bytes: each(4, 100) }
+  full = "9223372036854775806 a/x\n1 a/x\n"
+  pair = load_texts(full, full, limits)
+  expect pair.earlier == pair.later == Tally { bytes: Int.max_value(), files: 2 }
+  expect load_texts(full + "1 a/x\n", "oops\n", limits) fails BadListing.too_large(:earlier)
+  expect load_texts(full, full + "1 a/x\n", limits) fails BadListing.too_large(:later)
+  expect load_texts(full + "1 a", "oops\n", limits) fails BadListing.bad_line(:earlier, BadLine {
+    number: 3,
+    ..,
+  })
+
+  expect load_texts(full, "\noops\n", limits) fails BadListing.bad_line(:later, BadLine {
+    number: 2,
+    ..,
+  })
+}
+
+test "either of two listings may be added to, but not rewritten" {
+  limits = Limits { memory_bytes: 1 << 20 }
+  for name in ["earlier", "later"] { io.save("./{name}", "1 a\n") }
+  (earlier, later) = (Input.open("earlier", '\n'), Input.open("later", '\n'))
+  writer = io.open_to_write("./{each("earlier", "later")}")
+  writer.add("2 b\n")
+  pair = load_pair(earlier, later, limits)
+  expect pair.earlier == pair.later == Tally { bytes: 1, files: 1 }
+
+  writer.write_at(0, "333 c\n")
+  expect load_pair(earlier, later, limits) fails io.Error { reason: :changed, .. }
+}
