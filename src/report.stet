@@ -13,7 +13,7 @@ import ./shortlist { Policy, Shortlist }
 import ./tally { Amount, Tally }
 import ./totals
 import ./trie { Trie }
-import ./walk { Folder }
+import ./walk { Visit }
 
 // An Entry's `contents` is a position in `opened`. The last one there is the top level.
 pub type Report { pub readonly total: Tally, pub readonly opened: List<Shortlist> }
@@ -58,7 +58,7 @@ inline fn Findings.for_each<E>(self, visit: fn(Size, [u8], Tally) fails E) {
 }
 
 // A folder that stays shut takes the place of its subfolders, which came just before it.
-inline fn Findings.add_folder(edit self, folder: Folder<Tally>, threshold: Amount) {
+inline fn Findings.add_folder(edit self, folder: Visit<Tally>, threshold: Amount) {
   // Every folder above the threshold stays, and so does every one that isn't deeper than this one.
   claim @found.last() is some(added) and added.place == folder.depth and added.tally == folder.tally
   claim @found[..@found.size - 1].is_prefix_of(old @found)
@@ -75,7 +75,7 @@ inline fn Findings.add_folder(edit self, folder: Folder<Tally>, threshold: Amoun
     @names.truncate(@found.last()?.name_end else 0)
   }
 
-  @push(folder.depth, folder.key[folder.name_start..], folder.tally)
+  @push(folder.depth, folder.name(), folder.tally)
 }
 
 // `unfinished` has the subfolders so far of the folder at each depth. `unnamed` has the files of

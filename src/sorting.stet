@@ -49,11 +49,23 @@ pub type Run { ranking: Ranking }
   claim @ranking.has_each_item_once()
   claim @ranking.is_in_order_up_to(@ranking.words.size)
 
-pub spec fn Run.size(self) -> Int { @ranking.words.size }
+pub inline fn Run.size(self) -> Size { @ranking.words.size }
 
 pub spec fn Run.key_at(self, rank: Int) -> [u8] { @ranking.key_at(rank) }
 
 pub spec fn Run.tally_at(self, rank: Int) -> Tally { @ranking.item_at(rank).tally }
+
+// `shared` is how many bytes the key has in common with the one before it.
+pub data Sorted { key: [u8], shared: Size, tally: Tally }
+
+pub inline fn Run.entry(self, rank: Size) -> Sorted {
+  item = @ranking.items[Int(@ranking.words[rank] & @ranking.position_mask)]
+  Sorted {
+    key: @ranking.keys[item.start..item.end],
+    shared: @ranking.shared[rank],
+    tally: item.tally,
+  }
+}
 
 // Passes on each key, how many bytes it has in common with the one before it, and its tally.
 pub inline fn Run.for_each(self, visit: fn([u8], Size, Tally)) {

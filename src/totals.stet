@@ -2,11 +2,11 @@
 // wholly in that bucket, so the core that sorts a bucket also walks that stretch, while it's in the
 // cache. The stretches are then joined in order, by a walk of the folders above them.
 import ./sorting { Run }
-import ./tally { Tally }
+import ./tally { Sum, Tally }
 import ./tree { Tree }
-import ./walk { Folder, Walk }
+import ./walk { Visit, Walk }
 
-data Stretch<R> { finished: Walk<Tally>, visited: R }
+pub data Stretch<T: Sum, R> { finished: Walk<T>, visited: R }
 
 // The walk has counted just the run's first entries, each with the bucket's prefix put back.
 spec fn was_given(inner: Walk<Tally>, prefix: [u8], run: Run, count: Int) -> Bool {
@@ -19,8 +19,8 @@ simd fn walk_bucket<R>(
   prefix: [u8],
   run: Run,
   take visited: R,
-  visit: fn(edit R, Folder<Tally>),
-) -> Stretch<R> {
+  visit: fn(edit R, Visit<Tally>),
+) -> Stretch<Tally, R> {
   claim was_given(result.finished, prefix, run, run.size())
 
   var inner = Walk<Tally>.new(prefix)
@@ -43,17 +43,36 @@ pub fn fold_folders<S: Owned, R: Copy + Owned, E: Copy>(
   folders: Tree,
   take initial: S,
   empty: R,
-  visit: concurrent fn(edit R, Folder<Tally>),
+  visit: concurrent fn(edit R, Visit<Tally>),
   add: concurrent fn(edit S, take R) fails E,
 ) -> (S, Tally) {
-  var (state, outer) = folders.fold_sorted(
-    (initial, Walk<Tally>.new([])),
+  fold_stretches(
+    folders,
+    initial,
+    empty,
     (prefix, run) => walk_bucket(
       prefix,
       run,
       empty,
       (edit visited, folder) => visit(edit visited, folder),
     ),
+    visit,
+    add,
+  )
+}
+
+// Joins the buckets' stretches. `visit` is given the folders that end between them.
+pub fn fold_stretches<T: Sum, S: Owned, R: Copy + Owned, E: Copy>(
+  folders: Tree,
+  take initial: S,
+  empty: R,
+  walk_stretch: concurrent fn([u8], Run) -> Stretch<T, R>,
+  visit: concurrent fn(edit R, Visit<T>),
+  add: concurrent fn(edit S, take R) fails E,
+) -> (S, T) {
+  var (state, outer) = folders.fold_sorted(
+    (initial, Walk<T>.new([])),
+    walk_stretch,
     (edit so_far, take stretch) => {
       var ended = copy empty
       so_far.1.join(stretch.finished, folder => visit(edit ended, folder))

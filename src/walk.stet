@@ -5,8 +5,12 @@ part proofs/walk
 import ./keys
 import ./tally { Sum }
 
-// A folder whose contents have all been visited. Its key ends with a separator.
-pub data Folder<T> { key: [u8], name_start: Size, depth: Size, tally: T }
+// A folder whose contents have all been visited, or a file. A folder's name ends with a separator.
+pub data Visit<T> { key: [u8], name_start: Size, depth: Size, tally: T }
+
+pub inline fn Visit.name(self) -> [u8] { @key[@name_start..] }
+
+pub inline fn Visit.is_folder(self) -> Bool { @name().last() == keys.separator }
 
 // A folder's key is the first `key_size` bytes of the current one.
 data Frame<T> { key_size: Size, tally: T }
@@ -73,7 +77,7 @@ pub inline fn Walk.can_go_to(self, shared: Size, tail: [u8]) -> Bool {
 }
 
 // Counts some files in the innermost folder of the next key.
-pub inline fn Walk.step(edit self, shared: Size, tail: [u8], files: T, visit: fn(Folder<T>)) {
+pub inline fn Walk.step(edit self, shared: Size, tail: [u8], files: T, visit: fn(Visit<T>)) {
   require @can_go_to(shared, tail)
   claim @key == (old @key)[..shared] + tail
   claim @given == old @given + [Counted { key: @key, tally: files }]
@@ -92,8 +96,14 @@ pub inline fn Walk.step(edit self, shared: Size, tail: [u8], files: T, visit: fn
   proof moving_on(before, shared, @key, @key, @reach, @stack, files, added, [])
 }
 
+// The key of the last step, taken as a file's.
+pub inline fn Walk.file(self, tally: T) -> Visit<T> {
+  parent = @stack.size - 1
+  Visit { key: @key, name_start: @stack[parent].key_size, depth: @outer_depth + parent, tally }
+}
+
 // Visits the folders around the last key, and returns the total of everything.
-pub inline fn Walk.finish(edit self, visit: fn(Folder<T>)) -> T {
+pub inline fn Walk.finish(edit self, visit: fn(Visit<T>)) -> T {
   claim @given == old @given
   claim is_total_of(result, @given)
 
@@ -108,7 +118,7 @@ pub inline fn Walk.finish(edit self, visit: fn(Folder<T>)) -> T {
 
 // Goes on past a finished walk, as if it had taken each of that one's steps. The folders that are
 // visited are those that end before it.
-pub fn Walk.join(edit self, inner: Walk<T>, visit: fn(Folder<T>)) {
+pub fn Walk.join(edit self, inner: Walk<T>, visit: fn(Visit<T>)) {
   require inner.stack.size == 1 and @prefix_size == 0
   claim @given == old @given + inner.given
 
@@ -144,7 +154,7 @@ pub fn Walk.join(edit self, inner: Walk<T>, visit: fn(Folder<T>)) {
 }
 
 // Visits the folders whose keys are longer than `shared`.
-inline fn Walk.leave_folders(edit self, shared: Size, visit: fn(Folder<T>)) {
+inline fn Walk.leave_folders(edit self, shared: Size, visit: fn(Visit<T>)) {
   proved require @prefix_size <= shared <= @reach
   claim @stack[@stack.size - 1].key_size <= shared <= @reach
   claim @given == old @given and @key == old @key and @lowest == old @lowest
@@ -153,7 +163,7 @@ inline fn Walk.leave_folders(edit self, shared: Size, visit: fn(Folder<T>)) {
 }
 
 // Adds the innermost folder to the one that it's in, and visits it.
-inline fn Walk.leave_folder(edit self, visit: fn(Folder<T>)) {
+inline fn Walk.leave_folder(edit self, visit: fn(Visit<T>)) {
   proved require @stack.size > 1
   claim @reach == (old @stack)[old @stack.size - 1].key_size - 1
 
@@ -161,7 +171,7 @@ inline fn Walk.leave_folder(edit self, visit: fn(Folder<T>)) {
   parent = @stack.size - 1
   @stack[parent].tally = @stack[parent].tally.plus(tally)
   @reach = key_size - 1
-  folder = Folder {
+  folder = Visit {
     key: @key[..key_size],
     name_start: @stack[parent].key_size,
     depth: @outer_depth + parent,

@@ -5,7 +5,7 @@ import ./tally { Tally }
 
 data Seen { path: Text, parent: Text, depth: Int, tally: Tally }
 
-fn seen_as(folder: Folder<Tally>) -> Seen {
+fn seen_as(folder: Visit<Tally>) -> Seen {
   path = keys.decode(folder.key).utf8_lossy()
   Seen { parent: path[..folder.name_start], path, depth: folder.depth, tally: folder.tally }
 }

@@ -1,0 +1,80 @@
+// Takes the walk through a tree that holds two listings. All of a file's entries are together in
+// one bucket, so each step of the walk is a whole file, as it was and as it is.
+import ./changes { Comparison }
+import ./loading { Pair }
+import ./sides
+import ./sorting { Run }
+import ./tally { Tally }
+import ./totals { Stretch }
+import ./walk { Visit, Walk }
+
+// Sums the entries of the file that starts at the rank `from`, and returns where the next starts.
+inline fn compare_file(run: Run, from: Size) -> (Comparison, Size) {
+  path_size = run.entry(from).key.size - sides.mark_bytes
+  var earlier = Tally {}, later = Tally {}, rank = from
+  loop {
+    entry = run.entry(rank)
+    match sides.side_of(entry.key) {
+      :earlier => earlier.add(entry.tally)
+      :later => later.add(entry.tally)
+    }
+
+    // Only the same path can share the NUL too.
+    rank += 1
+    if rank == run.size() or run.entry(rank).shared <= path_size { break }
+  }
+
+  (Comparison.of_file(earlier, later), rank)
+}
+
+simd fn compare_bucket<R>(
+  prefix: [u8],
+  run: Run,
+  take visited: R,
+  visit: fn(edit R, Visit<Comparison>),
+) -> Stretch<Comparison, R> {
+  var inner = Walk<Comparison>.new(prefix), rank: Size = 0
+  while rank < run.size() {
+    first = run.entry(rank)
+    (file, next) = compare_file(run, rank)
+    tail = first.key[first.shared..first.key.size - sides.mark_bytes]
+    inner.step(prefix.size + first.shared, tail, file, folder => visit(edit visited, folder))
+    visit(edit visited, inner.file(file))
+    rank = next
+  }
+
+  _ = inner.finish(folder => visit(edit visited, folder))
+  Stretch { finished: inner, visited }
+}
+
+// Visits every file and folder that differs, in order of key but with each folder after its
+// contents, and returns the comparison of everything. The rest is as for `totals.fold_folders`.
+pub fn fold<S: Owned, R: Copy + Owned, E: Copy>(
+  pair: Pair,
+  take initial: S,
+  empty: R,
+  visit: concurrent fn(edit R, Visit<Comparison>),
+  add: concurrent fn(edit S, take R) fails E,
+) -> (S, Comparison) {
+  claim if succeeds {
+    result.1.earlier == pair.earlier and result.1.later == pair.later
+  }
+
+  (state, total) = totals.fold_stretches(
+    pair.tree,
+    initial,
+    empty,
+    (prefix, run) => compare_bucket(prefix, run, empty, (edit visited, entry) => {
+      if entry.tally.differs() { visit(edit visited, entry) }
+    }),
+    (edit visited, folder) => if folder.tally.differs() { visit(edit visited, folder) },
+    add,
+  )
+
+  // It's only tested that the tree keeps every file.
+  if total.earlier != pair.earlier or total.later != pair.later {
+    panic("the walk's totals differ from the listings'")
+  }
+
+  (state, total)
+}
