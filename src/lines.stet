@@ -5,8 +5,8 @@ import leb128
 import ./keys
 import ./tally { Amount }
 
-// A shortened line is its size, the count of bytes that its key shares with the one before it, the
-// rest of its key, and `keys.end`. The numbers are in LEB128.
+// A shortened line is the count of bytes that its key shares with the one before it, in LEB128, the
+// rest of its key, and its numbers. The last two each end with `keys.end`.
 pub type Lines {
   line_end: u8,
   piece_bytes: Size,
@@ -21,21 +21,27 @@ pub fn Lines.new(line_end: u8, piece_bytes: Size = 4 << 20) -> Lines {
 }
 
 pub inline fn Lines.add(edit self, size: Amount, key: [u8]) {
-  if @spelled.size < @piece_bytes { @spell(size, key) } else { @shorten(size, key) }
+  @add_with(key, (edit out) => out.extend_number(size, 10))
 }
 
 // Lines are put together in the bytes of keys, and decoded all at once. Digits are the same in
-// both.
-inline fn Lines.spell(edit self, size: Amount, key: [u8]) {
-  @spelled.extend_number(size, 10)
+// both, and `put_numbers` has to encode anything else.
+pub inline fn Lines.add_with(edit self, key: [u8], put_numbers: fn(edit List<u8>)) {
+  if @spelled.size < @piece_bytes { return @spell(key, put_numbers) }
+  @shorten(key)
+  put_numbers(edit @shortened)
+  @shortened.push(keys.end)
+}
+
+inline fn Lines.spell(edit self, key: [u8], put_numbers: fn(edit List<u8>)) {
+  put_numbers(edit @spelled)
   @spelled.push(keys.encode_byte('\t'))
   @spelled.extend(key)
   @spelled.push(keys.encode_byte(@line_end))
 }
 
-fn Lines.shorten(edit self, size: Amount, key: [u8]) {
+fn Lines.shorten(edit self, key: [u8]) {
   shared = key.common_prefix(@last_shortened).size
-  leb128.put(edit @shortened, u64(size))
   leb128.put(edit @shortened, u64(shared))
   @shortened.extend(key[shared..])
   @shortened.push(keys.end)
@@ -49,12 +55,12 @@ pub fn Lines.write_to<E>(take self, write: fn([u8]) fails E) {
   var at = 0, key = List<u8>()
   while at < shortened.size {
     if @spelled.size >= @piece_bytes { @flush(write) }
-    size = read_number(shortened, edit at)
     key.truncate(read_number(shortened, edit at))
     (tail, _) = shortened[at..].cut(keys.end)
+    (numbers, _) = shortened[at + tail.size + 1..].cut(keys.end)
     key.extend(tail)
-    at += tail.size + 1
-    @spell(size, key)
+    at += tail.size + numbers.size + 2
+    @spell(key, (edit out) => out.extend(numbers))
   }
 
   @flush(write)

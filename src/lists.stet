@@ -1,12 +1,20 @@
-// Prints every file or every folder, for other programs to read. The lines have the listing's form.
+// Prints every file or every folder, for other programs to read. The lines have the listing's form,
+// except that a comparison's have three numbers.
 import io
+import ./changes { Comparison }
+import ./differences
 import ./keys
 import ./lines { Lines }
 import ./listing { File }
-import ./loading { Loaded }
+import ./loading { Loaded, Pair }
 import ./sorting { Run }
 import ./tally { Tally }
 import ./totals
+
+pub type Listed = files | folders
+
+// Only the path ./ is tidied to nothing.
+const empty_path = keys.encode("./")
 
 fn print(take out: Lines) { out.write_to(piece => io.write_stdout(piece)) }
 
@@ -50,9 +58,7 @@ pub fn file_lines(prefix: [u8], run: Run, line_end: u8) -> FileLines {
     digits = numbered[path_end + 2 + (numbered[path_end + 1] - 0x80)..]
     size = digits.parse_digits(10) else panic("a key ends with a size")
     total.add(Tally { bytes: size, files: 1 })
-
-    // Only the path ./ is tidied to nothing.
-    if path_end == 0 { return out.add(size, keys.encode("./")) }
+    if path_end == 0 { return out.add(size, empty_path) }
     out.add(size, numbered[..path_end])
   })
 
@@ -73,4 +79,33 @@ pub fn print_files(loaded: Loaded, line_end: u8) {
   )
 
   loaded.check_total(printed.total)
+}
+
+// The change, and then the bytes in each listing, or a dash if it lacks the entry.
+inline fn put_comparison(edit out: List<u8>, entry: Comparison) {
+  change = entry.later.bytes - entry.earlier.bytes
+  if change < 0 { out.push(keys.encode_byte('-')) }
+  out.extend_number(change.abs(), 10)
+  for side in [entry.earlier, entry.later] {
+    out.push(keys.encode_byte('\t'))
+    if side.files == 0 {
+      out.push(keys.encode_byte('-'))
+    } else {
+      out.extend_number(side.bytes, 10)
+    }
+  }
+}
+
+pub fn print_differences(pair: Pair, listed: Listed, line_end: u8) {
+  _ = differences.fold(
+    pair,
+    (),
+    Lines.new(line_end),
+    (edit out, entry) => {
+      if entry.is_folder() != (listed is :folders) { return }
+      key = if entry.key.is_empty() { empty_path[..] } else { entry.key }
+      out.add_with(key, (edit numbers) => put_comparison(edit numbers, entry.tally))
+    },
+    (edit _, take out) => print(out),
+  )
 }

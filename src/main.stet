@@ -1,4 +1,4 @@
-// foldersizes [LISTING]
+// foldersizes [--since EARLIER] [LISTING]
 import cli
 import cores
 import io
@@ -8,14 +8,12 @@ import ./drawing
 import ./filling { Limits }
 import ./input { Input }
 import ./listing { BadLine, TotalTooLarge }
-import ./lists
-import ./loading
+import ./lists { Listed }
+import ./loading { BadListing }
 import ./report
 import ./share { Selection, Share }
 import ./spill { Spill, SpillFile }
 import ./tally { Amount }
-
-type Listed = files | folders
 
 fn parse_memory(text: Str) -> Amount? { try settings.SizeBase.binary.parse_size(text) }
 
@@ -24,6 +22,7 @@ type Memory = Text where parse_memory(it) is not none, "must be a size, such as 
 // Shows where the space went, from a listing that has a size, a tab and a path on each line.
 data Options {
   listing: cli.FileOrDash?,  // standard input if it's left out
+  since: cli.FileOrDash?,    // show what has changed since this earlier listing
   share: Share = 1,          // open the folders that hold more than this much of the total
   top: Size = 5,             // show at least this many entries of an opened folder
   list: Listed?,             // print every file or every folder in order, in place of the report
@@ -33,11 +32,20 @@ data Options {
 
 Options is cli.Cli {
   listing as "LISTING",
+  since as "--since EARLIER",
   share as "-s --share PERCENT",
   top as "-n --top N",
   list as "--list",
   memory as "-m --memory SIZE",
   null as "-z --null"
+}
+
+fn Options.line_end(self) -> u8 {
+  if @null { 0 } else { '\n' }
+}
+
+fn Options.limits(self) -> Limits {
+  Limits { memory_bytes: parse_memory(@memory) else panic("a Memory is a valid size") }
 }
 
 fn run(options: Options) {
@@ -48,11 +56,8 @@ fn run(options: Options) {
       and loading.load never failed
   }
 
-  cores.use_huge_pages()
-  line_end: u8 = if options.null { 0 } else { '\n' }
-  memory_bytes = parse_memory(options.memory) else panic("a Memory is a valid size")
+  (line_end, limits) = (options.line_end(), options.limits())
   input = Input.open(options.listing?.path(), line_end)
-  limits = Limits { memory_bytes }
   with SpillFile = Spill.new(io.temp_folder()) {
     match options.list {
       some(:files) => lists.print_files(loading.load(input, :files, limits), line_end)
@@ -66,12 +71,37 @@ fn run(options: Options) {
   }
 }
 
+fn compare(options: Options, since: cli.FileOrDash) {
+  line_end = options.line_end()
+  earlier = Input.open(since.path(), line_end)
+  later = Input.open(options.listing?.path(), line_end)
+  with SpillFile = Spill.new(io.temp_folder()) {
+    pair = loading.load_pair(earlier, later, options.limits())
+    lists.print_differences(pair, options.list else :folders, line_end)
+  }
+}
+
+fn is_stdin(name: Str) -> Bool { name is "-" | "/dev/stdin" | "/dev/fd/0" | "/proc/self/fd/0" }
+
+const too_large: LogLine = "the sizes add up to 8 EiB or more"
+
+fn describe(line: BadLine) -> LogLine { "line {line.number}: {line.problem.message}" }
+
 fn main() -> u8 {
   options = cli.read<Options>("foldersizes") catch e { return cli.report(e) }
-  run(options) catch e {
+  if options.since is some(since)
+      and is_stdin(since.text())
+      and is_stdin(options.listing?.text() else "-") {
+    return io.report(2, "foldersizes: only one listing can come from standard input")
+  }
+
+  cores.use_huge_pages()
+  (if options.since is some(since) { compare(options, since) } else { run(options) }) catch e {
     return match e {
-      BadLine(line) => io.report(1, "foldersizes: line {line.number}: {line.problem.message}")
-      TotalTooLarge(_) => io.report(1, "foldersizes: the sizes add up to 8 EiB or more")
+      BadLine(line) => io.report(1, "foldersizes: {describe(line)}")
+      TotalTooLarge(_) => io.report(1, "foldersizes: {too_large}")
+      BadListing.bad_line(side, line) => io.report(1, "foldersizes: {side.title}: {describe(line)}")
+      BadListing.too_large(side) => io.report(1, "foldersizes: {side.title}: {too_large}")
       io.Error { reason: :closed, .. } => 141  // The reader has gone, as after `| head`.
       io.Error(failure) => io.report(2, "foldersizes: {failure}")
     }

@@ -228,3 +228,76 @@ test "whatever fails, a list is whole or the run says that it failed" with scena
     expect outcome == expected or outcome.exit_code is 2 | 137 | 143
   })
 }
+
+// The later listing is piped.
+fn since(earlier: Str, later: Str, options: Str = "") -> CommandResult {
+  scenarios.write_file("old.txt", earlier)
+  run_command("--since old.txt {options}", input: later)
+}
+
+test "each folder that differs is listed, with all of its bytes" with scenarios {
+  with_tool(() => {
+    scenarios.write_file(
+      "new.txt",
+      "4\ts/same/x\n0\ts/a.b/empty\n5\ts/a/t/two\n10\ts/a/keep\n2000\ts/a/new\n",
+    )
+    earlier = "10\ts/a/keep\n5\ts/a/t/one\n8\ts/a-b/x\n4\ts/same/x\n"
+    expect run_command("--since - --list folders new.txt", input: earlier) == CommandResult {
+      stdout: """
+        0\t5\t5\ts/a/t/
+        2000\t15\t2015\ts/a/
+        -8\t8\t-\ts/a-b/
+        0\t-\t0\ts/a.b/
+        1992\t27\t2019\ts/
+
+        """,
+    }
+  })
+}
+
+test "each file that differs is listed once, and never matches a folder" with scenarios {
+  with_tool(() => {
+    earlier = "7\ta\u{0}5\tb\u{0}6\tc\u{0}1\td\u{0}"
+    later = "3\tb\u{0}7\ta/x\ny\u{0}2\tb\u{0}1\td\u{0}4\tc\u{0}"
+    expect since(earlier, later, "--list files --null") == CommandResult {
+      stdout: "-7\t7\t-\ta\u{0}7\t-\t7\ta/x\ny\u{0}0\t5\t5\tb\u{0}-2\t6\t4\tc\u{0}",
+    }
+  })
+}
+
+test "paths match however they're spelled, and one that ends with a slash is a file"
+    with scenarios {
+  with_tool(() => {
+    (earlier, later) = ("1 ./a//x\n2 a/\n4 ./\n8 /a/x\n", "1 a/./x\n3 a//\n")
+    expect since(earlier, later, "--list files").stdout
+      == "-4\t4\t-\t./\n-8\t8\t-\t/a/x\n1\t2\t3\ta/\n"
+    expect since(earlier, later, "--list folders").stdout
+      == "-8\t8\t-\t/a/\n-8\t8\t-\t/\n1\t3\t4\ta/\n"
+  })
+}
+
+test "a bad listing is named, and the earlier if both are bad" with scenarios {
+  with_tool(() => {
+    expect since("500\tsrv/ann/a\n9000\tsrv/bo", "find: denied\n") == refusal(
+      1,
+      "earlier listing: line 2: the line has no ending, so the listing may have been cut off",
+    )
+    expect since(sample, "1 a\n2 \n") == refusal(1, "later listing: line 2: the path is missing")
+
+    huge = "9223372036854775807 a\n1 b\n"
+    expect since(huge, huge) == refusal(1, "earlier listing: the sizes add up to 8 EiB or more")
+    expect since(sample, huge) == refusal(1, "later listing: the sizes add up to 8 EiB or more")
+    for options in ["--since x in", "--since in x"] {
+      expect run_command(options) == refusal(2, "\"x\": no such file or folder")
+    }
+  })
+}
+
+test "both listings can't come from standard input" with scenarios {
+  with_tool(() => {
+    for options in ["--since -", "--since - -", "--since /dev/stdin", "--since - /dev/fd/0"] {
+      expect run_command(options, input: "1\ta\n")
+        == refusal(2, "only one listing can come from standard input")
+    }
+  })
+}
