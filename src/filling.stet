@@ -61,7 +61,7 @@ pub type Batch {
   resident: Int = 0,         // the memory that was in use at the last look
 }
 
-pub fn Batch.new(setup: Setup) -> Batch { Batch { setup } }
+pub fn Batch.new(setup: Setup) -> Batch { Batch { setup, resident: Memory.add(0) } }
 
 pub fn Batch.paths(self) -> ([Route], [Stats]) { (@routes[..@count], @stats[..@count]) }
 
