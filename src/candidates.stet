@@ -37,7 +37,7 @@ inline fn bar_for(folder_ranks: ranks.Ranks, policy: Policy) -> Int {
   claim result <= policy.threshold
   claim result < ranks.cutoff(folder_ranks, policy.top)
 
-  min(ranks.cutoff(folder_ranks, policy.top) - 1, policy.threshold)
+  min(ranks.cutoff(folder_ranks, policy.top) - 1, Int(policy.threshold))
 }
 
 // Passes on each route's hash, its files, and the size that a candidate among them is above.

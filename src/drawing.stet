@@ -52,7 +52,7 @@ fn Columns.line(self, tally: Tally, name: Str) -> Text {
 
 // An opened folder that holds nothing but one subfolder shares its line, as in srv/www/. Returns
 // the joined name, and the contents of its last folder.
-fn join_lone_folders(report: Report, list: Shortlist, entry: Entry) -> (Text, Size?) {
+fn join_lone_folders(report: Report, list: Shortlist<Tally>, entry: Entry<Tally>) -> (Text, Size?) {
   var key = copy list.name_of(entry), contents = entry.contents
   while contents is some(position) {
     inner = report.opened[position]

@@ -214,7 +214,7 @@ fn Worker.load_block(
 
   var large_sizes = List<Amount>()
   if purpose is :report(selection) {
-    threshold = share.threshold(bytes_so_far, selection.share)
+    threshold = share.threshold(u64(bytes_so_far), selection.share)
     @leave_note(setup.hasher, source, Policy { threshold, top: selection.top })
     if selection.share > 0 and summary.total.bytes > threshold {
       large_sizes = sizes_above(threshold, @parser.files())
@@ -225,7 +225,7 @@ fn Worker.load_block(
   :loaded(summary, large_sizes)
 }
 
-fn sizes_above(threshold: Amount, files: [File]) -> List<Amount> {
+fn sizes_above(threshold: u64, files: [File]) -> List<Amount> {
   files.filter(file => file.size > threshold).map(file => file.size)
 }
 

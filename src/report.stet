@@ -16,7 +16,7 @@ import ./trie { Trie }
 import ./walk { Visit }
 
 // An Entry's `contents` is a position in `opened`. The last one there is the top level.
-pub type Report { pub readonly total: Tally, pub readonly opened: List<Shortlist> }
+pub type Report { pub readonly total: Tally, pub readonly opened: List<Shortlist<Tally>> }
   // The entries and the remainder under each opened folder add up to its own line.
   claim @opened.last() is some(top_level) and adds_up_to(top_level, Tally {}, @total)
   claim every list in @opened {
@@ -27,12 +27,12 @@ pub type Report { pub readonly total: Tally, pub readonly opened: List<Shortlist
     }
   }
 
-spec fn adds_up_to(list: Shortlist, unnamed: Tally, total: Tally) -> Bool {
-  list.bytes() + unnamed.bytes == total.bytes and list.files() + unnamed.files == total.files
+spec fn adds_up_to(list: Shortlist<Tally>, unnamed: Tally, total: Tally) -> Bool {
+  list.sum(0) + unnamed.bytes == total.bytes and list.sum(1) + unnamed.files == total.files
 }
 
 // Each opened folder in the list has the total that's at its position.
-spec fn agrees_with(list: Shortlist, opened_totals: [Tally]) -> Bool {
+spec fn agrees_with(list: Shortlist<Tally>, opened_totals: [Tally]) -> Bool {
   every entry in list.entries {
     if entry.contents is some(position) { opened_totals.get(position) == entry.tally }
   }
@@ -58,7 +58,7 @@ inline fn Findings.for_each<E>(self, visit: fn(Size, [u8], Tally) fails E) {
 }
 
 // A folder that stays shut takes the place of its subfolders, which came just before it.
-inline fn Findings.add_folder(edit self, folder: Visit<Tally>, threshold: Amount) {
+inline fn Findings.add_folder(edit self, folder: Visit<Tally>, threshold: u64) {
   // Every folder above the threshold stays, and so does every one that isn't deeper than this one.
   claim @found.last() is some(added) and added.place == folder.depth and added.tally == folder.tally
   claim @found[..@found.size - 1].is_prefix_of(old @found)
@@ -82,8 +82,8 @@ inline fn Findings.add_folder(edit self, folder: Visit<Tally>, threshold: Amount
 // each opened folder that aren't in its Shortlist yet.
 type Builder {
   policy: Policy,
-  unfinished: List<Shortlist> = [],
-  opened: List<Shortlist> = [],
+  unfinished: List<Shortlist<Tally>> = [],
+  opened: List<Shortlist<Tally>> = [],
   unnamed: List<Tally> = [],
   opened_totals: ProofOnly<List<Tally>> = proof_only([]),
 }
@@ -99,7 +99,7 @@ fn Builder.open(edit self, depth: Size, total: Tally) -> Size {
   subfolders = if depth < @unfinished.size {
     @unfinished.remove(depth)
   } else {
-    Shortlist.new(@policy)
+    Shortlist<Tally>.new(@policy)
   }
 
   @unnamed.push(total.without(subfolders.total()) else panic("a folder holds its subfolders"))
@@ -121,7 +121,7 @@ fn Builder.end_folder(edit self, depth: Size, total: Tally) -> Size? {
 fn Builder.add_folder(edit self, depth: Size, name: [u8], total: Tally) {
   // The folder gets one entry, which is opened exactly when it's above the threshold.
   claim Shortlist.add.calls.size == 1
-  claim before Shortlist.add(_, added, tally, inside) {
+  claim before Shortlist<Tally>.add(_, added, tally, inside) {
     added == name
       and tally == total
       and (inside is not none) == (total.bytes > old @policy.threshold)
@@ -153,7 +153,7 @@ fn Builder.finish(take self) -> Report {
     }
 
     list.trim()
-    list.add_unnamed(unnamed[position])
+    shortlist.add_unnamed(edit list, unnamed[position])
   })
 
   Report { total: opened[opened.size - 1].total(), opened }
@@ -192,7 +192,7 @@ fn find_files(wanted: Wanted, input: Input, note: Note) -> Findings {
 pub fn build(take loaded: Loaded, input: Input, selection: Selection) -> Report {
   claim if succeeds and selection.share > 0 { Report.check_none_is_hidden returned _ }
 
-  threshold = share.threshold(loaded.total.bytes, selection.share)
+  threshold = share.threshold(loaded.total.weight(), selection.share)
   policy = Policy { threshold, top: selection.top }
   var (builder, total) = totals.fold_folders(
     loaded.tree,
@@ -230,7 +230,7 @@ pub fn build(take loaded: Loaded, input: Input, selection: Selection) -> Report 
 
 // The sizes come straight from the parser, so this doesn't rely on the tree, the ranks or the
 // notes.
-fn Report.check_none_is_hidden(self, large_sizes: [Amount], threshold: Amount) {
+fn Report.check_none_is_hidden(self, large_sizes: [Amount], threshold: u64) {
   claim large_sizes.count(size => size > threshold) == @files_above(threshold)
 
   if @files_above(threshold) != large_sizes.count(size => size > threshold) {
@@ -238,7 +238,7 @@ fn Report.check_none_is_hidden(self, large_sizes: [Amount], threshold: Amount) {
   }
 }
 
-fn Report.files_above(self, threshold: Amount) -> Int {
+fn Report.files_above(self, threshold: u64) -> Int {
   @opened.sum(
     list => list.entries.count(entry => entry.contents is none and entry.tally.bytes > threshold)
   )

@@ -10,7 +10,7 @@ import ./spill { Spill, SpillFile }
 
 with Fs, Disk, FileInfo, FileControl = FakeDisk.new()
 
-fn outline(report: Report, list: Shortlist) -> Text {
+fn outline(report: Report, list: Shortlist<Tally>) -> Text {
   var text = ""
   for entry in list.entries {
     text.add(

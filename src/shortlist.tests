@@ -1,7 +1,7 @@
 import random
 
 fn check_against_one_sort(sizes: [Int], policy: Policy) {
-  var list = Shortlist.new(policy)
+  var list = Shortlist<Tally>.new(policy)
   for number, bytes in sizes { list.add("{number}", Tally { bytes, files: 2 }, none) }
 
   list.trim()
@@ -29,7 +29,7 @@ test "folding along the way keeps the same entries as folding at the end" {
 }
 
 test "a huge folder of small files keeps a short list" {
-  var list = Shortlist.new(Policy { threshold: 9999, top: 5 })
+  var list = Shortlist<Tally>.new(Policy { threshold: 9999, top: 5 })
   for bytes in 0..5000 {
     list.add("name", Tally { bytes, files: 1 }, none)
     expect list.entries.size < 300 and list.names.size == 4 * list.entries.size
@@ -37,7 +37,7 @@ test "a huge folder of small files keeps a short list" {
 }
 
 test "so does one whose files all tie, in any order" {
-  var list = Shortlist.new(Policy { threshold: 9999, top: 2 })
+  var list = Shortlist<Tally>.new(Policy { threshold: 9999, top: 2 })
   stride = each(1, 1999, 777)
   for number in 0..2000 {
     list.add((number * stride % 2000).zero_pad(4), Tally { bytes: 7, files: 1 }, none)
@@ -50,10 +50,10 @@ test "so does one whose files all tie, in any order" {
 
 // The list has one entry, and a threshold of 10.
 fn can_fold_beside(kept: Amount, top: Size, bytes: Amount, files: Amount) -> Bool {
-  var list = Shortlist.new(Policy { threshold: 10, top })
+  var list = Shortlist<Tally>.new(Policy { threshold: 10, top })
   list.add("kept", Tally { bytes: kept, files: 1 }, none)
   list.trim()
-  list.can_fold(Tally { bytes, files })
+  can_fold(list, Tally { bytes, files })
 }
 
 test can_fold_beside {

@@ -12,6 +12,15 @@ pub trait Sum: Plain {
     claim every which: Int { result.number(which) == @number(which) + other.number(which) }
 }
 
+// A sum that a report can show. Its weight decides whether it's above the share, and the higher its
+// rank, the sooner it comes.
+pub trait Ranked: Sum {
+  weight(self) -> u64 uses nothing
+    claim result == @number(0)
+
+  rank(self) -> Int uses nothing
+}
+
 // How much space some files take, and how many of them there are.
 pub data Tally { bytes: Amount = 0, files: Amount = 0 }
 
@@ -37,6 +46,12 @@ pub Tally is Sum {
 // So what's proved of each number is proved of the bytes and the files.
 claim every tally: Tally {
   tally.number(0) == tally.bytes and tally.number(1) == tally.files
+}
+
+pub Tally is Ranked {
+  inline fn weight(self) -> u64 { u64(@bytes) }
+
+  inline fn rank(self) -> Int { @bytes }
 }
 
 // Returns none if `part` is too large to be part of this.
