@@ -1,5 +1,5 @@
 // What became of a file or a folder between two listings.
-import ./tally { Amount, Sum, Tally }
+import ./tally { Amount, Ranked, Sum, Tally }
 
 // `differing` counts the files that differ, with all the copies of a path as one.
 pub type Comparison {
@@ -55,6 +55,51 @@ pub Comparison is Sum {
       grown: @grown + other.grown,
       freed: @freed + other.freed,
       differing: @differing + other.differing,
+    }
+  }
+}
+
+// The part of a comparison that the report shows, and that files which don't differ add nothing to.
+pub data Change { grown: Amount = 0, freed: Amount = 0, files: Int = 0 }
+
+pub inline fn Change.bytes(self) -> Int { @grown - @freed }
+
+pub inline fn Comparison.change(self) -> Change {
+  claim result.bytes() == @later.bytes - @earlier.bytes
+  claim result.files == @later.files - @earlier.files
+  claim @differs() or result == Change {}
+
+  Change { grown: @grown, freed: @freed, files: @later.files - @earlier.files }
+}
+
+pub Change is Sum {
+  spec fn number(self, which: Int) -> Int {
+    match which {
+      0 => @grown + @freed
+      1 => @grown
+      2 => @freed
+      else => @files
+    }
+  }
+
+  inline fn zero() -> Change { Change {} }
+
+  inline fn plus(self, other: Change) -> Change {
+    Change { grown: @grown + other.grown, freed: @freed + other.freed, files: @files + other.files }
+  }
+}
+
+// The weight is the turnover, so a deletion can't cancel out growth.
+pub Change is Ranked {
+  inline fn weight(self) -> u64 { u64(@grown) + u64(@freed) }
+
+  inline fn rank(self) -> Int { @bytes() }
+
+  fn without(self, part: Change) -> Change? {
+    Change {
+      grown: try Amount.of(@grown - part.grown),
+      freed: try Amount.of(@freed - part.freed),
+      files: @files - part.files,
     }
   }
 }

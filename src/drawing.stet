@@ -52,7 +52,11 @@ fn Columns.line(self, tally: Tally, name: Str) -> Text {
 
 // An opened folder that holds nothing but one subfolder shares its line, as in srv/www/. Returns
 // the joined name, and the contents of its last folder.
-fn join_lone_folders(report: Report, list: Shortlist<Tally>, entry: Entry<Tally>) -> (Text, Size?) {
+fn join_lone_folders(
+  report: Report<Tally>,
+  list: Shortlist<Tally>,
+  entry: Entry<Tally>,
+) -> (Text, Size?) {
   var key = copy list.name_of(entry), contents = entry.contents
   while contents is some(position) {
     inner = report.opened[position]
@@ -70,7 +74,7 @@ fn join_lone_folders(report: Report, list: Shortlist<Tally>, entry: Entry<Tally>
 data Cursor { opened: Size, next: Size = 0, margin_size: Size }
 
 // This keeps its own stack, since folders may nest deeper than calls can.
-pub fn draw<E>(report: Report, write: fn(Str) fails E) {
+pub fn draw<E>(report: Report<Tally>, write: fn(Str) fails E) {
   columns = Columns.new(report.total)
   write(columns.row("size", "share", "bytes", "files", "name"))
   write(columns.line(report.total, "total"))

@@ -29,6 +29,8 @@ claim every a: u8, b: u8 {
 
 claim every byte: u8 { decode_byte(encode_byte(byte)) == byte }
 
+pub inline fn names_folder(name: [u8]) -> Bool { name.last() == separator }
+
 pub simd fn encode(path: [u8]) -> List<u8> { path.map(byte => encode_byte(byte)) }
 
 pub simd fn decode(key: [u8]) -> List<u8> { key.map(byte => decode_byte(byte)) }

@@ -83,7 +83,7 @@ pub fn print_files(loaded: Loaded, line_end: u8) {
 
 // The change, and then the bytes in each listing, or a dash if it lacks the entry.
 inline fn put_comparison(edit out: List<u8>, entry: Comparison) {
-  change = entry.later.bytes - entry.earlier.bytes
+  change = entry.change().bytes()
   if change < 0 { out.push(keys.encode_byte('-')) }
   out.extend_number(change.abs(), 10)
   for side in [entry.earlier, entry.later] {

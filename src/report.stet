@@ -1,55 +1,61 @@
 // Gathers the report during the walk. The grand total is known before the walk starts, so a folder
 // that turns out to be small is forgotten as soon as it ends, apart from its own entry. The files
-// of the opened folders are added afterward, from the notes of candidates.
+// of the opened folders are added afterward, from the notes of candidates, unless the walk is of a
+// comparison, which has them all.
 import cores
 import ./candidates { Wanted }
+import ./changes { Change }
 import ./checksums
+import ./differences
 import ./input { Input }
 import ./keys
-import ./loading { Loaded }
+import ./loading { Loaded, Pair }
 import ./notes { Note }
 import ./share { Selection }
 import ./shortlist { Policy, Shortlist }
-import ./tally { Amount, Tally }
+import ./tally { Amount, Ranked, Sum, Tally }
 import ./totals
 import ./trie { Trie }
 import ./walk { Visit }
 
 // An Entry's `contents` is a position in `opened`. The last one there is the top level.
-pub type Report { pub readonly total: Tally, pub readonly opened: List<Shortlist<Tally>> }
+pub type Report<T: Ranked> { pub readonly total: T, pub readonly opened: List<Shortlist<T>> }
   // The entries and the remainder under each opened folder add up to its own line.
-  claim @opened.last() is some(top_level) and adds_up_to(top_level, Tally {}, @total)
+  claim @opened.last() is some(top_level) and adds_up_to(top_level, T.zero(), @total)
   claim every list in @opened {
     every entry in list.entries {
       if entry.contents is some(position) {
-        @opened.get(position) is some(inner) and adds_up_to(inner, Tally {}, entry.tally)
+        @opened.get(position) is some(inner) and adds_up_to(inner, T.zero(), entry.tally)
       }
     }
   }
 
-spec fn adds_up_to(list: Shortlist<Tally>, unnamed: Tally, total: Tally) -> Bool {
-  list.sum(0) + unnamed.bytes == total.bytes and list.sum(1) + unnamed.files == total.files
+spec fn adds_up_to<T: Ranked>(list: Shortlist<T>, unnamed: T, total: T) -> Bool {
+  every which: Int {
+    list.sum(which) + unnamed.number(which) == total.number(which)
+  }
 }
 
 // Each opened folder in the list has the total that's at its position.
-spec fn agrees_with(list: Shortlist<Tally>, opened_totals: [Tally]) -> Bool {
+spec fn agrees_with<T: Ranked>(list: Shortlist<T>, opened_totals: [T]) -> Bool {
   every entry in list.entries {
     if entry.contents is some(position) { opened_totals.get(position) == entry.tally }
   }
 }
 
-// For a folder, `place` is its depth, and for a file, it's its folder's position in the report.
-data Found { place: Size, name_end: Size, tally: Tally }
+// For an entry from the walk, `place` is its depth, and for a file from a note, it's its folder's
+// position in the report.
+data Found<T> { place: Size, name_end: Size, tally: T }
 
 // What one core has found for the report, with the names end to end.
-data Findings { found: List<Found> = [], names: List<u8> = [] }
+data Findings<T: Ranked> { found: List<Found<T>> = [], names: List<u8> = [] }
 
-inline fn Findings.push(edit self, place: Size, name: [u8], tally: Tally) {
+inline fn Findings.push(edit self, place: Size, name: [u8], tally: T) {
   @names.extend(name)
   @found.push(Found { place, name_end: @names.size, tally })
 }
 
-inline fn Findings.for_each<E>(self, visit: fn(Size, [u8], Tally) fails E) {
+inline fn Findings.for_each<T, E>(self, visit: fn(Size, [u8], T) fails E) {
   var name_start = 0
   for item in @found {
     visit(item.place, @names[name_start..item.name_end], item.tally)
@@ -57,18 +63,18 @@ inline fn Findings.for_each<E>(self, visit: fn(Size, [u8], Tally) fails E) {
   }
 }
 
-// A folder that stays shut takes the place of its subfolders, which came just before it.
-inline fn Findings.add_folder(edit self, folder: Visit<Tally>, threshold: u64) {
+// A folder that stays shut takes the place of its contents, which came just before it.
+inline fn Findings.add_visit(edit self, folder: Visit<T>, threshold: u64) {
   // Every folder above the threshold stays, and so does every one that isn't deeper than this one.
   claim @found.last() is some(added) and added.place == folder.depth and added.tally == folder.tally
   claim @found[..@found.size - 1].is_prefix_of(old @found)
   claim every dropped in (old @found)[@found.size - 1..] {
-    dropped.place > folder.depth and dropped.tally.bytes <= folder.tally.bytes <= threshold
+    dropped.place > folder.depth and dropped.tally.weight() <= folder.tally.weight() <= threshold
   }
 
-  if folder.tally.bytes <= threshold {
+  if folder.tally.weight() <= threshold {
     while @found.last() is some(last) and last.place > folder.depth {
-      if last.tally.bytes > folder.tally.bytes { panic("a folder holds its subfolders") }
+      if last.tally.weight() > folder.tally.weight() { panic("a folder holds its subfolders") }
       @found.pop()
     }
 
@@ -80,12 +86,12 @@ inline fn Findings.add_folder(edit self, folder: Visit<Tally>, threshold: u64) {
 
 // `unfinished` has the subfolders so far of the folder at each depth. `unnamed` has the files of
 // each opened folder that aren't in its Shortlist yet.
-type Builder {
+type Builder<T: Ranked> {
   policy: Policy,
-  unfinished: List<Shortlist<Tally>> = [],
-  opened: List<Shortlist<Tally>> = [],
-  unnamed: List<Tally> = [],
-  opened_totals: ProofOnly<List<Tally>> = proof_only([]),
+  unfinished: List<Shortlist<T>> = [],
+  opened: List<Shortlist<T>> = [],
+  unnamed: List<T> = [],
+  opened_totals: ProofOnly<List<T>> = proof_only([]),
 }
   claim @opened.size == @unnamed.size == @opened_totals.size
   claim every at, list in @opened { adds_up_to(list, @unnamed[at], @opened_totals[at]) }
@@ -93,13 +99,13 @@ type Builder {
   claim every list in @unfinished { agrees_with(list, @opened_totals) }
 
 // Opens the folder whose entries are at `depth`, and returns its position.
-fn Builder.open(edit self, depth: Size, total: Tally) -> Size {
+fn Builder.open(edit self, depth: Size, total: T) -> Size {
   claim @opened_totals == old @opened_totals + [total] and result == @opened.size - 1
 
   subfolders = if depth < @unfinished.size {
     @unfinished.remove(depth)
   } else {
-    Shortlist<Tally>.new(@policy)
+    Shortlist<T>.new(@policy)
   }
 
   @unnamed.push(total.without(subfolders.total()) else panic("a folder holds its subfolders"))
@@ -109,22 +115,22 @@ fn Builder.open(edit self, depth: Size, total: Tally) -> Size {
 }
 
 // Returns the position of the folder's contents, if it's opened.
-fn Builder.end_folder(edit self, depth: Size, total: Tally) -> Size? {
-  claim (result is not none) == (total.bytes > @policy.threshold)
+fn Builder.end_folder(edit self, depth: Size, total: T) -> Size? {
+  claim (result is not none) == (total.weight() > @policy.threshold)
   claim if result is some(position) { @opened_totals.get(position) == total }
 
-  if total.bytes > @policy.threshold { return @open(depth + 1, total) }
+  if total.weight() > @policy.threshold { return @open(depth + 1, total) }
   @unfinished.truncate(depth + 1)
   none
 }
 
-fn Builder.add_folder(edit self, depth: Size, name: [u8], total: Tally) {
+fn Builder.add_folder(edit self, depth: Size, name: [u8], total: T) {
   // The folder gets one entry, which is opened exactly when it's above the threshold.
   claim Shortlist.add.calls.size == 1
-  claim before Shortlist<Tally>.add(_, added, tally, inside) {
+  claim before Shortlist<T>.add(_, added, tally, inside) {
     added == name
       and tally == total
-      and (inside is not none) == (total.bytes > old @policy.threshold)
+      and (inside is not none) == (total.weight() > old @policy.threshold)
   }
 
   while @unfinished.size <= depth { @unfinished.push(Shortlist.new(@policy)) }
@@ -132,13 +138,19 @@ fn Builder.add_folder(edit self, depth: Size, name: [u8], total: Tally) {
   @unfinished[depth].add(name, total, contents)
 }
 
-fn Builder.add_file(edit self, position: Size, name: [u8], tally: Tally) {
+fn Builder.add_file(edit self, position: Size, name: [u8], tally: T) {
   @unnamed[position] = @unnamed[position].without(tally) else panic("a folder holds its files")
   @opened[position].add(name, tally, none)
 }
 
+// For a file that comes in the walk's order, before its folder has ended.
+inline fn Builder.add_walked_file(edit self, depth: Size, name: [u8], tally: T) {
+  while @unfinished.size <= depth { @unfinished.push(Shortlist.new(@policy)) }
+  @unfinished[depth].add(name, tally, none)
+}
+
 // The top level has to be the last that was opened.
-fn Builder.finish(take self) -> Report {
+fn Builder.finish(take self, add_unnamed: fn(edit Shortlist<T>, T)) -> Report<T> {
   spec opened_totals = @opened_totals
   Builder { opened: lists, unnamed, .. } = take self
   var opened = lists
@@ -147,13 +159,13 @@ fn Builder.finish(take self) -> Report {
       agrees_with(each_list, opened_totals)
         and adds_up_to(
           each_list,
-          if at < position { Tally {} } else { unnamed[at] },
+          if at < position { T.zero() } else { unnamed[at] },
           opened_totals[at],
         )
     }
 
     list.trim()
-    shortlist.add_unnamed(edit list, unnamed[position])
+    add_unnamed(edit list, unnamed[position])
   })
 
   Report { total: opened[opened.size - 1].total(), opened }
@@ -163,15 +175,17 @@ fn Builder.finish(take self) -> Report {
 data Pending { position: Size, parent_size: Size, name: [u8] }
 
 // Asks for the candidates of each opened folder that has files of its own.
-fn Builder.ask_for_files(self, nodes: Trie, edit wanted: Wanted) {
+fn ask_for_files(builder: Builder<Tally>, nodes: Trie, edit wanted: Wanted) {
   var path = List<u8>()
-  var stack: List<Pending> = [Pending { position: @opened.size - 1, parent_size: 0, name: [] }]
+  var stack: List<Pending> = [
+    Pending { position: builder.opened.size - 1, parent_size: 0, name: [] },
+  ]
   while stack.pop() is some(folder) {
     path.truncate(folder.parent_size)
     path.extend(keys.decode(folder.name))
-    if @unnamed[folder.position].files > 0 { wanted.add(nodes, path, folder.position) }
+    if builder.unnamed[folder.position].files > 0 { wanted.add(nodes, path, folder.position) }
 
-    list = @opened[folder.position]
+    list = builder.opened[folder.position]
     for entry in list.entries {
       position = entry.contents else continue
       stack.push(Pending { position, parent_size: path.size, name: list.name_of(entry) })
@@ -179,8 +193,8 @@ fn Builder.ask_for_files(self, nodes: Trie, edit wanted: Wanted) {
   }
 }
 
-fn find_files(wanted: Wanted, input: Input, note: Note) -> Findings {
-  var findings = Findings {}
+fn find_files(wanted: Wanted, input: Input, note: Note) -> Findings<Tally> {
+  var findings = Findings<Tally> {}
   note.with_bytes(bytes => wanted.each_in(bytes, input, note.source, (position, name, size) => {
     findings.push(position, name, Tally { bytes: size, files: 1 })
   }))
@@ -189,16 +203,16 @@ fn find_files(wanted: Wanted, input: Input, note: Note) -> Findings {
 }
 
 // `loaded` has to have been loaded for the same selection.
-pub fn build(take loaded: Loaded, input: Input, selection: Selection) -> Report {
+pub fn build(take loaded: Loaded, input: Input, selection: Selection) -> Report<Tally> {
   claim if succeeds and selection.share > 0 { Report.check_none_is_hidden returned _ }
 
   threshold = share.threshold(loaded.total.weight(), selection.share)
   policy = Policy { threshold, top: selection.top }
   var (builder, total) = totals.fold_folders(
     loaded.tree,
-    Builder { policy },
-    Findings {},
-    (edit findings, folder) => findings.add_folder(folder, threshold),
+    Builder<Tally> { policy },
+    Findings<Tally> {},
+    (edit findings, folder) => findings.add_visit(folder, threshold),
     (edit so_far, findings) => findings.for_each(
       (depth, name, tally) => so_far.add_folder(depth, name, tally)
     ),
@@ -209,7 +223,7 @@ pub fn build(take loaded: Loaded, input: Input, selection: Selection) -> Report 
   loaded.tree.leaves.clear()
 
   var wanted = Wanted.new(loaded.hasher)
-  builder.ask_for_files(loaded.tree.nodes, edit wanted)
+  ask_for_files(builder, loaded.tree.nodes, edit wanted)
   builder = cores.fold(
     loaded.notes,
     :in_order,
@@ -221,7 +235,7 @@ pub fn build(take loaded: Loaded, input: Input, selection: Selection) -> Report 
   )
 
   checksums.check_listing(input, loaded.blocks)
-  report = builder.finish()
+  report = builder.finish(shortlist.add_unnamed)
 
   // At a share of 0, a remainder is proved to have no bytes at all.
   if selection.share > 0 { report.check_none_is_hidden(loaded.large_sizes, threshold) }
@@ -240,6 +254,33 @@ fn Report.check_none_is_hidden(self, large_sizes: [Amount], threshold: u64) {
 
 fn Report.files_above(self, threshold: u64) -> Int {
   @opened.sum(
-    list => list.entries.count(entry => entry.contents is none and entry.tally.bytes > threshold)
+    list => list.entries.count(entry => entry.contents is none and entry.tally.weight() > threshold)
   )
+}
+
+// The share is of the total's turnover, which takes a walk of its own to find.
+pub fn compare(pair: Pair, selection: Selection) -> Report<Change> {
+  (_, whole) = differences.fold(pair, (), (), (edit _, _) => {}, (edit _, take _) => {})
+  threshold = share.threshold(whole.change().weight(), selection.share)
+  var (builder, _) = differences.fold(
+    pair,
+    Builder<Change> { policy: Policy { threshold, top: selection.top } },
+    Findings<Change> {},
+    (edit findings, entry) => {
+      Visit { key, name_start, depth, tally } = entry
+      findings.add_visit(Visit { key, name_start, depth, tally: tally.change() }, threshold)
+    },
+    (edit so_far, findings) => findings.for_each((depth, name, change) => {
+      if keys.names_folder(name) {
+        so_far.add_folder(depth, name, change)
+      } else {
+        so_far.add_walked_file(depth, name, change)
+      }
+    }),
+  )
+
+  _ = builder.open(0, whole.change())
+  builder.finish((edit _, unnamed) => {
+    if unnamed != Change {} { panic("a folder's entries don't add up to its change") }
+  })
 }

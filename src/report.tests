@@ -4,13 +4,14 @@ import sim
 import system { FakeDisk, FakeStdin }
 import tasks
 import ./filling { Limits }
+import ./pairs { Fate, Listings, Plain, listings_of, long_listings }
 import ./samples { File, Sample, files_of, listing_of, many_files }
 import ./share { Percent }
 import ./spill { Spill, SpillFile }
 
 with Fs, Disk, FileInfo, FileControl = FakeDisk.new()
 
-fn outline(report: Report, list: Shortlist<Tally>) -> Text {
+fn outline(report: Report<Tally>, list: Shortlist<Tally>) -> Text {
   var text = ""
   for entry in list.entries {
     text.add(
@@ -235,7 +236,7 @@ test "a file that's found twice is a bug, and isn't blamed on the listing" {
 }
 
 test "a shut folder leaves nothing behind, even if the folders between were passed over" {
-  var builder = Builder { policy: Policy { threshold: 5, top: 5 } }
+  var builder = Builder<Tally> { policy: Policy { threshold: 5, top: 5 } }
   builder.add_folder(2, "c", Tally { bytes: 1, files: 1 })
   builder.add_folder(0, "a", Tally { bytes: 1, files: 1 })
   builder.add_folder(1, "e", Tally { bytes: 9, files: 1 })
@@ -245,4 +246,96 @@ test "a shut folder leaves nothing behind, even if the folders between were pass
 test "folders whose paths are on each side of a byte's range" {
   files = List.filled_by(12, at => File { path: "{"x".repeat(252 + at % 6)}/{at}", size: at })
   check_report(files, 0, 1)
+}
+
+fn change_outline(report: Report<Change>, list: Shortlist<Change>) -> Text {
+  var text = ""
+  for entry in list.entries {
+    text.add("{keys.decode(list.name_of(entry)).utf8_lossy()}={entry.tally};")
+    if entry.contents is some(at) { text.add("({change_outline(report, report.opened[at])})") }
+  }
+
+  text + "{list.remainder.entries} more={list.remainder.tally}"
+}
+
+fn change_in(entries: [Plain]) -> Change {
+  Change {
+    grown: entries.sum(entry => entry.grown),
+    freed: entries.sum(entry => entry.freed),
+    files: entries.sum(entry => entry.files.1 - entry.files.0),
+  }
+}
+
+// A slow model of a comparison's report, from one opened folder down.
+fn model_change_outline(all: [Plain], folder: Str, percent: Int, top: Int) -> Text {
+  total = change_in(all.filter(entry => not entry.is_folder))
+  inside = all.filter(
+    entry => entry.path.strip_prefix(folder) is some(name)
+      and name.count("/") == Int(entry.is_folder)
+  )
+
+  var text = "", folded = List<Plain>()
+  for rank, entry in inside.sorted_by(
+    entry => (
+      entry.bytes.0 - entry.bytes.1,
+      entry.path[folder.size..].trim_suffix("/"),
+      entry.is_folder,
+    )
+  ) {
+    is_above = (entry.grown + entry.freed) * 100 > (total.grown + total.freed) * percent
+    if rank < top or is_above {
+      text.add("{entry.path[folder.size..]}={change_in([entry])};")
+      if entry.is_folder and is_above {
+        text.add("({model_change_outline(all, entry.path, percent, top)})")
+      }
+    } else {
+      folded.push(entry)
+    }
+  }
+
+  text + "{folded.size} more={change_in(folded)}"
+}
+
+fn check_comparison(listings: Listings, percent: WholePercent, top: Size, limits: Limits) {
+  with SpillFile = Spill.new(".") {
+    report = compare(listings.load(limits), Selection { share: Percent(percent), top })
+    all = listings.plain_differences()
+    expect report.total == change_in(all.filter(entry => not entry.is_folder))
+    expect change_outline(report, report.opened[report.opened.size - 1])
+      == model_change_outline(all, "", percent, top)
+  }
+}
+
+test "a comparison matches its model" (
+  drawn: List<(Sample, Fate)>,
+  percent: WholePercent,
+  top: Top,
+  bucket: u8,
+  spills: Bool,
+) {
+  limits = Limits {
+    memory_bytes: if spills { 0 } else { 1 << 30 },
+    block_bytes: 100,
+    bucket_bytes: bucket,
+  }
+
+  check_comparison(listings_of(drawn), percent, top, limits)
+}
+
+test "so does a long one" {
+  limits = Limits { memory_bytes: 1 << 30, bucket_bytes: each(300, 1 << 20) }
+  check_comparison(long_listings(6, 200), each(0, 3), each(0, 2), limits)
+}
+
+test "among many files that grew a little, a loss and a rotated log still get their lines" {
+  var listings = Listings {
+    earlier: [File { path: "a/0-gone", size: 9000 }, File { path: "a/5/old.log", size: 9000 }],
+    later: [File { path: "a/5/new.log", size: 9000 }],
+  }
+
+  for number in 0..700 {
+    listings.later.push(File { path: "a/{number}", size: number % 7 })
+  }
+
+  check_comparison(listings, 10, each(0, 3), Limits { memory_bytes: 1 << 30, bucket_bytes: 2000 })
 }

@@ -19,6 +19,9 @@ pub trait Ranked: Sum {
     claim result == @number(0)
 
   rank(self) -> Int uses nothing
+
+  // Returns none if `part` is too large to be part of this.
+  without(self, part: Self) -> Self? uses nothing
 }
 
 // How much space some files take, and how many of them there are.
@@ -52,9 +55,8 @@ pub Tally is Ranked {
   inline fn weight(self) -> u64 { u64(@bytes) }
 
   inline fn rank(self) -> Int { @bytes }
-}
 
-// Returns none if `part` is too large to be part of this.
-pub fn Tally.without(self, part: Tally) -> Tally? {
-  Tally { bytes: try Amount.of(@bytes - part.bytes), files: try Amount.of(@files - part.files) }
+  fn without(self, part: Tally) -> Tally? {
+    Tally { bytes: try Amount.of(@bytes - part.bytes), files: try Amount.of(@files - part.files) }
+  }
 }

@@ -10,7 +10,7 @@ pub data Visit<T> { key: [u8], name_start: Size, depth: Size, tally: T }
 
 pub inline fn Visit.name(self) -> [u8] { @key[@name_start..] }
 
-pub inline fn Visit.is_folder(self) -> Bool { @name().last() == keys.separator }
+pub inline fn Visit.is_folder(self) -> Bool { keys.names_folder(@name()) }
 
 // A folder's key is the first `key_size` bytes of the current one.
 data Frame<T> { key_size: Size, tally: T }
