@@ -1,9 +1,10 @@
 // Draws a Report as a tree, with columns of numbers beside it.
 import printf
+import ./changes { Change }
 import ./keys
 import ./report { Report }
 import ./shortlist { Entry, Shortlist }
-import ./tally { Amount, Tally }
+import ./tally { Ranked, Tally }
 
 // Customers choose the names, so anything that could act on a terminal is written as \xNN.
 fn printable(name: [u8]) -> Text {
@@ -23,17 +24,18 @@ fn printable(name: [u8]) -> Text {
   text
 }
 
-fn percentage(bytes: Amount, total: Amount) -> Text {
+fn percentage(weight: u64, total: u64) -> Text {
   if total == 0 { return "-" }
-  tenths = bytes.mul_div(1000, total, :half_up) else panic("no entry is larger than the total")
+  tenths =
+    i128(weight).mul_div(1000, total, :half_up) else panic("no entry is larger than the total")
   "{tenths / 10}.{tenths % 10}%"
 }
 
-data Columns { total_bytes: Amount, bytes_width: Size, files_width: Size }
+data Columns { total_bytes: u64, bytes_width: Size, files_width: Size }
 
 fn Columns.new(total: Tally) -> Columns {
   Columns {
-    total_bytes: total.bytes,
+    total_bytes: total.weight(),
     bytes_width: max("bytes".size, total.bytes.with_commas().size),
     files_width: max("files".size, total.files.with_commas().size),
   }
@@ -46,16 +48,16 @@ fn Columns.row(self, size: Str, share: Str, bytes: Str, files: Str, name: Str) -
 
 fn Columns.line(self, tally: Tally, name: Str) -> Text {
   size = printf.format_size(tally.bytes, :binary)
-  share = percentage(tally.bytes, @total_bytes)
+  share = percentage(tally.weight(), @total_bytes)
   @row(size, share, tally.bytes.with_commas(), tally.files.with_commas(), name)
 }
 
 // An opened folder that holds nothing but one subfolder shares its line, as in srv/www/. Returns
 // the joined name, and the contents of its last folder.
-fn join_lone_folders(
-  report: Report<Tally>,
-  list: Shortlist<Tally>,
-  entry: Entry<Tally>,
+fn join_lone_folders<T: Ranked>(
+  report: Report<T>,
+  list: Shortlist<T>,
+  entry: Entry<T>,
 ) -> (Text, Size?) {
   var key = copy list.name_of(entry), contents = entry.contents
   while contents is some(position) {
@@ -73,11 +75,10 @@ fn join_lone_folders(
 // A folder that's partly drawn.
 data Cursor { opened: Size, next: Size = 0, margin_size: Size }
 
-// This keeps its own stack, since folders may nest deeper than calls can.
-pub fn draw<E>(report: Report<Tally>, write: fn(Str) fails E) {
-  columns = Columns.new(report.total)
-  write(columns.row("size", "share", "bytes", "files", "name"))
-  write(columns.line(report.total, "total"))
+// Passes on each line's numbers, and its name with the branches before it. This keeps its own
+// stack, since folders may nest deeper than calls can.
+fn for_each_line<T: Ranked, E>(report: Report<T>, visit: fn(T, Str) fails E) {
+  visit(report.total, "total")
 
   var stack: List<Cursor> = [Cursor { opened: report.opened.size - 1, margin_size: 0 }], margin = ""
   while stack.pop() is some(cursor) {
@@ -86,7 +87,7 @@ pub fn draw<E>(report: Report<Tally>, write: fn(Str) fails E) {
     if list.entries.get(cursor.next) is some(entry) {
       is_last = cursor.next + 1 == list.entries.size and list.remainder.entries == 0
       (name, contents) = join_lone_folders(report, list, entry)
-      write(columns.line(entry.tally, "{margin}{if is_last { "└─" } else { "├─" }} {name}"))
+      visit(entry.tally, "{margin}{if is_last { "└─" } else { "├─" }} {name}")
       stack.push(Cursor { ..cursor, next: cursor.next + 1 })
       if contents is some(opened) {
         margin.add(if is_last { "   " } else { "│  " })
@@ -94,9 +95,51 @@ pub fn draw<E>(report: Report<Tally>, write: fn(Str) fails E) {
       }
     } else if list.remainder.entries > 0 {
       // The dots take the place of the branch, so no file's name can pass for a remainder.
-      write(
-        columns.line(list.remainder.tally, "{margin}└… {list.remainder.entries.with_commas()} more")
-      )
+      visit(list.remainder.tally, "{margin}└… {list.remainder.entries.with_commas()} more")
     }
   }
+}
+
+pub fn draw<E>(report: Report<Tally>, write: fn(Str) fails E) {
+  columns = Columns.new(report.total)
+  write(columns.row("size", "share", "bytes", "files", "name"))
+  for_each_line(report, (tally, name) => write(columns.line(tally, name)))
+}
+
+fn sign_of(number: Int) -> Str {
+  if number > 0 { "+" } else if number < 0 { "-" } else { "" }
+}
+
+const change_headings: List<Text> = ["change", "share", "grown", "freed", "files"]
+
+fn change_cells(change: Change, total: Change) -> List<Text> {
+  [
+    sign_of(change.bytes()) + printf.format_size(change.bytes().abs(), :binary),
+    percentage(change.weight(), total.weight()),
+    change.grown.with_commas(),
+    change.freed.with_commas(),
+    sign_of(change.files) + change.files.abs().with_commas(),
+  ]
+}
+
+fn aligned(cells: [Text], widths: [Int], name: Str) -> Text {
+  var line = ""
+  for column, cell in cells { line.add("{cell.pad_start(widths[column])}  ") }
+  line + "{name}\n"
+}
+
+// Any line may have the widest cell, since gains and losses cancel in the total.
+pub fn draw_changes<E>(report: Report<Change>, write: fn(Str) fails E) {
+  var widths = change_headings.map(heading => heading.size)
+  for_each_line(report, (change, _) => {
+    for column, cell in change_cells(change, report.total) {
+      widths[column] = max(widths[column], cell.size)
+    }
+  })
+
+  write(aligned(change_headings, widths, "name"))
+  for_each_line(
+    report,
+    (change, name) => write(aligned(change_cells(change, report.total), widths, name)),
+  )
 }

@@ -4,7 +4,8 @@ expect printable([0xff, 'a', 0xc3]) == `\xffa\xc3`
 expect printable("\u{202e}") == `\xe2\x80\xae`
 
 test percentage {
-  0, 0                             => "-"
-  2, 3                             => "66.7%"
-  Int.max_value(), Int.max_value() => "100.0%"
+  0, 0                                       => "-"
+  2, 3                                       => "66.7%"
+  u64(Int.max_value()), u64(Int.max_value()) => "100.0%"
+  u64(Int.max_value()), u64.max_value()      => "50.0%"
 }

@@ -77,7 +77,13 @@ fn compare(options: Options, since: cli.FileOrDash) {
   later = Input.open(options.listing?.path(), line_end)
   with SpillFile = Spill.new(io.temp_folder()) {
     pair = loading.load_pair(earlier, later, options.limits())
-    lists.print_differences(pair, options.list else :folders, line_end)
+    match options.list {
+      some(listed) => lists.print_differences(pair, listed, line_end)
+      none => {
+        changes = report.compare(pair, Selection { share: options.share, top: options.top })
+        io.with_stdout(write => drawing.draw_changes(changes, line => write(line)))
+      }
+    }
   }
 }
 

@@ -1,4 +1,5 @@
 // These run the real main on a simulated machine.
+import tasks
 import server/scenarios { CommandResult, run_command, start_command }
 import ./samples { Sample, files_of, listing_of }
 
@@ -299,5 +300,127 @@ test "both listings can't come from standard input" with scenarios {
       expect run_command(options, input: "1\ta\n")
         == refusal(2, "only one listing can come from standard input")
     }
+  })
+}
+
+test "growth shows even where a deletion cancels it out" with scenarios {
+  with_tool(() => {
+    earlier =
+      "1000\tsrv/ann/logs/error.log\n5000\tsrv/bob/backup.tar\n70\tsrv/ann/index.php\n9\tsrv/cy/a\n"
+    later = "9\tsrv/cy/a\n6000\t./srv//ann/logs/error.log\n70\tsrv/ann/index.php\n"
+    expect since(earlier, later) == CommandResult {
+      stdout: """
+          change   share  grown  freed  files  name
+             0 B  100.0%  5,000  5,000     -1  total
+             0 B  100.0%  5,000  5,000     -1  └─ srv/
+        +4.9 KiB   50.0%  5,000      0      0     ├─ ann/logs/
+        +4.9 KiB   50.0%  5,000      0      0     │  └─ error.log
+        -4.9 KiB   50.0%      0  5,000     -1     └─ bob/
+        -4.9 KiB   50.0%      0  5,000     -1        └─ backup.tar
+
+        """,
+    }
+  })
+}
+
+test "entries go by change, and one past the top is shown if its turnover is above the share"
+    with scenarios {
+  with_tool(() => {
+    earlier = "250\tr/day1\n300\tgone/x\n100\tb/x\n50\tsame\n"
+    later = "250\tr/day2\n200\ta-b/x\n200\ta/x\n300\tb/x\n100\tc\n0\tempty\n50\tsame\n"
+    expect since(earlier, later, "--share 20 --top 1") == CommandResult {
+      stdout: """
+        change   share  grown  freed  files  name
+        +400 B  100.0%    950    550     +3  total
+        +200 B   13.3%    200      0     +1  ├─ a/
+           0 B   33.3%    250    250      0  ├─ r/
+        +250 B   16.7%    250      0     +1  │  ├─ day2
+        -250 B   16.7%      0    250     -1  │  └… 1 more
+        +200 B   53.3%    500    300     +2  └… 5 more
+
+        """,
+    }
+  })
+}
+
+test "copies that add up to the same don't differ" with scenarios {
+  with_tool(() => {
+    earlier = "3\ta/x\n4\ta/x\n7\tb\n"
+    later = "7\t./b\n5\ta/x\n2\ta/x\n"
+    expect since(earlier, later) == CommandResult {
+      stdout: """
+        change  share  grown  freed  files  name
+           0 B      -      0      0      0  total
+
+        """,
+    }
+  })
+}
+
+test "turnover may be more than either listing can hold" with scenarios {
+  with_tool(() => {
+    earlier = "9223372036854775807\ta\n"
+    later = "9223372036854775807\tb\n"
+    expect since(earlier, later) == CommandResult {
+      stdout: """
+          change   share                      grown                      freed  files  name
+             0 B  100.0%  9,223,372,036,854,775,807  9,223,372,036,854,775,807      0  total
+        +8.0 EiB   50.0%  9,223,372,036,854,775,807                          0     +1  ├─ b
+        -8.0 EiB   50.0%                          0  9,223,372,036,854,775,807     -1  └─ a
+
+        """,
+    }
+  })
+}
+
+test "empty files differ, but have no turnover to open a folder with" with scenarios {
+  with_tool(() => {
+    earlier = "0 gone\n5 a/x\n"
+    later = "0 a/b/new\n5 a/x\n"
+    expect since(earlier, later) == CommandResult {
+      stdout: """
+        change  share  grown  freed  files  name
+           0 B      -      0      0      0  total
+           0 B      -      0      0     +1  ├─ a/
+           0 B      -      0      0     -1  └─ gone
+
+        """,
+    }
+  })
+}
+
+test "a remainder may have the widest cells" with scenarios {
+  with_tool(() => {
+    later = "0 a\n".repeat(999) + "999 a\n"
+    expect since("0 a\n" + "1 b\n1 c\n".repeat(500), later, "-s 40 -n 0").stdout == """
+       change   share  grown  freed   files  name
+         -1 B  100.0%    999  1,000      -1  total
+       +999 B   50.0%    999      0    +999  ├─ a
+      -1000 B   50.0%      0  1,000  -1,000  └… 2 more
+
+      """
+  })
+}
+
+test "an earlier listing that's rewritten while the later is awaited gives an error"
+    with scenarios {
+  with_tool(() => {
+    process = start_command("--since in")
+    _ = tasks.sleep(1s)
+    scenarios.main_host().edit_disk(disk => disk.files["in"] = copy "1 a\n".bytes)
+    process.close_input()
+    expect process.wait_for_exit(1m) == 2
+    expect process.stdout() == "" and process.stderr().contains("changed")
+  })
+}
+
+test "whatever fails, a comparison is whole or the run says that it failed" with scenarios {
+  output = each("--share 1", "--list files", "--list folders")
+  later = sample.replace("4000", "4100").replace("shop.old", "shop.older")
+  with_tool(() => {
+    expected = run_command("--since in {output}", input: later)
+    outcome = simulate(() => run_command("--since in -m 0 {output}", input: later))
+    expect expected.exit_code == 0 and expected.stdout.starts_with(outcome.stdout)
+    expect outcome == expected or outcome.exit_code is 2 | 137 | 143
   })
 }
