@@ -47,8 +47,15 @@ spec fn agrees_with<T: Ranked>(list: Shortlist<T>, opened_totals: [T]) -> Bool {
 // position in the report.
 data Found<T> { place: Size, name_end: Size, tally: T }
 
-// What one core has found for the report, with the names end to end.
-data Findings<T: Ranked> { found: List<Found<T>> = [], names: List<u8> = [] }
+// What one core has found for the report, with the names end to end. If a bucket's prefix stops
+// partway through a name, all the names at `stem_depth` begin with that `stem`. It's kept only
+// once, or they could be thousands of times as large as their bucket.
+data Findings<T: Ranked> {
+  found: List<Found<T>> = [],
+  names: List<u8> = [],
+  stem: List<u8> = [],
+  stem_depth: Size? = none,
+}
 
 inline fn Findings.push(edit self, place: Size, name: [u8], tally: T) {
   @names.extend(name)
@@ -56,35 +63,47 @@ inline fn Findings.push(edit self, place: Size, name: [u8], tally: T) {
 }
 
 inline fn Findings.for_each<T, E>(self, visit: fn(Size, [u8], T) fails E) {
-  var name_start = 0
+  var name_start = 0, joined = copy @stem
   for item in @found {
-    visit(item.place, @names[name_start..item.name_end], item.tally)
+    name = @names[name_start..item.name_end]
     name_start = item.name_end
+    if item.place == @stem_depth {
+      joined.truncate(@stem.size)
+      joined.extend(name)
+      visit(item.place, joined, item.tally)
+    } else {
+      visit(item.place, name, item.tally)
+    }
   }
 }
 
 // A folder that stays shut takes the place of its contents, which came just before it.
-inline fn Findings.add_visit(edit self, folder: Visit<T>, threshold: u64) {
-  // Every folder above the threshold stays, and so does every one that isn't deeper than this one.
-  claim @found.last() is some(added) and added.place == folder.depth and added.tally == folder.tally
+inline fn Findings.add_visit(edit self, entry: Visit<T>, threshold: u64) {
+  // Every entry above the threshold stays, and so does every one that isn't deeper than this one.
+  claim @found.last() is some(added) and added.place == entry.depth and added.tally == entry.tally
   claim @found[..@found.size - 1].is_prefix_of(old @found)
   claim every dropped in (old @found)[@found.size - 1..] {
-    dropped.place > folder.depth and dropped.tally.weight() <= folder.tally.weight() <= threshold
+    dropped.place > entry.depth and dropped.tally.weight() <= entry.tally.weight() <= threshold
   }
 
-  if folder.tally.weight() <= threshold {
-    while @found.last() is some(last) and last.place > folder.depth {
-      if last.tally.weight() > folder.tally.weight() { panic("a folder holds its subfolders") }
+  if entry.tally.weight() <= threshold {
+    while @found.last() is some(last) and last.place > entry.depth {
+      if last.tally.weight() > entry.tally.weight() { panic("a folder holds its subfolders") }
       @found.pop()
     }
 
     @names.truncate(@found.last()?.name_end else 0)
   }
 
-  @push(folder.depth, folder.name(), folder.tally)
+  if entry.name_start < entry.prefix_size and @stem_depth is none {
+    @stem = entry.key[entry.name_start..entry.prefix_size]
+    @stem_depth = entry.depth
+  }
+
+  @push(entry.depth, entry.key[max(entry.name_start, entry.prefix_size)..], entry.tally)
 }
 
-// `unfinished` has the subfolders so far of the folder at each depth. `unnamed` has the files of
+// `unfinished` has the entries so far of the folder at each depth. `unnamed` has the files of
 // each opened folder that aren't in its Shortlist yet.
 type Builder<T: Ranked> {
   policy: Policy,
@@ -267,8 +286,11 @@ pub fn compare(pair: Pair, selection: Selection) -> Report<Change> {
     Builder<Change> { policy: Policy { threshold, top: selection.top } },
     Findings<Change> {},
     (edit findings, entry) => {
-      Visit { key, name_start, depth, tally } = entry
-      findings.add_visit(Visit { key, name_start, depth, tally: tally.change() }, threshold)
+      Visit { key, prefix_size, name_start, depth, tally } = entry
+      findings.add_visit(
+        Visit { key, prefix_size, name_start, depth, tally: tally.change() },
+        threshold,
+      )
     },
     (edit so_far, findings) => findings.for_each((depth, name, change) => {
       if keys.names_folder(name) {

@@ -6,11 +6,10 @@ import ./keys
 import ./tally { Sum }
 
 // A folder whose contents have all been visited, or a file. A folder's name ends with a separator.
-pub data Visit<T> { key: [u8], name_start: Size, depth: Size, tally: T }
+// `prefix_size` is that of the walk.
+pub data Visit<T> { key: [u8], prefix_size: Size, name_start: Size, depth: Size, tally: T }
 
-pub inline fn Visit.name(self) -> [u8] { @key[@name_start..] }
-
-pub inline fn Visit.is_folder(self) -> Bool { keys.names_folder(@name()) }
+pub inline fn Visit.is_folder(self) -> Bool { keys.names_folder(@key[@name_start..]) }
 
 // A folder's key is the first `key_size` bytes of the current one.
 data Frame<T> { key_size: Size, tally: T }
@@ -99,7 +98,13 @@ pub inline fn Walk.step(edit self, shared: Size, tail: [u8], files: T, visit: fn
 // The key of the last step, taken as a file's.
 pub inline fn Walk.file(self, tally: T) -> Visit<T> {
   parent = @stack.size - 1
-  Visit { key: @key, name_start: @stack[parent].key_size, depth: @outer_depth + parent, tally }
+  Visit {
+    key: @key,
+    prefix_size: @prefix_size,
+    name_start: @stack[parent].key_size,
+    depth: @outer_depth + parent,
+    tally,
+  }
 }
 
 // Visits the folders around the last key, and returns the total of everything.
@@ -173,6 +178,7 @@ inline fn Walk.leave_folder(edit self, visit: fn(Visit<T>)) {
   @reach = key_size - 1
   folder = Visit {
     key: @key[..key_size],
+    prefix_size: @prefix_size,
     name_start: @stack[parent].key_size,
     depth: @outer_depth + parent,
     tally,

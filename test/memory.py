@@ -7,10 +7,13 @@ import subprocess
 
 MOST_MB = 300
 OUTPUTS = ["--share 1", "--list folders", "--list files"]
+CASES = [*itertools.product(OUTPUTS, ["0", "16M"])]
+CASES += [(f"--since {os.devnull} {output}", "0") for output in OUTPUTS]
 SHAPES = {
     "one very deep path": [f"{'a/' * 30_000}x"],
     "many deep paths": (f"{number}/{'a/' * 2000}x" for number in range(1000)),
     "a long shared beginning": (f"{'a' * 8000}/{number}/x" for number in range(60_000)),
+    "names with a long shared beginning": (f"{'a' * 8000}{number}" for number in range(60_000)),
 }
 
 
@@ -29,7 +32,7 @@ too_large = []
 for shape, paths in SHAPES.items():
     with open("listing", "w") as listing:
         listing.writelines(f"1 {path}\n" for path in paths)
-    for output, memory in itertools.product(OUTPUTS, ["0", "16M"]):
+    for output, memory in CASES:
         taken = peak_mb("--memory", memory, *output.split())
         if taken > MOST_MB:
             too_large.append(f"{shape}, {output}, --memory {memory}: {taken} MB")
