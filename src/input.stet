@@ -26,6 +26,13 @@ fn metadata_if_stored(file: io.File) -> Metadata? {
   found
 }
 
+// Whether reading one of these would leave nothing for the other.
+pub fn Input.shares_pipe_with(self, other: Input) -> Bool {
+  (some(file), some(other_file)) = (@file, other.file) else return false
+  found = file_details.metadata_of(file)
+  found.kind == :pipe and found.is_same_file(file_details.metadata_of(other_file))
+}
+
 // How far the listing has been handed out. `unfinished` is the start of a stream's next line.
 pub type Cursor { offset: Size = 0, unfinished: List<u8> = [], has_ended: Bool = false }
 

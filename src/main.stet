@@ -71,10 +71,13 @@ fn run(options: Options) {
   }
 }
 
+type SamePipe {}
+
 fn compare(options: Options, since: cli.FileOrDash) {
   line_end = options.line_end()
   earlier = Input.open(since.path(), line_end)
   later = Input.open(options.listing?.path(), line_end)
+  if earlier.shares_pipe_with(later) { fail SamePipe {} }
   with SpillFile = Spill.new(io.temp_folder()) {
     pair = loading.load_pair(earlier, later, options.limits())
     match options.list {
@@ -108,6 +111,7 @@ fn main() -> u8 {
       TotalTooLarge(_) => io.report(1, "foldersizes: {too_large}")
       BadListing.bad_line(side, line) => io.report(1, "foldersizes: {side.title}: {describe(line)}")
       BadListing.too_large(side) => io.report(1, "foldersizes: {side.title}: {too_large}")
+      SamePipe(_) => io.report(2, "foldersizes: the two listings can't come from one pipe")
       io.Error { reason: :closed, .. } => 141  // The reader has gone, as after `| head`.
       io.Error(failure) => io.report(2, "foldersizes: {failure}")
     }

@@ -113,3 +113,7 @@ for case in itertools.product(COMMANDS, [("2G", "1"), ("200K", "8")]):
     assert [parse_row(line) for line in run("-s", SHARE, "-n", str(TOP))[1:]] == report, case
     assert run("--list", "folders") == folder_lines, case
     assert run("--list", "files") == file_lines, case
+
+# The later listing would seem empty, as if everything had been freed.
+twice = subprocess.run([os.environ["PROGRAM"], "--since", "first", "first"], capture_output=True, timeout=60)
+assert (twice.returncode, twice.stdout) == (2, b"") and b"one pipe" in twice.stderr, twice
