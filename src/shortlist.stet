@@ -59,8 +59,8 @@ spec fn Shortlist.count_above(self, rank: Int) -> Int {
   @entries.count(entry => entry.tally.rank() > rank)
 }
 
-spec fn Shortlist.heavy_count_above(self, rank: Int) -> Int {
-  @entries.count(entry => weight_of(entry.tally) > @policy.threshold and entry.tally.rank() > rank)
+spec fn heavy_above<T: Ranked>(entries: [Entry<T>], policy: Policy, rank: Int) -> Int {
+  entries.count(entry => weight_of(entry.tally) > policy.threshold and entry.tally.rank() > rank)
 }
 
 // The entries are the highest of the earlier ones, and then just the heavy ones, all in order.
@@ -68,7 +68,9 @@ spec fn Shortlist.keeps_best_of(self, earlier: Shortlist<T>) -> Bool {
   (if @entries.get(@policy.top - 1) is some(last) {
     @count_above(last.tally.rank()) == earlier.count_above(last.tally.rank())
   })
-    and (every rank: Int { @heavy_count_above(rank) == earlier.heavy_count_above(rank) })
+    and (every rank: Int {
+      heavy_above(@entries, @policy, rank) == heavy_above(earlier.entries, @policy, rank)
+    })
     and (every at in @policy.top..@entries.size {
       weight_of(@entries[at].tally) > @policy.threshold
     })
@@ -158,10 +160,46 @@ pub fn Shortlist.trim(edit self) {
 
 fn Shortlist.fold_rest(edit self) {
   claim @keeps_best_of(old self)
+  claim @heavy_count() == (old self).heavy_count()
 
   names = @names[..]
   @entries.sort_by(entry => (-entry.tally.rank(), names[entry.name_start..entry.name_end]))
-  for entry in @entries.split_off(min(@policy.top, @entries.size)) {
+  spec sorted = @entries
+  rest = @entries.split_off(min(@policy.top, @entries.size))
+  spec best = @entries
+  prove sorted == best + rest
+
+  spec least = best.last()?.tally.rank() else Int.max_value()
+  prove sorted.count(entry => entry.tally.rank() > least) == (old self).count_above(least)
+  prove every entry in rest { entry.tally.rank() <= least }
+  prove every rank: Int {
+    heavy_above(sorted, @policy, rank) == heavy_above(old @entries, @policy, rank)
+  }
+
+  for at, entry in rest {
+    invariant @entries
+      == best + rest[..at].filter(kept => weight_of(kept.tally) > @policy.threshold)
+    invariant @count_above(least) == (old self).count_above(least)
+    invariant every rank: Int {
+      heavy_above(@entries, @policy, rank) + heavy_above(rest[at..], @policy, rank)
+        == heavy_above(sorted, @policy, rank)
+    }
+
+    invariant @heavy_count() + rest[at..].count(left => weight_of(left.tally) > @policy.threshold)
+      == (old self).heavy_count()
+    invariant every later in 1..@entries.size {
+      @entries[later - 1].tally.rank() >= @entries[later].tally.rank()
+    }
+
+    invariant if @entries.last() is some(last) {
+      every left in rest[at..] { left.tally.rank() <= last.tally.rank() }
+    }
+
+    invariant @entry_count() + rest.size - at == (old self).entry_count()
+    invariant every which: Int {
+      @sum(which) + rest[at..].sum(left => left.tally.number(which)) == (old self).sum(which)
+    }
+
     if entry.tally.weight() > @policy.threshold {
       @entries.push(entry)
     } else {
