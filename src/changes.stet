@@ -89,9 +89,18 @@ pub Change is Sum {
   }
 }
 
+pub proof fn numbers_say_all(a: Change, b: Change) {
+  require a.number(1) == b.number(1), a.number(2) == b.number(2), a.number(3) == b.number(3)
+  claim a == b
+}
+
 // The weight is the turnover, so a deletion can't cancel out growth.
 pub Change is Ranked {
-  inline fn weight(self) -> u64 { u64(@grown) + u64(@freed) }
+  inline fn weight(self) -> u64 {
+    claim result >= @grown and result >= @freed
+
+    u64(@grown) + u64(@freed)
+  }
 
   inline fn rank(self) -> Int { @bytes() }
 

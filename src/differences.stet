@@ -2,17 +2,42 @@
 // one bucket, so each step of the walk is a whole file, as it was and as it is.
 import ./changes { Comparison }
 import ./loading { Pair }
-import ./sides
+import ./sides { Side }
 import ./sorting { Run }
 import ./tally { Tally }
 import ./totals { Stretch }
 import ./walk { Visit, Walk }
 
+// The tally is of just those entries in `from..to` that end with the side's letter.
+spec fn is_sum_of(tally: Tally, side: Side, run: Run, from: Int, to: Int) -> Bool {
+  tally.bytes == range_list(from, to).sum(rank => tally_on(side, run, rank).bytes)
+    and tally.files == range_list(from, to).sum(rank => tally_on(side, run, rank).files)
+}
+
+spec fn tally_on(side: Side, run: Run, rank: Int) -> Tally {
+  if run.key_at(rank).last() == side.letter { run.tally_at(rank) } else { Tally {} }
+}
+
 // Sums the entries of the file that starts at the rank `from`, and returns where the next starts.
 inline fn compare_file(run: Run, from: Size) -> (Comparison, Size) {
+  require from < run.size() and run.entry(from).key.size >= sides.mark_bytes
+
+  // It takes every entry from here on that has this path, and no other.
+  spec path_and_nul = run.key_at(from)[..run.key_at(from).size - 1]
+  claim from < result.1 <= run.size()
+  claim every rank in from..result.1 { path_and_nul.is_prefix_of(run.key_at(rank)) }
+  claim result.1 == run.size() or not path_and_nul.is_prefix_of(run.key_at(result.1))
+  claim is_sum_of(result.0.earlier, :earlier, run, from, result.1)
+  claim is_sum_of(result.0.later, :later, run, from, result.1)
+
   path_size = run.entry(from).key.size - sides.mark_bytes
   var earlier = Tally {}, later = Tally {}, rank = from
   loop {
+    invariant from <= rank < run.size()
+    invariant every same in from..=rank { path_and_nul.is_prefix_of(run.key_at(same)) }
+    invariant is_sum_of(earlier, :earlier, run, from, rank)
+    invariant is_sum_of(later, :later, run, from, rank)
+
     entry = run.entry(rank)
     match sides.side_of(entry.key) {
       :earlier => earlier.add(entry.tally)

@@ -115,6 +115,8 @@ pub data Pair { tree: Tree, earlier: Tally, later: Tally }
 pub type BadListing = bad_line(Side, BadLine) | too_large(Side)
 
 pub fn load_pair(earlier: Input, later: Input, limits: Limits) -> Pair {
+  claim if succeeds { read_listing.calls.size == 2 and read_listing never failed }
+
   setup = set_up(layout_for(:comparison(:earlier)), limits)
   with Nodes = Trie.new(),
       Lanes = List.filled(lane_count, Lane.new(setup.layout, setup.hasher)),
@@ -145,6 +147,8 @@ fn read_side(input: Input, side: Side, setup: Setup) -> Progress {
 }
 
 fn read_listing(input: Input, purpose: Purpose, setup: Setup) -> Progress {
+  claim if succeeds { checksums.check_listing returned _ }
+
   with Shared = Depot {} {
     (progress, _) = cores.fold_stream(
       (Cursor.new(), 0),

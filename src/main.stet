@@ -14,6 +14,7 @@ import ./report
 import ./share { Selection, Share }
 import ./spill { Spill, SpillFile }
 import ./tally { Amount }
+import ./differences
 
 fn parse_memory(text: Str) -> Amount? { try settings.SizeBase.binary.parse_size(text) }
 
@@ -74,6 +75,9 @@ fn run(options: Options) {
 type SamePipe {}
 
 fn compare(options: Options, since: cli.FileOrDash) {
+  // No comparison ends well unless both listings were loaded, and the walk came to their totals.
+  claim if succeeds { loading.load_pair returned _ and differences.fold returned _ }
+
   line_end = options.line_end()
   earlier = Input.open(since.path(), line_end)
   later = Input.open(options.listing?.path(), line_end)

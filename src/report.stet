@@ -164,12 +164,18 @@ fn Builder.add_file(edit self, position: Size, name: [u8], tally: T) {
 
 // For a file that comes in the walk's order, before its folder has ended.
 inline fn Builder.add_walked_file(edit self, depth: Size, name: [u8], tally: T) {
+  claim Shortlist.add.calls.size == 1
+  claim before Shortlist<T>.add(_, added, given, _) { added == name and given == tally }
+
   while @unfinished.size <= depth { @unfinished.push(Shortlist.new(@policy)) }
   @unfinished[depth].add(name, tally, none)
 }
 
 // The top level has to be the last that was opened.
 fn Builder.finish(take self, add_unnamed: fn(edit Shortlist<T>, T)) -> Report<T> {
+  claim (old @opened_totals).last() is some(total)
+    and every which: Int { result.total.number(which) == total.number(which) }
+
   spec opened_totals = @opened_totals
   Builder { opened: lists, unnamed, .. } = take self
   var opened = lists
@@ -279,6 +285,11 @@ fn Report.files_above(self, threshold: u64) -> Int {
 
 // The share is of the total's turnover, which takes a walk of its own to find.
 pub fn compare(pair: Pair, selection: Selection) -> Report<Change> {
+  claim if succeeds {
+    result.total.grown - result.total.freed == pair.later.bytes - pair.earlier.bytes
+      and result.total.files == pair.later.files - pair.earlier.files
+  }
+
   (_, whole) = differences.fold(pair, (), (), (edit _, _) => {}, (edit _, take _) => {})
   threshold = share.threshold(whole.change().weight(), selection.share)
   var (builder, _) = differences.fold(
@@ -302,7 +313,10 @@ pub fn compare(pair: Pair, selection: Selection) -> Report<Change> {
   )
 
   _ = builder.open(0, whole.change())
-  builder.finish((edit _, unnamed) => {
+  report = builder.finish((edit _, unnamed) => {
     if unnamed != Change {} { panic("a folder's entries don't add up to its change") }
   })
+
+  proof changes.numbers_say_all(report.total, whole.change())
+  report
 }
