@@ -259,7 +259,6 @@ proof fn moving_on<T: Sum>(
 
   keys.following_is_byte_order(walk.key, next, shared)
   prove key[..shared] == walk.key[..shared]
-  prove frames_fit(stack, key, walk.prefix_size, reach)
 
   // Each frame's folder gains all of the added files, and a new frame's had none before.
   prove every at in 0..stack.size {
@@ -271,6 +270,7 @@ proof fn moving_on<T: Sum>(
     folder = key[..stack[at].key_size]
     all_are_below(added, next, key, folder)
     if at >= walk.stack.size {
+      // The walk has only now turned to this folder.
       not_seen_before(folder, walk.key, folder, shared, walk.given)
     }
   }
@@ -279,6 +279,7 @@ proof fn moving_on<T: Sum>(
   prove every folder in walk.visited {
     total_is_right(folder, given) and not folder.key.is_prefix_of(key)
   } by {
+    // The walk turned away from it before it came to the last key.
     left_for_good(folder.key, walk.key, next, shared, key)
 
     // The same goes for each key on the way to that one.
