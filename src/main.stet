@@ -4,6 +4,7 @@ import cores
 import io
 import settings
 import ./checksums
+import ./differences
 import ./drawing
 import ./filling { Limits }
 import ./input { Input }
@@ -14,7 +15,6 @@ import ./report
 import ./share { Selection, Share }
 import ./spill { Spill, SpillFile }
 import ./tally { Amount }
-import ./differences
 
 fn parse_memory(text: Str) -> Amount? { try settings.SizeBase.binary.parse_size(text) }
 
