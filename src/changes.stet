@@ -112,3 +112,5 @@ pub Change is Ranked {
     }
   }
 }
+
+claim every change: Change { change.rank() == change.grown - change.freed }

@@ -60,3 +60,5 @@ pub Tally is Ranked {
     Tally { bytes: try Amount.of(@bytes - part.bytes), files: try Amount.of(@files - part.files) }
   }
 }
+
+claim every tally: Tally { tally.rank() == tally.bytes }
