@@ -7,7 +7,7 @@ None.
 1. Every file in the listing is counted exactly once, whatever order it came in and however little memory there is.
 2. A folder's descendants always come out together, even beside names that differ only by punctuation.
 3. Each folder's total equals its files plus its subfolders.
-4. Small entries folded into a remainder line still count exactly.
+4. Whatever is folded still counts exactly, in its remainder line and in every total above it.
 5. A folder is opened only if it's above the chosen share, and nothing above that share is hidden.
 6. A listing that can't be read in full gives an error, and never a report that looks complete.
 7. A listing that stops partway through a line never gives a report or a list, wherever it was cut.
@@ -15,6 +15,7 @@ None.
 9. Under `--since`, every folder's change, and the total's, is exactly its later total minus its earlier one, in bytes and in files, whatever the order of the lines and however little memory there is.
 10. Under each opened folder of a comparison, the entries and the remainder add up to its grown, its freed and its files.
 11. Growth never hides behind a deletion: no entry whose turnover is above the share is folded away, even where its folder's change is zero.
+12. Leaving `--min-size` out is the same as giving 0, which changes no answer and costs no time.
 
 ## Other rules
 - A line is a size in bytes, one tab or space, and a path.
@@ -30,7 +31,11 @@ None.
 - The files of one folder may share an entry in a bucket, so only `--list files` and `--since` sort their names.
 - Entries of equal size are shown in byte order of name, and copies of one path keep the listing's order.
 - The top level is always opened. A folder at exactly the share isn't.
-- An opened folder that holds nothing but one subfolder shares its line, as in `srv/www/`.
+- An opened folder that holds nothing but one subfolder shares its line, as in `srv/www/`. One whose other entries were folded doesn't.
+- An entry is small if its bytes, or under `--since` its change up or down, are less than `--min-size`. `--top` gives its places to the first entries that aren't small.
+- A small entry that's above the share still gets its line, in the usual order, and is opened if it's a folder (rules 5 and 11). It takes none of `--top`'s places.
+- In the report of one listing, each copy of a path is small or not by itself. Under `--since`, the copies are one entry.
+- `--list` ignores `--min-size`, but still refuses a bad one.
 - The report writes control characters, backslashes and bytes that aren't UTF-8 as `\xNN`. `--list` writes names as they are, and ends its lines as the listing does.
 - `--list` prints as it goes, so if the temporary file can't be read back, it stops partway with exit code 2.
 - If a listing that's a file is rewritten, shortened or touched while it's being read, the run prints nothing and exits with 2. For a report, that lasts until a few lines have been read a second time. A change is reported in place of a bad line, which it may have caused.
