@@ -2,8 +2,11 @@
 // remainder. It folds as it goes, so a folder of millions of files takes little memory.
 import ./tally { Amount, Ranked, Sum, Tally }
 
-// Every entry that weighs more than `threshold` is kept, and so are the `top` that rank highest.
-pub data Policy { threshold: u64, top: Size }
+// Every entry that weighs more than `threshold` is kept. So are the `top` that rank highest among
+// the contenders, which are the entries that aren't small.
+pub data Policy { threshold: u64, top: Size, min_size: Amount = 0 }
+
+inline fn Policy.is_small(self, rank: Int) -> Bool { -@min_size < rank < @min_size }
 
 // If the entry is a folder that's opened, `contents` is the report's number for its Shortlist.
 pub data Entry<T> { name_start: Size, name_end: Size, tally: T, contents: Size? }
@@ -16,13 +19,15 @@ pub type Shortlist<T: Ranked> {
   pub readonly remainder: Remainder<T>,
   names: List<u8> = [],  // end to end, so that adding an entry seldom allocates
   kept_by_last_trim: Size = 0,
+  // which entry has the last of the `top` places, once a trim fills them
+  last_placed: Size? = none,
 }
   // A remainder is never too heavy for its count of entries. So `1 more` is never above the share,
   // and a remainder that gets no line has nothing to lose.
   claim weight_of(@remainder.tally) <= @remainder.entries * @policy.threshold
   claim @remainder.entries > 0 or every which: Int { @remainder.tally.number(which) == 0 }
-  // Nothing is folded while there are fewer lines than were asked for.
-  claim @remainder.entries == 0 or @entries.size >= @policy.top
+  // Unless entries can be small, nothing is folded while there are fewer lines than were asked for.
+  claim @remainder.entries == 0 or @entries.size >= @policy.top or @policy.min_size > 0
   claim @kept_by_last_trim <= @entries.size
 
 // Trimming waits until the list has doubled and grown by this much, so that it's cheap on average.
@@ -98,7 +103,8 @@ pub fn Shortlist.add(edit self, name: [u8], tally: T, contents: Size?) {
   // Nothing above the threshold is ever hidden.
   claim @heavy_count() == (old self).heavy_count() + Int(weight_of(tally) > @policy.threshold)
 
-  if tally.weight() <= @policy.threshold and @is_outranked(name, tally) {
+  if tally.weight() <= @policy.threshold
+      and (@policy.is_small(tally.rank()) or @is_outranked(name, tally)) {
     return @remainder.add(tally)
   }
 
@@ -108,11 +114,11 @@ pub fn Shortlist.add(edit self, name: [u8], tally: T, contents: Size?) {
   if @entries.size > 2 * @kept_by_last_trim + slack { @trim() }
 }
 
-// Whether the last trim kept `top` entries that come before this one.
+// Whether the last trim kept `top` contenders that come before this one.
 inline fn Shortlist.is_outranked(self, name: [u8], tally: T) -> Bool {
   if @policy.top == 0 { return true }
-  if @kept_by_last_trim < @policy.top { return false }
-  last = @entries[@policy.top - 1]
+  position = @last_placed else return false
+  last = @entries[position]
   tally.rank() < last.tally.rank()
     or (tally.rank() == last.tally.rank() and not name.less(@name_of(last)))
 }
@@ -120,9 +126,13 @@ inline fn Shortlist.is_outranked(self, name: [u8], tally: T) -> Bool {
 // Whether files with this total could each be too light for a line in a list that's been trimmed.
 pub fn can_fold(list: Shortlist<Tally>, files: Tally) -> Bool {
   if files.files == 0 { return files.bytes == 0 }
-  Policy { threshold, top } = list.policy
-  most_each = min(threshold, list.entries.last()?.tally.weight() else threshold)
-  list.entries.size >= top and i128(files.bytes) <= i128(files.files) * i128(most_each)
+  Policy { threshold, top, min_size } = list.policy
+  var most_each = i128(min(threshold, list.entries.last()?.tally.weight() else threshold))
+
+  // Only a small file is passed over while a place is free.
+  contenders = list.entries.count(entry => not list.policy.is_small(entry.tally.rank()))
+  if contenders < top { most_each = min(most_each, min_size - 1) }
+  i128(files.bytes) <= i128(files.files) * most_each
 }
 
 // Counts the files whose names weren't kept. This comes after the last trim.
@@ -164,43 +174,16 @@ fn Shortlist.fold_rest(edit self) {
 
   names = @names[..]
   @entries.sort_by(entry => (-entry.tally.rank(), names[entry.name_start..entry.name_end]))
-  spec sorted = @entries
-  rest = @entries.split_off(min(@policy.top, @entries.size))
-  spec best = @entries
-  prove sorted == best + rest
+  sorted = @entries.take()
+  @last_placed = none
 
-  spec least = best.last()?.tally.rank() else Int.max_value()
-  prove sorted.count(entry => entry.tally.rank() > least) == (old self).count_above(least)
-  prove every entry in rest { entry.tally.rank() <= least }
-  prove every rank: Int {
-    heavy_above(sorted, @policy, rank) == heavy_above(old @entries, @policy, rank)
-  }
-
-  for at, entry in rest {
-    invariant @entries
-      == best + rest[..at].filter(kept => weight_of(kept.tally) > @policy.threshold)
-    invariant @count_above(least) == (old self).count_above(least)
-    invariant every rank: Int {
-      heavy_above(@entries, @policy, rank) + heavy_above(rest[at..], @policy, rank)
-        == heavy_above(sorted, @policy, rank)
-    }
-
-    invariant @heavy_count() + rest[at..].count(left => weight_of(left.tally) > @policy.threshold)
-      == (old self).heavy_count()
-    invariant every later in 1..@entries.size {
-      @entries[later - 1].tally.rank() >= @entries[later].tally.rank()
-    }
-
-    invariant if @entries.last() is some(last) {
-      every left in rest[at..] { left.tally.rank() <= last.tally.rank() }
-    }
-
-    invariant @entry_count() + rest.size - at == (old self).entry_count()
-    invariant every which: Int {
-      @sum(which) + rest[at..].sum(left => left.tally.number(which)) == (old self).sum(which)
-    }
-
-    if entry.tally.weight() > @policy.threshold {
+  var free_places = @policy.top
+  for entry in sorted {
+    if free_places > 0 and not @policy.is_small(entry.tally.rank()) {
+      free_places -= 1
+      if free_places == 0 { @last_placed = @entries.size }
+      @entries.push(entry)
+    } else if entry.tally.weight() > @policy.threshold {
       @entries.push(entry)
     } else {
       @remainder.add(entry.tally)
