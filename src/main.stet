@@ -16,9 +16,11 @@ import ./share { Selection, Share }
 import ./spill { Spill, SpillFile }
 import ./tally { Amount }
 
-fn parse_memory(text: Str) -> Amount? { try settings.SizeBase.binary.parse_size(text) }
+fn parse_size(text: Str) -> Amount? { try settings.SizeBase.binary.parse_size(text) }
 
-type Memory = Text where parse_memory(it) is not none, "must be a size, such as 512M"
+type SizeText = Text where parse_size(it) is not none, "must be a size, such as 512M"
+
+fn bytes_in(size: SizeText) -> Amount { parse_size(size) else panic("a SizeText is a valid size") }
 
 // Shows where the space went, from a listing that has a size, a tab and a path on each line.
 data Options {
@@ -26,8 +28,9 @@ data Options {
   since: cli.FileOrDash?,    // show what has changed since this earlier listing
   share: Share = 1,          // open the folders that hold more than this much of the total
   top: Size = 5,             // show at least this many entries of an opened folder
+  min_size: SizeText = "0",  // make --top pass over entries whose size or change is less than this
   list: Listed?,             // print every file or every folder in order, in place of the report
-  memory: Memory = "2G",     // keep this much of the paths in memory, and the rest in $TMPDIR
+  memory: SizeText = "2G",   // keep this much of the paths in memory, and the rest in $TMPDIR
   null: Bool,                // lines end with a NUL, so paths may hold newlines
 }
 
@@ -36,6 +39,7 @@ Options is cli.Cli {
   since as "--since EARLIER",
   share as "-s --share PERCENT",
   top as "-n --top N",
+  min_size as "--min-size SIZE",
   list as "--list",
   memory as "-m --memory SIZE",
   null as "-z --null"
@@ -45,8 +49,10 @@ fn Options.line_end(self) -> u8 {
   if @null { 0 } else { '\n' }
 }
 
-fn Options.limits(self) -> Limits {
-  Limits { memory_bytes: parse_memory(@memory) else panic("a Memory is a valid size") }
+fn Options.limits(self) -> Limits { Limits { memory_bytes: bytes_in(@memory) } }
+
+fn Options.selection(self) -> Selection {
+  Selection { share: @share, top: @top, min_size: bytes_in(@min_size) }
 }
 
 fn run(options: Options) {
@@ -64,7 +70,7 @@ fn run(options: Options) {
       some(:files) => lists.print_files(loading.load(input, :files, limits), line_end)
       some(:folders) => lists.print_folders(loading.load(input, :folders, limits), line_end)
       none => {
-        selection = Selection { share: options.share, top: options.top }
+        selection = options.selection()
         heaviest = report.build(loading.load(input, :report(selection), limits), input, selection)
         io.with_stdout(write => drawing.draw(heaviest, line => write(line)))
       }
@@ -87,7 +93,7 @@ fn compare(options: Options, since: cli.FileOrDash) {
     match options.list {
       some(listed) => lists.print_differences(pair, listed, line_end)
       none => {
-        changes = report.compare(pair, Selection { share: options.share, top: options.top })
+        changes = report.compare(pair, options.selection())
         io.with_stdout(write => drawing.draw_changes(changes, line => write(line)))
       }
     }

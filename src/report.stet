@@ -1,5 +1,5 @@
 // Gathers the report during the walk. The grand total is known before the walk starts, so a folder
-// that turns out to be small is forgotten as soon as it ends, apart from its own entry. The files
+// that turns out to be light is forgotten as soon as it ends, apart from its own entry. The files
 // of the opened folders are added afterward, from the notes of candidates, unless the walk is of a
 // comparison, which has them all.
 import cores
@@ -232,7 +232,7 @@ pub fn build(take loaded: Loaded, input: Input, selection: Selection) -> Report<
   claim if succeeds and selection.share > 0 { Report.check_none_is_hidden returned _ }
 
   threshold = share.threshold(loaded.total.weight(), selection.share)
-  policy = Policy { threshold, top: selection.top }
+  policy = Policy { threshold, top: selection.top, min_size: selection.min_size }
   var (builder, total) = totals.fold_folders(
     loaded.tree,
     Builder<Tally> { policy },
@@ -292,9 +292,10 @@ pub fn compare(pair: Pair, selection: Selection) -> Report<Change> {
 
   (_, whole) = differences.fold(pair, (), (), (edit _, _) => {}, (edit _, take _) => {})
   threshold = share.threshold(whole.change().weight(), selection.share)
+  policy = Policy { threshold, top: selection.top, min_size: selection.min_size }
   var (builder, _) = differences.fold(
     pair,
-    Builder<Change> { policy: Policy { threshold, top: selection.top } },
+    Builder<Change> { policy },
     Findings<Change> {},
     (edit findings, entry) => {
       Visit { key, prefix_size, name_start, depth, tally } = entry

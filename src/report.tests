@@ -25,7 +25,7 @@ fn outline(report: Report<Tally>, list: Shortlist<Tally>) -> Text {
 }
 
 // A slow model of the whole report, which groups the files by their first name, and recurses.
-fn model_outline(files: [File], total: Int, percent: Int, top: Int) -> Text {
+fn model_outline(files: [File], total: Int, percent: Int, top: Int, min_size: Int = 0) -> Text {
   var groups = Map<(Text, Bool), List<File>>()
   for file in files {
     (name, below) = file.path.cut('/')
@@ -40,13 +40,16 @@ fn model_outline(files: [File], total: Int, percent: Int, top: Int) -> Text {
   }
 
   entries.sort_by(entry => (-entry.2.sum(file => file.size), entry.0[..], entry.1))
-  var text = "", folded_entries = 0, folded = List<File>()
-  for rank, (name, is_folder, members) in entries {
+  var text = "", folded_entries = 0, folded = List<File>(), not_small = 0
+  for (name, is_folder, members) in entries {
     bytes = members.sum(file => file.size)
     is_above = bytes * 100 > total * percent
-    if rank < top or is_above {
+    if bytes >= min_size { not_small += 1 }
+    if (bytes >= min_size and not_small <= top) or is_above {
       text.add("{name}{if is_folder { "/" } else { "" }}={bytes},{members.size};")
-      if is_folder and is_above { text.add("({model_outline(members, total, percent, top)})") }
+      if is_folder and is_above {
+        text.add("({model_outline(members, total, percent, top, min_size)})")
+      }
     } else {
       folded_entries += 1
       folded.extend(members)
@@ -59,26 +62,29 @@ fn model_outline(files: [File], total: Int, percent: Int, top: Int) -> Text {
 type WholePercent = Int where 0 <= it <= 100
 type Top = Int where 0 <= it <= 4
 
-fn check_report(files: [File], percent: WholePercent, top: Size) {
+fn check_report(files: [File], percent: WholePercent, top: Size, min_size: Amount = 0) {
   limits = Limits { memory_bytes: each(0, 1 << 30), block_bytes: 300, bucket_bytes: 100 }
-  check_reading(files, percent, top, Reading {
-    text: listing_of(files),
-    is_piped: each(false, true),
-    limits,
-  })
+  reading = Reading { text: listing_of(files), is_piped: each(false, true), limits }
+  check_reading(files, percent, top, reading, min_size)
 }
 
 data Reading { text: Text, line_end: u8 = '\n', is_piped: Bool, limits: Limits }
 
-fn check_reading(files: [File], percent: WholePercent, top: Size, reading: Reading) {
+fn check_reading(
+  files: [File],
+  percent: WholePercent,
+  top: Size,
+  reading: Reading,
+  min_size: Amount = 0,
+) {
   Reading { text, line_end, is_piped, limits } = reading
-  selection = Selection { share: Percent.units(percent * 10_000), top }
+  selection = Selection { share: Percent.units(percent * 10_000), top, min_size }
   io.save("listing", text)
   with Stdin = FakeStdin.new(text), SpillFile = Spill.new(".") {
     input = Input.open(if is_piped { none } else { "listing" }, line_end)
     report = build(loading.load(input, :report(selection), limits), input, selection)
     expect outline(report, report.opened[report.opened.size - 1])
-      == model_outline(files, files.sum(file => file.size), percent, top)
+      == model_outline(files, files.sum(file => file.size), percent, top, min_size)
   }
 }
 
@@ -88,6 +94,19 @@ test "the report matches the model" (samples: List<Sample>, percent: WholePercen
 
 test "a longer report matches the model" {
   check_report(many_files(6, 400), each(0, 1, 10), each(0, 2))
+}
+
+test "so does one with a least size" (
+  samples: List<Sample>,
+  percent: WholePercent,
+  top: Top,
+  min_size: u8,
+) {
+  check_report(files_of(samples), percent, top, min_size)
+}
+
+test "so does a longer one with a least size" {
+  check_report(many_files(6, 200), 3, each(2, 9), each(1, 3000, Int.max_value()))
 }
 
 test "so does one of any order, spelling and scale, with any limits" (
@@ -267,15 +286,15 @@ fn change_in(entries: [Plain]) -> Change {
 }
 
 // A slow model of a comparison's report, from one opened folder down.
-fn model_change_outline(all: [Plain], folder: Str, percent: Int, top: Int) -> Text {
+fn model_change_outline(all: [Plain], folder: Str, percent: Int, top: Int, min_size: Int) -> Text {
   total = change_in(all.filter(entry => not entry.is_folder))
   inside = all.filter(
     entry => entry.path.strip_prefix(folder) is some(name)
       and name.count("/") == Int(entry.is_folder)
   )
 
-  var text = "", folded = List<Plain>()
-  for rank, entry in inside.sorted_by(
+  var text = "", folded = List<Plain>(), not_small = 0
+  for entry in inside.sorted_by(
     entry => (
       entry.bytes.0 - entry.bytes.1,
       entry.path[folder.size..].trim_suffix("/"),
@@ -283,10 +302,12 @@ fn model_change_outline(all: [Plain], folder: Str, percent: Int, top: Int) -> Te
     )
   ) {
     is_above = (entry.grown + entry.freed) * 100 > (total.grown + total.freed) * percent
-    if rank < top or is_above {
+    is_small = (entry.bytes.1 - entry.bytes.0).abs() < min_size
+    if not is_small { not_small += 1 }
+    if (not is_small and not_small <= top) or is_above {
       text.add("{entry.path[folder.size..]}={change_in([entry])};")
       if entry.is_folder and is_above {
-        text.add("({model_change_outline(all, entry.path, percent, top)})")
+        text.add("({model_change_outline(all, entry.path, percent, top, min_size)})")
       }
     } else {
       folded.push(entry)
@@ -296,13 +317,19 @@ fn model_change_outline(all: [Plain], folder: Str, percent: Int, top: Int) -> Te
   text + "{folded.size} more={change_in(folded)}"
 }
 
-fn check_comparison(listings: Listings, percent: WholePercent, top: Size, limits: Limits) {
+fn check_comparison(
+  listings: Listings,
+  percent: WholePercent,
+  top: Size,
+  limits: Limits,
+  min_size: Amount = 0,
+) {
   with SpillFile = Spill.new(".") {
-    report = compare(listings.load(limits), Selection { share: Percent(percent), top })
+    report = compare(listings.load(limits), Selection { share: Percent(percent), top, min_size })
     all = listings.plain_differences()
     expect report.total == change_in(all.filter(entry => not entry.is_folder))
     expect change_outline(report, report.opened[report.opened.size - 1])
-      == model_change_outline(all, "", percent, top)
+      == model_change_outline(all, "", percent, top, min_size)
   }
 }
 
@@ -310,6 +337,7 @@ test "a comparison matches its model" (
   drawn: List<(Sample, Fate)>,
   percent: WholePercent,
   top: Top,
+  min_size: u8,
   bucket: u8,
   spills: Bool,
 ) {
@@ -319,12 +347,12 @@ test "a comparison matches its model" (
     bucket_bytes: bucket,
   }
 
-  check_comparison(listings_of(drawn), percent, top, limits)
+  check_comparison(listings_of(drawn), percent, top, limits, each(0, min_size))
 }
 
 test "so does a long one" {
   limits = Limits { memory_bytes: 1 << 30, bucket_bytes: each(300, 1 << 20) }
-  check_comparison(long_listings(6, 200), each(0, 3), each(0, 2), limits)
+  check_comparison(long_listings(6, 200), each(0, 3), each(0, 2), limits, each(0, 500))
 }
 
 test "among many files that grew a little, a loss and a rotated log still get their lines" {
@@ -337,5 +365,6 @@ test "among many files that grew a little, a loss and a rotated log still get th
     listings.later.push(File { path: "a/{number}", size: number % 7 })
   }
 
-  check_comparison(listings, 10, each(0, 3), Limits { memory_bytes: 1 << 30, bucket_bytes: 2000 })
+  limits = Limits { memory_bytes: 1 << 30, bucket_bytes: 2000 }
+  check_comparison(listings, 10, each(0, 3), limits, each(0, 10_000))
 }

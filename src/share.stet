@@ -1,9 +1,10 @@
 // What the user has asked the report to show.
+import ./tally { Amount }
 
 pub type Percent = Decimal(4)
 pub type Share = Percent where 0 <= it <= 100
 
-pub data Selection { share: Share, top: Size }
+pub data Selection { share: Share, top: Size, min_size: Amount = 0 }
 
 // A Share's units are millionths of the whole.
 const units_in_whole = 1_000_000
