@@ -35,6 +35,8 @@ for folder in folders:
     subfolders[folder[:-1]].append(folder)
 
 SHARE, PARTS, TOP = "0.01", 10_000, 3
+# The share's cutoff lies between the last two.
+MIN_SIZES = {(): 0, ("--min-size", "100K"): 100 << 10, ("--min-size", "10M"): 10 << 20}
 
 
 def entries_in(folder):
@@ -44,17 +46,18 @@ def entries_in(folder):
     return sorted(entries, key=lambda entry: (-entry[2], entry))
 
 
-def plain_rows(folder):
+def plain_rows(folder, min_size):
     entries = entries_in(folder)
     above = sum(entry[2] * PARTS > totals[()][0] for entry in entries)
-    shown = max(TOP, above)
+    not_small = sum(entry[2] >= min_size for entry in entries)
+    shown = max(min(TOP, not_small), above)
     for rank, (name, is_folder, size, files) in enumerate(entries[:shown]):
         inner, is_opened = (*folder, name), is_folder and rank < above
         while is_opened and not own_files[inner] and len(subfolders[inner]) == 1:
             [inner] = subfolders[inner]
         yield size, files, "/".join(inner[len(folder) :]) + "/" * is_folder
         if is_opened:
-            yield from plain_rows(inner)
+            yield from plain_rows(inner, min_size)
     if rest := entries[shown:]:
         yield sum(entry[2] for entry in rest), sum(entry[3] for entry in rest), f"{len(rest):,} more"
 
@@ -64,7 +67,8 @@ def parse_row(line):
     return int(size.replace(",", "")), int(files.replace(",", "")), name.lstrip("│├└─… ")
 
 
-report = [(*totals[()], "total"), *plain_rows(())]
+reports = {option: [(*totals[()], "total"), *plain_rows((), size)] for option, size in MIN_SIZES.items()}
+assert len(set(map(len, reports.values()))) == len(reports)
 folder_lines = [f"{totals[folder][0]}\t{'/'.join(folder)}/\n" for folder in folders]
 
 for lines in [in_order, shuffled]:
@@ -81,6 +85,8 @@ for lines in [in_order, shuffled]:
                 encoding="utf-8",
             ).splitlines(True)
 
-        assert [parse_row(line[:-1]) for line in run("-s", SHARE, "-n", str(TOP))[1:]] == report, case
+        for option, report in reports.items():
+            printed = run("-s", SHARE, "-n", str(TOP), *option)
+            assert [parse_row(line[:-1]) for line in printed[1:]] == report, (case, option)
         assert run("--list", "folders") == folder_lines, case
         assert run("--list", "files") == file_lines, case

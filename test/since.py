@@ -10,6 +10,8 @@ import subprocess
 import sys
 
 SHARE, PARTS, TOP = "0.05", 2000, 3
+# The share's cutoff lies between the last two.
+MIN_SIZES = {(): 0, ("--min-size", "10K"): 10 << 10, ("--min-size", "1M"): 1 << 20}
 
 rng = random.Random(1)
 generator = pathlib.Path(__file__).resolve().parent.parent / "bench" / "hosting.py"
@@ -67,19 +69,20 @@ def row(entries, name):
     return *(sum(sums[entry][column] for entry in entries) for column in ["grown", "freed", "files"]), name
 
 
-def plain_rows(folder):
+def plain_rows(folder, min_size):
     rest = []
     by_change = sorted(contents[folder], key=lambda entry: (sums[entry]["before"] - sums[entry]["after"], entry))
-    for rank, entry in enumerate(by_change):
+    placed = [entry for entry in by_change if abs(sums[entry]["after"] - sums[entry]["before"]) >= min_size][:TOP]
+    for entry in by_change:
         is_above = turnover(entry) * PARTS > turnover(TOTAL)
-        if rank >= TOP and not is_above:
+        if entry not in placed and not is_above:
             rest.append(entry)
             continue
         while is_above and len(contents[entry]) == 1 and contents[entry][0][1]:
             [entry] = contents[entry]
         yield row([entry], "/".join(entry[0][len(folder[0]) :]) + "/" * entry[1])
         if is_above:
-            yield from plain_rows(entry)
+            yield from plain_rows(entry, min_size)
     if rest:
         yield row(rest, f"{len(rest):,} more")
 
@@ -89,7 +92,8 @@ def parse_row(line):
     return *(int(number.replace(",", "")) for number in numbers), name.lstrip("│├└─… ")
 
 
-report = [row([TOTAL], "total"), *plain_rows(TOTAL)]
+reports = {option: [row([TOTAL], "total"), *plain_rows(TOTAL, size)] for option, size in MIN_SIZES.items()}
+assert len(set(map(len, reports.values()))) == len(reports)
 folder_lines, file_lines = list(plain_list(True)), list(plain_list(False))
 
 os.mkfifo("first")
@@ -110,7 +114,8 @@ for case in itertools.product(COMMANDS, [("2G", "1"), ("200K", "8")]):
             encoding="utf-8",
         ).splitlines()
 
-    assert [parse_row(line) for line in run("-s", SHARE, "-n", str(TOP))[1:]] == report, case
+    for option, report in reports.items():
+        assert [parse_row(line) for line in run("-s", SHARE, "-n", str(TOP), *option)[1:]] == report, (case, option)
     assert run("--list", "folders") == folder_lines, case
     assert run("--list", "files") == file_lines, case
 
