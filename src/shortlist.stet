@@ -130,8 +130,7 @@ pub fn can_fold(list: Shortlist<Tally>, files: Tally) -> Bool {
   var most_each = i128(min(threshold, list.entries.last()?.tally.weight() else threshold))
 
   // Only a small file is passed over while a place is free.
-  contenders = list.entries.count(entry => not list.policy.is_small(entry.tally.rank()))
-  if contenders < top { most_each = min(most_each, min_size - 1) }
+  if top > 0 and list.last_placed is none { most_each = min(most_each, min_size - 1) }
   i128(files.bytes) <= i128(files.files) * most_each
 }
 
