@@ -28,7 +28,12 @@ pub type Shortlist<T: Ranked> {
   claim @remainder.entries > 0 or every which: Int { @remainder.tally.number(which) == 0 }
   // Unless entries can be small, nothing is folded while there are fewer lines than were asked for.
   claim @remainder.entries == 0 or @entries.size >= @policy.top or @policy.min_size > 0
+  // A small entry has a line only if it's above the share.
+  claim every entry in @entries {
+    contends(entry.tally, @policy) or weight_of(entry.tally) > @policy.threshold
+  }
   claim @kept_by_last_trim <= @entries.size
+  claim @last_placed is none or contenders(@entries, @policy) >= @policy.top
 
 // Trimming waits until the list has doubled and grown by this much, so that it's cheap on average.
 const slack = 256
@@ -60,24 +65,37 @@ spec fn Shortlist.heavy_count(self) -> Int {
   @entries.count(entry => weight_of(entry.tally) > @policy.threshold)
 }
 
-spec fn Shortlist.count_above(self, rank: Int) -> Int {
-  @entries.count(entry => entry.tally.rank() > rank)
-}
-
 spec fn heavy_above<T: Ranked>(entries: [Entry<T>], policy: Policy, rank: Int) -> Int {
   entries.count(entry => weight_of(entry.tally) > policy.threshold and entry.tally.rank() > rank)
 }
 
-// The entries are the highest of the earlier ones, and then just the heavy ones, all in order.
+spec fn contends<T: Ranked>(tally: T, policy: Policy) -> Bool {
+  max(tally.rank(), -tally.rank()) >= policy.min_size
+}
+
+spec fn contenders<T: Ranked>(entries: [Entry<T>], policy: Policy) -> Int {
+  entries.count(entry => contends(entry.tally, policy))
+}
+
+spec fn contenders_above<T: Ranked>(entries: [Entry<T>], policy: Policy, rank: Int) -> Int {
+  entries.count(entry => contends(entry.tally, policy) and entry.tally.rank() > rank)
+}
+
+spec fn Shortlist.places_taken(self) -> Int { min(@policy.top, contenders(@entries, @policy)) }
+
+// The entries are the highest of the earlier contenders, and otherwise just the heavy ones, all in
+// order.
 spec fn Shortlist.keeps_best_of(self, earlier: Shortlist<T>) -> Bool {
-  (if @entries.get(@policy.top - 1) is some(last) {
-    @count_above(last.tally.rank()) == earlier.count_above(last.tally.rank())
+  (every rank: Int {
+    min(@policy.top, contenders_above(@entries, @policy, rank))
+      == min(@policy.top, contenders_above(earlier.entries, @policy, rank))
   })
     and (every rank: Int {
       heavy_above(@entries, @policy, rank) == heavy_above(earlier.entries, @policy, rank)
     })
-    and (every at in @policy.top..@entries.size {
-      weight_of(@entries[at].tally) > @policy.threshold
+    and (every at, entry in @entries {
+      contenders(@entries[..at], @policy) < @policy.top
+        or weight_of(entry.tally) > @policy.threshold
     })
     and every at in 1..@entries.size { @entries[at - 1].tally.rank() >= @entries[at].tally.rank() }
 }
@@ -102,6 +120,10 @@ pub fn Shortlist.add(edit self, name: [u8], tally: T, contents: Size?) {
 
   // Nothing above the threshold is ever hidden.
   claim @heavy_count() == (old self).heavy_count() + Int(weight_of(tally) > @policy.threshold)
+
+  // Only a small entry is folded while a place is free.
+  claim @places_taken()
+    == min(@policy.top, (old self).places_taken() + Int(contends(tally, @policy)))
 
   if tally.weight() <= @policy.threshold
       and (@policy.is_small(tally.rank()) or @is_outranked(name, tally)) {
@@ -155,6 +177,8 @@ pub fn Shortlist.trim(edit self) {
   claim @heavy_count() == (old self).heavy_count()
   claim every entry in @entries { (old self).has_entry(entry.tally, entry.contents) }
   claim @keeps_best_of(old self)
+  claim @places_taken() == (old self).places_taken()
+  claim (@last_placed is none) == (@policy.top == 0 or @places_taken() < @policy.top)
 
   @fold_rest()
 
@@ -170,14 +194,57 @@ pub fn Shortlist.trim(edit self) {
 fn Shortlist.fold_rest(edit self) {
   claim @keeps_best_of(old self)
   claim @heavy_count() == (old self).heavy_count()
+  claim @places_taken() == (old self).places_taken()
 
   names = @names[..]
   @entries.sort_by(entry => (-entry.tally.rank(), names[entry.name_start..entry.name_end]))
   sorted = @entries.take()
   @last_placed = none
 
+  prove every rank: Int {
+    heavy_above(sorted, @policy, rank) == heavy_above(old @entries, @policy, rank)
+  }
+
+  prove every rank: Int {
+    contenders_above(sorted, @policy, rank) == contenders_above(old @entries, @policy, rank)
+  }
+
   var free_places = @policy.top
-  for entry in sorted {
+  for at, entry in sorted {
+    invariant free_places == @policy.top - @places_taken()
+    invariant (@last_placed is none) == (@policy.top == 0 or free_places > 0)
+    invariant @places_taken() == min(@policy.top, contenders(sorted[..at], @policy))
+    invariant every rank: Int {
+      min(@policy.top, contenders_above(@entries, @policy, rank))
+        == min(@policy.top, contenders_above(sorted[..at], @policy, rank))
+    }
+
+    invariant every position, kept in @entries {
+      weight_of(kept.tally) > @policy.threshold
+        or (contends(kept.tally, @policy)
+          and contenders(@entries[..position], @policy) < @policy.top)
+    }
+
+    invariant every kept in @entries { (old self).has_entry(kept.tally, kept.contents) }
+    invariant every rank: Int {
+      heavy_above(@entries, @policy, rank) == heavy_above(sorted[..at], @policy, rank)
+    }
+
+    invariant @heavy_count() + sorted[at..].count(left => weight_of(left.tally) > @policy.threshold)
+      == (old self).heavy_count()
+    invariant every later in 1..@entries.size {
+      @entries[later - 1].tally.rank() >= @entries[later].tally.rank()
+    }
+
+    invariant every kept in @entries {
+      every left in sorted[at..] { left.tally.rank() <= kept.tally.rank() }
+    }
+
+    invariant @entry_count() + sorted.size - at == (old self).entry_count()
+    invariant every which: Int {
+      @sum(which) + sorted[at..].sum(left => left.tally.number(which)) == (old self).sum(which)
+    }
+
     if free_places > 0 and not @policy.is_small(entry.tally.rank()) {
       free_places -= 1
       if free_places == 0 { @last_placed = @entries.size }
