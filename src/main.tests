@@ -599,7 +599,7 @@ test "lists ignore --min-size" with scenarios {
 test "--min-size is in the help, and a bad one is refused by name" with scenarios {
   with_tool(() => {
     expect run_command("--help").stdout.contains("--min-size SIZE")
-    for size in ["lots", "-1", "0.5", "8E", "lots --list files"] {
+    for size in ["lots", "-1", "0.5", "8E", "9223372036854775808", "lots --list files"] {
       expect run_command("--min-size {size}", input: "1\ta\n")
         == refusal(2, "--min-size: must be a size, such as 512M (see --help)")
     }
