@@ -298,8 +298,8 @@ test "a bad listing is named, and the earlier if both are bad" with scenarios {
 
 test "both listings can't come from standard input" with scenarios {
   with_tool(() => {
-    for options in ["--since -", "--since - -", "--since /dev/stdin", "--since - /dev/fd/0"] {
-      expect run_command(options, input: "1\ta\n")
+    for names in ["-", "- -", "/dev/stdin", "/dev/fd/0", "- /dev/fd/0"] {
+      expect run_command("--since {names}", input: "1\ta\n")
         == refusal(2, "only one listing can come from standard input")
     }
   })
@@ -603,5 +603,38 @@ test "--min-size is in the help, and a bad one is refused by name" with scenario
       expect run_command("--min-size {size}", input: "1\ta\n")
         == refusal(2, "--min-size: must be a size, such as 512M (see --help)")
     }
+  })
+}
+
+const ann_and_bob = "100\tann/a\n100\tbob/b\n"
+
+test "a listing that holds still is read, even if it's empty or it's both listings" with scenarios {
+  with_tool(() => {
+    scenarios.write_file("new", "900\tamy/c\n" + ann_and_bob)
+    expect run_command("--since - new --list files", input: ann_and_bob)
+      == CommandResult { stdout: "900\t-\t900\tamy/c\n" }
+
+    scenarios.write_file("L", "1 a/x\n1 a/x\n1 a/x\n5 c/z\n9 b/y\n")
+    expect run_command("--list folders L") == CommandResult { stdout: "3\ta/\n9\tb/\n5\tc/\n" }
+
+    scenarios.write_file("new", "")
+    expect run_command("--since - new --list folders", input: ann_and_bob)
+      == CommandResult { stdout: "-100\t100\t-\tann/\n-100\t100\t-\tbob/\n" }
+
+    scenarios.write_file("old", ann_and_bob)
+    expect run_command("--since old old") == CommandResult {
+      stdout: """
+        change  share  grown  freed  files  name
+           0 B      -      0      0      0  total
+
+        """,
+    }
+  })
+}
+
+test "a heading that wasn't skipped is a bad line" with scenarios {
+  with_tool(() => {
+    expect run_command("--list folders", input: "size path\n1 a/x\n")
+      == refusal(1, "line 1: expected a size in bytes, and then a tab or a space")
   })
 }
