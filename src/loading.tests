@@ -188,7 +188,7 @@ test "a line is called cut off just if it has no ending, and no earlier line is 
   expect verdict_on(text, line_end, Int(block) + 1) == plain_verdict(text, line_end)
 }
 
-test "a listing that another task rewrites is loaded as the old one or the new one, or refused" {
+test "a listing that another task rewrites is loaded as the old one, or refused" {
   limits = Limits { memory_bytes: 1 << 20, block_bytes: 6 }
   purpose = each(Purpose.files, :folders)
   io.save("listing", "1 a/x\n".repeat(4))
@@ -203,7 +203,17 @@ test "a listing that another task rewrites is loaded as the old one or the new o
     ),
   )
 
-  expect bytes is none | some(4 | 8)
+  expect bytes is none | some(4)
+}
+
+test "a listing that's edited further on than it has been read is refused" {
+  io.save("listing", "1 a/x\n1 a/x\n1 a/x\n9 b/y\n")
+  input = Input.open("listing", '\n')
+  io.open_to_write("listing").write_at(18, "5 c/z\n9 b/y\n")
+  expect load(input, :folders, Limits { memory_bytes: 1 << 20, block_bytes: 6 }) fails io.Error {
+    reason: :changed,
+    ..,
+  }
 }
 
 test "a line that was half written when the listing was opened isn't called bad" {

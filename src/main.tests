@@ -638,3 +638,31 @@ test "a heading that wasn't skipped is a bad line" with scenarios {
       == refusal(1, "line 1: expected a size in bytes, and then a tab or a space")
   })
 }
+
+// The later listing is written to after it has been opened, while the earlier is awaited.
+fn since_while_written(at_first: Str, at_last: Str, options: Str) -> CommandResult {
+  scenarios.write_file("new", at_first)
+  process = start_command("--since - new {options}")
+  _ = tasks.sleep(1s)
+  scenarios.main_host().edit_disk(disk => disk.write_file("new", at_last))
+  process.type_text(ann_and_bob)
+  process.close_input()
+  exit_code = process.wait_for_exit(1m) else panic("the run ends with its input")
+  CommandResult { exit_code, stdout: process.stdout(), stderr: process.stderr() }
+}
+
+test "a listing that's still being written is refused by name, even if it was empty"
+    with scenarios {
+  (at_first, options) = (each("", "100\tann/a\n"), each("", "--list files", "--list folders"))
+  with_tool(() => {
+    expect since_while_written(at_first, ann_and_bob, options)
+      == refusal(2, "\"new\": it has changed since it was read")
+  })
+}
+
+test "so is a later listing that gains a line at its top while the earlier is read" with scenarios {
+  with_tool(() => {
+    expect since_while_written(ann_and_bob, "900\tamy/c\n" + ann_and_bob, "--list files")
+      == refusal(2, "\"new\": it has changed since it was read")
+  })
+}
