@@ -158,6 +158,12 @@ pub fn Input.changed(self) -> io.Error {
 // Whether a stored file has to be read again, to tell that it still has the lines it was opened
 // with. This fails if the file has plainly changed in any way but by new lines.
 pub fn Input.is_in_doubt(self) -> Bool {
+  claim if succeeds and @file is not none and @stored is some(opened) {
+    last file_details.metadata_of returned seen
+      and seen.size == opened.size
+      and seen.modified == opened.modified
+  }
+
   (some(file), some(stored)) = (@file, @stored) else return false
   if stored.size == 0 { return false }
   now = file_details.metadata_of(file)
