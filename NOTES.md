@@ -16,6 +16,8 @@ None.
 10. Under each opened folder of a comparison, the entries and the remainder add up to its grown, its freed and its files.
 11. Growth never hides behind a deletion: no entry whose turnover is above the share is folded away, even where its folder's change is zero.
 12. Leaving `--min-size` out is the same as giving 0, which changes no answer and costs no time.
+13. A report or list is exactly right for one whole version of each listing. Otherwise the run is refused.
+14. A listing that's seen to grow or shrink while it's being read never gives a report or a list, however it was passed.
 
 ## Other rules
 - A line is a size in bytes, one tab or space, and a path.
@@ -38,15 +40,13 @@ None.
 - `--list` ignores `--min-size`, but still refuses a bad one.
 - The report writes control characters, backslashes and bytes that aren't UTF-8 as `\xNN`. `--list` writes names as they are, and ends its lines as the listing does.
 - `--list` prints as it goes, so if the temporary file can't be read back, it stops partway with exit code 2.
-- If a listing that's a file is rewritten, shortened or touched while it's being read, the run prints nothing and exits with 2. For a report, that lasts until a few lines have been read a second time. A change is reported in place of a bad line, which it may have caused.
-- A listing that's still being written is taken as it stood when it was opened, if it then ended with a whole line.
-- A file that has grown is read again, to see that it was only added to, and the new lines are left out. If it was opened partway through a line, anything that's added counts as a change, even just that line's ending.
-- A file that keeps its size and time is read again if its ctime has moved. So putting the time back doesn't hide a rewrite, and a rename, a removal or a chmod does no harm.
+- If a listing that's a file is added to, rewritten, shortened or touched between being opened and being fully read, the run prints nothing, says which listing has changed and exits with 2. That holds even if it was empty, or gained only whole lines. For a report, it lasts until a few lines have been read a second time. A change is reported in place of a bad line, which it may have caused.
+- A file that keeps its size and time is read again if its ctime has moved, and has to match its first reading. So a rename, a removal or a chmod does no harm. A rewrite that keeps the size and puts the time back is refused if it changed any lines that had been read, and otherwise gives the answer for the whole new version.
 - A rewrite that leaves even the ctime alone, as one through a mapping may, is noticed only in the lines that a report reads twice.
 - A piped listing can't be read twice, so its report keeps the names of the files that may be shown, which takes more memory: at 30 million files, 0.8 GB in folder order, and all of the default 2G if they're shuffled.
 - `--memory` limits the stored paths and names only. The tree's nodes and the buffers take 80 to 240 MB more at 30 million paths on four cores. The report is held in memory too, so for every folder use `--list folders` and not `--share 0`.
 - Space in the temporary file isn't reused, so with little memory it can grow larger than the listing. It's gone when the run ends.
 - Under `--since`, both listings are opened at the start, so one that can't be opened is reported before any bad line. The earlier is then read to its end before the later is read at all.
 - Naming one pipe as both listings exits with 2, since the later would seem empty. `/dev/stdin`, `/dev/fd/0` and `/proc/self/fd/0` count as standard input.
-- A comparison exits with 2 if either listing changes before both have been read.
+- A comparison exits with 2 if either listing changes before both have been read, apart from a rewrite of unread lines that keeps the size and puts the time back.
 - A comparison keeps every file's name from both listings, so it takes more memory, or more of the temporary file, than a report of one.

@@ -50,7 +50,7 @@ fn apply(change: Change, writer: io.File) {
   }
 }
 
-test "whatever its time says, a listing passes just if it still starts with the lines that were read" (
+test "whatever its time says, a listing passes just if it's still the lines that were read" (
   changes: List<Change>,
 ) {
   text = "1 a\n2 b\n3 c\n"
@@ -63,7 +63,7 @@ test "whatever its time says, a listing passes just if it still starts with the 
   _ = tasks.sleep(1s)
   for change in changes { apply(change, writer) }
   file_details.set_metadata(writer, modified: modified)
-  if writer.read_all().starts_with(text) {
+  if writer.read_all() == text.bytes {
     expect check_listing(input, blocks) succeeds
   } else {
     expect check_listing(input, blocks) fails io.Error { reason: :changed, .. }

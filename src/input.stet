@@ -8,7 +8,7 @@ import ./block { Block }
 import ./spans { margin }
 
 // `file` is none for a stream on standard input. `stored` describes a regular file as it was when
-// it was opened, and what's added to it later is left out.
+// it was opened.
 pub type Input { pub readonly line_end: u8, file: io.File?, stored: Metadata? }
 
 pub fn Input.open(path: Path?, line_end: u8) -> Input {
@@ -156,7 +156,7 @@ pub fn Input.changed(self) -> io.Error {
 }
 
 // Whether a stored file has to be read again, to tell that it still has the lines it was opened
-// with. This fails if the file has plainly changed in any way but by new lines.
+// with. This fails if its size or its time has moved.
 pub fn Input.is_in_doubt(self) -> Bool {
   claim if succeeds and @file is not none and @stored is some(opened) {
     last file_details.metadata_of returned seen
@@ -165,16 +165,9 @@ pub fn Input.is_in_doubt(self) -> Bool {
   }
 
   (some(file), some(stored)) = (@file, @stored) else return false
-  if stored.size == 0 { return false }
   now = file_details.metadata_of(file)
+  if now.size != stored.size or now.modified != stored.modified { fail @changed() }
 
   // A writer can put `modified` back, but not `changed`. That also moves with a rename or a chmod.
-  if now.size == stored.size and now.modified == stored.modified {
-    return now.changed != stored.changed
-  }
-
-  // One that was opened partway through a line can't be taken as it stood, but it wasn't cut off.
-  seam = file.read_exact(stored.size - 1, 2) else fail @changed()
-  if seam[0] != @line_end { fail @changed() }
-  true
+  now.changed != stored.changed
 }

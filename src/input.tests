@@ -51,7 +51,7 @@ test "a long line of NULs keeps its ending, or its lack of one, wherever that fa
   }
 }
 
-test "a file that grows is read as it was, and one that shrinks is an error" {
+test "spans stop at a file's first size, and fail if it has shrunk" {
   io.save("listing", "1 a\n2 b\n")
   input = Input.open("listing", '\n')
   io.append_lines("listing", "3 c\n")
@@ -61,14 +61,14 @@ test "a file that grows is read as it was, and one that shrinks is an error" {
   expect blocks_of(input, 100) fails io.Error { reason: :changed, .. }
 }
 
-test "adding to a file isn't rewriting it" {
-  io.save("listing", "1 a\n")
+test "a file has changed if it grows or shrinks, even by whole lines" {
+  io.save("listing", "1 a\n2 b\n")
   input = Input.open("listing", '\n')
   expect not input.is_in_doubt()
   io.append_lines("listing", "3 c\n")
-  expect input.is_in_doubt()
+  expect input.is_in_doubt() fails io.Error { reason: :changed, .. }
 
-  io.open_to_write("listing").resize(2)
+  io.open_to_write("listing").resize(each(0, 2, 4))
   expect input.is_in_doubt() fails io.Error { reason: :changed, .. }
 }
 

@@ -226,20 +226,22 @@ test "a line that was half written when the listing was opened isn't called bad"
   }
 }
 
-test "a listing that was empty when it was opened is taken as empty" {
+test "a listing that was empty when it was opened has changed if it's written to" {
   io.save("listing", "")
   input = Input.open("listing", '\n')
-  io.open_to_write("listing").add("1 a/x\n2 a")
-  expect load(input, :folders, Limits { memory_bytes: 1 << 20 }).total == Tally {}
+  io.open_to_write("listing").add(each("1 a/x\n", "1 a/x\n2 a"))
+  expect load(input, :folders, Limits { memory_bytes: 1 << 20 }) fails io.Error {
+    reason: :changed,
+    ..,
+  }
 }
 
-test "a good listing that's finished after it was opened is loaded, or refused as changed" (
+test "a good listing that's finished after it was opened is refused as changed" (
   drawn: List<Sample>,
   block: u8,
 ) {
   limits = Limits { memory_bytes: 1 << 20, block_bytes: Int(block) + 4 }
-  files = files_of(drawn) + [samples.File { path: "last", size: 1 }]
-  finished = listing_of(files)
+  finished = listing_of(files_of(drawn) + [samples.File { path: "last", size: 1 }])
 
   // When it's opened, it's any part of this listing or of a longer one.
   earlier = "22 other/path\n".repeat(Sim.below(3)) + finished
@@ -249,21 +251,21 @@ test "a good listing that's finished after it was opened is loaded, or refused a
   _ = tasks.sleep(1s)
   writer.write_at(0, finished)
   writer.resize(finished.size)
-  total = load(input, :folders, limits).total catch io.Error { reason: :changed, .. } { return }
-  expect opened_size == 0 or finished.bytes[..opened_size].ends_with("\n")
-  expect total.files == finished.bytes[..opened_size].count(byte => byte == '\n')
-  expect total.bytes == files[..total.files].sum(file => file.size)
+  expect load(input, :folders, limits) fails io.Error { reason: :changed, .. }
 }
 
-test "a bad listing that's only added to is still called bad" {
+test "a bad listing is called bad until it's added to, and then it has changed" {
   limits = Limits { memory_bytes: 1 << 20, block_bytes: each(4, 100) }
   io.save("bad", "1 a\noops\n")
   io.save("huge", "1 a\n{Int.max_value()} b\n")
   (bad, huge) = (Input.open("bad", '\n'), Input.open("huge", '\n'))
-  io.append_lines("bad", "1 c\n")
-  io.append_lines("huge", "1 c\n")
   expect load(bad, :folders, limits) fails BadLine { number: 2, .. }
   expect load(huge, :folders, limits) fails listing.TotalTooLarge {}
+
+  io.append_lines("bad", "1 c\n")
+  io.append_lines("huge", "1 c\n")
+  expect load(bad, :folders, limits) fails io.Error { reason: :changed, .. }
+  expect load(huge, :folders, limits) fails io.Error { reason: :changed, .. }
 }
 
 test "a long listing, shuffled, sorted or backward" {
@@ -349,14 +351,16 @@ test "each of two listings has its own line numbers, and its own limit" {
   })
 }
 
-test "either of two listings may be added to, but not rewritten" {
+test "neither of two listings may be added to or rewritten" {
   limits = Limits { memory_bytes: 1 << 20 }
   for name in ["earlier", "later"] { io.save("./{name}", "1 a\n") }
   (earlier, later) = (Input.open("earlier", '\n'), Input.open("later", '\n'))
   writer = io.open_to_write("./{each("earlier", "later")}")
-  writer.add("2 b\n")
   pair = load_pair(earlier, later, limits)
   expect pair.earlier == pair.later == Tally { bytes: 1, files: 1 }
+
+  writer.add("2 b\n")
+  expect load_pair(earlier, later, limits) fails io.Error { reason: :changed, .. }
 
   writer.write_at(0, "333 c\n")
   expect load_pair(earlier, later, limits) fails io.Error { reason: :changed, .. }

@@ -211,18 +211,14 @@ test "so does one that keeps its size and its time, though no name is read again
   }
 }
 
-test "lines that are added during the run are left out" {
+test "so does one that gains a line before its names are read" {
   selection = Selection { share: 1, top: 2 }
-  files = many_files(5, 40)
-  io.save("listing", listing_of(files))
+  io.save("listing", listing_of(many_files(5, 40)))
   with SpillFile = Spill.new(".") {
     input = Input.open("listing", '\n')
-    io.append_lines("listing", "99999 early\n")
     loaded = loading.load(input, :report(selection), Limits { memory_bytes: 0, block_bytes: 100 })
     io.append_lines("listing", "99999 late\n")
-    report = build(loaded, input, selection)
-    expect outline(report, report.opened[report.opened.size - 1])
-      == model_outline(files, files.sum(file => file.size), 1, 2)
+    expect build(loaded, input, selection) fails io.Error { reason: :changed, .. }
   }
 }
 
