@@ -69,3 +69,26 @@ test "whatever its time says, a listing passes just if it's still the lines that
     expect check_listing(input, blocks) fails io.Error { reason: :changed, .. }
   }
 }
+
+fn rewrite_in_disguise(writer: io.File, text: Str) {
+  modified = writer.stat().modified
+  Fs.time += 1_000_000_000
+  writer.write_at(0, text)
+  file_details.set_metadata(writer, modified: modified)
+}
+
+test "a mixture of two versions doesn't pass by being read the same way twice" {
+  (first, second) = ("1 a\n1 b\n", "2 a\n2 b\n")
+  io.save("listing", first)
+  (input, writer) = (Input.open("listing", '\n'), io.open_to_write("listing"))
+  var block = Block {}
+  top = read_span(input, 0, 4, edit block)
+  rewrite_in_disguise(writer, second)
+  blocks = [top, read_span(input, 4, 8, edit block)]
+  rewrite_in_disguise(writer, first)
+
+  expect simulate(
+    only: [],
+    () => tasks.all(() => check_listing(input, blocks), () => rewrite_in_disguise(writer, second)),
+  ) fails io.Error { reason: :changed, .. }
+}
