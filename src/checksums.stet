@@ -62,6 +62,9 @@ pub fn check_listing(input: Input, blocks: [Checksums]) {
 
   claim if succeeds { check_block never failed }
 
+  // A reading only counts once the file has been looked at again.
+  claim after check_block returned _ { fails or Input.is_in_doubt called }
+
   if not input.is_in_doubt() { return }
   _ = cores.map(blocks, first => check_block(input, first))
 }
