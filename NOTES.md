@@ -1,7 +1,7 @@
 # Notes
 
 ## Open questions
-None.
+- Should a listing whose ctime never stops moving be refused? Endless chmods have to do no harm, and a mixture has to be refused (rule 13), but only the contents can tell chmods from rewrites that put the time back. For now, it passes once it has been read 8 more times with the same result. So a writer that kept in step with all nine readings could get a mixture through.
 
 ## Rules that must always hold
 1. Every file in the listing is counted exactly once, whatever order it came in and however little memory there is.
@@ -41,7 +41,7 @@ None.
 - The report writes control characters, backslashes and bytes that aren't UTF-8 as `\xNN`. `--list` writes names as they are, and ends its lines as the listing does.
 - `--list` prints as it goes, so if the temporary file can't be read back, it stops partway with exit code 2.
 - If a listing that's a file is added to, rewritten, shortened or touched between being opened and being fully read, the run prints nothing, says which listing has changed and exits with 2. That holds even if it was empty, or gained only whole lines. For a report, it lasts until a few lines have been read a second time. A change is reported in place of a bad line, which it may have caused.
-- A file that keeps its size and time is read again if its ctime has moved, and has to match its first reading. So a rename, a removal or a chmod does no harm. A rewrite that keeps the size and puts the time back is refused if it changed any lines that had been read, and otherwise gives the answer for the whole new version.
+- A file that keeps its size and time is read again if its ctime has moved, and has to match its first reading. That's repeated if the ctime moves meanwhile. So a rename, a removal or a chmod does no harm. A rewrite that keeps the size and puts the time back is refused if it changed any lines that had been read, and otherwise gives the answer for the whole new version.
 - A rewrite that leaves even the ctime alone, as one through a mapping may, is noticed only in the lines that a report reads twice.
 - A piped listing can't be read twice, so its report keeps the names of the files that may be shown, which takes more memory: at 30 million files, 0.8 GB in folder order, and all of the default 2G if they're shuffled.
 - `--memory` limits the stored paths and names only. The tree's nodes and the buffers take 80 to 240 MB more at 30 million paths on four cores. The report is held in memory too, so for every folder use `--list folders` and not `--share 0`.

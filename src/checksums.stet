@@ -4,7 +4,7 @@
 import cores
 import crc
 import ./block { Block }
-import ./input { Input, Next }
+import ./input { Input, LastLook, Next }
 import ./spans { margin }
 
 pub const windows_per_block = 128
@@ -53,11 +53,19 @@ pub fn Checksums.reread(self, input: Input, window: Size, edit block: Block) {
   if checksum(block.text[block.start..block.end]) != @by_window[window] { fail input.changed() }
 }
 
+// A ctime that never settles may just be from a stream of chmods, which mustn't hold up the run or
+// fail it. A mixture would have to be read the same way this many more times, to pass for that.
+const max_rereads = 8
+
 // Fails unless the listing still has all the blocks that were read from it. If it was rewritten
 // while they were read, they'd be parts of two listings, with lines lost or doubled between them.
 pub fn check_listing(input: Input, blocks: [Checksums]) {
   claim if succeeds {
-    Input.is_in_doubt returned false or check_block.calls.size == blocks.size
+    last Input.is_in_doubt returned false or Input.is_in_doubt.calls.size > max_rereads
+  }
+
+  claim if succeeds {
+    check_block.calls.size == (Input.is_in_doubt.calls.size - 1) * blocks.size
   }
 
   claim if succeeds { check_block never failed }
@@ -65,8 +73,11 @@ pub fn check_listing(input: Input, blocks: [Checksums]) {
   // A reading only counts once the file has been looked at again.
   claim after check_block returned _ { fails or Input.is_in_doubt called }
 
-  if not input.is_in_doubt() { return }
-  _ = cores.map(blocks, first => check_block(input, first))
+  var last_look = LastLook.new(), rereads = 0
+  while input.is_in_doubt(edit last_look) and rereads < max_rereads {
+    _ = cores.map(blocks, first => check_block(input, first))
+    rereads += 1
+  }
 }
 
 fn check_block(input: Input, first: Checksums) {

@@ -92,3 +92,20 @@ test "a mixture of two versions doesn't pass by being read the same way twice" {
     () => tasks.all(() => check_listing(input, blocks), () => rewrite_in_disguise(writer, second)),
   ) fails io.Error { reason: :changed, .. }
 }
+
+test "chmods that never stop do no harm" {
+  io.save("listing", "1 a\n")
+  input = Input.open("listing", '\n')
+  var block = Block {}
+  blocks = [read_span(input, 0, 4, edit block)]
+  looks = List.filled_by(max_rereads + 1, _ => {
+    Fs.time += 1
+    file_details.chmod("listing", 0o600)
+    file_details.metadata_of(io.open("listing"))
+  })
+
+  for look in looks { FileInfo.stat_of.answer_next(:ok(look)) }
+  looks_so_far = FileInfo.stat_of.calls.size
+  expect check_listing(input, blocks) succeeds
+  expect FileInfo.stat_of.calls.size - looks_so_far == max_rereads + 1
+}

@@ -155,9 +155,14 @@ pub fn Input.changed(self) -> io.Error {
   if @file is some(file) { file.error(:changed) } else { stdin_error(:changed) }
 }
 
-// Whether a stored file has to be read again, to tell that it still has the lines it was opened
-// with. This fails if its size or its time has moved.
-pub fn Input.is_in_doubt(self) -> Bool {
+// The file's ctime at the latest look, or none if that was when it was opened.
+pub type LastLook { changed: system.FileTime? = none }
+
+pub fn LastLook.new() -> LastLook { LastLook {} }
+
+// Whether a stored file may have been rewritten since the last look, which only reading it again
+// can tell. This fails if its size or its time has moved.
+pub fn Input.is_in_doubt(self, edit last_look: LastLook) -> Bool {
   claim if succeeds and @file is not none and @stored is some(opened) {
     last file_details.metadata_of returned seen
       and seen.size == opened.size
@@ -169,5 +174,5 @@ pub fn Input.is_in_doubt(self) -> Bool {
   if now.size != stored.size or now.modified != stored.modified { fail @changed() }
 
   // A writer can put `modified` back, but not `changed`. That also moves with a rename or a chmod.
-  now.changed != stored.changed
+  now.changed != (replace(edit last_look.changed, now.changed) else stored.changed)
 }

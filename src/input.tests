@@ -64,20 +64,34 @@ test "spans stop at a file's first size, and fail if it has shrunk" {
 test "a file has changed if it grows or shrinks, even by whole lines" {
   io.save("listing", "1 a\n2 b\n")
   input = Input.open("listing", '\n')
-  expect not input.is_in_doubt()
+  var look = LastLook.new()
+  expect not input.is_in_doubt(edit look)
   io.append_lines("listing", "3 c\n")
-  expect input.is_in_doubt() fails io.Error { reason: :changed, .. }
+  expect input.is_in_doubt(edit look) fails io.Error { reason: :changed, .. }
 
   io.open_to_write("listing").resize(each(0, 2, 4))
-  expect input.is_in_doubt() fails io.Error { reason: :changed, .. }
+  expect input.is_in_doubt(edit look) fails io.Error { reason: :changed, .. }
 }
 
 test "a file that was opened partway through a line has changed if it grows at all" {
   io.save("listing", "1 a")
   input = Input.open("listing", '\n')
-  expect not input.is_in_doubt()
+  var look = LastLook.new()
+  expect not input.is_in_doubt(edit look)
   io.open_to_write("listing").write_at(3, each("\n", "\n2 b\n", "/"))
-  expect input.is_in_doubt() fails io.Error { reason: :changed, .. }
+  expect input.is_in_doubt(edit look) fails io.Error { reason: :changed, .. }
+}
+
+test "a file is in doubt once each time that its ctime moves" {
+  io.save("listing", "1 a\n")
+  input = Input.open("listing", '\n')
+  var look = LastLook.new()
+  for mode in [0o600, 0o644] {
+    Fs.time += 1
+    file_details.chmod("listing", mode)
+    expect input.is_in_doubt(edit look)
+    expect not input.is_in_doubt(edit look)
+  }
 }
 
 test "a stream that breaks off isn't taken to have ended" with Stdin = FakeStdin.new("1 a\n2 b\n") {
