@@ -42,6 +42,9 @@
 - `--list` prints as it goes, so if the temporary file can't be read back, it stops partway with exit code 2.
 - If a listing that's a file is added to, rewritten, shortened or touched between being opened and being fully read, the run prints nothing, says which listing has changed and exits with 2. That holds even if it was empty, or gained only whole lines. For a report, it lasts until a few lines have been read a second time. A change is reported in place of a bad line, which it may have caused.
 - A file that keeps its size and time is read again if its ctime has moved, and has to match its first reading. That's repeated if the ctime moves meanwhile. So a rename, a removal or a chmod does no harm. A rewrite that keeps the size and puts the time back is refused if it changed any lines that had been read, and otherwise gives the answer for the whole new version.
+- A file on standard input gets the same checks as a named one, even if it's open for writing too or some of it has been read. The listing, and its line numbers, start at what's unread, and the run uses that up. If the file is now shorter than what had been read, it has changed.
+- Such a file, if it's partly read or open for writing, has to be opened again through `/dev/stdin` and Linux's /proc. If that isn't allowed, it's read like a pipe, and refused if its size, its time or even its ctime moves. If the system won't describe `/dev/stdin` at all, it's taken for a pipe.
+- A file that always says it's empty, as in /proc, is read like a pipe too, and refused in the same way.
 - A rewrite that leaves even the ctime alone, as one through a mapping may, is noticed only in the lines that a report reads twice.
 - A piped listing can't be read twice, so its report keeps the names of the files that may be shown, which takes more memory: at 30 million files, 0.8 GB in folder order, and all of the default 2G if they're shuffled.
 - `--memory` limits the stored paths and names only. The tree's nodes and the buffers take 80 to 240 MB more at 30 million paths on four cores. The report is held in memory too, so for every folder use `--list folders` and not `--share 0`.

@@ -6,24 +6,42 @@ import system
 import unix { Metadata }
 import ./block { Block }
 import ./spans { margin }
+import ./standard_input
 
-// `file` is none for a stream on standard input. `stored` describes a regular file as it was when
-// it was opened.
-pub type Input { pub readonly line_end: u8, file: io.File?, stored: Metadata? }
+// `file` is none for a stream on standard input. `opened` describes the listing as it was when it
+// was opened, if the system can.
+pub type Input { pub readonly line_end: u8, file: io.File?, opened: Metadata?, stored: Stored? }
+
+// The part of a regular file that holds the listing. Every offset in the listing is from `start`.
+type Stored { start: Size = 0, size: Size, is_reopened: Bool = false }
 
 pub fn Input.open(path: Path?, line_end: u8) -> Input {
-  file: io.File? = if path is some(named) { io.open(named) } else { io.open_stdin() }
-  stored = if file is some(opened) { metadata_if_stored(opened) } else { none }
-  Input { line_end, file, stored }
+  found: io.File? = if path is some(named) { io.open(named) } else { io.open_stdin() }
+  file = take found else return open_rest_of_stdin(line_end)
+  opened = file_details.metadata_of(file)
+  stored: Stored? = if is_stored(file, opened) { Stored { size: opened.size } } else { none }
+  Input { line_end, file, opened, stored }
 }
 
-fn metadata_if_stored(file: io.File) -> Metadata? {
-  found = file_details.metadata_of(file)
-  if found.kind != :file { return none }
+// `io.open_stdin` gives no file if some of it has been read, or if it's open for writing too.
+fn open_rest_of_stdin(line_end: u8) -> Input {
+  opened = standard_input.describe()
+  if opened is some(found)
+      and found.kind == :file
+      and standard_input.reopen() is some((file, start))
+      and is_stored(file, found) {
+    size = Size.of(found.size - start) else fail file.error(:changed)
+    return Input { line_end, file, opened, stored: Stored { start, size, is_reopened: true } }
+  }
+
+  Input { line_end, file: none, opened, stored: none }
+}
+
+fn is_stored(file: io.File, opened: Metadata) -> Bool {
+  if opened.kind != :file { return false }
 
   // The files in /proc say that they're empty, even after a byte has been read.
-  if found.size == 0 and file.read_exact(0, 1) is not none and file.size() == 0 { return none }
-  found
+  not (opened.size == 0 and file.read_exact(0, 1) is not none and file.size() == 0)
 }
 
 // Whether reading one of these would leave nothing for the other.
@@ -53,6 +71,12 @@ pub fn Input.next(self, edit cursor: Cursor, size: Size, edit block: Block) -> N
   from = cursor.offset
   cursor.offset = min(from + size, stored.size)
   cursor.has_ended = cursor.offset == stored.size
+  if stored.is_reopened {
+    // Standard input is used up all the same, or a script's next command would read these lines.
+    block.make_room(size)
+    _ = standard_input.fill(edit block.text[..cursor.offset - from])
+  }
+
   :span(from, cursor.offset)
 }
 
@@ -99,32 +123,17 @@ fn Input.select_abridged(self, start: Size, end: Size, offset: Size, edit block:
 
 // Returns how much was read, which falls short only at the end of the input.
 fn Input.fill(self, offset: Size, edit buffer: [u8]) -> Size {
-  if @file is some(file) { return file.read_at(offset, edit buffer) }
-
-  var filled = 0
-  while filled < buffer.size {
-    match Stdin.read_into(edit buffer[filled..]) {
-      :ok(count) => filled += count
-      :closed => break
-      :failed(reason) => fail stdin_error(reason)
-      :canceled => fail stdin_error(:canceled)
-      :timed_out => fail stdin_error(:busy)
-      :malformed => fail stdin_error(:other)
-    }
-  }
-
-  filled
+  file = @file else return standard_input.fill(edit buffer)
+  file.read_at((@stored?.start else 0) + offset, edit buffer)
 }
-
-fn stdin_error(reason: system.FsError) -> io.Error { io.Error { path: "standard input", reason } }
 
 // This is usually enough to finish a span's last line.
 const overrun = 512
 
 // Reads the lines of a stored file that start in `from..to`. A line at `margin + n` in the block is
-// at `from + n` in the file.
+// at `from + n` in the listing.
 pub fn Input.read_span(self, from: Size, to: Size, edit block: Block) {
-  (some(file), some(stored)) = (@file, @stored) else panic("only a stored file has spans")
+  stored = @stored else panic("only a stored file has spans")
   span_end = margin + to - from
   file_end = margin + stored.size - from
 
@@ -135,7 +144,7 @@ pub fn Input.read_span(self, from: Size, to: Size, edit block: Block) {
   loop {
     unread = replace(edit end, min(max(span_end + overrun, 2 * end), file_end))
     block.make_room(end)
-    count = file.read_at(from + unread - margin, edit block.text[unread..end])
+    count = @fill(from + unread - margin, edit block.text[unread..end])
     if count < end - unread { fail @changed() }
 
     start = margin + block.text[margin - 1..span_end - 1].find_or_end(@line_end)
@@ -152,7 +161,7 @@ pub fn Input.read_span(self, from: Size, to: Size, edit block: Block) {
 }
 
 pub fn Input.changed(self) -> io.Error {
-  if @file is some(file) { file.error(:changed) } else { stdin_error(:changed) }
+  if @file is some(file) { file.error(:changed) } else { standard_input.error(:changed) }
 }
 
 // The file's ctime at the latest look, or none if that was when it was opened.
@@ -161,18 +170,26 @@ pub type LastLook { changed: system.FileTime? = none }
 pub fn LastLook.new() -> LastLook { LastLook {} }
 
 // Whether a stored file may have been rewritten since the last look, which only reading it again
-// can tell. This fails if its size or its time has moved.
+// can tell. This fails if a regular file's size or time has moved.
 pub fn Input.is_in_doubt(self, edit last_look: LastLook) -> Bool {
-  claim if succeeds and @file is not none and @stored is some(opened) {
-    last file_details.metadata_of returned seen
+  claim if succeeds and @opened is some(opened) and opened.kind == :file {
+    last Input.describe returned some(seen)
       and seen.size == opened.size
       and seen.modified == opened.modified
+      and (result or seen.changed == ((old last_look.changed) else opened.changed))
   }
 
-  (some(file), some(stored)) = (@file, @stored) else return false
-  now = file_details.metadata_of(file)
-  if now.size != stored.size or now.modified != stored.modified { fail @changed() }
+  first = @opened else return false
+  if first.kind != :file { return false }
+  now = @describe() else fail @changed()
+  if now.size != first.size or now.modified != first.modified { fail @changed() }
 
   // A writer can put `modified` back, but not `changed`. That also moves with a rename or a chmod.
-  now.changed != (replace(edit last_look.changed, now.changed) else stored.changed)
+  has_stirred = now.changed != (replace(edit last_look.changed, now.changed) else first.changed)
+  if has_stirred and @stored is none { fail @changed() }
+  has_stirred
+}
+
+fn Input.describe(self) -> Metadata? {
+  if @file is some(file) { file_details.metadata_of(file) } else { standard_input.describe() }
 }

@@ -101,3 +101,55 @@ test "a stream that breaks off isn't taken to have ended" with Stdin = FakeStdin
   Stdin.read_into.answer_next(each(:failed(:other), :canceled, :timed_out, :malformed))
   expect input.next(edit cursor, 4, edit block) fails io.Error { .. }
 }
+
+// Has the system describe standard input as the file "listing", of which this much has been read.
+fn redirect(position: Int?) {
+  io.make_folders("/dev")
+  file_details.make_symlink("/here/listing", "/dev/stdin")
+  if position is some(read) {
+    Fs.files["/proc/self/fdinfo/0"] = copy "pos:\t{read}\nflags:\t00\n".bytes
+  }
+}
+
+test "what's left of a file on standard input is cut just as a whole file is" (
+  lengths: List<u8>,
+  skipped: u8,
+  size: u8,
+) {
+  text = lengths.map(length => "{length}".repeat(length % 8)).join("\n")
+  start = skipped % (text.size + 1)
+  expected = cut(text[start..], size % 32 + 1, false)
+  io.save("listing", text)
+  redirect(start)
+  with Stdin = FakeStdin.new(text[start..]) {
+    expect blocks_of(Input.open(none, '\n'), size % 32 + 1) == expected
+    expect Stdin.input.is_empty()
+  }
+}
+
+test "a file that's now shorter than its heading has changed" with Stdin = FakeStdin.new("") {
+  io.save("listing", each("", "size path"))
+  redirect(10)
+  expect Input.open(none, '\n') fails io.Error { reason: :changed, .. }
+}
+
+test "a file that can't be opened again is read as a stream, and any stir is a change"
+    with Stdin = FakeStdin.new("1 a\n") {
+  io.save("listing", "size path\n1 a\n")
+  is_denied = each(false, true)
+  redirect(if is_denied { 10 } else { none })
+  if is_denied { file_details.chmod("listing", 0o200) }
+  input = Input.open(none, '\n')
+  var look = LastLook.new()
+  expect blocks_of(input, 100) == ["1 a\n"]
+  expect not input.is_in_doubt(edit look)
+
+  Fs.time += 1
+  match each(0, 1, 2) {
+    0 => io.open_to_write("listing").resize(10)
+    1 => io.open_to_write("listing").write_at(14, "2 b\n")
+    else => file_details.chmod("listing", 0o600)
+  }
+
+  expect input.is_in_doubt(edit look) fails io.Error { reason: :changed, .. }
+}

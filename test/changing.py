@@ -76,3 +76,11 @@ for case in itertools.product(WAYS, CHANGES, [LINES, b""]):
     else:
         assert outcome == (0, plain_list(expected[: len(lines)]), ""), (case, outcome)
         assert operand != "-" or unread == b"", case
+
+# A report reads some lines again, and line numbers start after the heading.
+for lines in [b"".join(b"%d a/%d/x\n" % (size, size % 7) for size in range(300_000)), b"1 a\noops\n"]:
+    rewrite(b"size path\n" + lines)
+    piped = subprocess.run([os.environ["PROGRAM"]], input=lines, capture_output=True)
+    skipped = subprocess.run(["sh", "-c", '(read heading; "$PROGRAM") < listing'], capture_output=True)
+    assert (skipped.returncode, skipped.stdout, skipped.stderr) == (piped.returncode, piped.stdout, piped.stderr)
+assert b"line 2:" in skipped.stderr, skipped

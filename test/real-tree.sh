@@ -25,4 +25,12 @@ test "$(wc -l < report)" -eq 5
 # A file in /proc says that it's empty, and mustn't be taken at its word.
 if test -r /proc/version; then
   "$PROGRAM" /proc/version 2>&1 | grep -q 'line 1: expected a size'
+
+  # This is also a good listing of one file, since a shell's arguments each end with a NUL.
+  bash -c 'exec -a "7 a/x" bash' <<'END' > folders
+"$PROGRAM" --null --list folders /proc/$$/cmdline
+"$PROGRAM" --null --list folders < /proc/$$/cmdline
+END
+  printf '7\ta/\0%.0s' 1 2 | cmp - folders
+  (read -r first; "$PROGRAM" 2>&1) < /proc/meminfo | grep -q 'line 1: expected a size'
 fi
