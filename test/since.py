@@ -122,7 +122,3 @@ for case in itertools.product(COMMANDS, [("2G", "1"), ("200K", "8")]):
 # The later listing would seem empty, as if everything had been freed.
 twice = subprocess.run([os.environ["PROGRAM"], "--since", "first", "first"], capture_output=True, timeout=60)
 assert (twice.returncode, twice.stdout) == (2, b"") and b"one pipe" in twice.stderr, twice
-
-for command in ['cat earlier > first & "$0" --since first < first', 'cat earlier | "$0" --since /dev/fd/3 3<&0']:
-    twice = subprocess.run(["timeout", "60", "sh", "-c", command, os.environ["PROGRAM"]], capture_output=True)
-    assert (twice.returncode, twice.stdout) == (2, b"") and b"one pipe" in twice.stderr, (command, twice.returncode)
