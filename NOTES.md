@@ -50,6 +50,6 @@
 - `--memory` limits the stored paths and names only. The tree's nodes and the buffers take 80 to 240 MB more at 30 million paths on four cores. The report is held in memory too, so for every folder use `--list folders` and not `--share 0`.
 - Space in the temporary file isn't reused, so with little memory it can grow larger than the listing. It's gone when the run ends.
 - Under `--since`, both listings are opened at the start, so one that can't be opened is reported before any bad line. The earlier is then read to its end before the later is read at all.
-- Naming one pipe as both listings exits with 2, since the later would seem empty. `/dev/stdin`, `/dev/fd/0` and `/proc/self/fd/0` count as standard input.
+- One pipe as both listings exits with 2 before anything is read, however it's named, since the later would seem empty. One ordinary file may be both, but standard input may not, and `/dev/stdin`, `/dev/fd/0` and `/proc/self/fd/0` count as that.
 - A comparison exits with 2 if either listing changes before both have been read, apart from a rewrite of unread lines that keeps the size and puts the time back.
 - A comparison keeps every file's name from both listings, so it takes more memory, or more of the temporary file, than a report of one.

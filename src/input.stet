@@ -46,9 +46,8 @@ fn is_stored(file: io.File, opened: Metadata) -> Bool {
 
 // Whether reading one of these would leave nothing for the other.
 pub fn Input.shares_pipe_with(self, other: Input) -> Bool {
-  (some(file), some(other_file)) = (@file, other.file) else return false
-  found = file_details.metadata_of(file)
-  found.kind == :pipe and found.is_same_file(file_details.metadata_of(other_file))
+  (some(first), some(second)) = (@opened, other.opened) else return false
+  first.kind == :pipe and first.is_same_file(second)
 }
 
 // How far the listing has been handed out. `unfinished` is the start of a stream's next line.
