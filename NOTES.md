@@ -45,9 +45,10 @@
 - A file on standard input gets the same checks as a named one, even if it's open for writing too or some of it has been read. The listing, and its line numbers, start at what's unread, and the run uses that up. If the file is now shorter than what had been read, it has changed.
 - Such a file, if it's partly read or open for writing, has to be opened again through `/dev/stdin` and Linux's /proc. If that isn't allowed, it's read like a pipe, and refused if its size, its time or even its ctime moves. If the system won't describe `/dev/stdin` at all, it's taken for a pipe.
 - A file that always says it's empty, as in /proc, is read like a pipe too, and refused in the same way.
-- A rewrite that leaves even the ctime alone, as one through a mapping may, is noticed only in the lines that a report reads twice.
+- A rewrite that leaves even the ctime alone, as one through a mapping may, or a single write that was under way when the file was opened, is noticed only in the lines that a report reads twice.
 - A piped listing can't be read twice, so its report keeps the names of the files that may be shown, which takes more memory: at 30 million files, 0.8 GB in folder order, and all of the default 2G if they're shuffled.
 - `--memory` limits the stored paths and names only. The tree's nodes and the buffers take 80 to 240 MB more at 30 million paths on four cores. The report is held in memory too, so for every folder use `--list folders` and not `--share 0`.
+- A link that leads out of /tmp or `$TMPDIR` isn't followed, to a listing or to the temporary file, and the run exits with 2.
 - Space in the temporary file isn't reused, so with little memory it can grow larger than the listing. It's gone when the run ends.
 - Under `--since`, both listings are opened at the start, so one that can't be opened is reported before any bad line. The earlier is then read to its end before the later is read at all.
 - One pipe as both listings exits with 2 before anything is read, however it's named, since the later would seem empty. One ordinary file may be both, but standard input may not, and `/dev/stdin`, `/dev/fd/0` and `/proc/self/fd/0` count as that.
