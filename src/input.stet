@@ -178,6 +178,9 @@ pub fn Input.is_in_doubt(self, edit last_look: LastLook) -> Bool {
       and (result or seen.changed == ((old last_look.changed) else opened.changed))
   }
 
+  // A stream leaves no checksums, so reading them again would settle nothing.
+  claim if succeeds and result { @stored is not none }
+
   first = @opened else return false
   if first.kind != :file { return false }
   now = @describe() else fail @changed()

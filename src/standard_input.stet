@@ -17,11 +17,9 @@ pub fn describe() -> Metadata? {
 // Returns the file, and how much of it has been read. That's none without Linux's /proc, or if the
 // file was opened with rights that this program lacks.
 pub fn reopen() -> (io.File, Size)? {
-  (file, details) = (io.open("/dev/stdin"), io.read("/proc/self/fdinfo/0")) catch io.Error {
-    reason: :missing | :denied,
-    ..,
-  } {
-    return none
+  (file, details) = (io.open("/dev/stdin"), io.read("/proc/self/fdinfo/0")) catch e {
+    if e.reason is :missing | :denied { return none }
+    fail e
   }
 
   digits = try details.cut('\n').0.strip_prefix("pos:\t")
