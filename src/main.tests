@@ -666,3 +666,66 @@ test "so is a later listing that gains a line at its top while the earlier is re
       == refusal(2, "\"new\": it has changed since it was read")
   })
 }
+
+const untidy =
+  "1 a.b/x\n64 ./a//z\n2 a-b/x\n4 a/../y\n8 /a/x\n16 a\n32 a/./z\n128 a b/x\n256 a0/x\n"
+
+test "both lists keep a folder together, however it's spelled and whatever is beside it"
+    with scenarios {
+  with_tool(() => {
+    expect run_command("--list files", input: untidy) == CommandResult {
+      stdout: "8\t/a/x\n16\ta\n4\ta/../y\n64\ta/z\n32\ta/z\n128\ta b/x\n2\ta-b/x\n1\ta.b/x\n256\ta0/x\n",
+    }
+
+    scenarios.write_file("L", untidy)
+    expect run_command("--list folders L") == CommandResult {
+      stdout: "8\t/a/\n8\t/\n4\ta/../\n100\ta/\n128\ta b/\n2\ta-b/\n1\ta.b/\n256\ta0/\n",
+    }
+  })
+}
+
+test "folders at exactly the share stay shut, and tie by name" with scenarios {
+  with_tool(() => {
+    input = "125\tat/x\n126\tover/only/x\n125\tat-b/x\n624\tbig\n"
+    expect run_command("--share 12.5 --top 3", input: input) == CommandResult {
+      stdout: """
+              size   share  bytes  files  name
+            1000 B  100.0%  1,000      4  total
+             624 B   62.4%    624      1  ├─ big
+             126 B   12.6%    126      1  ├─ over/only/
+             126 B   12.6%    126      1  │  └─ x
+             125 B   12.5%    125      1  ├─ at/
+             125 B   12.5%    125      1  └… 1 more
+
+        """,
+    }
+  })
+}
+
+test "the report escapes names that could act on a terminal" with scenarios {
+  with_tool(() => {
+    scenarios.write_file(
+      "L",
+      "40\tann/\u{1b}[2Jx\n30\tann/dos\r\n20\tann/a\\b\n6\tann/café\n4\tann/\n",
+    )
+    expect run_command("L") == CommandResult {
+      stdout: """
+              size   share  bytes  files  name
+             100 B  100.0%    100      5  total
+             100 B  100.0%    100      5  └─ ann/
+              40 B   40.0%     40      1     ├─ \\x1b[2Jx
+              30 B   30.0%     30      1     ├─ dos\\x0d
+              20 B   20.0%     20      1     ├─ a\\x5cb
+               6 B    6.0%      6      1     ├─ café
+               4 B    4.0%      4      1     └─ .
+
+        """,
+    }
+  })
+}
+
+test "a listing that can't be opened is reported before the other's bad line" with scenarios {
+  with_tool(() => {
+    expect since("find: denied\n", "", "absent") == refusal(2, "\"absent\": no such file or folder")
+  })
+}
