@@ -50,7 +50,9 @@ pub fn Checksums.reread(self, input: Input, window: Size, edit block: Block) {
 
   start = @from + (window << @window_shift())
   input.read_span(start, min(start + (1 << @window_shift()), @to), edit block)
-  if checksum(block.text[block.start..block.end]) != @by_window[window] { fail input.changed() }
+  if checksum(block.text[block.start..block.end]) != @by_window[window] {
+    fail input.change_error()
+  }
 }
 
 // A ctime that never settles may just be from a stream of chmods, which mustn't hold up the run or
@@ -84,5 +86,5 @@ fn check_block(input: Input, first: Checksums) {
   claim if succeeds { last read_span returned again and again == first }
 
   var block = Block {}
-  if read_span(input, first.from, first.to, edit block) != first { fail input.changed() }
+  if read_span(input, first.from, first.to, edit block) != first { fail input.change_error() }
 }

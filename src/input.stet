@@ -8,33 +8,42 @@ import ./block { Block }
 import ./spans { margin }
 import ./standard_input
 
-// `file` is none for a stream on standard input. `opened` describes the listing as it was when it
-// was opened, if the system can.
-pub type Input { pub readonly line_end: u8, file: io.File?, opened: Metadata?, stored: Stored? }
+pub type Input { pub readonly line_end: u8, source: Source }
 
-// The part of a regular file that holds the listing. Every offset in the listing is from `start`.
-type Stored { start: Size = 0, size: Size, is_reopened: Bool = false }
+// A stored listing can be read at any offset, and more than once. A stream has to be read in order.
+// `opened` describes the listing as it was when it was opened.
+type Source =
+  | stored_file(io.File, opened: Metadata)
+  // The file on standard input, opened again. Every offset in the listing is from `start`.
+  | stored_stdin(io.File, opened: Metadata, start: Size)
+  // A pipe, a device or a file in /proc.
+  | streamed_file(io.File, opened: Metadata)
+  // The system may not say what this is.
+  | streamed_stdin(opened: Metadata?)
 
 pub fn Input.open(path: Path?, line_end: u8) -> Input {
+  Input { line_end, source: open_source(path) }
+}
+
+fn open_source(path: Path?) -> Source {
   found: io.File? = if path is some(named) { io.open(named) } else { io.open_stdin() }
-  file = take found else return open_rest_of_stdin(line_end)
+  file = take found else return open_rest_of_stdin()
   opened = file_details.metadata_of(file)
-  stored: Stored? = if is_stored(file, opened) { Stored { size: opened.size } } else { none }
-  Input { line_end, file, opened, stored }
+  if is_stored(file, opened) { :stored_file(file, opened) } else { :streamed_file(file, opened) }
 }
 
 // `io.open_stdin` gives no file if some of it has been read, or if it's open for writing too.
-fn open_rest_of_stdin(line_end: u8) -> Input {
-  opened = standard_input.describe()
-  if opened is some(found)
-      and found.kind == :file
+fn open_rest_of_stdin() -> Source {
+  described = standard_input.describe()
+  if described is some(opened)
+      and opened.kind == :file
       and standard_input.reopen() is some((file, start))
-      and is_stored(file, found) {
-    size = Size.of(found.size - start) else fail file.error(:changed)
-    return Input { line_end, file, opened, stored: Stored { start, size, is_reopened: true } }
+      and is_stored(file, opened) {
+    if opened.size < start { fail file.error(:changed) }
+    return :stored_stdin(file, opened, start)
   }
 
-  Input { line_end, file: none, opened, stored: none }
+  :streamed_stdin(described)
 }
 
 fn is_stored(file: io.File, opened: Metadata) -> Bool {
@@ -44,10 +53,61 @@ fn is_stored(file: io.File, opened: Metadata) -> Bool {
   not (opened.size == 0 and file.read_exact(0, 1) is not none and file.size() == 0)
 }
 
+// The listing's size when it was opened, or none for a stream.
+pub fn Input.stored_size(self) -> Size? {
+  match @source {
+    :stored_file(_, opened) => opened.size
+    :stored_stdin(_, opened, start) => opened.size - start
+    :streamed_file(_, _) | :streamed_stdin(_) => none
+  }
+}
+
+pub fn Input.metadata_at_open(self) -> Metadata? {
+  match @source {
+    :stored_file(_, opened) | :stored_stdin(_, opened, _) | :streamed_file(_, opened) => opened
+    :streamed_stdin(opened) => opened
+  }
+}
+
+pub fn Input.metadata_now(self) -> Metadata? {
+  match @source {
+    :stored_file(file, _) | :stored_stdin(file, _, _) | :streamed_file(file, _) =>
+      file_details.metadata_of(file)
+    :streamed_stdin(_) => standard_input.describe()
+  }
+}
+
+// The failure that says that this listing has changed.
+pub fn Input.change_error(self) -> io.Error {
+  match @source {
+    :stored_file(file, _) | :stored_stdin(file, _, _) | :streamed_file(file, _) =>
+      file.error(:changed)
+    :streamed_stdin(_) => standard_input.error(:changed)
+  }
+}
+
 // Whether reading one of these would leave nothing for the other.
 pub fn Input.shares_pipe_with(self, other: Input) -> Bool {
-  (some(first), some(second)) = (@opened, other.opened) else return false
+  (some(first), some(second)) = (@metadata_at_open(), other.metadata_at_open()) else return false
   first.kind == :pipe and first.is_same_file(second)
+}
+
+// Returns how much was read, which falls short only at the end of the input.
+pub fn Input.fill(self, offset: Size, edit buffer: [u8]) -> Size {
+  match @source {
+    :stored_file(file, _) | :streamed_file(file, _) => file.read_at(offset, edit buffer)
+    :stored_stdin(file, _, start) => file.read_at(start + offset, edit buffer)
+    :streamed_stdin(_) => standard_input.fill(edit buffer)
+  }
+}
+
+// Reading a file that was opened again leaves standard input where it was. So this moves that on by
+// `count` bytes, or a script's next command would read the same lines.
+pub fn Input.use_up(self, count: Size, edit scratch: List<u8>) {
+  if @source is :stored_stdin(_, _, _) {
+    scratch.grow_to(count, 0)
+    _ = standard_input.fill(edit scratch[..count])
+  }
 }
 
 // How far the listing has been handed out. `unfinished` is the start of a stream's next line.
@@ -62,20 +122,15 @@ pub type Next = filled | span(from: Size, to: Size)
 // Hands out about `size` bytes of whole lines, or more if a line is longer.
 pub fn Input.next(self, edit cursor: Cursor, size: Size, edit block: Block) -> Next? {
   if cursor.has_ended { return none }
-  stored = @stored else {
+  stored_size = @stored_size() else {
     @read_stream(edit cursor, size, edit block)
     return :filled
   }
 
   from = cursor.offset
-  cursor.offset = min(from + size, stored.size)
-  cursor.has_ended = cursor.offset == stored.size
-  if stored.is_reopened {
-    // Standard input is used up all the same, or a script's next command would read these lines.
-    block.make_room(size)
-    _ = standard_input.fill(edit block.text[..cursor.offset - from])
-  }
-
+  cursor.offset = min(from + size, stored_size)
+  cursor.has_ended = cursor.offset == stored_size
+  @use_up(cursor.offset - from, edit block.text)
   :span(from, cursor.offset)
 }
 
@@ -120,21 +175,15 @@ fn Input.select_abridged(self, start: Size, end: Size, offset: Size, edit block:
   }
 }
 
-// Returns how much was read, which falls short only at the end of the input.
-fn Input.fill(self, offset: Size, edit buffer: [u8]) -> Size {
-  file = @file else return standard_input.fill(edit buffer)
-  file.read_at((@stored?.start else 0) + offset, edit buffer)
-}
-
 // This is usually enough to finish a span's last line.
 const overrun = 512
 
 // Reads the lines of a stored file that start in `from..to`. A line at `margin + n` in the block is
 // at `from + n` in the listing.
 pub fn Input.read_span(self, from: Size, to: Size, edit block: Block) {
-  stored = @stored else panic("only a stored file has spans")
+  stored_size = @stored_size() else panic("only a stored file has spans")
   span_end = margin + to - from
-  file_end = margin + stored.size - from
+  file_end = margin + stored_size - from
 
   // The byte before the span says whether a line starts with it.
   block.make_room(margin)
@@ -144,7 +193,7 @@ pub fn Input.read_span(self, from: Size, to: Size, edit block: Block) {
     unread = replace(edit end, min(max(span_end + overrun, 2 * end), file_end))
     block.make_room(end)
     count = @fill(from + unread - margin, edit block.text[unread..end])
-    if count < end - unread { fail @changed() }
+    if count < end - unread { fail @change_error() }
 
     start = margin + block.text[margin - 1..span_end - 1].find_or_end(@line_end)
     if start == span_end { return block.select(start, start) }
@@ -159,10 +208,6 @@ pub fn Input.read_span(self, from: Size, to: Size, edit block: Block) {
   }
 }
 
-pub fn Input.changed(self) -> io.Error {
-  if @file is some(file) { file.error(:changed) } else { standard_input.error(:changed) }
-}
-
 // The file's ctime at the latest look, or none if that was when it was opened.
 pub type LastLook { changed: system.FileTime? = none }
 
@@ -171,27 +216,23 @@ pub fn LastLook.new() -> LastLook { LastLook {} }
 // Whether a stored file may have been rewritten since the last look, which only reading it again
 // can tell. This fails if a regular file's size or time has moved.
 pub fn Input.is_in_doubt(self, edit last_look: LastLook) -> Bool {
-  claim if succeeds and @opened is some(opened) and opened.kind == :file {
-    last Input.describe returned some(seen)
+  claim if succeeds and @metadata_at_open() is some(opened) and opened.kind == :file {
+    last Input.metadata_now returned some(seen)
       and seen.size == opened.size
       and seen.modified == opened.modified
       and (result or seen.changed == ((old last_look.changed) else opened.changed))
   }
 
   // A stream leaves no checksums, so reading them again would settle nothing.
-  claim if succeeds and result { @stored is not none }
+  claim if succeeds and result { @stored_size() is not none }
 
-  first = @opened else return false
+  first = @metadata_at_open() else return false
   if first.kind != :file { return false }
-  now = @describe() else fail @changed()
-  if now.size != first.size or now.modified != first.modified { fail @changed() }
+  now = @metadata_now() else fail @change_error()
+  if now.size != first.size or now.modified != first.modified { fail @change_error() }
 
   // A writer can put `modified` back, but not `changed`. That also moves with a rename or a chmod.
   has_stirred = now.changed != (replace(edit last_look.changed, now.changed) else first.changed)
-  if has_stirred and @stored is none { fail @changed() }
+  if has_stirred and @stored_size() is none { fail @change_error() }
   has_stirred
-}
-
-fn Input.describe(self) -> Metadata? {
-  if @file is some(file) { file_details.metadata_of(file) } else { standard_input.describe() }
 }
