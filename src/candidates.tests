@@ -1,6 +1,6 @@
 import io
 import system { FakeDisk, FakeStdin }
-import ./input { Cursor }
+import ./cutting { Cursor }
 import ./samples { Sample, files_of, listing_of, many_files }
 import ./tally { Tally }
 
@@ -20,7 +20,7 @@ fn check_notes(paths: [Text], block_bytes: Size, other_marks: Size = 0) {
   with Stdin = FakeStdin.new(text) {
     input = Input.open(if each(false, true) { none } else { "listing" }, '\n')
     var cursor = Cursor.new(), block = Block {}, parser = Parser.new(), scratch = List<u8>()
-    while input.next(edit cursor, block_bytes, edit block) is some(next) {
+    while cursor.next(input, block_bytes, edit block) is some(next) {
       source = checksums.read_block(input, next, edit block)
       _ = parser.parse(edit block, '\n')
       files = parser.files()

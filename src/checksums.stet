@@ -4,7 +4,8 @@
 import cores
 import crc
 import ./block { Block }
-import ./input { Input, LastLook, Next }
+import ./cutting { Next }
+import ./input { Input, LastLook }
 import ./spans { margin }
 
 pub const windows_per_block = 128
@@ -24,7 +25,7 @@ pub fn read_block(input: Input, next: Next, edit block: Block) -> Checksums? {
 }
 
 fn read_span(input: Input, from: Size, to: Size, edit block: Block) -> Checksums {
-  input.read_span(from, to, edit block)
+  cutting.read_span(input, from, to, edit block)
 
   var checksums = Checksums { from, to }, start = block.start
   shift = checksums.window_shift()
@@ -49,7 +50,7 @@ pub fn Checksums.reread(self, input: Input, window: Size, edit block: Block) {
   }
 
   start = @from + (window << @window_shift())
-  input.read_span(start, min(start + (1 << @window_shift()), @to), edit block)
+  cutting.read_span(input, start, min(start + (1 << @window_shift()), @to), edit block)
   if checksum(block.text[block.start..block.end]) != @by_window[window] {
     fail input.change_error()
   }

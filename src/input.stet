@@ -1,11 +1,8 @@
-// Cuts the listing into blocks of whole lines. A pipe has to be read in order, but any core can
-// read any block of a file, and read it again later.
+// Opens a listing, however it was passed, and reads its bytes.
 import file_details
 import io
 import system
 import unix { Metadata }
-import ./block { Block }
-import ./spans { margin }
 import ./standard_input
 
 pub type Input { pub readonly line_end: u8, source: Source }
@@ -107,104 +104,6 @@ pub fn Input.use_up(self, count: Size, edit scratch: List<u8>) {
   if @source is :stored_stdin(_, _, _) {
     scratch.grow_to(count, 0)
     _ = standard_input.fill(edit scratch[..count])
-  }
-}
-
-// How far the listing has been handed out. `unfinished` is the start of a stream's next line.
-pub type Cursor { offset: Size = 0, unfinished: List<u8> = [], has_ended: Bool = false }
-
-pub fn Cursor.new() -> Cursor { Cursor {} }
-
-// A stream's block is read at once. A file's is left for `read_span`, so that cores needn't take
-// turns.
-pub type Next = filled | span(from: Size, to: Size)
-
-// Hands out about `size` bytes of whole lines, or more if a line is longer.
-pub fn Input.next(self, edit cursor: Cursor, size: Size, edit block: Block) -> Next? {
-  if cursor.has_ended { return none }
-  stored_size = @stored_size() else {
-    @read_stream(edit cursor, size, edit block)
-    return :filled
-  }
-
-  from = cursor.offset
-  cursor.offset = min(from + size, stored_size)
-  cursor.has_ended = cursor.offset == stored_size
-  @use_up(cursor.offset - from, edit block.text)
-  :span(from, cursor.offset)
-}
-
-fn Input.read_stream(self, edit cursor: Cursor, size: Size, edit block: Block) {
-  var end = margin + cursor.unfinished.size
-  block.make_room(end)
-  block.text[margin..end].copy_from(cursor.unfinished.take())
-  loop {
-    block.make_room(end + size)
-    count = @fill(cursor.offset, edit block.text[end..end + size])
-    latest = block.text[end..end + count]
-    cursor.offset += count
-    end += count
-    if count == size and latest.find_last(@line_end) is some(last) {
-      cursor.unfinished = copy latest[last + 1..]
-      return block.select(margin, end - cursor.unfinished.size)
-    }
-
-    if count < size or latest.has(0) {
-      cursor.has_ended = true
-      if count < size { return block.select(margin, end) }
-      return @select_abridged(margin, end, cursor.offset, edit block)
-    }
-  }
-}
-
-const skip_bytes = 64 << 10
-
-// A line with a NUL will be refused, and if --null was forgotten, it's the whole listing. So of the
-// rest of it, from `offset` on, the block gets only the ending, if there is one.
-fn Input.select_abridged(self, start: Size, end: Size, offset: Size, edit block: Block) {
-  var skipped = List.filled(skip_bytes, u8(0)), at = offset
-  loop {
-    count = @fill(at, edit skipped)
-    if skipped[..count].has(@line_end) {
-      block.text[end] = @line_end
-      return block.select(start, end + 1)
-    }
-
-    if count < skip_bytes { return block.select(start, end) }
-    at += count
-  }
-}
-
-// This is usually enough to finish a span's last line.
-const overrun = 512
-
-// Reads the lines of a stored file that start in `from..to`. A line at `margin + n` in the block is
-// at `from + n` in the listing.
-pub fn Input.read_span(self, from: Size, to: Size, edit block: Block) {
-  stored_size = @stored_size() else panic("only a stored file has spans")
-  span_end = margin + to - from
-  file_end = margin + stored_size - from
-
-  // The byte before the span says whether a line starts with it.
-  block.make_room(margin)
-  block.text[margin - 1] = @line_end
-  var end = margin - min(from, 1)
-  loop {
-    unread = replace(edit end, min(max(span_end + overrun, 2 * end), file_end))
-    block.make_room(end)
-    count = @fill(from + unread - margin, edit block.text[unread..end])
-    if count < end - unread { fail @change_error() }
-
-    start = margin + block.text[margin - 1..span_end - 1].find_or_end(@line_end)
-    if start == span_end { return block.select(start, start) }
-
-    last_line = block.text[span_end - 1..end]
-    if last_line.find(@line_end) is some(at) { return block.select(start, span_end + at) }
-
-    if end == file_end { return block.select(start, end) }
-    if last_line.has(0) {
-      return @select_abridged(start, end, from + end - margin, edit block)
-    }
   }
 }
 

@@ -4,9 +4,10 @@ import io
 import ./block { Block }
 import ./candidates { Delivered }
 import ./checksums { Checksums }
+import ./cutting { Cursor, Next }
 import ./entries { Layout, Stats }
 import ./filling { Batch, Limits, Memory, Meter, Nodes, Setup }
-import ./input { Cursor, Input, Next }
+import ./input { Input }
 import ./lanes { Lane, Lanes, lane_count }
 import ./listing { BadLine, File, Parser, Summary, TotalTooLarge }
 import ./lists
@@ -154,7 +155,7 @@ fn read_listing(input: Input, purpose: Purpose, setup: Setup) -> Progress {
       (Cursor.new(), 0),
       (edit place) => {
         var worker = Shared.take_worker() else Worker { batch: Batch.new(setup) }
-        source = try input.next(edit place.0, setup.limits.block_bytes, edit worker.block)
+        source = try place.0.next(input, setup.limits.block_bytes, edit worker.block)
         place.1 += 1
         some(Job { number: place.1 - 1, source, worker })
       },
