@@ -1,11 +1,10 @@
 // A stored listing is read more than once, and another program may write to it meanwhile. Its size
 // and time can't rule that out, so each block leaves a checksum of each of its small windows, and
 // lines that are read again have to match.
-import cores
 import crc
 import ./block { Block }
 import ./cutting { Next }
-import ./input { Input, LastLook }
+import ./input { Input }
 import ./spans { margin }
 
 pub const windows_per_block = 128
@@ -56,34 +55,8 @@ pub fn Checksums.reread(self, input: Input, window: Size, edit block: Block) {
   }
 }
 
-// A ctime that never settles may just be from a stream of chmods, which mustn't hold up the run or
-// fail it. A mixture would have to be read the same way this many more times, to pass for that.
-const max_rereads = 8
-
-// Fails unless the listing still has all the blocks that were read from it. If it was rewritten
-// while they were read, they'd be parts of two listings, with lines lost or doubled between them.
-pub fn check_listing(input: Input, blocks: [Checksums]) {
-  claim if succeeds {
-    last Input.is_in_doubt returned false or Input.is_in_doubt.calls.size > max_rereads
-  }
-
-  claim if succeeds {
-    check_block.calls.size == (Input.is_in_doubt.calls.size - 1) * blocks.size
-  }
-
-  claim if succeeds { check_block never failed }
-
-  // A reading only counts once the file has been looked at again.
-  claim after check_block returned _ { fails or Input.is_in_doubt called }
-
-  var last_look = LastLook.new(), rereads = 0
-  while input.is_in_doubt(edit last_look) and rereads < max_rereads {
-    _ = cores.map(blocks, first => check_block(input, first))
-    rereads += 1
-  }
-}
-
-fn check_block(input: Input, first: Checksums) {
+// Reads a whole block again, and fails if it has changed.
+pub fn check_block(input: Input, first: Checksums) {
   claim if succeeds { last read_span returned again and again == first }
 
   var block = Block {}

@@ -1,7 +1,5 @@
-import file_details
 import io
 import system { FakeDisk }
-import tasks
 
 with Fs, Disk, FileInfo, FileControl = FakeDisk.new()
 
@@ -36,76 +34,4 @@ test "a change to any byte is noticed" {
     expect checksums.reread_all(input) fails io.Error { reason: :changed, .. }
     io.open_to_write("listing").write_at(at, [byte])
   }
-}
-
-type Change = overwrite(at: u8, byte: u8) | resize(u8) | add_line | chmod | remove
-
-fn apply(change: Change, writer: io.File) {
-  match change {
-    :overwrite(at, byte) => writer.write_at(at % 16, [byte])
-    :resize(size) => writer.resize(size % 16)
-    :add_line => writer.add("4 d\n")
-    :chmod => file_details.set_metadata(writer, mode: 0o600)
-    :remove => io.remove("listing")
-  }
-}
-
-test "whatever its time says, a listing passes just if it's still the lines that were read" (
-  changes: List<Change>,
-) {
-  text = "1 a\n2 b\n3 c\n"
-  io.save("listing", text)
-  (input, writer) = (Input.open("listing", '\n'), io.open_to_write("listing"))
-  modified = writer.stat().modified
-  var block = Block {}
-  blocks = [read_span(input, 0, 6, edit block), read_span(input, 6, text.size, edit block)]
-
-  _ = tasks.sleep(1s)
-  for change in changes { apply(change, writer) }
-  file_details.set_metadata(writer, modified: modified)
-  if writer.read_all() == text.bytes {
-    expect check_listing(input, blocks) succeeds
-  } else {
-    expect check_listing(input, blocks) fails io.Error { reason: :changed, .. }
-  }
-}
-
-fn rewrite_in_disguise(writer: io.File, text: Str) {
-  modified = writer.stat().modified
-  Fs.time += 1_000_000_000
-  writer.write_at(0, text)
-  file_details.set_metadata(writer, modified: modified)
-}
-
-test "a mixture of two versions doesn't pass by being read the same way twice" {
-  (first, second) = ("1 a\n1 b\n", "2 a\n2 b\n")
-  io.save("listing", first)
-  (input, writer) = (Input.open("listing", '\n'), io.open_to_write("listing"))
-  var block = Block {}
-  top = read_span(input, 0, 4, edit block)
-  rewrite_in_disguise(writer, second)
-  blocks = [top, read_span(input, 4, 8, edit block)]
-  rewrite_in_disguise(writer, first)
-
-  expect simulate(
-    only: [],
-    () => tasks.all(() => check_listing(input, blocks), () => rewrite_in_disguise(writer, second)),
-  ) fails io.Error { reason: :changed, .. }
-}
-
-test "chmods that never stop do no harm" {
-  io.save("listing", "1 a\n")
-  input = Input.open("listing", '\n')
-  var block = Block {}
-  blocks = [read_span(input, 0, 4, edit block)]
-  looks = List.filled_by(max_rereads + 1, _ => {
-    Fs.time += 1
-    file_details.chmod("listing", 0o600)
-    file_details.metadata_of(io.open("listing"))
-  })
-
-  for look in looks { FileInfo.stat_of.answer_next(:ok(look)) }
-  looks_so_far = FileInfo.stat_of.calls.size
-  expect check_listing(input, blocks) succeeds
-  expect FileInfo.stat_of.calls.size - looks_so_far == max_rereads + 1
 }

@@ -1,7 +1,6 @@
 // Opens a listing, however it was passed, and reads its bytes.
 import file_details
 import io
-import system
 import unix { Metadata }
 import ./standard_input
 
@@ -105,33 +104,4 @@ pub fn Input.use_up(self, count: Size, edit scratch: List<u8>) {
     scratch.grow_to(count, 0)
     _ = standard_input.fill(edit scratch[..count])
   }
-}
-
-// The file's ctime at the latest look, or none if that was when it was opened.
-pub type LastLook { changed: system.FileTime? = none }
-
-pub fn LastLook.new() -> LastLook { LastLook {} }
-
-// Whether a stored file may have been rewritten since the last look, which only reading it again
-// can tell. This fails if a regular file's size or time has moved.
-pub fn Input.is_in_doubt(self, edit last_look: LastLook) -> Bool {
-  claim if succeeds and @metadata_at_open() is some(opened) and opened.kind == :file {
-    last Input.metadata_now returned some(seen)
-      and seen.size == opened.size
-      and seen.modified == opened.modified
-      and (result or seen.changed == ((old last_look.changed) else opened.changed))
-  }
-
-  // A stream leaves no checksums, so reading them again would settle nothing.
-  claim if succeeds and result { @stored_size() is not none }
-
-  first = @metadata_at_open() else return false
-  if first.kind != :file { return false }
-  now = @metadata_now() else fail @change_error()
-  if now.size != first.size or now.modified != first.modified { fail @change_error() }
-
-  // A writer can put `modified` back, but not `changed`. That also moves with a rename or a chmod.
-  has_stirred = now.changed != (replace(edit last_look.changed, now.changed) else first.changed)
-  if has_stirred and @stored_size() is none { fail @change_error() }
-  has_stirred
 }

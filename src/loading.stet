@@ -18,6 +18,7 @@ import ./shortlist { Policy }
 import ./sides { Side }
 import ./spans { Hasher, margin }
 import ./spill { SpillFile }
+import ./stability
 import ./tally { Amount, Tally }
 import ./tree { Tree }
 import ./trie { Route, Trie }
@@ -90,7 +91,7 @@ fn set_up(layout: Layout, limits: Limits) -> Setup {
 }
 
 pub fn load(input: Input, purpose: Purpose, limits: Limits) -> Loaded {
-  claim if succeeds { checksums.check_listing returned _ }
+  claim if succeeds { stability.check_unchanged returned _ }
 
   setup = set_up(layout_for(purpose), limits)
   with Nodes = Trie.new(),
@@ -127,7 +128,7 @@ pub fn load_pair(earlier: Input, later: Input, limits: Limits) -> Pair {
     second = read_side(later, :later, setup)
 
     // It may have changed while the later one was read.
-    checksums.check_listing(earlier, first.blocks)
+    stability.check_unchanged(earlier, first.blocks)
     SpillFile.flush()
     Pair {
       tree: filling.finish(setup.layout),
@@ -148,7 +149,7 @@ fn read_side(input: Input, side: Side, setup: Setup) -> Progress {
 }
 
 fn read_listing(input: Input, purpose: Purpose, setup: Setup) -> Progress {
-  claim if succeeds { checksums.check_listing returned _ }
+  claim if succeeds { stability.check_unchanged returned _ }
 
   with Shared = Depot {} {
     (progress, _) = cores.fold_stream(
@@ -171,13 +172,13 @@ fn read_listing(input: Input, purpose: Purpose, setup: Setup) -> Progress {
         if source is some(stored) { so_far.blocks.push(stored) }
         add_outcome(edit so_far, outcome) catch mistake {
           // A listing that's being written may only seem bad.
-          checksums.check_listing(input, so_far.blocks)
+          stability.check_unchanged(input, so_far.blocks)
           fail mistake
         }
       },
     )
 
-    checksums.check_listing(input, progress.blocks)
+    stability.check_unchanged(input, progress.blocks)
     progress
   }
 }

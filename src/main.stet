@@ -3,7 +3,6 @@ import cli
 import cores
 import io
 import settings
-import ./checksums
 import ./differences
 import ./drawing
 import ./filling { Limits }
@@ -14,6 +13,7 @@ import ./loading { BadListing }
 import ./report
 import ./share { Selection, Share }
 import ./spill { Spill, SpillFile }
+import ./stability
 import ./tally { Amount }
 
 fn parse_size(text: Str) -> Amount? { try settings.SizeBase.binary.parse_size(text) }
@@ -58,7 +58,7 @@ fn Options.selection(self) -> Selection {
 fn run(options: Options) {
   // No output ends well without these checks, or after a failure to load the listing.
   claim if succeeds {
-    checksums.check_listing returned _
+    stability.check_unchanged returned _
       and loading.Loaded.check_total returned _
       and loading.load never failed
   }

@@ -5,7 +5,6 @@
 import cores
 import ./candidates { Wanted }
 import ./changes { Change }
-import ./checksums
 import ./differences
 import ./input { Input }
 import ./keys
@@ -13,6 +12,7 @@ import ./loading { Loaded, Pair }
 import ./notes { Note }
 import ./share { Selection }
 import ./shortlist { Policy, Shortlist }
+import ./stability
 import ./tally { Amount, Ranked, Sum, Tally }
 import ./totals
 import ./trie { Trie }
@@ -259,7 +259,7 @@ pub fn build(take loaded: Loaded, input: Input, selection: Selection) -> Report<
     ),
   )
 
-  checksums.check_listing(input, loaded.blocks)
+  stability.check_unchanged(input, loaded.blocks)
   report = builder.finish(shortlist.add_unnamed)
 
   // At a share of 0, a remainder is proved to have no bytes at all.
