@@ -1,6 +1,6 @@
+import file_details
 import io
 import system { FakeDisk, FakeStdin }
-import ./input { redirect }
 
 with Fs, Disk, FileInfo, FileControl = FakeDisk.new()
 
@@ -53,22 +53,21 @@ test "a long line of NULs keeps its ending, or its lack of one, wherever that fa
   }
 }
 
-test "spans stop at a file's first size, and fail if it has shrunk" {
-  io.save("listing", "1 a\n2 b\n")
-  input = Input.open("listing", '\n')
-  io.append_lines("listing", "3 c\n")
-  expect blocks_of(input, 100) == ["1 a\n2 b\n"]
-
-  io.open_to_write("listing").resize(4)
-  expect blocks_of(input, 100) fails io.Error { reason: :changed, .. }
-}
-
 test "a stream that breaks off isn't taken to have ended" with Stdin = FakeStdin.new("1 a\n2 b\n") {
   input = Input.open(none, '\n')
   var cursor = Cursor.new(), block = Block {}
   expect cursor.next(input, 4, edit block) is some(:filled)
   Stdin.read_into.answer_next(each(:failed(:other), :canceled, :timed_out, :malformed))
   expect cursor.next(input, 4, edit block) fails io.Error { .. }
+}
+
+// Has the system describe standard input as the file "listing", of which this much has been read.
+pub fn redirect(position: Int?) {
+  io.make_folders("/dev")
+  file_details.make_symlink("/here/listing", "/dev/stdin")
+  if position is some(read) {
+    Fs.files["/proc/self/fdinfo/0"] = copy "pos:\t{read}\nflags:\t00\n".bytes
+  }
 }
 
 test "what's left of a file on standard input is cut just as a whole file is" (

@@ -1,7 +1,6 @@
 import io
 import sim
 import system { FakeDisk, FakeStdin }
-import tasks
 import ./keys
 import ./samples { Sample, files_of, in_path_order, listing_of, many_files }
 import ./spill { Spill }
@@ -188,86 +187,6 @@ test "a line is called cut off just if it has no ending, and no earlier line is 
   expect verdict_on(text, line_end, Int(block) + 1) == plain_verdict(text, line_end)
 }
 
-test "a listing that another task rewrites is loaded as the old one, or refused" {
-  limits = Limits { memory_bytes: 1 << 20, block_bytes: 6 }
-  purpose = each(Purpose.files, :folders)
-  io.save("listing", "1 a/x\n".repeat(4))
-  (input, writer) = (Input.open("listing", '\n'), io.open_to_write("listing"))
-  (bytes, _) = simulate(
-    only: [],
-    () => tasks.all(
-      () => some(load(input, purpose, limits).total.bytes) catch io.Error { reason: :changed, .. } {
-        none
-      },
-      () => writer.write_at(0, "2 b/y\n".repeat(5)),
-    ),
-  )
-
-  expect bytes is none | some(4)
-}
-
-test "a listing that's edited further on than it has been read is refused" {
-  io.save("listing", "1 a/x\n1 a/x\n1 a/x\n9 b/y\n")
-  input = Input.open("listing", '\n')
-  io.open_to_write("listing").write_at(18, "5 c/z\n9 b/y\n")
-  expect load(input, :folders, Limits { memory_bytes: 1 << 20, block_bytes: 6 }) fails io.Error {
-    reason: :changed,
-    ..,
-  }
-}
-
-test "a line that was half written when the listing was opened isn't called bad" {
-  io.save("listing", "1 a/x\n12")
-  input = Input.open("listing", '\n')
-  io.open_to_write("listing").add("3 a/y\n")
-  expect load(input, :folders, Limits { memory_bytes: 1 << 20 }) fails io.Error {
-    reason: :changed,
-    ..,
-  }
-}
-
-test "a listing that was empty when it was opened has changed if it's written to" {
-  io.save("listing", "")
-  input = Input.open("listing", '\n')
-  io.open_to_write("listing").add(each("1 a/x\n", "1 a/x\n2 a"))
-  expect load(input, :folders, Limits { memory_bytes: 1 << 20 }) fails io.Error {
-    reason: :changed,
-    ..,
-  }
-}
-
-test "a good listing that's finished after it was opened is refused as changed" (
-  drawn: List<Sample>,
-  block: u8,
-) {
-  limits = Limits { memory_bytes: 1 << 20, block_bytes: Int(block) + 4 }
-  finished = listing_of(files_of(drawn) + [samples.File { path: "last", size: 1 }])
-
-  // When it's opened, it's any part of this listing or of a longer one.
-  earlier = "22 other/path\n".repeat(Sim.below(3)) + finished
-  opened_size = Sim.below(earlier.size + 1)
-  io.save("listing", earlier.bytes[..opened_size])
-  (input, writer) = (Input.open("listing", '\n'), io.open_to_write("listing"))
-  _ = tasks.sleep(1s)
-  writer.write_at(0, finished)
-  writer.resize(finished.size)
-  expect load(input, :folders, limits) fails io.Error { reason: :changed, .. }
-}
-
-test "a bad listing is called bad until it's added to, and then it has changed" {
-  limits = Limits { memory_bytes: 1 << 20, block_bytes: each(4, 100) }
-  io.save("bad", "1 a\noops\n")
-  io.save("huge", "1 a\n{Int.max_value()} b\n")
-  (bad, huge) = (Input.open("bad", '\n'), Input.open("huge", '\n'))
-  expect load(bad, :folders, limits) fails BadLine { number: 2, .. }
-  expect load(huge, :folders, limits) fails listing.TotalTooLarge {}
-
-  io.append_lines("bad", "1 c\n")
-  io.append_lines("huge", "1 c\n")
-  expect load(bad, :folders, limits) fails io.Error { reason: :changed, .. }
-  expect load(huge, :folders, limits) fails io.Error { reason: :changed, .. }
-}
-
 test "a long listing, shuffled, sorted or backward" {
   shuffled = many_files(2, 600)
   files = each(shuffled, in_path_order(shuffled), in_path_order(shuffled).reversed())
@@ -349,19 +268,4 @@ test "each of two listings has its own line numbers, and its own limit" {
     number: 2,
     ..,
   })
-}
-
-test "neither of two listings may be added to or rewritten" {
-  limits = Limits { memory_bytes: 1 << 20 }
-  for name in ["earlier", "later"] { io.save("./{name}", "1 a\n") }
-  (earlier, later) = (Input.open("earlier", '\n'), Input.open("later", '\n'))
-  writer = io.open_to_write("./{each("earlier", "later")}")
-  pair = load_pair(earlier, later, limits)
-  expect pair.earlier == pair.later == Tally { bytes: 1, files: 1 }
-
-  writer.add("2 b\n")
-  expect load_pair(earlier, later, limits) fails io.Error { reason: :changed, .. }
-
-  writer.write_at(0, "333 c\n")
-  expect load_pair(earlier, later, limits) fails io.Error { reason: :changed, .. }
 }

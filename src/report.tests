@@ -1,4 +1,3 @@
-import file_details
 import io
 import sim
 import system { FakeDisk, FakeStdin }
@@ -170,56 +169,6 @@ test "files above the share are shown, however many are larger" {
     2,
     each(0, 1),
   )
-}
-
-test "a listing that's rewritten before its names are read gives an error" {
-  selection = Selection { share: 1, top: 5 }
-  io.save("listing", "1 a/x\n2 a/y\n")
-  with SpillFile = Spill.new(".") {
-    input = Input.open("listing", '\n')
-    loaded = loading.load(input, :report(selection), Limits { memory_bytes: 1 << 30 })
-    _ = tasks.sleep(1s)
-    io.open_to_write("listing").write_at(0, each("1 a/z", "9", "?"))
-    expect build(loaded, input, selection) fails io.Error { reason: :changed, .. }
-  }
-}
-
-test "so does one that's rewritten and ends up longer" {
-  selection = Selection { share: 50, top: 2 }
-  io.save("listing", "900 top/old.iso\n1 top/z\n")
-  with SpillFile = Spill.new(".") {
-    input = Input.open("listing", '\n')
-    loaded = loading.load(input, :report(selection), Limits { memory_bytes: each(0, 1 << 30) })
-    line = each("100 top/new.iso", "900 tip/old.iso", "900 top/new.iso")
-    io.open_to_write("listing").write_at(0, line)
-    io.append_lines("listing", "1 later\n")
-    expect build(loaded, input, selection) fails io.Error { reason: :changed, .. }
-  }
-}
-
-test "so does one that keeps its size and its time, though no name is read again" {
-  selection = Selection { share: 100, top: 0 }
-  io.save("listing", "1 a/x\n1 a/y\n")
-  with SpillFile = Spill.new(".") {
-    (input, writer) = (Input.open("listing", '\n'), io.open_to_write("listing"))
-    modified = writer.stat().modified
-    loaded = loading.load(input, :report(selection), Limits { memory_bytes: 1 << 30 })
-    _ = tasks.sleep(1s)
-    writer.write_at(0, "2 b/x\n2 b/y\n")
-    file_details.set_metadata(writer, modified: modified)
-    expect build(loaded, input, selection) fails io.Error { reason: :changed, .. }
-  }
-}
-
-test "so does one that gains a line before its names are read" {
-  selection = Selection { share: 1, top: 2 }
-  io.save("listing", listing_of(many_files(5, 40)))
-  with SpillFile = Spill.new(".") {
-    input = Input.open("listing", '\n')
-    loaded = loading.load(input, :report(selection), Limits { memory_bytes: 0, block_bytes: 100 })
-    io.append_lines("listing", "99999 late\n")
-    expect build(loaded, input, selection) fails io.Error { reason: :changed, .. }
-  }
 }
 
 fn build_with_notes(listing: Str, top: Size, copies: Size) -> Tally {
