@@ -1,5 +1,6 @@
 // Another program changes a listing during the run. Whatever it does, and whenever, the answer has
-// to be for one whole version, or the run has to be refused.
+// to be for one whole version, or the run has to be refused. The tests that run the whole command
+// need another kind of fake disk, so they're in end_to_end/stability.tests.
 import file_details
 import io
 import sim
