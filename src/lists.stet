@@ -5,8 +5,8 @@ import ./changes { Comparison }
 import ./differences
 import ./keys
 import ./lines { Lines }
-import ./listing { File }
 import ./loading { Loaded, Pair }
+import ./numbering
 import ./sorting { Run }
 import ./tally { Tally }
 import ./totals
@@ -30,20 +30,6 @@ pub fn print_folders(loaded: Loaded, line_end: u8) {
   loaded.check_total(total)
 }
 
-// For a list of files, the tree is given each path, then a NUL, its position and its size. So no
-// two are the same, copies of one path keep the listing's order, and a bucket of them can still be
-// split.
-pub inline fn put_numbered(edit out: List<u8>, text: [u8], file: File, position: Size) {
-  out.extend(text[file.start..file.end])
-  out.push(0)
-
-  // This is a count of digits, and then the digits, in high bytes, which keys don't renumber.
-  digits = u64(position).bit_width().ceil_div(7)
-  out.push(u8(0x80 + digits))
-  for digit in reverse 0..digits { out.push(u8.wrap(position >> (7 * digit)) | 0x80) }
-  out.extend_number(file.size, 10)
-}
-
 // One bucket's lines, what they add up to, and the numbered keys of the first and the last.
 pub data FileLines { lines: Lines, total: Tally, first: List<u8>, last: List<u8> }
 
@@ -54,12 +40,10 @@ pub fn file_lines(prefix: [u8], run: Run, line_end: u8) -> FileLines {
     numbered.extend(key[shared..])
     if total.files == 0 { first = numbered }
 
-    path_end = numbered.find_or_end(0)
-    digits = numbered[path_end + 2 + (numbered[path_end + 1] - 0x80)..]
-    size = digits.parse_digits(10) else panic("a key ends with a size")
+    (path, size) = numbering.read_numbered(numbered)
     total.add(Tally { bytes: size, files: 1 })
-    if path_end == 0 { return out.add(size, empty_path) }
-    out.add(size, numbered[..path_end])
+    if path.is_empty() { return out.add(size, empty_path) }
+    out.add(size, path)
   })
 
   FileLines { lines: out, total, first, last: numbered }

@@ -10,8 +10,8 @@ import ./filling { Batch, Limits, Memory, Meter, Nodes, Setup }
 import ./input { Input }
 import ./lanes { Lane, Lanes, lane_count }
 import ./listing { BadLine, File, Parser, Summary, TotalTooLarge }
-import ./lists
 import ./notes { Note, Notes, Shelf }
+import ./numbering
 import ./ranks
 import ./share { Selection }
 import ./shortlist { Policy }
@@ -251,7 +251,7 @@ fn Worker.deliver_files(edit self, first_position: Size) {
   @batch.fill(files.size, (edit routes, edit _) => {
     for index, file in files {
       start = @scratch.size
-      lists.put_numbered(edit @scratch, @block.text, file, first_position + index)
+      numbering.put_numbered(edit @scratch, @block.text, file, first_position + index)
       routes[index] = Route { start, end: @scratch.size }
     }
 

@@ -2,6 +2,7 @@ import io
 import sim
 import system { FakeDisk, FakeStdin }
 import ./keys
+import ./lists
 import ./samples { Sample, files_of, in_path_order, listing_of, many_files }
 import ./spill { Spill }
 import ./totals
