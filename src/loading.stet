@@ -5,23 +5,22 @@ import ./block { Block }
 import ./candidates { Delivered }
 import ./checksums { Checksums }
 import ./cutting { Cursor, Next }
-import ./entries { Layout, Stats }
+import ./delivery
+import ./entries { Layout }
 import ./filling { Batch, Limits, Memory, Meter, Nodes, Setup }
 import ./input { Input }
 import ./lanes { Lane, Lanes, lane_count }
 import ./listing { BadLine, File, Parser, Summary, TotalTooLarge }
 import ./notes { Note, Notes, Shelf }
-import ./numbering
-import ./ranks
 import ./share { Selection }
 import ./shortlist { Policy }
 import ./sides { Side }
-import ./spans { Hasher, margin }
+import ./spans { Hasher }
 import ./spill { SpillFile }
 import ./stability
 import ./tally { Amount, Tally }
 import ./tree { Tree }
-import ./trie { Route, Trie }
+import ./trie { Trie }
 
 // What the tree is for, which decides what it has to hold.
 pub type Purpose = files | folders | report(Selection) | comparison(Side)
@@ -212,10 +211,15 @@ fn Worker.load_block(
   // Such a listing will be refused, and its sums mustn't overflow in the tree before then.
   bytes_so_far = Shared.count(summary.total.bytes) else return :loaded(summary, [])
 
+  (text, files) = (@block.text[..], @parser.files())
   match purpose {
-    :files => @deliver_files(number * setup.limits.block_bytes)
-    :folders | :report(_) => @deliver_folders()
-    :comparison(side) => @deliver_marked(side)
+    :files => {
+      // No block has more lines than bytes, so the positions of two blocks don't overlap.
+      first_position = number * setup.limits.block_bytes
+      delivery.deliver_numbered(edit @batch, text, files, first_position, edit @scratch)
+    }
+    :folders | :report(_) => delivery.deliver_folders(edit @batch, text, files)
+    :comparison(side) => delivery.deliver_marked(edit @batch, text, files, side, edit @scratch)
   }
 
   var large_sizes = List<Amount>()
@@ -242,112 +246,4 @@ fn Worker.leave_note(edit self, hasher: Hasher, source: Checksums?, policy: Poli
   written = delivered.write_note(source, policy, edit @scratch)
   _ = Memory.add(written.size)
   Notes.add(Note { source, kept: written })
-}
-
-// No block has more lines than bytes, so the positions of two blocks don't overlap.
-fn Worker.deliver_files(edit self, first_position: Size) {
-  files = @parser.files()
-  @scratch.clear()
-  @batch.fill(files.size, (edit routes, edit _) => {
-    for index, file in files {
-      start = @scratch.size
-      numbering.put_numbered(edit @scratch, @block.text, file, first_position + index)
-      routes[index] = Route { start, end: @scratch.size }
-    }
-
-    files.size
-  })
-
-  @scratch.grow_by(margin, 0)
-  @batch.deliver(@scratch)
-}
-
-fn Worker.deliver_marked(edit self, side: Side) {
-  files = @parser.files()
-  @scratch.clear()
-  @batch.fill(files.size, (edit routes, edit stats) => {
-    for index, file in files {
-      start = @scratch.size
-      sides.put_marked(edit @scratch, @block.text[file.start..file.end], side)
-      routes[index] = Route { start, end: @scratch.size }
-      stats[index] = Stats { tally: Tally { bytes: file.size, files: 1 } }
-    }
-
-    files.size
-  })
-
-  @scratch.grow_by(margin, 0)
-  @batch.deliver(@scratch)
-}
-
-fn Worker.deliver_folders(edit self) {
-  files = @parser.files()
-  @batch.fill(
-    files.size,
-    (edit routes, edit stats) => join_neighbors(@block.text, files, edit routes, edit stats),
-  )
-  @batch.deliver(@block.text)
-}
-
-spec fn spells(text: [u8], start: Int, end: Int, path: [u8]) -> Bool {
-  0 <= start <= end <= text.size and text[start..end] == path
-}
-
-// The first `count` routes give the folder just the bytes and the files that are directly in it.
-spec fn counts_files_in(
-  folder: [u8],
-  text: [u8],
-  files: [File],
-  routes: [Route],
-  stats: [Stats],
-  count: Int,
-) -> Bool {
-  0 <= count <= min(routes.size, stats.size)
-    and range_list(0, count).sum(at => if spells(text, routes[at].start, routes[at].end, folder) {
-      stats[at].tally.bytes
-    } else {
-      0
-    }) == files.sum(file => if spells(text, file.start, file.name, folder) { file.size } else { 0 })
-    and range_list(0, count).sum(at => if spells(text, routes[at].start, routes[at].end, folder) {
-      stats[at].tally.files
-    } else {
-      0
-    }) == files.count(file => spells(text, file.start, file.name, folder))
-}
-
-// Makes one route for each stretch of files that are in the same folder, and returns their count.
-simd fn join_neighbors(
-  text: [u8],
-  files: [File],
-  edit routes: [Route],
-  edit stats: [Stats],
-) -> Size {
-  claim every folder: List<u8> { counts_files_in(folder, text, files, routes, stats, result) }
-
-  var count: Size = 0, last_start: Size = 0, last_length = -1
-  for index, File { start, name, size, .. } in files {
-    invariant count <= routes.size and count <= stats.size
-    invariant if count == 0 {
-      last_length == -1
-    } else {
-      routes[count - 1].start == last_start and routes[count - 1].end == last_start + last_length
-    }
-
-    invariant every folder: List<u8> {
-      counts_files_in(folder, text, files[..index], routes, stats, count)
-    }
-
-    (tally, rank) = (Tally { bytes: size, files: 1 }, ranks.rank_of(size))
-    if name - start == last_length and spans.are_equal(text, start, text, last_start, last_length) {
-      edit joined = stats[count - 1]
-      joined.tally.add(tally)
-      joined.ranks = ranks.insert(joined.ranks, rank)
-    } else {
-      routes[count] = Route { start, end: name }
-      stats[count] = Stats { tally, ranks: rank }
-      (count, last_start, last_length) = (count + 1, start, name - start)
-    }
-  }
-
-  count
 }
