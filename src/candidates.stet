@@ -32,6 +32,7 @@ const longest_routed = 255
 pub data Delivered { hasher: Hasher, text: [u8], files: [File], routes: [Route], stats: [Stats] }
 
 // The size that a file has to be above to be a candidate, given the ranks of its folder so far.
+// It ignores `min_size`, which could only rule out more files. The Shortlist folds the small ones.
 inline fn bar_for(folder_ranks: ranks.Ranks, policy: Policy) -> Int {
   // A file above the threshold is a candidate, whatever the ranks say.
   claim result <= policy.threshold

@@ -224,10 +224,10 @@ fn Worker.load_block(
 
   var large_sizes = List<Amount>()
   if purpose is :report(selection) {
-    threshold = share.threshold(u64(bytes_so_far), selection.share)
-    @leave_note(setup.hasher, source, Policy { threshold, top: selection.top })
-    if selection.share > 0 and summary.total.bytes > threshold {
-      large_sizes = sizes_above(threshold, @parser.files())
+    policy = Policy.new(selection, u64(bytes_so_far))
+    @leave_note(setup.hasher, source, policy)
+    if selection.share > 0 and summary.total.bytes > policy.threshold {
+      large_sizes = sizes_above(policy.threshold, @parser.files())
     }
   }
 

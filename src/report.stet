@@ -231,13 +231,12 @@ fn find_files(wanted: Wanted, input: Input, note: Note) -> Findings<Tally> {
 pub fn build(take loaded: Loaded, input: Input, selection: Selection) -> Report<Tally> {
   claim if succeeds and selection.share > 0 { Report.check_none_is_hidden returned _ }
 
-  threshold = share.threshold(loaded.total.weight(), selection.share)
-  policy = Policy { threshold, top: selection.top, min_size: selection.min_size }
+  policy = Policy.new(selection, loaded.total.weight())
   var (builder, total) = totals.fold_folders(
     loaded.tree,
     Builder<Tally> { policy },
     Findings<Tally> {},
-    (edit findings, folder) => findings.add_visit(folder, threshold),
+    (edit findings, folder) => findings.add_visit(folder, policy.threshold),
     (edit so_far, findings) => findings.for_each(
       (depth, name, tally) => so_far.add_folder(depth, name, tally)
     ),
@@ -263,7 +262,10 @@ pub fn build(take loaded: Loaded, input: Input, selection: Selection) -> Report<
   report = builder.finish(shortlist.add_unnamed)
 
   // At a share of 0, a remainder is proved to have no bytes at all.
-  if selection.share > 0 { report.check_none_is_hidden(loaded.large_sizes, threshold) }
+  if selection.share > 0 {
+    report.check_none_is_hidden(loaded.large_sizes, policy.threshold)
+  }
+
   report
 }
 
@@ -291,8 +293,7 @@ pub fn compare(pair: Pair, selection: Selection) -> Report<Change> {
   }
 
   (_, whole) = differences.fold(pair, (), (), (edit _, _) => {}, (edit _, take _) => {})
-  threshold = share.threshold(whole.change().weight(), selection.share)
-  policy = Policy { threshold, top: selection.top, min_size: selection.min_size }
+  policy = Policy.new(selection, whole.change().weight())
   var (builder, _) = differences.fold(
     pair,
     Builder<Change> { policy },
@@ -301,7 +302,7 @@ pub fn compare(pair: Pair, selection: Selection) -> Report<Change> {
       Visit { key, prefix_size, name_start, depth, tally } = entry
       findings.add_visit(
         Visit { key, prefix_size, name_start, depth, tally: tally.change() },
-        threshold,
+        policy.threshold,
       )
     },
     (edit so_far, findings) => findings.for_each((depth, name, change) => {

@@ -1,10 +1,17 @@
 // Chooses which of one folder's entries get a line in the report, and folds the rest into a
 // remainder. It folds as it goes, so a folder of millions of files takes little memory.
+import ./share { Selection }
 import ./tally { Amount, Ranked, Sum, Tally }
 
 // Every entry that weighs more than `threshold` is kept. So are the `top` that rank highest among
 // the contenders, which are the entries that aren't small.
 pub data Policy { threshold: u64, top: Size, min_size: Amount = 0 }
+
+// The share is taken of `total_weight`.
+pub fn Policy.new(selection: Selection, total_weight: u64) -> Policy {
+  threshold = share.threshold(total_weight, selection.share)
+  Policy { threshold, top: selection.top, min_size: selection.min_size }
+}
 
 inline fn Policy.is_small(self, rank: Int) -> Bool { -@min_size < rank < @min_size }
 
