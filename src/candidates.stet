@@ -10,8 +10,10 @@ import leb128
 import ./block { Block }
 import ./checksums { Checksums, windows_per_block }
 import ./entries { Stats }
+import ./filling { Batch, Memory }
 import ./input { Input }
 import ./listing { File, Parser }
+import ./notes { Note, Notes }
 import ./ranks
 import ./shortlist { Policy }
 import ./spans { Hasher, margin }
@@ -29,7 +31,7 @@ inline fn mark_of(hash: u32) -> u32 { hash >> 8 }
 const longest_routed = 255
 
 // A block whose files are in the tree. Each route took the next files, as many as its stats count.
-pub data Delivered { hasher: Hasher, text: [u8], files: [File], routes: [Route], stats: [Stats] }
+data Delivered { hasher: Hasher, text: [u8], files: [File], routes: [Route], stats: [Stats] }
 
 // The size that a file has to be above to be a candidate, given the ranks of its folder so far.
 // It ignores `min_size`, which could only rule out more files. The Shortlist folds the small ones.
@@ -57,9 +59,25 @@ inline fn Delivered.each_route(self, policy: Policy, visit: fn(u32, [File], Int)
   }
 }
 
-// The policy's threshold may be lower than the report's, as one from the total so far is. `source`
-// is none for a stream.
-pub fn Delivered.write_note(
+// Notes the candidates among the files that the batch has just delivered. This has to come before
+// the batch settles, which reuses its lists. The policy's threshold may be lower than the report's,
+// as one from the total so far is. `source` is none for a stream.
+pub fn leave_note(
+  batch: Batch,
+  text: [u8],
+  files: [File],
+  source: Checksums?,
+  policy: Policy,
+  edit scratch: List<u8>,
+) {
+  (routes, stats) = batch.paths()
+  delivered = Delivered { hasher: batch.setup.hasher, text, files, routes, stats }
+  written = delivered.write_note(source, policy, edit scratch)
+  _ = Memory.add(written.size)
+  Notes.add(Note { source, kept: written })
+}
+
+fn Delivered.write_note(
   self,
   source: Checksums?,
   policy: Policy,

@@ -50,7 +50,7 @@ pub fn finish(layout: Layout) -> Tree {
 
 // Paths on their way into the tree. Its lists only grow, and are reused from block to block.
 pub type Batch {
-  setup: Setup,
+  pub readonly setup: Setup,
   count: Size = 0,
   routes: List<Route> = [],
   stats: List<Stats> = [],

@@ -2,7 +2,7 @@
 import cores
 import io
 import ./block { Block }
-import ./candidates { Delivered }
+import ./candidates
 import ./checksums { Checksums }
 import ./cutting { Cursor, Next }
 import ./delivery
@@ -212,23 +212,23 @@ fn Worker.load_block(
   bytes_so_far = Shared.count(summary.total.bytes) else return :loaded(summary, [])
 
   (text, files) = (@block.text[..], @parser.files())
+  var large_sizes = List<Amount>()
   match purpose {
     :files => {
       // No block has more lines than bytes, so the positions of two blocks don't overlap.
       first_position = number * setup.limits.block_bytes
       delivery.deliver_numbered(edit @batch, text, files, first_position, edit @scratch)
     }
-    :folders | :report(_) => delivery.deliver_folders(edit @batch, text, files)
-    :comparison(side) => delivery.deliver_marked(edit @batch, text, files, side, edit @scratch)
-  }
-
-  var large_sizes = List<Amount>()
-  if purpose is :report(selection) {
-    policy = Policy.new(selection, u64(bytes_so_far))
-    @leave_note(setup.hasher, source, policy)
-    if selection.share > 0 and summary.total.bytes > policy.threshold {
-      large_sizes = sizes_above(policy.threshold, @parser.files())
+    :folders => delivery.deliver_folders(edit @batch, text, files)
+    :report(selection) => {
+      delivery.deliver_folders(edit @batch, text, files)
+      policy = Policy.new(selection, u64(bytes_so_far))
+      candidates.leave_note(@batch, text, files, source, policy, edit @scratch)
+      if selection.share > 0 and summary.total.bytes > policy.threshold {
+        large_sizes = sizes_above(policy.threshold, files)
+      }
     }
+    :comparison(side) => delivery.deliver_marked(edit @batch, text, files, side, edit @scratch)
   }
 
   @batch.settle()
@@ -237,13 +237,4 @@ fn Worker.load_block(
 
 fn sizes_above(threshold: u64, files: [File]) -> List<Amount> {
   files.filter(file => file.size > threshold).map(file => file.size)
-}
-
-// This has to come before the batch settles, which reuses its lists.
-fn Worker.leave_note(edit self, hasher: Hasher, source: Checksums?, policy: Policy) {
-  (routes, stats) = @batch.paths()
-  delivered = Delivered { hasher, text: @block.text, files: @parser.files(), routes, stats }
-  written = delivered.write_note(source, policy, edit @scratch)
-  _ = Memory.add(written.size)
-  Notes.add(Note { source, kept: written })
 }
