@@ -17,15 +17,30 @@ pub table Problem  | message: LogLine {
   unended_newlines | "the line has no ending, so the listing may have been cut off. If lines end with newlines, leave --null out"
 }
 
-pub data BadLine { number: Int, problem: Problem }
-pub data TotalTooLarge {}
+// Why a listing is refused.
+pub type Mistake = bad_line(number: Int, problem: Problem) | total_too_large
+
+pub fn Mistake.message(self) -> LogLine {
+  match self {
+    :bad_line(number, problem) => "line {number}: {problem.message}"
+    :total_too_large => "the sizes add up to 8 EiB or more"
+  }
+}
+
+// The same mistake, with this many more lines before it.
+pub fn Mistake.after_lines(self, lines: Int) -> Mistake {
+  match self {
+    :bad_line(number, problem) => :bad_line(lines + number, problem)
+    :total_too_large => self
+  }
+}
 
 // What a stretch of the listing held.
 pub data Summary { lines: Int = 0, total: Tally = Tally {} }
 
 // Every size passes through here, so no later sum of sizes can overflow.
 pub inline fn Summary.add(edit self, other: Summary) {
-  if other.total.bytes > Int.max_value() - @total.bytes { fail TotalTooLarge {} }
+  if other.total.bytes > Int.max_value() - @total.bytes { fail Mistake.total_too_large }
   @lines += other.lines
   @total.add(other.total)
 }
@@ -41,11 +56,11 @@ pub fn Parser.new() -> Parser { Parser {} }
 // The files of the last block that was parsed.
 pub fn Parser.files(self) -> [File] { @found[..@file_count] }
 
-// Tidies the paths in place. A BadLine's number counts from the block's start.
+// Tidies the paths in place. A bad line's number counts from the block's start.
 pub fn Parser.parse(edit self, edit block: Block, line_end: u8) -> Summary {
   // Lines that stop short of an ending are never accepted, and no others are called cut off.
   claim if succeeds { not stops_short(old block, line_end) }
-  claim if fails BadLine { problem: :no_ending | :unended_nuls | :unended_newlines, .. } {
+  claim if fails Mistake.bad_line(_, :no_ending | :unended_nuls | :unended_newlines) {
     stops_short(old block, line_end)
   }
 
@@ -54,7 +69,7 @@ pub fn Parser.parse(edit self, edit block: Block, line_end: u8) -> Summary {
   (lines, is_plain) = scan(block, line_end, edit @ends)
   @found.grow_to(lines, File {})
   total = parse_lines(edit block.text, block.start, @ends[..lines], is_plain, edit @found)
-  if last_problem is some(problem) { fail BadLine { number: lines + 1, problem } }
+  if last_problem is some(problem) { fail Mistake.bad_line(lines + 1, problem) }
   @file_count = total.files
   Summary { lines, total }
 }
@@ -116,13 +131,13 @@ simd fn parse_lines(
     if start >= end or not is_plain {
       if line == end { continue }
       (size, start) = parse_any_line(edit text, line, end) catch problem {
-        fail BadLine { number: index + 1, problem }
+        fail Mistake.bad_line(index + 1, problem)
       }
     }
 
     // `find .` starts every path with ./, so that has to be quick too.
     if text[start] == '.' and text[start + 1] == '/' { start += 2 }
-    if size > Int.max_value() - total.bytes { fail TotalTooLarge {} }
+    if size > Int.max_value() - total.bytes { fail Mistake.total_too_large }
     files[total.files] = File { line, start, name: find_name(text, start, end), end, size }
     total.add(Tally { bytes: size, files: 1 })
   }

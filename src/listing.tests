@@ -31,26 +31,23 @@ fn plain_parse(lines: [u8], line_end: u8) -> Parsed {
     parsed.summary.lines = number
     line = ended.strip_suffix([line_end]) else {
       if not ended.has(if line_end == 0 { '\n' } else { 0 }) {
-        fail BadLine { number, problem: :no_ending }
+        fail Mistake.bad_line(number, :no_ending)
       }
 
-      fail BadLine {
-        number,
-        problem: if line_end == 0 { :unended_newlines } else { :unended_nuls },
-      }
+      fail Mistake.bad_line(number, if line_end == 0 { :unended_newlines } else { :unended_nuls })
     }
 
     if line.is_empty() { continue }
 
     size_end = line.find_where(byte => not byte.is_digit()) else line.size
     if size_end == 0 or line.get(size_end) is not some('\t' | ' ') {
-      fail BadLine { number, problem: :no_size }
+      fail Mistake.bad_line(number, :no_size)
     }
 
-    size = line[..size_end].parse_digits(10) else fail BadLine { number, problem: :huge_size }
+    size = line[..size_end].parse_digits(10) else fail Mistake.bad_line(number, :huge_size)
     path = line[size_end + 1..]
-    if path.is_empty() { fail BadLine { number, problem: :no_path } }
-    if path.has(0) { fail BadLine { number, problem: :nul_in_path } }
+    if path.is_empty() { fail Mistake.bad_line(number, :no_path) }
+    if path.has(0) { fail Mistake.bad_line(number, :nul_in_path) }
     parsed.summary.add(Summary { total: Tally { bytes: size, files: 1 } })
     parsed.files.push((keys.tidy(path), size))
   }
@@ -58,15 +55,10 @@ fn plain_parse(lines: [u8], line_end: u8) -> Parsed {
   parsed
 }
 
-type Outcome = parsed(Parsed) | bad(BadLine) | too_large
+type Outcome = parsed(Parsed) | bad(Mistake)
 
-fn outcome_of(parse: fn() -> Parsed fails BadLine | TotalTooLarge) -> Outcome {
-  :parsed(parse() catch e {
-    return match e {
-      BadLine(line) => :bad(line)
-      TotalTooLarge(_) => :too_large
-    }
-  })
+fn outcome_of(parse: fn() -> Parsed fails Mistake) -> Outcome {
+  :parsed(parse() catch mistake { return :bad(mistake) })
 }
 
 fn check_against_plain(lines: [u8], line_end: u8) {
@@ -124,16 +116,16 @@ test "a path is tidied in the same way, whatever else is in its block" {
 }
 
 test "a bad line is refused, with its number" {
-  expect files_in("1 a\n\nb\n") fails BadLine { number: 3, problem: :no_size }
-  expect files_in(each("-1 a", "1.5 a", " 1 a", "1") + "\n") fails BadLine { problem: :no_size, .. }
-  expect files_in("1\t\n") fails BadLine { problem: :no_path, .. }
-  expect files_in("1 a\n1 a\u{0}b\n") fails BadLine { number: 2, problem: :nul_in_path }
+  expect files_in("1 a\n\nb\n") fails Mistake.bad_line(3, :no_size)
+  expect files_in(each("-1 a", "1.5 a", " 1 a", "1") + "\n") fails Mistake.bad_line(_, :no_size)
+  expect files_in("1\t\n") fails Mistake.bad_line(_, :no_path)
+  expect files_in("1 a\n1 a\u{0}b\n") fails Mistake.bad_line(2, :nul_in_path)
 }
 
 test "sizes can add up to the largest Int, and no more" {
   expect files_in("9223372036854775806 a\n1 b\n") succeeds
-  expect files_in("9223372036854775807 a\n1 b\n") fails TotalTooLarge {}
-  expect files_in("9223372036854775808 a\n") fails BadLine { problem: :huge_size, .. }
+  expect files_in("9223372036854775807 a\n1 b\n") fails Mistake.total_too_large
+  expect files_in("9223372036854775808 a\n") fails Mistake.bad_line(_, :huge_size)
 }
 
 test "the summary counts empty lines, but not as files" {

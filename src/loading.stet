@@ -1,6 +1,5 @@
 // Reads a listing into a tree. Each core takes a block all the way from the input to the buckets.
 import cores
-import io
 import ./block { Block }
 import ./candidates
 import ./checksums { Checksums }
@@ -10,7 +9,7 @@ import ./entries { Layout }
 import ./filling { Batch, Limits, Memory, Meter, Nodes, Setup }
 import ./input { Input }
 import ./lanes { Lane, Lanes, lane_count }
-import ./listing { BadLine, File, Parser, Summary, TotalTooLarge }
+import ./listing { File, Mistake, Parser, Summary }
 import ./notes { Note, Notes, Shelf }
 import ./share { Selection }
 import ./shortlist { Policy }
@@ -33,6 +32,10 @@ fn layout_for(purpose: Purpose) -> Layout {
   }
 }
 
+fn Purpose.side(self) -> Side? {
+  if self is :comparison(side) { side } else { none }
+}
+
 // `blocks` is empty for a stream. `large_sizes` has the size of each file that may be above the
 // report's share, unless that share is 0.
 pub data Loaded {
@@ -49,6 +52,14 @@ pub fn Loaded.check_total(self, walked: Tally) {
   claim walked == @total
 
   if walked != @total { panic("the walk's total differs from the listing's") }
+}
+
+// `side` is none unless two listings are being compared.
+pub data BadListing { side: Side?, mistake: Mistake }
+
+pub fn BadListing.message(self) -> LogLine {
+  side = @side else return @mistake.message()
+  "{side.title}: {@mistake.message()}"
 }
 
 // One core's buffers.
@@ -77,7 +88,7 @@ locked port Shared = Depot { take_worker, return_worker, count }
 type Job { number: Size, source: Next, worker: Worker }
 
 // A mistake in the listing is kept as a value, since reporting it takes the blocks before it.
-type Outcome = loaded(Summary, large_sizes: List<Amount>) | bad(BadLine) | too_large
+type Outcome = loaded(Summary, large_sizes: List<Amount>) | bad(Mistake)
 
 data Progress {
   summary: Summary = Summary {},
@@ -113,8 +124,6 @@ pub fn load(input: Input, purpose: Purpose, limits: Limits) -> Loaded {
 // Two listings in one tree, and the total of each.
 pub data Pair { tree: Tree, earlier: Tally, later: Tally }
 
-pub type BadListing = bad_line(Side, BadLine) | too_large(Side)
-
 pub fn load_pair(earlier: Input, later: Input, limits: Limits) -> Pair {
   claim if succeeds { read_listing.calls.size == 2 and read_listing never failed }
 
@@ -123,8 +132,8 @@ pub fn load_pair(earlier: Input, later: Input, limits: Limits) -> Pair {
       Lanes = List.filled(lane_count, Lane.new(setup.layout, setup.hasher)),
       Memory = Meter {},
       Notes = Shelf.new() {
-    first = read_side(earlier, :earlier, setup)
-    second = read_side(later, :later, setup)
+    first = read_listing(earlier, :comparison(:earlier), setup)
+    second = read_listing(later, :comparison(:later), setup)
 
     // It may have changed while the later one was read.
     stability.check_unchanged(earlier, first.blocks)
@@ -133,16 +142,6 @@ pub fn load_pair(earlier: Input, later: Input, limits: Limits) -> Pair {
       tree: filling.finish(setup.layout),
       earlier: first.summary.total,
       later: second.summary.total,
-    }
-  }
-}
-
-fn read_side(input: Input, side: Side, setup: Setup) -> Progress {
-  read_listing(input, :comparison(side), setup) catch e {
-    match e {
-      BadLine(line) => fail BadListing.bad_line(side, line)
-      TotalTooLarge(_) => fail BadListing.too_large(side)
-      io.Error(failure) => fail failure
     }
   }
 }
@@ -172,7 +171,7 @@ fn read_listing(input: Input, purpose: Purpose, setup: Setup) -> Progress {
         add_outcome(edit so_far, outcome) catch mistake {
           // A listing that's being written may only seem bad.
           stability.check_unchanged(input, so_far.blocks)
-          fail mistake
+          fail BadListing { side: purpose.side(), mistake }
         }
       },
     )
@@ -184,8 +183,7 @@ fn read_listing(input: Input, purpose: Purpose, setup: Setup) -> Progress {
 
 fn add_outcome(edit whole: Progress, outcome: Outcome) {
   match outcome {
-    :bad(line) => fail BadLine { ..line, number: whole.summary.lines + line.number }
-    :too_large => fail TotalTooLarge {}
+    :bad(mistake) => fail mistake.after_lines(whole.summary.lines)
     :loaded(summary, large_sizes) => {
       whole.summary.add(summary)
       whole.large_sizes.extend(large_sizes)
@@ -201,12 +199,7 @@ fn Worker.load_block(
   number: Size,
   source: Checksums?,
 ) -> Outcome {
-  summary = @parser.parse(edit @block, input.line_end) catch mistake {
-    return match mistake {
-      BadLine(line) => :bad(line)
-      TotalTooLarge(_) => :too_large
-    }
-  }
+  summary = @parser.parse(edit @block, input.line_end) catch mistake { return :bad(mistake) }
 
   // Such a listing will be refused, and its sums mustn't overflow in the tree before then.
   bytes_so_far = Shared.count(summary.total.bytes) else return :loaded(summary, [])

@@ -88,7 +88,7 @@ test "the first bad line is numbered from the start of the listing" {
   expect load_text(text, Limits {
     memory_bytes: 1 << 20,
     block_bytes: each(1, 4, 7, 1000),
-  }) fails BadLine { number: 201, .. }
+  }) fails BadListing { side: none, mistake: :bad_line(201, _) }
 }
 
 test "sizes in different blocks can add up to the largest Int, and no more" {
@@ -96,7 +96,10 @@ test "sizes in different blocks can add up to the largest Int, and no more" {
   purpose = each(Purpose.files, :folders, :report(Selection { share: 1, top: 5 }))
   text = "9223372036854775806 a/x\n1 a/y\n"
   expect load_text(text, limits, purpose).total.bytes == Int.max_value()
-  expect load_text(text + "1 a/z\n", limits, purpose) fails listing.TotalTooLarge {}
+  expect load_text(text + "1 a/z\n", limits, purpose) fails BadListing {
+    side: none,
+    mistake: :total_too_large,
+  }
 }
 
 test "folders outgrow their entries while buckets split and spill" {
@@ -111,8 +114,15 @@ test "folders outgrow their entries while buckets split and spill" {
 test "a listing of NULs is refused as one line, wherever its block ends" {
   limits = Limits { memory_bytes: 1 << 20, block_bytes: each(1..12) }
   text = "1 a\n" + "22 b\u{0}".repeat(200)
-  expect load_text(text, limits) fails BadLine { number: 2, problem: :unended_nuls }
-  expect load_text(text + "\n", limits) fails BadLine { number: 2, problem: :nul_in_path }
+  expect load_text(text, limits) fails BadListing {
+    side: none,
+    mistake: :bad_line(2, :unended_nuls),
+  }
+
+  expect load_text(text + "\n", limits) fails BadListing {
+    side: none,
+    mistake: :bad_line(2, :nul_in_path),
+  }
 }
 
 type Verdict = loaded(files: Int) | bad(line: Int) | cut_off(line: Int, has_advice: Bool)
@@ -124,7 +134,10 @@ fn verdict_on(text: [u8], line_end: u8, block_bytes: Size) -> Verdict {
   limits = Limits { memory_bytes: sim.one_of([0, 1 << 20]), block_bytes }
   with Stdin = FakeStdin.new(text) {
     input = Input.open(if Sim.below(2) == 0 { none } else { "listing" }, line_end)
-    loaded = load(input, purpose, limits) catch BadLine { number, problem } {
+    loaded = load(input, purpose, limits) catch BadListing {
+      side: none,
+      mistake: :bad_line(number, problem),
+    } {
       message = "{problem.message}"
       if not message.contains("no ending") { return :bad(number) }
       return :cut_off(number, message.contains("--null"))
@@ -258,15 +271,23 @@ test "each of two listings has its own line numbers, and its own limit" {
   full = "9223372036854775806 a/x\n1 a/x\n"
   pair = load_texts(full, full, limits)
   expect pair.earlier == pair.later == Tally { bytes: Int.max_value(), files: 2 }
-  expect load_texts(full + "1 a/x\n", "oops\n", limits) fails BadListing.too_large(:earlier)
-  expect load_texts(full, full + "1 a/x\n", limits) fails BadListing.too_large(:later)
-  expect load_texts(full + "1 a", "oops\n", limits) fails BadListing.bad_line(:earlier, BadLine {
-    number: 3,
-    ..,
-  })
+  expect load_texts(full + "1 a/x\n", "oops\n", limits) fails BadListing {
+    side: some(:earlier),
+    mistake: :total_too_large,
+  }
 
-  expect load_texts(full, "\noops\n", limits) fails BadListing.bad_line(:later, BadLine {
-    number: 2,
-    ..,
-  })
+  expect load_texts(full, full + "1 a/x\n", limits) fails BadListing {
+    side: some(:later),
+    mistake: :total_too_large,
+  }
+
+  expect load_texts(full + "1 a", "oops\n", limits) fails BadListing {
+    side: some(:earlier),
+    mistake: :bad_line(3, _),
+  }
+
+  expect load_texts(full, "\noops\n", limits) fails BadListing {
+    side: some(:later),
+    mistake: :bad_line(2, _),
+  }
 }

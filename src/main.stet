@@ -7,7 +7,6 @@ import ./differences
 import ./drawing
 import ./filling { Limits }
 import ./input { Input }
-import ./listing { BadLine, TotalTooLarge }
 import ./lists { Listed }
 import ./loading { BadListing }
 import ./report
@@ -102,10 +101,6 @@ fn compare(options: Options, since: cli.FileOrDash) {
 
 fn is_stdin(name: Str) -> Bool { name is "-" | "/dev/stdin" | "/dev/fd/0" | "/proc/self/fd/0" }
 
-const too_large: LogLine = "the sizes add up to 8 EiB or more"
-
-fn describe(line: BadLine) -> LogLine { "line {line.number}: {line.problem.message}" }
-
 fn main() -> u8 {
   options = cli.read<Options>("foldersizes") catch e { return cli.report(e) }
   if options.since is some(since)
@@ -117,10 +112,7 @@ fn main() -> u8 {
   cores.use_huge_pages()
   (if options.since is some(since) { compare(options, since) } else { run(options) }) catch e {
     return match e {
-      BadLine(line) => io.report(1, "foldersizes: {describe(line)}")
-      TotalTooLarge(_) => io.report(1, "foldersizes: {too_large}")
-      BadListing.bad_line(side, line) => io.report(1, "foldersizes: {side.title}: {describe(line)}")
-      BadListing.too_large(side) => io.report(1, "foldersizes: {side.title}: {too_large}")
+      BadListing(bad) => io.report(1, "foldersizes: {bad.message()}")
       SamePipe(_) => io.report(2, "foldersizes: the two listings can't come from one pipe")
       io.Error { reason: :closed, .. } => 141  // The reader has gone, as after `| head`.
       io.Error(failure) => io.report(2, "foldersizes: {failure}")

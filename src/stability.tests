@@ -9,8 +9,7 @@ import tasks
 import ./block { Block }
 import ./cutting { blocks_of, redirect }
 import ./filling { Limits }
-import ./listing { BadLine }
-import ./loading { Purpose, load, load_pair }
+import ./loading { BadListing, Purpose, load, load_pair }
 import ./report
 import ./samples { File, Sample, files_of, listing_of, many_files }
 import ./share { Selection }
@@ -226,8 +225,8 @@ test "a bad listing is called bad until it's added to, and then it has changed" 
   limits = Limits { ..roomy, block_bytes: each(4, 100) }
   (bad, bad_writer) = save_and_open("1 a\noops\n", "bad")
   (huge, huge_writer) = save_and_open("1 a\n{Int.max_value()} b\n", "huge")
-  expect load(bad, :folders, limits) fails BadLine { number: 2, .. }
-  expect load(huge, :folders, limits) fails listing.TotalTooLarge {}
+  expect load(bad, :folders, limits) fails BadListing { side: none, mistake: :bad_line(2, _) }
+  expect load(huge, :folders, limits) fails BadListing { side: none, mistake: :total_too_large }
 
   bad_writer.add("1 c\n")
   huge_writer.add("1 c\n")
