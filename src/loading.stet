@@ -54,12 +54,77 @@ pub fn Loaded.check_total(self, walked: Tally) {
   if walked != @total { panic("the walk's total differs from the listing's") }
 }
 
+// Two listings in one tree, and the total of each.
+pub data Pair { tree: Tree, earlier: Tally, later: Tally }
+
 // `side` is none unless two listings are being compared.
 pub data BadListing { side: Side?, mistake: Mistake }
 
 pub fn BadListing.message(self) -> LogLine {
   side = @side else return @mistake.message()
   "{side.title}: {@mistake.message()}"
+}
+
+pub fn load(input: Input, purpose: Purpose, limits: Limits) -> Loaded {
+  claim if succeeds { stability.check_unchanged returned _ }
+
+  var filled = fill_tree([Request { input, purpose }], limits)
+  progress = filled.by_listing.remove(0)
+  Loaded {
+    tree: filled.tree,
+    total: progress.summary.total,
+    hasher: filled.hasher,
+    notes: filled.notes,
+    blocks: progress.blocks,
+    large_sizes: progress.large_sizes,
+  }
+}
+
+pub fn load_pair(earlier: Input, later: Input, limits: Limits) -> Pair {
+  claim if succeeds { read_listing.calls.size == 2 and read_listing never failed }
+
+  requests = [
+    Request { input: earlier, purpose: :comparison(:earlier) },
+    Request { input: later, purpose: :comparison(:later) },
+  ]
+  filled = fill_tree(requests, limits)
+  Pair {
+    tree: filled.tree,
+    earlier: filled.by_listing[0].summary.total,
+    later: filled.by_listing[1].summary.total,
+  }
+}
+
+data Request { input: read Input, purpose: Purpose }
+data Filled { tree: Tree, hasher: Hasher, notes: List<Note>, by_listing: List<Progress> }
+
+// Reads the listings into one new tree, one after another. Their purposes have to share a layout.
+fn fill_tree(requests: [Request], limits: Limits) -> Filled {
+  claim if succeeds {
+    read_listing.calls.size == requests.size and read_listing never failed
+  }
+
+  claim if succeeds { stability.check_unchanged returned _ }
+
+  (layout, hasher) = (layout_for(requests[0].purpose), Hasher.new(u64(Random.below(1 << 62))))
+  setup = Setup { layout, hasher, limits }
+  with Nodes = Trie.new(),
+      Lanes = List.filled(lane_count, Lane.new(layout, hasher)),
+      Memory = Meter {},
+      Notes = Shelf.new() {
+    var by_listing = List<Progress>()
+    for request in requests {
+      by_listing.push(read_listing(request.input, request.purpose, setup))
+    }
+
+    // An earlier listing may have changed while the last one was read.
+    for index in 0..requests.size - 1 {
+      stability.check_unchanged(requests[index].input, by_listing[index].blocks)
+    }
+
+    SpillFile.flush()
+    Filled { tree: filling.finish(layout), hasher, notes: Notes.take_all(), by_listing }
+  }
 }
 
 // One core's buffers.
@@ -94,56 +159,6 @@ data Progress {
   summary: Summary = Summary {},
   blocks: List<Checksums> = [],
   large_sizes: List<Amount> = [],
-}
-
-fn set_up(layout: Layout, limits: Limits) -> Setup {
-  Setup { layout, hasher: Hasher.new(u64(Random.below(1 << 62))), limits }
-}
-
-pub fn load(input: Input, purpose: Purpose, limits: Limits) -> Loaded {
-  claim if succeeds { stability.check_unchanged returned _ }
-
-  setup = set_up(layout_for(purpose), limits)
-  with Nodes = Trie.new(),
-      Lanes = List.filled(lane_count, Lane.new(setup.layout, setup.hasher)),
-      Memory = Meter {},
-      Notes = Shelf.new() {
-    progress = read_listing(input, purpose, setup)
-    SpillFile.flush()
-    Loaded {
-      tree: filling.finish(setup.layout),
-      total: progress.summary.total,
-      hasher: setup.hasher,
-      notes: Notes.take_all(),
-      blocks: progress.blocks,
-      large_sizes: progress.large_sizes,
-    }
-  }
-}
-
-// Two listings in one tree, and the total of each.
-pub data Pair { tree: Tree, earlier: Tally, later: Tally }
-
-pub fn load_pair(earlier: Input, later: Input, limits: Limits) -> Pair {
-  claim if succeeds { read_listing.calls.size == 2 and read_listing never failed }
-
-  setup = set_up(layout_for(:comparison(:earlier)), limits)
-  with Nodes = Trie.new(),
-      Lanes = List.filled(lane_count, Lane.new(setup.layout, setup.hasher)),
-      Memory = Meter {},
-      Notes = Shelf.new() {
-    first = read_listing(earlier, :comparison(:earlier), setup)
-    second = read_listing(later, :comparison(:later), setup)
-
-    // It may have changed while the later one was read.
-    stability.check_unchanged(earlier, first.blocks)
-    SpillFile.flush()
-    Pair {
-      tree: filling.finish(setup.layout),
-      earlier: first.summary.total,
-      later: second.summary.total,
-    }
-  }
 }
 
 fn read_listing(input: Input, purpose: Purpose, setup: Setup) -> Progress {
