@@ -61,33 +61,33 @@ inline fn Delivered.each_route(self, policy: Policy, visit: fn(u32, [File], Int)
 
 // Notes the candidates among the files that the batch has just delivered. This has to come before
 // the batch settles, which reuses its lists. The policy's threshold may be lower than the report's,
-// as one from the total so far is. `source` is none for a stream.
+// as one from the total so far is. `checksums` is none for a stream.
 pub fn leave_note(
   batch: Batch,
   text: [u8],
   files: [File],
-  source: Checksums?,
+  checksums: Checksums?,
   policy: Policy,
   edit scratch: List<u8>,
 ) {
   (routes, stats) = batch.paths()
   delivered = Delivered { hasher: batch.setup.hasher, text, files, routes, stats }
-  written = delivered.write_note(source, policy, edit scratch)
+  written = delivered.write_note(checksums, policy, edit scratch)
   _ = Memory.add(written.size)
-  Notes.add(Note { source, kept: written })
+  Notes.add(Note { checksums, kept: written })
 }
 
 fn Delivered.write_note(
   self,
-  source: Checksums?,
+  checksums: Checksums?,
   policy: Policy,
   edit scratch: List<u8>,
 ) -> List<u8> {
   // All of a stream's block is in window 0.
-  shift = source?.window_shift() else 62
+  shift = checksums?.window_shift() else 62
   scratch.grow_to(table_bytes + mark_bytes * @files.size + 1, 0)
   var end = @write_marks(policy, shift, edit scratch)
-  if source is none {
+  if checksums is none {
     scratch.grow_to(end + @text.size, 0)
     end = @write_copies(policy, edit scratch, end)
   }
@@ -237,14 +237,14 @@ pub fn Wanted.each_in(
   self,
   note: [u8],
   input: Input,
-  source: Checksums?,
+  checksums: Checksums?,
   visit: fn(Size, [u8], Amount),
 ) {
   marks_end = note.load_le32(table_bytes - 4)
   windows = @windows(note)
   if windows.is_empty() { return }
 
-  match source {
+  match checksums {
     none => each_copy(note[marks_end..], (path, size) => @offer(path, size, visit))
     some(stored) => each_reread(input, stored, windows, (path, size) => @offer(path, size, visit))
   }

@@ -1,5 +1,6 @@
 import io
 import system { FakeDisk, FakeStdin }
+import ./checksums { read_block }
 import ./cutting { Cursor }
 import ./samples { Sample, files_of, listing_of, many_files }
 import ./tally { Tally }
@@ -21,7 +22,7 @@ fn check_notes(paths: [Text], block_bytes: Size, other_marks: Size = 0) {
     input = Input.open(if each(false, true) { none } else { "listing" }, '\n')
     var cursor = Cursor.new(), block = Block {}, parser = Parser.new(), scratch = List<u8>()
     while cursor.next(input, block_bytes, edit block) is some(next) {
-      source = checksums.read_block(input, next, edit block)
+      checksums = read_block(input, next, edit block)
       _ = parser.parse(edit block, '\n')
       files = parser.files()
       routes = files.map(file => Route {
@@ -34,8 +35,8 @@ fn check_notes(paths: [Text], block_bytes: Size, other_marks: Size = 0) {
       })
 
       delivered = Delivered { hasher, text: block.text, files, routes, stats }
-      note = delivered.write_note(source, Policy { threshold: 9999, top: 1 }, edit scratch)
-      wanted.each_in(note, input, source, (number, name, size) => {
+      note = delivered.write_note(checksums, Policy { threshold: 9999, top: 1 }, edit scratch)
+      wanted.each_in(note, input, checksums, (number, name, size) => {
         expect concat([folders[number], name]) == paths[size].bytes and not seen.has(size)
         seen.add(size)
       })

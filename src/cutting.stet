@@ -5,7 +5,12 @@ import ./input { Input }
 import ./spans { margin }
 
 // How far the listing has been handed out. `unfinished` is the start of a stream's next line.
-pub type Cursor { offset: Size = 0, unfinished: List<u8> = [], has_ended: Bool = false }
+pub type Cursor {
+  pub readonly block_count: Size = 0,
+  offset: Size = 0,
+  unfinished: List<u8> = [],
+  has_ended: Bool = false,
+}
 
 pub fn Cursor.new() -> Cursor { Cursor {} }
 
@@ -16,6 +21,7 @@ pub type Next = filled | span(from: Size, to: Size)
 // Hands out about `size` bytes of whole lines, or more if a line is longer.
 pub fn Cursor.next(edit self, input: Input, size: Size, edit block: Block) -> Next? {
   if @has_ended { return none }
+  @block_count += 1
   stored_size = input.stored_size() else {
     @read_stream(input, size, edit block)
     return :filled

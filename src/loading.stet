@@ -2,7 +2,7 @@
 import cores
 import ./block { Block }
 import ./candidates
-import ./checksums { Checksums }
+import ./checksums { Checksums, read_block }
 import ./cutting { Cursor, Next }
 import ./delivery
 import ./entries { Layout }
@@ -150,7 +150,7 @@ fn Depot.count(edit self, bytes: Amount) -> Amount? {
 
 locked port Shared = Depot { take_worker, return_worker, count }
 
-type Job { number: Size, source: Next, worker: Worker }
+type Job { block_number: Size, next: Next, worker: Worker }
 
 // A mistake in the listing is kept as a value, since reporting it takes the blocks before it.
 type Outcome = loaded(Summary, large_sizes: List<Amount>) | bad(Mistake)
@@ -166,23 +166,23 @@ fn read_listing(input: Input, purpose: Purpose, setup: Setup) -> Progress {
 
   with Shared = Depot {} {
     (progress, _) = cores.fold_stream(
-      (Cursor.new(), 0),
-      (edit place) => {
+      Cursor.new(),
+      (edit cursor) => {
         var worker = Shared.take_worker() else Worker { batch: Batch.new(setup) }
-        source = try place.0.next(input, setup.limits.block_bytes, edit worker.block)
-        place.1 += 1
-        some(Job { number: place.1 - 1, source, worker })
+        block_number = cursor.block_count
+        next = try cursor.next(input, setup.limits.block_bytes, edit worker.block)
+        some(Job { block_number, next, worker })
       },
       :in_order,
       Progress {},
       (take job) => {
-        source = checksums.read_block(input, job.source, edit job.worker.block)
-        outcome = job.worker.load_block(input, purpose, setup, job.number, source)
+        checksums = read_block(input, job.next, edit job.worker.block)
+        outcome = job.worker.load_block(input, purpose, setup, job.block_number, checksums)
         Shared.return_worker(take job.worker)
-        (source, outcome)
+        (checksums, outcome)
       },
-      (edit so_far, (source, outcome)) => {
-        if source is some(stored) { so_far.blocks.push(stored) }
+      (edit so_far, (checksums, outcome)) => {
+        if checksums is some(stored) { so_far.blocks.push(stored) }
         add_outcome(edit so_far, outcome) catch mistake {
           // A listing that's being written may only seem bad.
           stability.check_unchanged(input, so_far.blocks)
@@ -211,8 +211,8 @@ fn Worker.load_block(
   input: Input,
   purpose: Purpose,
   setup: Setup,
-  number: Size,
-  source: Checksums?,
+  block_number: Size,
+  checksums: Checksums?,
 ) -> Outcome {
   summary = @parser.parse(edit @block, input.line_end) catch mistake { return :bad(mistake) }
 
@@ -224,14 +224,14 @@ fn Worker.load_block(
   match purpose {
     :files => {
       // No block has more lines than bytes, so the positions of two blocks don't overlap.
-      first_position = number * setup.limits.block_bytes
+      first_position = block_number * setup.limits.block_bytes
       delivery.deliver_numbered(edit @batch, text, files, first_position, edit @scratch)
     }
     :folders => delivery.deliver_folders(edit @batch, text, files)
     :report(selection) => {
       delivery.deliver_folders(edit @batch, text, files)
       policy = Policy.new(selection, u64(bytes_so_far))
-      candidates.leave_note(@batch, text, files, source, policy, edit @scratch)
+      candidates.leave_note(@batch, text, files, checksums, policy, edit @scratch)
       if selection.share > 0 and summary.total.bytes > policy.threshold {
         large_sizes = sizes_above(policy.threshold, files)
       }

@@ -2,8 +2,8 @@
 import ./checksums { Checksums }
 import ./spill { Chain, SpillFile }
 
-// A note is either in `kept` or on disk. `source` is none if its block came from a stream.
-pub data Note { source: Checksums?, kept: List<u8> = [], spilled: Chain = Chain.new() }
+// A note is either in `kept` or on disk. `checksums` is none if its block came from a stream.
+pub data Note { checksums: Checksums?, kept: List<u8> = [], spilled: Chain = Chain.new() }
 
 pub fn Note.with_bytes<E>(self, use: fn([u8]) fails E) {
   if @spilled.size == 0 { return use(@kept) }
@@ -33,6 +33,6 @@ pub locked port Notes = Shelf { add, take_kept, take_all }
 // Moves a note to the disk, if any is left in memory, and returns its size.
 pub fn spill_one() -> Size? {
   note = try Notes.take_kept()
-  Notes.add(Note { source: note.source, spilled: SpillFile.append(Chain.new(), note.kept) })
+  Notes.add(Note { checksums: note.checksums, spilled: SpillFile.append(Chain.new(), note.kept) })
   note.kept.size
 }

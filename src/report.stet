@@ -220,7 +220,7 @@ fn ask_for_files(builder: Builder<Tally>, nodes: Trie, edit wanted: Wanted) {
 
 fn find_files(wanted: Wanted, input: Input, note: Note) -> Findings<Tally> {
   var findings = Findings<Tally> {}
-  note.with_bytes(bytes => wanted.each_in(bytes, input, note.source, (position, name, size) => {
+  note.with_bytes(bytes => wanted.each_in(bytes, input, note.checksums, (position, name, size) => {
     findings.push(position, name, Tally { bytes: size, files: 1 })
   }))
 
