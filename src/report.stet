@@ -43,11 +43,9 @@ spec fn agrees_with<T: Ranked>(list: Shortlist<T>, opened_totals: [T]) -> Bool {
   }
 }
 
-// For an entry from the walk, `place` is its depth, and for a file from a note, it's its folder's
-// position in the report.
-data Found<T> { place: Size, name_end: Size, tally: T }
+data Found<T> { depth: Size, name_end: Size, tally: T }
 
-// What one core has found for the report, with the names end to end. If a bucket's prefix stops
+// The entries from one stretch of the walk, with the names end to end. If a bucket's prefix stops
 // partway through a name, all the names at `stem_depth` begin with that `stem`. It's kept only
 // once, or they could be thousands of times as large as their bucket.
 data Findings<T: Ranked> {
@@ -57,22 +55,17 @@ data Findings<T: Ranked> {
   stem_depth: Size? = none,
 }
 
-inline fn Findings.push(edit self, place: Size, name: [u8], tally: T) {
-  @names.extend(name)
-  @found.push(Found { place, name_end: @names.size, tally })
-}
-
 inline fn Findings.for_each<T, E>(self, visit: fn(Size, [u8], T) fails E) {
   var name_start = 0, joined = copy @stem
   for item in @found {
     name = @names[name_start..item.name_end]
     name_start = item.name_end
-    if item.place == @stem_depth {
+    if item.depth == @stem_depth {
       joined.truncate(@stem.size)
       joined.extend(name)
-      visit(item.place, joined, item.tally)
+      visit(item.depth, joined, item.tally)
     } else {
-      visit(item.place, name, item.tally)
+      visit(item.depth, name, item.tally)
     }
   }
 }
@@ -80,14 +73,14 @@ inline fn Findings.for_each<T, E>(self, visit: fn(Size, [u8], T) fails E) {
 // A folder that stays shut takes the place of its contents, which came just before it.
 inline fn Findings.add_visit(edit self, entry: Visit<T>, threshold: u64) {
   // Every entry above the threshold stays, and so does every one that isn't deeper than this one.
-  claim @found.last() is some(added) and added.place == entry.depth and added.tally == entry.tally
+  claim @found.last() is some(added) and added.depth == entry.depth and added.tally == entry.tally
   claim @found[..@found.size - 1].is_prefix_of(old @found)
   claim every dropped in (old @found)[@found.size - 1..] {
-    dropped.place > entry.depth and dropped.tally.weight() <= entry.tally.weight() <= threshold
+    dropped.depth > entry.depth and dropped.tally.weight() <= entry.tally.weight() <= threshold
   }
 
   if entry.tally.weight() <= threshold {
-    while @found.last() is some(last) and last.place > entry.depth {
+    while @found.last() is some(last) and last.depth > entry.depth {
       if last.tally.weight() > entry.tally.weight() { panic("a folder holds its subfolders") }
       @found.pop()
     }
@@ -100,7 +93,8 @@ inline fn Findings.add_visit(edit self, entry: Visit<T>, threshold: u64) {
     @stem_depth = entry.depth
   }
 
-  @push(entry.depth, entry.key[max(entry.name_start, entry.prefix_size)..], entry.tally)
+  @names.extend(entry.key[max(entry.name_start, entry.prefix_size)..])
+  @found.push(Found { depth: entry.depth, name_end: @names.size, tally: entry.tally })
 }
 
 // `unfinished` has the entries so far of the folder at each depth. `unnamed` has the files of
@@ -218,13 +212,20 @@ fn ask_for_files(builder: Builder<Tally>, nodes: Trie, edit wanted: Wanted) {
   }
 }
 
-fn find_files(wanted: Wanted, input: Input, note: Note) -> Findings<Tally> {
-  var findings = Findings<Tally> {}
-  note.with_bytes(bytes => wanted.each_in(bytes, input, note.checksums, (position, name, size) => {
-    findings.push(position, name, Tally { bytes: size, files: 1 })
+// `folder` is a position in the report's `opened`.
+data NotedFile { folder: Size, name_start: Size, name_end: Size, size: Amount }
+
+// The files that one note led to, with their names end to end.
+data NotedFiles { files: List<NotedFile>, names: List<u8> }
+
+fn find_files(wanted: Wanted, input: Input, note: Note) -> NotedFiles {
+  var files = List<NotedFile>(), names = List<u8>()
+  note.with_bytes(bytes => wanted.each_in(bytes, input, note.checksums, (folder, name, size) => {
+    files.push(NotedFile { folder, name_start: names.size, name_end: names.size + name.size, size })
+    names.extend(name)
   }))
 
-  Findings { names: keys.encode(findings.names), found: findings.found }
+  NotedFiles { files, names: keys.encode(names) }
 }
 
 // `loaded` has to have been loaded for the same selection.
@@ -253,9 +254,10 @@ pub fn build(take loaded: Loaded, input: Input, selection: Selection) -> Report<
     :in_order,
     builder,
     note => find_files(wanted, input, note),
-    (edit so_far, take findings) => findings.for_each(
-      (position, name, tally) => so_far.add_file(position, name, tally)
-    ),
+    (edit so_far, take noted) => for file in noted.files {
+      name = noted.names[file.name_start..file.name_end]
+      so_far.add_file(file.folder, name, Tally { bytes: file.size, files: 1 })
+    },
   )
 
   stability.check_unchanged(input, loaded.blocks)
