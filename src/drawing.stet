@@ -31,25 +31,21 @@ fn percentage(weight: u64, total: u64) -> Text {
   "{tenths / 10}.{tenths % 10}%"
 }
 
-data Columns { total_bytes: u64, bytes_width: Size, files_width: Size }
+// The widths of the columns of numbers, which are aligned on the right. The name comes after them.
+data Columns { widths: List<Int> }
 
-fn Columns.new(total: Tally) -> Columns {
-  Columns {
-    total_bytes: total.weight(),
-    bytes_width: max("bytes".size, total.bytes.with_commas().size),
-    files_width: max("files".size, total.files.with_commas().size),
-  }
+fn Columns.new(headings: [Text]) -> Columns {
+  Columns { widths: headings.map(heading => heading.size) }
 }
 
-fn Columns.row(self, size: Str, share: Str, bytes: Str, files: Str, name: Str) -> Text {
-  exact = "{bytes.pad_start(@bytes_width)}  {files.pad_start(@files_width)}"
-  "{size.pad_start(10)}  {share.pad_start(6)}  {exact}  {name}\n"
+fn Columns.widen_for(edit self, cells: [Text]) {
+  for column, cell in cells { @widths[column] = max(@widths[column], cell.size) }
 }
 
-fn Columns.line(self, tally: Tally, name: Str) -> Text {
-  size = printf.format_size(tally.bytes, :binary)
-  share = percentage(tally.weight(), @total_bytes)
-  @row(size, share, tally.bytes.with_commas(), tally.files.with_commas(), name)
+fn Columns.row(self, cells: [Text], name: Str) -> Text {
+  var line = ""
+  for column, cell in cells { line.add("{cell.pad_start(@widths[column])}  ") }
+  line + "{name}\n"
 }
 
 // An opened folder that holds nothing but one subfolder shares its line, as in srv/www/. Returns
@@ -100,10 +96,25 @@ fn for_each_line<T: Ranked, E>(report: Report<T>, visit: fn(T, Str) fails E) {
   }
 }
 
+const size_headings: List<Text> = ["size", "share", "bytes", "files"]
+
+fn size_cells(tally: Tally, total: Tally) -> [Text; 4] {
+  [
+    printf.format_size(tally.bytes, :binary),
+    percentage(tally.weight(), total.weight()),
+    tally.bytes.with_commas(),
+    tally.files.with_commas(),
+  ]
+}
+
+// The first two columns have room for any size and share, and the total is the widest in the rest.
 pub fn draw<E>(report: Report<Tally>, write: fn(Str) fails E) {
-  columns = Columns.new(report.total)
-  write(columns.row("size", "share", "bytes", "files", "name"))
-  for_each_line(report, (tally, name) => write(columns.line(tally, name)))
+  total = report.total
+  var columns = Columns.new(size_headings)
+  columns.widen_for(["1023.9 KiB", "100.0%", total.bytes.with_commas(), total.files.with_commas()])
+
+  write(columns.row(size_headings, "name"))
+  for_each_line(report, (tally, name) => write(columns.row(size_cells(tally, total), name)))
 }
 
 fn sign_of(number: Int) -> Str {
@@ -112,7 +123,7 @@ fn sign_of(number: Int) -> Str {
 
 const change_headings: List<Text> = ["change", "share", "grown", "freed", "files"]
 
-fn change_cells(change: Change, total: Change) -> List<Text> {
+fn change_cells(change: Change, total: Change) -> [Text; 5] {
   [
     sign_of(change.bytes()) + printf.format_size(change.bytes().abs(), :binary),
     percentage(change.weight(), total.weight()),
@@ -122,24 +133,12 @@ fn change_cells(change: Change, total: Change) -> List<Text> {
   ]
 }
 
-fn aligned(cells: [Text], widths: [Int], name: Str) -> Text {
-  var line = ""
-  for column, cell in cells { line.add("{cell.pad_start(widths[column])}  ") }
-  line + "{name}\n"
-}
-
 // Any line may have the widest cell, since gains and losses cancel in the total.
 pub fn draw_changes<E>(report: Report<Change>, write: fn(Str) fails E) {
-  var widths = change_headings.map(heading => heading.size)
-  for_each_line(report, (change, _) => {
-    for column, cell in change_cells(change, report.total) {
-      widths[column] = max(widths[column], cell.size)
-    }
-  })
+  total = report.total
+  var columns = Columns.new(change_headings)
+  for_each_line(report, (change, _) => columns.widen_for(change_cells(change, total)))
 
-  write(aligned(change_headings, widths, "name"))
-  for_each_line(
-    report,
-    (change, name) => write(aligned(change_cells(change, report.total), widths, name)),
-  )
+  write(columns.row(change_headings, "name"))
+  for_each_line(report, (change, name) => write(columns.row(change_cells(change, total), name)))
 }
