@@ -14,8 +14,8 @@ import ./filling { Batch, Memory }
 import ./input { Input }
 import ./listing { File, Parser }
 import ./notes { Note, Notes }
-import ./ranks
 import ./shortlist { Policy }
+import ./size_classes
 import ./spans { Hasher, margin }
 import ./tally { Amount }
 import ./trie { Route, Trie }
@@ -33,14 +33,15 @@ const longest_routed = 255
 // A block whose files are in the tree. Each route took the next files, as many as its stats count.
 data Delivered { hasher: Hasher, text: [u8], files: [File], routes: [Route], stats: [Stats] }
 
-// The size that a file has to be above to be a candidate, given the ranks of its folder so far.
-// It ignores `min_size`, which could only rule out more files. The Shortlist folds the small ones.
-inline fn bar_for(folder_ranks: ranks.Ranks, policy: Policy) -> Int {
-  // A file above the threshold is a candidate, whatever the ranks say.
+// The size that a file has to be above to be a candidate, given the size classes of its folder so
+// far. It ignores `min_size`, which could only rule out more files. The Shortlist folds the small
+// ones.
+inline fn bar_for(folder_classes: size_classes.Classes, policy: Policy) -> Int {
+  // A file above the threshold is a candidate, whatever the size classes say.
   claim result <= policy.threshold
-  claim result < ranks.cutoff(folder_ranks, policy.top)
+  claim result < size_classes.top_floor(folder_classes, policy.top)
 
-  min(ranks.cutoff(folder_ranks, policy.top) - 1, Int(policy.threshold))
+  min(size_classes.top_floor(folder_classes, policy.top) - 1, Int(policy.threshold))
 }
 
 // Passes on each route's hash, its files, and the size that a candidate among them is above.
@@ -54,7 +55,7 @@ inline fn Delivered.each_route(self, policy: Policy, visit: fn(u32, [File], Int)
       @hasher.hash(@text, route.start, length)
     }
 
-    visit(hash, files[..stats.tally.files], bar_for(stats.ranks, policy))
+    visit(hash, files[..stats.tally.files], bar_for(stats.classes, policy))
     files = files[stats.tally.files..]
   }
 }

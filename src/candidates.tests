@@ -31,7 +31,7 @@ fn check_notes(paths: [Text], block_bytes: Size, other_marks: Size = 0) {
 
       stats = files.map(file => Stats {
         tally: Tally { files: 1 },
-        ranks: if file.size % 3 == 0 { 0 } else { 255 },
+        classes: if file.size % 3 == 0 { 0 } else { 255 },
       })
 
       delivered = Delivered { hasher, text: block.text, files, routes, stats }

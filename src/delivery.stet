@@ -4,8 +4,8 @@ import ./entries { Stats }
 import ./filling { Batch }
 import ./listing { File }
 import ./numbering
-import ./ranks
 import ./sides { Side }
+import ./size_classes
 import ./spans { margin }
 import ./tally { Tally }
 import ./trie { Route }
@@ -118,14 +118,14 @@ simd fn join_neighbors(
       counts_files_in(folder, text, files[..index], routes, stats, count)
     }
 
-    (tally, rank) = (Tally { bytes: size, files: 1 }, ranks.rank_of(size))
+    (tally, class) = (Tally { bytes: size, files: 1 }, size_classes.class_of(size))
     if name - start == last_length and spans.are_equal(text, start, text, last_start, last_length) {
       edit joined = stats[count - 1]
       joined.tally.add(tally)
-      joined.ranks = ranks.insert(joined.ranks, rank)
+      joined.classes = size_classes.insert(joined.classes, class)
     } else {
       routes[count] = Route { start, end: name }
-      stats[count] = Stats { tally, ranks: rank }
+      stats[count] = Stats { tally, classes: class }
       (count, last_start, last_length) = (count + 1, start, name - start)
     }
   }

@@ -2,36 +2,36 @@
 // of a path that the trie doesn't hold.
 //
 // The header is as much of this as the run needs: the path's length in 1 byte, a count of files in
-// 2, their size in 5, and up to 8 of their ranks. If a number doesn't fit, the length is `wide`,
-// and all three follow the header in 8 bytes each.
+// 2, their size in 5, and up to 8 of their size classes. If a number doesn't fit, the length is
+// `wide`, and all three follow the header in 8 bytes each.
 part proofs/entries
 
-import ./ranks { Ranks }
+import ./size_classes { Classes }
 import ./spans { margin }
 import ./tally { Tally }
 
 type HeaderBytes = Int where 1 <= it <= 16
 
-pub type Layout { pub readonly header_bytes: HeaderBytes, ranks_mask: u64 = 0 }
+pub type Layout { pub readonly header_bytes: HeaderBytes, classes_mask: u64 = 0 }
   claim @header_bytes == 1 or @header_bytes >= 8
-  claim @ranks_mask == (1 << (8 * max(@header_bytes - 8, 0))) - 1
+  claim @classes_mask == (1 << (8 * max(@header_bytes - 8, 0))) - 1
 
 // Only paths, which are never merged.
 pub fn Layout.bare() -> Layout { Layout { header_bytes: 1 } }
 
 pub inline fn Layout.is_bare(self) -> Bool { @header_bytes == 1 }
 
-// Tallies, and the ranks that a cutoff for the `top` largest files needs.
+// Tallies, and the size classes of the `top` largest files.
 pub fn Layout.tallied(top: Size = 0) -> Layout {
-  if top == 0 or top > ranks.most { return Layout { header_bytes: 8 } }
-  Layout { header_bytes: 8 + top, ranks_mask: u64.max_value() >> (64 - 8 * top) }
+  if top == 0 or top > size_classes.most { return Layout { header_bytes: 8 } }
+  Layout { header_bytes: 8 + top, classes_mask: u64.max_value() >> (64 - 8 * top) }
 }
 
 const wide = 255
 const wide_bytes = 24
 
 // What's known of some of the files that are directly in one folder.
-pub data Stats { tally: Tally = Tally {}, ranks: Ranks = 0 }
+pub data Stats { tally: Tally = Tally {}, classes: Classes = 0 }
 
 // The header is at `at`, the path is `start..end`, and the next entry is at `end`.
 pub data Entry { at: Size, start: Size, end: Size }
@@ -79,7 +79,7 @@ pub inline fn Layout.stats_at(self, packed: [u8], at: Size) -> Stats {
     Tally { files: Int(packed.load_le64(after + 8)), bytes: Int(packed.load_le64(after + 16)) }
   }
 
-  Stats { tally, ranks: packed.load_le64(at + 8) & @ranks_mask }
+  Stats { tally, classes: packed.load_le64(at + 8) & @classes_mask }
 }
 
 pub spec fn Layout.path_at(self, packed: [u8], at: Size) -> [u8] {
@@ -101,11 +101,11 @@ pub inline fn Layout.put(
   claim @path_at(packed, at) == text[from..from + length]
   claim @read_at(packed, at).end == at + @entry_bytes(length, stats.tally)
   claim @is_bare() or @stats_at(packed, at).tally == stats.tally
-  claim @stats_at(packed, at).ranks == stats.ranks & @ranks_mask
+  claim @stats_at(packed, at).classes == stats.classes & @classes_mask
   claim packed[..at] == (old packed)[..at]
 
-  packed.store_le64(at + 8, stats.ranks)
-  spec with_ranks = packed
+  packed.store_le64(at + 8, stats.classes)
+  spec with_classes = packed
   if is_narrow(length, stats.tally) {
     packed.store_le64(at, pack(length, stats.tally))
   } else {
@@ -113,7 +113,7 @@ pub inline fn Layout.put(
   }
 
   spans.copy_over(edit packed, at + @entry_bytes(length, stats.tally) - length, text, from, length)
-  proof ranks_are_in_header(self, packed, with_ranks, at)
+  proof classes_are_in_header(self, packed, with_classes, at)
 }
 
 fn Layout.put_wide(self, edit packed: [u8], at: Size, length: Size, tally: Tally) {
@@ -137,8 +137,9 @@ pub spec fn same_outside(now: [u8], before: [u8], from: Int, to: Int) -> Bool {
 // `too_narrow` means that the entry is the right one, but the sum doesn't fit in it.
 pub type Merge = merged | other_path | too_narrow
 
-// If the entry is for `text[from..from + length]`, counts more files in it, and leaves its ranks in
-// `stats`. Only the highest of the new ranks is kept, which at worst lets in more candidates.
+// If the entry is for `text[from..from + length]`, counts more files in it, and leaves its size
+// classes in `stats`. Only the highest of the new size classes is kept, which at worst lets in more
+// candidates.
 pub inline fn Layout.merge(
   self,
   edit packed: [u8],
@@ -180,22 +181,22 @@ pub inline fn Layout.merge(
   }
 
   spec counted = packed
-  if @ranks_mask != 0 {
-    stats.ranks = @add_rank(edit packed, at, u8.wrap(stats.ranks))
+  if @classes_mask != 0 {
+    stats.classes = @add_class(edit packed, at, u8.wrap(stats.classes))
   }
 
-  proof ranks_are_apart(self, packed, counted, at)
+  proof classes_are_apart(self, packed, counted, at)
   :merged
 }
 
-// Returns the entry's new ranks. The word that holds them may reach into the path.
-inline fn Layout.add_rank(self, edit packed: [u8], at: Size, rank: u8) -> Ranks {
-  claim result == packed.load_le64(at + 8) & @ranks_mask
+// Returns the entry's new size classes. The word that holds them may reach into the path.
+inline fn Layout.add_class(self, edit packed: [u8], at: Size, class: u8) -> Classes {
+  claim result == packed.load_le64(at + 8) & @classes_mask
   claim same_outside(packed, old packed, at + 8, at + @header_bytes)
 
   stored = packed.load_le64(at + 8)
-  highest = ranks.insert(stored & @ranks_mask, rank) & @ranks_mask
-  packed.store_le64(at + 8, (stored & ~@ranks_mask) | highest)
+  highest = size_classes.insert(stored & @classes_mask, class) & @classes_mask
+  packed.store_le64(at + 8, (stored & ~@classes_mask) | highest)
   proof masked_store(self, packed, old packed, at + 8, highest)
   highest
 }

@@ -29,13 +29,13 @@ test "only the same path is merged" {
   text = concat(["ab/ac/", [u8(0); margin]])
   files = each(1, 1 << 32)
   var packed = List.filled(200, u8(0))
-  var stats = Stats { tally: Tally { bytes: 5, files }, ranks: 0x0405 }
+  var stats = Stats { tally: Tally { bytes: 5, files }, classes: 0x0405 }
   layout.put(edit packed, 0, text, 0, 3, stats)
   expect layout.merge(edit packed, 0, text, 3, 3, edit stats) == :other_path
   expect layout.merge(edit packed, 0, text, 0, each(2, 4), edit stats) == :other_path
   expect layout.merge(edit packed, 0, text, 0, 3, edit stats) == :merged
   expect layout.stats_at(packed, 0)
-    == Stats { tally: Tally { bytes: 10, files: 2 * files }, ranks: 0x0505 }
+    == Stats { tally: Tally { bytes: 10, files: 2 * files }, classes: 0x0505 }
   expect packed[layout.read_at(packed, 0).start..].starts_with("ab/")
 }
 

@@ -79,7 +79,7 @@ fn Batch.set(edit self, paths: [(Route, Stats)]) {
   })
 }
 
-// Adds the paths to their buckets. Each one's `stats` is left with ranks from its folder.
+// Adds the paths to their buckets. Each one's `stats` is left with size classes from its folder.
 pub fn Batch.deliver(edit self, text: [u8]) {
   var refused = @try_deliver(text)
   while not refused.is_empty() {

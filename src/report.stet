@@ -271,8 +271,8 @@ pub fn build(take loaded: Loaded, input: Input, selection: Selection) -> Report<
   report
 }
 
-// The sizes come straight from the parser, so this doesn't rely on the tree, the ranks or the
-// notes.
+// The sizes come straight from the parser, so this doesn't rely on the tree, the size classes or
+// the notes.
 fn Report.check_none_is_hidden(self, large_sizes: [Amount], threshold: u64) {
   claim large_sizes.count(size => size > threshold) == @files_above(threshold)
 
