@@ -25,7 +25,7 @@ pub fn deliver_numbered(
 }
 
 // For a comparison.
-pub fn deliver_marked(
+pub fn deliver_labeled(
   edit batch: Batch,
   text: [u8],
   files: [File],
@@ -33,7 +33,7 @@ pub fn deliver_marked(
   edit scratch: List<u8>,
 ) {
   deliver_each(edit batch, files, edit scratch, (edit out, _, file) => {
-    sides.put_marked(edit out, text[file.start..file.end], side)
+    sides.put_labeled(edit out, text[file.start..file.end], side)
     Stats { tally: Tally { bytes: file.size, files: 1 } }
   })
 }

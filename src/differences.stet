@@ -10,46 +10,46 @@ import ./walk { Visit, Walk }
 
 // The tally is of just those entries in `from..to` that end with the side's letter.
 spec fn is_sum_of(tally: Tally, side: Side, run: Run, from: Int, to: Int) -> Bool {
-  tally.bytes == range_list(from, to).sum(rank => tally_on(side, run, rank).bytes)
-    and tally.files == range_list(from, to).sum(rank => tally_on(side, run, rank).files)
+  tally.bytes == range_list(from, to).sum(index => tally_on(side, run, index).bytes)
+    and tally.files == range_list(from, to).sum(index => tally_on(side, run, index).files)
 }
 
-spec fn tally_on(side: Side, run: Run, rank: Int) -> Tally {
-  if run.key_at(rank).last() == side.letter { run.tally_at(rank) } else { Tally {} }
+spec fn tally_on(side: Side, run: Run, index: Int) -> Tally {
+  if run.key_at(index).last() == side.letter { run.tally_at(index) } else { Tally {} }
 }
 
-// Sums the entries of the file that starts at the rank `from`, and returns where the next starts.
+// Sums the entries of the file that starts at the index `from`, and returns where the next starts.
 inline fn compare_file(run: Run, from: Size) -> (Comparison, Size) {
-  require from < run.size() and run.entry(from).key.size >= sides.mark_bytes
+  require from < run.size() and run.entry(from).key.size >= sides.label_bytes
 
   // It takes every entry from here on that has this path, and no other.
   spec path_and_nul = run.key_at(from)[..run.key_at(from).size - 1]
   claim from < result.1 <= run.size()
-  claim every rank in from..result.1 { path_and_nul.is_prefix_of(run.key_at(rank)) }
+  claim every index in from..result.1 { path_and_nul.is_prefix_of(run.key_at(index)) }
   claim result.1 == run.size() or not path_and_nul.is_prefix_of(run.key_at(result.1))
   claim is_sum_of(result.0.earlier, :earlier, run, from, result.1)
   claim is_sum_of(result.0.later, :later, run, from, result.1)
 
-  path_size = run.entry(from).key.size - sides.mark_bytes
-  var earlier = Tally {}, later = Tally {}, rank = from
+  path_size = run.entry(from).key.size - sides.label_bytes
+  var earlier = Tally {}, later = Tally {}, index = from
   loop {
-    invariant from <= rank < run.size()
-    invariant every same in from..=rank { path_and_nul.is_prefix_of(run.key_at(same)) }
-    invariant is_sum_of(earlier, :earlier, run, from, rank)
-    invariant is_sum_of(later, :later, run, from, rank)
+    invariant from <= index < run.size()
+    invariant every same in from..=index { path_and_nul.is_prefix_of(run.key_at(same)) }
+    invariant is_sum_of(earlier, :earlier, run, from, index)
+    invariant is_sum_of(later, :later, run, from, index)
 
-    entry = run.entry(rank)
+    entry = run.entry(index)
     match sides.side_of(entry.key) {
       :earlier => earlier.add(entry.tally)
       :later => later.add(entry.tally)
     }
 
     // Only the same path can share the NUL too.
-    rank += 1
-    if rank == run.size() or run.entry(rank).shared <= path_size { break }
+    index += 1
+    if index == run.size() or run.entry(index).shared <= path_size { break }
   }
 
-  (Comparison.of_file(earlier, later), rank)
+  (Comparison.of_file(earlier, later), index)
 }
 
 simd fn compare_bucket<R>(
@@ -58,14 +58,14 @@ simd fn compare_bucket<R>(
   take visited: R,
   visit: fn(edit R, Visit<Comparison>),
 ) -> Stretch<Comparison, R> {
-  var inner = Walk<Comparison>.new(prefix), rank: Size = 0
-  while rank < run.size() {
-    first = run.entry(rank)
-    (file, next) = compare_file(run, rank)
-    tail = first.key[first.shared..first.key.size - sides.mark_bytes]
+  var inner = Walk<Comparison>.new(prefix), index: Size = 0
+  while index < run.size() {
+    first = run.entry(index)
+    (file, next) = compare_file(run, index)
+    tail = first.key[first.shared..first.key.size - sides.label_bytes]
     inner.step(prefix.size + first.shared, tail, file, folder => visit(edit visited, folder))
     visit(edit visited, inner.file(file))
-    rank = next
+    index = next
   }
 
   _ = inner.finish(folder => visit(edit visited, folder))

@@ -220,9 +220,9 @@ fn sample_keys(layout: Layout, packed: [u8]) -> List<List<u8>> {
   count = min(paths.size, most_samples)
   samples = List.filled_by(count, at => paths[at * paths.size / count])
 
-  // A split that never sees a mark can't part one file's entries in two listings.
+  // A split that never sees a label can't part one file's entries in two listings.
   samples
-    .map(path => keys.encode(if layout.is_bare() { path } else { sides.without_mark(path) }))
+    .map(path => keys.encode(if layout.is_bare() { path } else { sides.without_label(path) }))
     .sorted()
 }
 

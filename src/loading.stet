@@ -236,7 +236,7 @@ fn Worker.load_block(
         large_sizes = sizes_above(policy.threshold, files)
       }
     }
-    :comparison(side) => delivery.deliver_marked(edit @batch, text, files, side, edit @scratch)
+    :comparison(side) => delivery.deliver_labeled(edit @batch, text, files, side, edit @scratch)
   }
 
   @batch.settle()

@@ -258,7 +258,7 @@ test "two listings share the memory, and no path of theirs is in two buckets" {
     0,
     (_, run) => {
       var seen = Set<List<u8>>()
-      run.for_each((key, _, _) => _ = seen.add(sides.without_mark(key)))
+      run.for_each((key, _, _) => _ = seen.add(sides.without_label(key)))
       seen.size
     },
     (edit sum, take count) => sum += count,

@@ -10,11 +10,12 @@ import ./keys
 import ./spans
 import ./tally { Tally }
 
-// Its key is `start..end` in the ranking's `keys`.
+// Its key is `start..end` in the ordering's `keys`.
 data Item { start: Size, end: Size, tally: Tally }
 
-// A bucket's entries, as far as they've been sorted. `words` and `shared` go by rank.
-type Ranking {
+// A bucket's entries, as far as they've been sorted. An entry's position is in `items`, and
+// never changes. Its index is its place in the order, which `words` and `shared` go by.
+type Ordering {
   keys: List<u8>,
   items: List<Item>,
   position_mask: u64,
@@ -24,54 +25,54 @@ type Ranking {
 
 spec fn positions_in(words: [u64], mask: u64) -> [Int] { words.map(word => Int(word & mask)) }
 
-spec fn Ranking.has_each_item_once(self) -> Bool {
+spec fn Ordering.has_each_item_once(self) -> Bool {
   is_permutation(positions_in(@words, @position_mask), range_list(0, @items.size))
 }
 
-spec fn Ranking.item_at(self, rank: Int) -> Item {
-  @items.get(Int((@words.get(rank) else 0) & @position_mask))
+spec fn Ordering.item_at(self, index: Int) -> Item {
+  @items.get(Int((@words.get(index) else 0) & @position_mask))
     else Item { start: 0, end: 0, tally: Tally {} }
 }
 
-spec fn Ranking.key_at(self, rank: Int) -> [u8] {
-  Item { start, end, .. } = @item_at(rank)
+spec fn Ordering.key_at(self, index: Int) -> [u8] {
+  Item { start, end, .. } = @item_at(index)
   if start <= end <= @keys.size { @keys[start..end] } else { [] }
 }
 
-spec fn Ranking.is_in_order_up_to(self, count: Int) -> Bool {
-  count <= @shared.size and every rank in 0..count {
-    keys.follows(if rank == 0 { [] } else { @key_at(rank - 1) }, @key_at(rank), @shared[rank])
+spec fn Ordering.is_in_order_up_to(self, count: Int) -> Bool {
+  count <= @shared.size and every index in 0..count {
+    keys.follows(if index == 0 { [] } else { @key_at(index - 1) }, @key_at(index), @shared[index])
   }
 }
 
 // A bucket's entries in order of key.
-pub type Run { ranking: Ranking }
-  claim @ranking.has_each_item_once()
-  claim @ranking.is_in_order_up_to(@ranking.words.size)
+pub type Run { ordering: Ordering }
+  claim @ordering.has_each_item_once()
+  claim @ordering.is_in_order_up_to(@ordering.words.size)
 
-pub inline fn Run.size(self) -> Size { @ranking.words.size }
+pub inline fn Run.size(self) -> Size { @ordering.words.size }
 
-pub spec fn Run.key_at(self, rank: Int) -> [u8] { @ranking.key_at(rank) }
+pub spec fn Run.key_at(self, index: Int) -> [u8] { @ordering.key_at(index) }
 
-pub spec fn Run.tally_at(self, rank: Int) -> Tally { @ranking.item_at(rank).tally }
+pub spec fn Run.tally_at(self, index: Int) -> Tally { @ordering.item_at(index).tally }
 
 // `shared` is how many bytes the key has in common with the one before it.
 pub data Sorted { key: [u8], shared: Size, tally: Tally }
 
-pub inline fn Run.entry(self, rank: Size) -> Sorted {
-  item = @ranking.items[Int(@ranking.words[rank] & @ranking.position_mask)]
+pub inline fn Run.entry(self, index: Size) -> Sorted {
+  item = @ordering.items[Int(@ordering.words[index] & @ordering.position_mask)]
   Sorted {
-    key: @ranking.keys[item.start..item.end],
-    shared: @ranking.shared[rank],
+    key: @ordering.keys[item.start..item.end],
+    shared: @ordering.shared[index],
     tally: item.tally,
   }
 }
 
 // Passes on each key, how many bytes it has in common with the one before it, and its tally.
 pub inline fn Run.for_each(self, visit: fn([u8], Size, Tally)) {
-  for rank, word in @ranking.words {
-    item = @ranking.items[Int(word & @ranking.position_mask)]
-    visit(@ranking.keys[item.start..item.end], @ranking.shared[rank], item.tally)
+  for index, word in @ordering.words {
+    item = @ordering.items[Int(word & @ordering.position_mask)]
+    visit(@ordering.keys[item.start..item.end], @ordering.shared[index], item.tally)
   }
 }
 
@@ -112,8 +113,8 @@ spec fn are_first_entries(items: [Item], layout: Layout, packed: [u8]) -> Bool {
 
 // `packed` ends with a margin.
 pub simd fn sort(layout: Layout, take packed: List<u8>) -> Run {
-  claim result.ranking.items == read_items(layout, old packed)
-  claim result.ranking.keys == keys.encode(old packed)
+  claim result.ordering.items == read_items(layout, old packed)
+  claim result.ordering.keys == keys.encode(old packed)
 
   items = read_items(layout, packed)
 
@@ -122,7 +123,7 @@ pub simd fn sort(layout: Layout, take packed: List<u8>) -> Run {
 
   count = items.size
   position_bytes = max(1, u64(count).bit_width().ceil_div(8))
-  var ranking = Ranking {
+  var ordering = Ordering {
     keys: packed,
     items,
     position_mask: (u64(1) << (8 * position_bytes)) - 1,
@@ -130,37 +131,39 @@ pub simd fn sort(layout: Layout, take packed: List<u8>) -> Run {
     shared: List.filled(count, 0),
   }
 
-  prove count <= ranking.position_mask
-  prove every position in 0..count { ranking.words[position] & ranking.position_mask == position }
+  prove count <= ordering.position_mask
+  prove every position in 0..count {
+    ordering.words[position] & ordering.position_mask == position
+  }
 
-  prove positions_in(ranking.words, ranking.position_mask) == range_list(0, count)
+  prove positions_in(ordering.words, ordering.position_mask) == range_list(0, count)
 
   var ties = List<Tie>()
   if count > 1 { ties.push(Tie { from: 0, to: count, depth: 0 }) }
   while ties.pop() is some(tie) {
-    invariant ranking.has_each_item_once()
+    invariant ordering.has_each_item_once()
 
-    ranking.refine(tie, edit ties)
+    ordering.refine(tie, edit ties)
   }
 
-  ranking.check_order()
-  Run { ranking }
+  ordering.check_order()
+  Run { ordering }
 }
 
 // The order that `refine` leaves isn't proved, so it's checked while the keys are still in the
 // cache.
-inline fn Ranking.check_order(self) {
+inline fn Ordering.check_order(self) {
   claim @is_in_order_up_to(@words.size)
 
   text = @keys[..]
   var last_start: Size = 0, last_length: Size = 0
-  for rank, word in @words {
-    invariant @is_in_order_up_to(rank)
+  for index, word in @words {
+    invariant @is_in_order_up_to(index)
     invariant text[last_start..last_start + last_length]
-      == if rank == 0 { [] } else { @key_at(rank - 1) }
+      == if index == 0 { [] } else { @key_at(index - 1) }
 
     item = @items[Int(word & @position_mask)]
-    (length, shared) = (text[item.start..item.end].size, @shared[rank])
+    (length, shared) = (text[item.start..item.end].size, @shared[index])
     rises = (shared < length) & (text[last_start + shared] < text[item.start + shared])
     is_in_order = shared <= min(last_length, length)
       and ((shared == last_length) | rises)
@@ -177,7 +180,7 @@ inline fn leading_bytes(text: [u8], from: Size, to: Size) -> u64 {
 }
 
 // Sorts the tie on one word, and leaves any ties that remain for later.
-inline fn Ranking.refine(edit self, tie: Tie, edit ties: List<Tie>) {
+inline fn Ordering.refine(edit self, tie: Tie, edit ties: List<Tie>) {
   claim is_permutation(
     positions_in(@words, @position_mask),
     positions_in(old @words, @position_mask),
@@ -202,15 +205,15 @@ inline fn Ranking.refine(edit self, tie: Tie, edit ties: List<Tie>) {
   sort_by_word_at(depth, text, items, mask, edit words)
 
   var start: Size = 0
-  for rank in 1..words.size {
-    difference = words[rank] ^ words[rank - 1]
+  for index in 1..words.size {
+    difference = words[index] ^ words[index - 1]
     if difference <= mask { continue }
-    shared[rank] = depth + difference.leading_zeros() / 8
-    if rank - start > 1 {
-      ties.push(Tie { from: tie.from + start, to: tie.from + rank, depth })
+    shared[index] = depth + difference.leading_zeros() / 8
+    if index - start > 1 {
+      ties.push(Tie { from: tie.from + start, to: tie.from + index, depth })
     }
 
-    start = rank
+    start = index
   }
 
   if words.size - start > 1 { ties.push(Tie { from: tie.from + start, to: tie.to, depth }) }

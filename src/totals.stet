@@ -10,8 +10,8 @@ pub data Stretch<T: Sum, R> { finished: Walk<T>, visited: R }
 
 // The walk has counted just the run's first entries, each with the bucket's prefix put back.
 spec fn was_given(inner: Walk<Tally>, prefix: [u8], run: Run, count: Int) -> Bool {
-  inner.given.size == count and every rank, item in inner.given {
-    item.key == prefix + run.key_at(rank) and item.tally == run.tally_at(rank)
+  inner.given.size == count and every index, item in inner.given {
+    item.key == prefix + run.key_at(index) and item.tally == run.tally_at(index)
   }
 }
 
@@ -24,12 +24,12 @@ simd fn walk_bucket<R>(
   claim was_given(result.finished, prefix, run, run.size())
 
   var inner = Walk<Tally>.new(prefix)
-  spec var rank = 0
+  spec var index = 0
   run.for_each((key, shared, files) => {
-    invariant was_given(inner, prefix, run, rank)
-    invariant inner.key == prefix + if rank == 0 { [] } else { run.key_at(rank - 1) }
+    invariant was_given(inner, prefix, run, index)
+    invariant inner.key == prefix + if index == 0 { [] } else { run.key_at(index - 1) }
 
-    spec rank += 1
+    spec index += 1
     inner.step(prefix.size + shared, key[shared..], files, folder => visit(edit visited, folder))
   })
 

@@ -35,7 +35,7 @@ for folder in folders:
     subfolders[folder[:-1]].append(folder)
 
 SHARE, PARTS, TOP = "0.01", 10_000, 3
-# The share's cutoff lies between the last two.
+# The share's threshold lies between the last two.
 MIN_SIZES = {(): 0, ("--min-size", "100K"): 100 << 10, ("--min-size", "10M"): 10 << 20}
 
 
@@ -51,8 +51,8 @@ def plain_rows(folder, min_size):
     above = sum(entry[2] * PARTS > totals[()][0] for entry in entries)
     not_small = sum(entry[2] >= min_size for entry in entries)
     shown = max(min(TOP, not_small), above)
-    for rank, (name, is_folder, size, files) in enumerate(entries[:shown]):
-        inner, is_opened = (*folder, name), is_folder and rank < above
+    for index, (name, is_folder, size, files) in enumerate(entries[:shown]):
+        inner, is_opened = (*folder, name), is_folder and index < above
         while is_opened and not own_files[inner] and len(subfolders[inner]) == 1:
             [inner] = subfolders[inner]
         yield size, files, "/".join(inner[len(folder) :]) + "/" * is_folder

@@ -10,7 +10,7 @@ import subprocess
 import sys
 
 SHARE, PARTS, TOP = "0.05", 2000, 3
-# The share's cutoff lies between the last two.
+# The share's threshold lies between the last two.
 MIN_SIZES = {(): 0, ("--min-size", "10K"): 10 << 10, ("--min-size", "1M"): 1 << 20}
 
 rng = random.Random(1)
