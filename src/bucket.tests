@@ -42,11 +42,11 @@ test "each folder has one entry" (numbers: List<u8>) {
   check_against_map(numbers.map(number => "{number % 4}".repeat(Int(number % 8) * 50)))
 }
 
-test "enough folders to fill groups, share tags and turn pages" {
+test "folders keep one entry each while they fill groups, share tags and turn pages" {
   check_against_map(List.filled_by(6000, number => "{number * 7 % 3000}/"))
 }
 
-test "entries that just fill a page, or are larger than one" {
+test "an entry is found again if it just fills a page, or is larger than one" {
   large = "x".repeat(each(351, 352, 353, 40_000))
   check_against_map([large, "", "a", large, "a"])
 }
@@ -61,7 +61,7 @@ test "entries on more pages than a slot can name still count" {
   expect bucket.contents().map(((_, bytes)) => bytes) == List.filled(64, 2) + List.filled(12, 1)
 }
 
-test "folders that outgrow their entries, while the table grows" {
+test "folders keep their totals as they outgrow their entries, while the table grows" {
   hasher = Hasher.new(2)
   var bucket = Bucket.new(), sums = Map<Text, Int>()
   for last in 0..80 {

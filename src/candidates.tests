@@ -54,11 +54,11 @@ test "notes lead back to each wanted candidate once" (samples: List<Sample>, blo
   check_notes(files_of(samples).map(file => file.path), Int(block) + 1)
 }
 
-test "blocks on each side of where windows double" {
+test "candidates are found in blocks on each side of where windows double" {
   check_notes(many_files(8, 400).map(file => file.path), each(128, 129, 4096, 4097))
 }
 
-test "paths that share more than a copy can say" {
+test "candidates are found among paths that share more than a copy can say" {
   check_notes(List.filled_by(20, at => "a/{"x".repeat(245 + at)}"), 9999)
 }
 
@@ -69,6 +69,6 @@ test "sizes of every width read back" {
   expect leb128.read(out, edit at) == u64(size) and at == count
 }
 
-test "more folders than are worth marking" {
+test "candidates are found when more folders are wanted than are worth marking" {
   check_notes(many_files(8, 100).map(file => file.path), 500, 8 * filter_size + 1)
 }

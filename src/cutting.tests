@@ -36,7 +36,7 @@ test "each line is in exactly one block" (lengths: List<u8>, size: u8) {
   check_cut(lengths.map(length => "{length}".repeat(length % 8)).join("\n"), size % 32 + 1)
 }
 
-test "lines that are far longer than a block" {
+test "a line that's far longer than a block stays whole" {
   check_cut("a\n{"b".repeat(5000)}\nc\n{"d".repeat(each(511, 512, 513, 3000))}", each(7, 1000))
 }
 

@@ -49,7 +49,7 @@ test "the limits never change what differs" (
   })
 }
 
-test "long listings" {
+test "long listings differ just as the model says" {
   check(long_listings(1, 300), Limits {
     memory_bytes: each(0, 2000, 1 << 30),
     block_bytes: 300,

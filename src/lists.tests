@@ -30,7 +30,7 @@ test "a list doesn't end well if the tree has lost a file, even an empty one" {
   expect panics_after(purpose, (edit leaves) => leaves.remove_range(0, 1))
 }
 
-test "nor if its buckets are out of order" {
+test "a list doesn't end well if the tree's buckets are out of order" {
   sim.allow_panics(1)
   purpose = each(loading.Purpose.files, :folders)
   io.save("listing", "0 a/x\n5 b/y\n")

@@ -75,7 +75,7 @@ test "the limits never change the answer" (
   })
 }
 
-test "a listing of many rounds" {
+test "a listing of many small blocks gives the right lists" {
   check_load(many_files(3, 500), Limits {
     memory_bytes: each(1000, 1 << 20),
     block_bytes: each(1, 50),
@@ -201,7 +201,7 @@ test "a line is called cut off just if it has no ending, and no earlier line is 
   expect verdict_on(text, line_end, Int(block) + 1) == plain_verdict(text, line_end)
 }
 
-test "a long listing, shuffled, sorted or backward" {
+test "a long listing gives the right lists, whether it's shuffled, sorted or backward" {
   shuffled = many_files(2, 600)
   files = each(shuffled, in_path_order(shuffled), in_path_order(shuffled).reversed())
   check_load(files, Limits {
@@ -216,7 +216,7 @@ test "cores that fill, split and spill at the same time lose nothing" {
   simulate(only: [], () => _ = check_folders(many_files(9, 30), limits))
 }
 
-test "nor do they put a list of files out of order" {
+test "cores that fill, split and spill at the same time keep a list of files in order" {
   limits = Limits { memory_bytes: 2000, block_bytes: 60, bucket_bytes: 50 }
   simulate(only: [], () => _ = check_files(many_files(9, 20), limits))
 }

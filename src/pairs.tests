@@ -1,5 +1,5 @@
-// Generated pairs of listings, and a slow model of how they differ that's written from the ticket's
-// rules alone.
+// Generated pairs of listings, and a slow model of how they differ. The model follows the rules for
+// --since in README.md and NOTES.md, and shares no code with the program.
 import io
 import random
 import ./filling { Limits }

@@ -10,17 +10,20 @@ import ./spill { Spill, SpillFile }
 
 with Fs, Disk, FileInfo, FileControl = FakeDisk.new()
 
-fn outline(report: Report<Tally>, list: Shortlist<Tally>) -> Text {
+fn outline<T: Ranked + Shown>(report: Report<T>, list: Shortlist<T>) -> Text {
   var text = ""
   for entry in list.entries {
-    text.add(
-      "{keys.decode(list.name_of(entry)).utf8_lossy()}={entry.tally.bytes},{entry.tally.files};"
-    )
+    text.add("{keys.decode(list.name_of(entry)).utf8_lossy()}={entry.tally};")
     if entry.contents is some(at) { text.add("({outline(report, report.opened[at])})") }
   }
 
-  rest = list.remainder
-  text + "{rest.entries} more={rest.tally.bytes},{rest.tally.files}"
+  text + "{list.remainder.entries} more={list.remainder.tally}"
+}
+
+// --- The report of one listing
+
+fn tally_of(files: [File]) -> Tally {
+  Tally { bytes: files.sum(file => file.size), files: files.size }
 }
 
 // A slow model of the whole report, which groups the files by their first name, and recurses.
@@ -45,7 +48,7 @@ fn model_outline(files: [File], total: Int, percent: Int, top: Int, min_size: In
     is_above = bytes * 100 > total * percent
     if bytes >= min_size { not_small += 1 }
     if (bytes >= min_size and not_small <= top) or is_above {
-      text.add("{name}{if is_folder { "/" } else { "" }}={bytes},{members.size};")
+      text.add("{name}{if is_folder { "/" } else { "" }}={tally_of(members)};")
       if is_folder and is_above {
         text.add("({model_outline(members, total, percent, top, min_size)})")
       }
@@ -55,7 +58,7 @@ fn model_outline(files: [File], total: Int, percent: Int, top: Int, min_size: In
     }
   }
 
-  text + "{folded_entries} more={folded.sum(file => file.size)},{folded.size}"
+  text + "{folded_entries} more={tally_of(folded)}"
 }
 
 type WholePercent = Int where 0 <= it <= 100
@@ -95,7 +98,7 @@ test "a longer report matches the model" {
   check_report(many_files(6, 400), each(0, 1, 10), each(0, 2))
 }
 
-test "so does one with a least size" (
+test "a report with a least size matches the model" (
   samples: List<Sample>,
   percent: WholePercent,
   top: Top,
@@ -104,11 +107,11 @@ test "so does one with a least size" (
   check_report(files_of(samples), percent, top, min_size)
 }
 
-test "so does a longer one with a least size" {
+test "a longer report with a least size matches the model" {
   check_report(many_files(6, 200), 3, each(2, 9), each(1, 3000, Int.max_value()))
 }
 
-test "so does one of any order, spelling and scale, with any limits" (
+test "a report matches the model for any order, spelling, scale and limits" (
   seed: u8,
   is_piped: Bool,
   is_sorted: Bool,
@@ -212,15 +215,7 @@ test "folders whose paths are on each side of a byte's range" {
   check_report(files, 0, 1)
 }
 
-fn change_outline(report: Report<Change>, list: Shortlist<Change>) -> Text {
-  var text = ""
-  for entry in list.entries {
-    text.add("{keys.decode(list.name_of(entry)).utf8_lossy()}={entry.tally};")
-    if entry.contents is some(at) { text.add("({change_outline(report, report.opened[at])})") }
-  }
-
-  text + "{list.remainder.entries} more={list.remainder.tally}"
-}
+// --- Comparisons
 
 fn change_in(entries: [Plain]) -> Change {
   Change {
@@ -273,7 +268,7 @@ fn check_comparison(
     report = compare(listings.load(limits), Selection { share: Percent(percent), top, min_size })
     all = listings.plain_differences()
     expect report.total == change_in(all.filter(entry => not entry.is_folder))
-    expect change_outline(report, report.opened[report.opened.size - 1])
+    expect outline(report, report.opened[report.opened.size - 1])
       == model_change_outline(all, "", percent, top, min_size)
   }
 }
@@ -295,7 +290,7 @@ test "a comparison matches its model" (
   check_comparison(listings_of(drawn), percent, top, limits, each(0, min_size))
 }
 
-test "so does a long one" {
+test "a long comparison matches its model" {
   limits = Limits { memory_bytes: 1 << 30, bucket_bytes: each(300, 1 << 20) }
   check_comparison(long_listings(6, 200), each(0, 3), each(0, 2), limits, each(0, 500))
 }

@@ -36,17 +36,17 @@ test "a bucket comes out in order, and says exactly what neighbors share" (sampl
   check_sort(files_of(samples))
 }
 
-test "buckets on each side of where positions take a second byte" {
+test "buckets sort on each side of where positions take a second byte" {
   check_sort(many_files(1, each(255, 256, 257, 2000)))
 }
 
-test "a bucket whose positions take three bytes" {
+test "a bucket sorts when its positions take three bytes" {
   files = List.filled_by(66_000, size => File { path: size.zero_pad(7), size })
   var sizes = List<Int>()
   run_of(files.reversed()).for_each((_, _, tally) => sizes.push(tally.bytes))
   expect sizes == List.filled_by(66_000, number => number)
 }
 
-test "keys that end at each place in a word" {
+test "keys sort wherever in a word they end" {
   check_sort(List.filled_by(60, size => File { path: "a".repeat(size * 7 % 20), size }))
 }

@@ -46,7 +46,9 @@ test "the buckets are in the order of their paths" (samples: List<Sample>, step:
   check_order(files_of(samples), step % 4 + 1, most % 3)
 }
 
-test "a trie of many splits" { check_order(many_files(7, 200), 10, each(1, 5)) }
+test "the buckets stay in order through many splits" {
+  check_order(many_files(7, 200), 10, each(1, 5))
+}
 
 test "one split may add a level for each sample" {
   paths = List.filled_by(128, depth => "a/".repeat(depth))

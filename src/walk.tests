@@ -50,7 +50,7 @@ test "each folder comes once, straight after its descendants, with their total" 
   check_walk(files_of(samples))
 }
 
-test "a longer walk" { check_walk(many_files(4, 200)) }
+test "a longer walk gives each folder once, with its total" { check_walk(many_files(4, 200)) }
 
 // Each stretch is a prefix and the rest of one path, with one byte in it.
 fn join_all(stretches: [(Str, Str)]) -> List<Text> {
