@@ -6,6 +6,8 @@ import os
 import pathlib
 import subprocess
 
+from helpers import PROGRAM
+
 LINES, OTHER_LINES = b"1 a/x\n2 b/y\n", b"3 c/x\n4 d/y\n"
 LISTING = pathlib.Path("listing")
 LONG_AGO = (1e9, 1e9)
@@ -45,7 +47,7 @@ CHANGES = {
 
 def compare(operand, stdin, change):
     """The earlier listing is only empty lines, and holds the run up until the change is made."""
-    command = ["timeout", "60", os.environ["PROGRAM"], "--list", "files", "--since", "earlier", operand]
+    command = ["timeout", "60", PROGRAM, "--list", "files", "--since", "earlier", operand]
     process = subprocess.Popen(command, stdin=stdin, stdout=subprocess.PIPE, stderr=subprocess.PIPE)
     with open("earlier", "wb") as earlier:
         # This is more than a pipe holds, so reading has begun by the time it's written.
@@ -80,7 +82,7 @@ for case in itertools.product(WAYS, CHANGES, [LINES, b""]):
 # A report reads some lines again, and line numbers start after the heading.
 for lines in [b"".join(b"%d a/%d/x\n" % (size, size % 7) for size in range(300_000)), b"1 a\noops\n"]:
     rewrite(b"size path\n" + lines)
-    piped = subprocess.run([os.environ["PROGRAM"]], input=lines, capture_output=True)
+    piped = subprocess.run([PROGRAM], input=lines, capture_output=True)
     skipped = subprocess.run(["sh", "-c", '(read heading; "$PROGRAM") < listing'], capture_output=True)
     assert (skipped.returncode, skipped.stdout, skipped.stderr) == (piped.returncode, piped.stdout, piped.stderr)
 assert b"line 2:" in skipped.stderr, skipped

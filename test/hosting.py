@@ -3,14 +3,12 @@
 and spilling, and compares all that it prints with a plain version."""
 import collections
 import itertools
-import os
 import pathlib
 import random
-import subprocess
-import sys
 
-generator = pathlib.Path(__file__).resolve().parent.parent / "bench" / "hosting.py"
-in_order = subprocess.check_output([sys.executable, generator, "300"], text=True).splitlines(True)
+from helpers import PROGRAM, folder_order, hosting_lines, parse_report, run
+
+in_order = hosting_lines(300)
 shuffled = random.Random(1).sample(in_order, len(in_order))
 
 
@@ -29,7 +27,7 @@ for line in in_order:
         total[0] += size
         total[1] += 1
 
-folders = sorted((folder for folder in totals if folder), key=lambda folder: (*folder, "\uffff"))
+folders = sorted((folder for folder in totals if folder), key=folder_order)
 subfolders = collections.defaultdict(list)
 for folder in folders:
     subfolders[folder[:-1]].append(folder)
@@ -74,19 +72,12 @@ folder_lines = [f"{totals[folder][0]}\t{'/'.join(folder)}/\n" for folder in fold
 for lines in [in_order, shuffled]:
     text, file_lines = "".join(lines), sorted(lines, key=names_in)
     pathlib.Path("listing").write_text(text)
-    for case in itertools.product(["listing", "-"], ["2G", "200K"], ["1", "8"]):
+    for case in itertools.product(["listing", "-"], ["2G", "200K"], [1, 8]):
         source, memory, cores = case
-
-        def run(*options):
-            return subprocess.check_output(
-                [os.environ["PROGRAM"], source, "--memory", memory, *options],
-                input=text if source == "-" else "",
-                env={**os.environ, "TMPDIR": os.getcwd(), "STET_CORES": cores},
-                encoding="utf-8",
-            ).splitlines(True)
-
+        command = [PROGRAM, source, "--memory", memory]
+        setup = dict(cores=cores, piped=text if source == "-" else "")
         for option, report in reports.items():
-            printed = run("-s", SHARE, "-n", str(TOP), *option)
-            assert [parse_row(line[:-1]) for line in printed[1:]] == report, (case, option)
-        assert run("--list", "folders") == folder_lines, case
-        assert run("--list", "files") == file_lines, case
+            printed = run(command, "-s", SHARE, "-n", str(TOP), *option, **setup)
+            assert parse_report(printed) == report, (case, option)
+        assert run(command, "--list", "folders", **setup) == folder_lines, case
+        assert run(command, "--list", "files", **setup) == file_lines, case

@@ -5,6 +5,8 @@ import itertools
 import os
 import subprocess
 
+from helpers import PROGRAM, environment
+
 LINE_MB, BUFFERS_MB = 28, 60
 OUTPUTS = ["--share 1", "--list folders", "--list files"]
 
@@ -19,12 +21,12 @@ SLIPS = [
 def run(source, options):
     with subprocess.Popen(["cat", "listing" if source == "-" else os.devnull], stdout=subprocess.PIPE) as cat:
         program = subprocess.Popen(
-            ["timeout", "30", os.environ["PROGRAM"], source, *options],
+            ["timeout", "30", PROGRAM, source, *options],
             stdin=cat.stdout,
             stdout=subprocess.PIPE,
             stderr=subprocess.PIPE,
             text=True,
-            env={**os.environ, "TMPDIR": os.getcwd(), "STET_CORES": "4"},
+            env=environment(),
         )
 
         # Taken for a path, the line would have terabytes of folders to list.

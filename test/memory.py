@@ -5,6 +5,8 @@ import itertools
 import os
 import subprocess
 
+from helpers import PROGRAM, environment
+
 MOST_MB = 300
 OUTPUTS = ["--share 1", "--list folders", "--list files"]
 CASES = [*itertools.product(OUTPUTS, ["0", "16M"])]
@@ -19,9 +21,9 @@ SHAPES = {
 
 def peak_mb(*options):
     program = subprocess.Popen(
-        [os.environ["PROGRAM"], "listing", *options],
+        [PROGRAM, "listing", *options],
         stdout=subprocess.DEVNULL,
-        env={**os.environ, "TMPDIR": os.getcwd(), "STET_CORES": "4"},
+        env=environment(),
     )
     _, status, usage = os.wait4(program.pid, 0)
     assert status == 0, options

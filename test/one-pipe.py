@@ -5,12 +5,14 @@ import itertools
 import os
 import subprocess
 
+from helpers import PROGRAM
+
 LINES = b"100\tann/a\n100\tbob/b\n"
 STDIN_NAMES = ["-", "/dev/stdin", "/dev/fd/0", "/proc/self/fd/0"]
 
 
 def compare(earlier, later, stdin, *descriptors):
-    command = [os.environ["PROGRAM"], "--list", "files", "--since", earlier, *([later] if later else [])]
+    command = [PROGRAM, "--list", "files", "--since", earlier, *([later] if later else [])]
     return subprocess.run(command, stdin=stdin, pass_fds=descriptors, capture_output=True, timeout=20)
 
 
@@ -26,6 +28,10 @@ def filled_pipe(name=None):
 os.mkfifo("pipe")
 os.link("pipe", "hard-link")
 os.makedirs("folder")
+
+# The refusal doesn't wait for the pipe to have a writer.
+outcome = compare("pipe", "pipe", subprocess.DEVNULL)
+assert (outcome.returncode, outcome.stdout) == (2, b"") and b"one pipe" in outcome.stderr, outcome
 
 for name, is_finished in itertools.product(["pipe", None], [True, False]):
     reader, writer = filled_pipe(name)

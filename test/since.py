@@ -6,17 +6,15 @@ import itertools
 import os
 import pathlib
 import random
-import subprocess
-import sys
+
+from helpers import PROGRAM, folder_order, hosting_lines, parse_report, run
 
 SHARE, PARTS, TOP = "0.05", 2000, 3
 # The share's threshold lies between the last two.
 MIN_SIZES = {(): 0, ("--min-size", "10K"): 10 << 10, ("--min-size", "1M"): 1 << 20}
 
 rng = random.Random(1)
-generator = pathlib.Path(__file__).resolve().parent.parent / "bench" / "hosting.py"
-lines = subprocess.check_output([sys.executable, generator, "100"], text=True).splitlines()
-earlier = [(int(size), path) for size, path in (line.split("\t") for line in lines)]
+earlier = [(int(size), path) for size, path in (line[:-1].split("\t") for line in hosting_lines(100))]
 later = []
 for size, path in earlier:
     fates = [
@@ -54,11 +52,11 @@ for entry in differing:
 
 def plain_list(of_folders):
     chosen = [names for names, is_folder in differing if is_folder == of_folders]
-    for names in sorted(chosen, key=lambda names: (*names, "\uffff") if of_folders else names):
+    for names in sorted(chosen, key=folder_order if of_folders else None):
         numbers = sums[names, of_folders]
         before = numbers["before"] if numbers["had"] else "-"
         after = numbers["after"] if numbers["has"] else "-"
-        yield f"{numbers['after'] - numbers['before']}\t{before}\t{after}\t{'/'.join(names)}{'/' * of_folders}"
+        yield f"{numbers['after'] - numbers['before']}\t{before}\t{after}\t{'/'.join(names)}{'/' * of_folders}\n"
 
 
 def turnover(entry):
@@ -87,11 +85,6 @@ def plain_rows(folder, min_size):
         yield row(rest, f"{len(rest):,} more")
 
 
-def parse_row(line):
-    _, _, _, *numbers, name = line.split(None, 6)
-    return *(int(number.replace(",", "")) for number in numbers), name.lstrip("│├└─… ")
-
-
 reports = {option: [row([TOTAL], "total"), *plain_rows(TOTAL, size)] for option, size in MIN_SIZES.items()}
 assert len(set(map(len, reports.values()))) == len(reports)
 folder_lines, file_lines = list(plain_list(True)), list(plain_list(False))
@@ -104,21 +97,11 @@ COMMANDS = [
     '(cat earlier > first; cat later > second) & "$0" "$@" --since first second',
 ]
 
-for case in itertools.product(COMMANDS, [("2G", "1"), ("200K", "8")]):
-    command, (memory, cores) = case
-
-    def run(*options):
-        return subprocess.check_output(
-            ["timeout", "60", "sh", "-c", command, os.environ["PROGRAM"], "--memory", memory, *options],
-            env={**os.environ, "TMPDIR": os.getcwd(), "STET_CORES": cores},
-            encoding="utf-8",
-        ).splitlines()
-
+for case in itertools.product(COMMANDS, [("2G", 1), ("200K", 8)]):
+    script, (memory, cores) = case
+    command = ["timeout", "60", "sh", "-c", script, PROGRAM, "--memory", memory]
     for option, report in reports.items():
-        assert [parse_row(line) for line in run("-s", SHARE, "-n", str(TOP), *option)[1:]] == report, (case, option)
-    assert run("--list", "folders") == folder_lines, case
-    assert run("--list", "files") == file_lines, case
-
-# The later listing would seem empty, as if everything had been freed.
-twice = subprocess.run([os.environ["PROGRAM"], "--since", "first", "first"], capture_output=True, timeout=60)
-assert (twice.returncode, twice.stdout) == (2, b"") and b"one pipe" in twice.stderr, twice
+        printed = run(command, "-s", SHARE, "-n", str(TOP), *option, cores=cores)
+        assert parse_report(printed) == report, (case, option)
+    assert run(command, "--list", "folders", cores=cores) == folder_lines, case
+    assert run(command, "--list", "files", cores=cores) == file_lines, case
