@@ -26,7 +26,7 @@ data Options {
   listing: cli.FileOrDash?,  // standard input if it's left out
   since: cli.FileOrDash?,    // show what has changed since this earlier listing
   share: Share = 1,          // open the folders that hold more than this much of the total
-  top: Size = 5,             // show at least this many entries of an opened folder
+  top: Size = 5,             // show at least N entries of an opened folder, if N reach --min-size
   min_size: SizeText = "0",  // make --top pass over entries whose size or change is less than this
   list: Listed?,             // print every file or every folder in order, in place of the report
   memory: SizeText = "2G",   // keep this much of the paths in memory, and the rest in $TMPDIR
@@ -101,8 +101,20 @@ fn compare(options: Options, since: cli.FileOrDash) {
 
 fn is_stdin(name: Str) -> Bool { name is "-" | "/dev/stdin" | "/dev/fd/0" | "/proc/self/fd/0" }
 
+// `cli` says that any dash may be standard output, but a listing is only ever read.
+fn print_help(lines: [LogLine]) {
+  for line in lines {
+    Console.print("{line}".replace("standard input or output", "standard input"))
+  }
+}
+
 fn main() -> u8 {
-  options = cli.read<Options>("foldersizes") catch e { return cli.report(e) }
+  options = cli.read<Options>("foldersizes", prints_help: false) catch e {
+    if e.reason is not :help { return cli.report(e) }
+    print_help(e.help)
+    return 0
+  }
+
   if options.since is some(since)
       and is_stdin(since.text())
       and is_stdin(options.listing?.text() else "-") {
