@@ -42,10 +42,21 @@ fn Columns.widen_for(edit self, cells: [Text]) {
   for column, cell in cells { @widths[column] = max(@widths[column], cell.size) }
 }
 
+const gap = "  "
+
+// A report may have millions of rows, so each takes just one allocation.
 fn Columns.row(self, cells: [Text], name: Str) -> Text {
   var line = ""
-  for column, cell in cells { line.add("{cell.pad_start(@widths[column])}  ") }
-  line + "{name}\n"
+  line.reserve(@widths.sum(width => width + gap.size) + name.size + 1)
+  for column, cell in cells {
+    for _ in cell.size..@widths[column] { line.push(' ') }
+    line.add(cell)
+    line.add(gap)
+  }
+
+  line.add(name)
+  line.push('\n')
+  line
 }
 
 // An opened folder that holds nothing but one subfolder shares its line, as in srv/www/. Returns
