@@ -49,4 +49,3 @@ The owner accepts these limits, and the time that the checks take after a skippe
 - A piped listing can't be read twice, so its report keeps the names of the files that may be shown, which takes more memory: at 30 million files, 0.8 GB in folder order, and all of the default 2G if they're shuffled.
 - Refusing a long line takes only the usual buffers and a few times the line's length. If `--null` was forgotten, the listing isn't held, but it's read up to a newline or its end, to see which comes first.
 - Space in the temporary file isn't reused, so with little memory it can grow larger than the listing. It's gone when the run ends.
-- A link that leads out of /tmp or `$TMPDIR` isn't followed, to a listing or to the temporary file, and the run exits with 2.
